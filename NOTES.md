@@ -1,0 +1,45 @@
+# Notes
+
+## Open questions
+- **Is the same destination the same place?** Here every session counts as a place of its own. So two sessions can't share a story day for one character, even if both go to the same town. A sequel starts on the next day.
+- **Should a change of dates ever be refused for the players' sake?** The brief says that an extension is flagged. Moving a session is treated in the same way: it's saved, and whatever no longer fits is flagged. Nobody is dropped from a party, and no other session moves by itself.
+- **Can anyone join?** Yes, as a player, and they can then read the whole board. For a closed group, set `anyone_may_join` to false in share/joining.stet.
+
+## Rules that always hold
+Who may do what:
+- A visitor sees nothing of the campaign.
+- A player sees every session, character and timeline. They create characters, and sign them up.
+- A game master does all that, and posts sessions. They also invite players and disable them, and so see email addresses.
+- An admin does all that, gives out roles, and describes the world.
+
+The two calendars:
+- No sign-up puts a character in two places on one story day.
+- No sign-up sends a character backward in story time as real evenings pass, whichever of the two sessions was signed up for first.
+- No sign-up puts a person at two tables on one real evening, as a player or as a game master.
+- No game master posts or moves a session to an evening on which they're already at a table.
+- Whenever a change of dates leaves a character or a player somewhere that they can't be, it's flagged until it's mended.
+
+Whose things are whose:
+- Only a session's game master changes its dates or its description. Not even an admin can.
+- Players sign up only their own characters, and only they can change them.
+- Only its player or the session's game master takes a character out of a party.
+- Only a session's game master can read their private notes on it.
+
+The rest:
+- No party is larger than its session has seats.
+- Nobody signs up for a session that's canceled, or whose evening has passed.
+- A canceled session stays canceled.
+- Once a session has been posted, the months keep their number and their lengths, so no story date shifts.
+
+## Other rules
+- An evening is a date in the world's time zone, which is UTC until an admin sets it. It has passed at midnight there. Two sessions on one date are on the same evening, whatever their hours.
+- A session's first and last story days both count.
+- Travel takes no time. Game masters include it in a session's days.
+- A player brings one character to a session, and a game master brings none to their own.
+- A session can't be posted for, or moved to, an evening that has passed. Its story days can be changed at any time, even after it's played.
+- When two sessions clash in the story, the one on the later evening is flagged. If they're on the same evening, both are.
+- A character who is flagged can still sign up for any session that fits with all of their others.
+- Once an evening has passed, a player can't withdraw from it, but its game master can take out someone who didn't come.
+- A canceled session holds no evening and no story day. An admin can cancel anyone's, in case its game master has left.
+- A game master who is made a player again keeps the sessions that they've posted.
+- A character is never deleted. Their player can retire them once they have no session to come, and bring them back. A retired character can't be signed up.
