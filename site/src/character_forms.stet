@@ -1,0 +1,33 @@
+// The forms that create and change a character.
+import editing { Draft }
+import widgets/dialog
+import ../../src/characters { Profile }
+import ./layout { Field, LongField }
+
+pub view NewCharacterDialog(on.close) {
+  var draft = Draft<Profile>.blank()
+
+  <dialog.Dialog aria-label="A new character" on.close={on.close()}>
+    <form
+      edits={edit @draft}
+      key={1}
+      on.submit={
+        _ = await Server.characters.create(form)
+        on.close()
+      }
+    >
+      <h2>"A new character"</h2>
+      <ProfileFields profile={edit @draft}/>
+      <footer>
+        <button type="button" on.click={on.close()}>"Cancel"</button>
+        <button class="primary">"Create"</button>
+      </footer>
+    </form>
+  </dialog.Dialog>
+}
+
+view ProfileFields(edit profile: Draft<Profile>) {
+  <Field label="Name" value={edit @profile.name} required autofocus autocomplete="off"/>
+  <Field label="Calling" value={edit @profile.calling} placeholder="Half-elf ranger"/>
+  <LongField label="About them" value={edit @profile.about}/>
+}

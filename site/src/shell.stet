@@ -1,0 +1,40 @@
+// The frame around every screen that needs an account.
+import avatar { Avatar }
+import icons { Icon }
+import router
+import ../../src/account
+import ./layout { Layout }
+
+pub view Shell(children: view()) in Layout {
+  live name = await Server.account.my_name()
+  live is_staff = await Server.account.is_staff()
+
+  // Shows what everyone else does as it happens.
+  task live { await Server.follow_changes() }
+
+  <div class="shell">
+    <header>
+      <a class="brand" href="/"><Icon name={icons.dices}/>"Two Calendars"</a>
+      <nav aria-label="Main">
+        <NavLink href="/" section="" icon={icons.swords} label="Characters"/>
+        if @is_staff {
+          <NavLink href="/people" section="people" icon={icons.users} label="People"/>
+        }
+      </nav>
+      <a class="account" href="/account" aria-label="Your account">
+        <Avatar name={@name}/>
+        <span class="wide-only">{@name}</span>
+      </a>
+    </header>
+    <main class="flow">children()</main>
+  </div>
+}
+
+// `section` is the first part of each address that the link stands for.
+view NavLink(href: Href, section: Str, icon: icons.Drawing, label: Str) {
+  live is_current = (router.segments().first() else "") == section
+
+  <a href={href} aria-current={if @is_current { "page" }}>
+    <Icon name={icon}/>{label}
+  </a>
+}
