@@ -18,3 +18,8 @@ fieldset[name=code] { display: contents }
 .short-form { max-width: 32rem }
 .cards { display: grid; grid-template-columns: repeat(auto-fill, minmax(min(17rem, 100%), 1fr)); gap: 1rem; padding: 0; list-style: none }
 .character-card { display: flex; gap: .75rem; align-items: start }
+
+/* The world's months */
+.months { display: grid; gap: .5rem }
+.month { display: grid; grid-template-columns: 1fr 7.5rem auto; gap: .5rem; align-items: start }
+.month input { width: 100% }

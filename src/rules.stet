@@ -9,8 +9,12 @@ pub State is saved_state.Stored {
 
   fn rules(before: State, after: State, edit tx: saved_state.Tx) {
     // A new table won't compile until it's listed here.
-    State { names, characters } = after
+    State { world, names, characters } = after
     is_game_master = tx.role >= Role.game_master.rank()
+    is_admin = tx.role >= Role.admin.rank()
+
+    kept_world = tx.keeps_rule("only an admin changes the world", is_admin or world == before.world)
+    proved require kept_world
 
     only_own_name = names.all_changes(before.names, (member_id, _, _) => member_id == tx.user_id)
     tx.guard_rule("only staff can set someone else's name", only_own_name or is_game_master)

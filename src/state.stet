@@ -2,9 +2,13 @@
 // memory, and each change is synced to a log on disk before the reply is sent.
 part rules
 
+import json { Json }
+import time
+import tzdata
 import server/members
 import server/saved_state
 import server/store
+import ../share/calendar { Calendar }
 import ./roles { Role }
 
 // A form shows the message that follows each `where`.
@@ -16,6 +20,22 @@ pub type Name = Text
 
 pub type Phrase = Text where it.char_count() <= 80, "Keep this to 80 characters."
 pub type Prose = Text where it.char_count() <= 5_000, "Keep this to 5,000 characters."
+
+// ## The world
+
+pub data World {
+  name: Name = "Our campaign",
+  calendar: Calendar = calendar.standard(),
+  time_zone: Phrase = "UTC",
+}
+
+// Everyone may see all of it, and an admin may set all of it.
+pub World is Json
+
+// The real date where the group plays. A zone that's no longer known counts as UTC.
+pub fn World.today(self, now: Moment) -> time.Date {
+  tzdata.load(@time_zone)?.to_local(now).date else time.date(now)
+}
 
 // ## Characters
 
@@ -32,6 +52,8 @@ pub CharacterIndexes is store.Indexes<Text, Character> {
 // ## The store
 
 pub type State {
+  pub world: World = World {},
+
   // By user id. Show these to others, and not email addresses.
   pub names: store.Table<Text, UserName> = store.Table(),
   pub characters: store.Table<Text, Character, store.InMemory, CharacterIndexes> = store.Table(),

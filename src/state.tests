@@ -33,3 +33,8 @@ test "only its player makes or changes a character, and nobody deletes one" {
   expect not is_allowed(each("ann", "bo"), db => db.characters.put("wren", played_by("bo")))
   expect not is_allowed(each("ann", "bo"), db => db.characters.remove("wren"))
 }
+
+test "only an admin changes the world" {
+  expect is_allowed("bo", :admin, db => { db.world.name = "Mine" })
+  expect not is_allowed("bo", :game_master, db => { db.world.name = "Mine" })
+}

@@ -3,22 +3,28 @@ import avatar { Avatar }
 import icons { Icon }
 import router
 import ../../src/account
+import ../../src/world
 import ./layout { Layout }
 
 pub view Shell(children: view()) in Layout {
   live name = await Server.account.my_name()
   live is_staff = await Server.account.is_staff()
+  live is_admin = await Server.account.is_admin()
+  live setting = await Server.world.setting()
 
   // Shows what everyone else does as it happens.
   task live { await Server.follow_changes() }
 
   <div class="shell">
     <header>
-      <a class="brand" href="/"><Icon name={icons.dices}/>"Two Calendars"</a>
+      <a class="brand" href="/"><Icon name={icons.dices}/>{@setting.world.name}</a>
       <nav aria-label="Main">
         <NavLink href="/" section="" icon={icons.swords} label="Characters"/>
         if @is_staff {
           <NavLink href="/people" section="people" icon={icons.users} label="People"/>
+        }
+        if @is_admin {
+          <NavLink href="/world" section="world" icon={icons.globe} label="World"/>
         }
       </nav>
       <a class="account" href="/account" aria-label="Your account">

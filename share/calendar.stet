@@ -1,0 +1,74 @@
+// The fictional world's calendar. The rules only ever compare story days, which are plain numbers.
+// A calendar gives each of those a date that people can read.
+
+pub const max_months = 40
+pub const max_year = 99_999
+
+// Day 0 is the first day of the year 0.
+pub type Day = Int where 0 <= it <= 4_000_000_000
+
+pub type MonthName = Text
+  where not it.is_blank() and it.char_count() <= 24, "Enter a name of up to 24 characters."
+
+pub type MonthLength = Int where 1 <= it <= 999, "A month has from 1 to 999 days."
+pub data Month { key id: Int, name: MonthName, days: MonthLength = 30 }
+pub type Months = List<Month> where 1 <= it.size <= max_months, "A year has from 1 to 40 months."
+
+// Every year is alike.
+pub data Calendar { months: Months }
+
+// Months and days count from 1. This may be a date that a calendar doesn't have.
+pub data StoryDate { year: Int, month: Int, day: Int }
+
+const standard_names: List<Text> = [
+  "Deepfrost", "Thaw", "Seedtime", "Rains", "Blossom", "Highsun",
+  "Haymaking", "Harvest", "Leaffall", "Mists", "Embers", "Longnight",
+]
+
+// A world has this until an admin gives it another.
+pub fn standard() -> Calendar {
+  months = List.filled_by(standard_names.size, id => Month { id, name: standard_names[id] })
+  Calendar { months }
+}
+
+pub fn Calendar.month_lengths(self) -> List<Int> { @months.map(month => Int(month.days)) }
+pub fn Calendar.year_length(self) -> Int { @month_lengths().sum() }
+
+// Returns none if the calendar has no such date.
+pub fn Calendar.day_of(self, date: StoryDate) -> Day? {
+  if not (0 <= date.year <= max_year and 1 <= date.month <= @months.size) { return none }
+  if not (1 <= date.day <= @months[date.month - 1].days) { return none }
+  days_before_month = @month_lengths()[..date.month - 1].sum()
+  Day.of(date.year * @year_length() + days_before_month + date.day - 1)
+}
+
+pub fn Calendar.date_of(self, day: Int) -> StoryDate {
+  year = day.floor_div(@year_length())
+  var rest = day.floor_mod(@year_length())
+  for index, month in @months {
+    if rest < month.days { return StoryDate { year, month: index + 1, day: rest + 1 } }
+    rest -= month.days
+  }
+
+  panic("the months add up to a year")
+}
+
+pub fn Calendar.month_of(self, date: StoryDate) -> Month { @months[date.month - 1] }
+
+// Gives "3 Thaw 412".
+pub fn Calendar.day_text(self, day: Int) -> Text {
+  date = @date_of(day)
+  "{date.day} {@month_of(date).name} {date.year}"
+}
+
+// Gives "3–7 Thaw 412", and only repeats the month or the year if it changes.
+pub fn Calendar.range_text(self, first: Int, last: Int) -> Text {
+  (from, to) = (@date_of(first), @date_of(last))
+  if first == last { return @day_text(last) }
+  if from.year != to.year { return "{@day_text(first)} – {@day_text(last)}" }
+  if from.month != to.month {
+    return "{from.day} {@month_of(from).name} – {@day_text(last)}"
+  }
+
+  "{from.day}–{@day_text(last)}"
+}

@@ -1,0 +1,84 @@
+// Where an admin names the world, and gives it its calendar.
+import calls
+import editing { Draft }
+import icons { Icon }
+import widgets/toasts
+import ../../share/calendar { Calendar, max_months }
+import ../../src/world
+import ./layout { Field }
+import ./shell { Shell }
+
+view WorldScreen() at "/world" in Shell {
+  live setting = await Server.world.setting()
+  live time_zones = await Server.world.time_zones()
+  var draft = Draft.of(@setting.world)
+
+  <title>"The world"</title>
+  <h1>"The world"</h1>
+  <form
+    class="card short-form"
+    edits={edit @draft}
+    key={1}
+    on.submit={
+      await Server.world.update(form)
+      toasts.show("The world has been saved.", kind: :success)
+    }
+  >
+    <Field label="Name of the world" value={edit @draft.name} required/>
+    <label>
+      "Time zone"
+      <select aria-label="Time zone" value={edit @draft.time_zone}>
+        for zone in @time_zones { <option value={zone}>{zone}</option> }
+      </select>
+      <small>"A session's evening is over at midnight here."</small>
+    </label>
+    <MonthFields calendar={edit @draft.calendar}/>
+    <footer><button class="primary">"Save"</button></footer>
+  </form>
+}
+
+view MonthFields(edit calendar: Draft<Calendar>) {
+  live count = @calendar.months.size
+  live year_length = @calendar.months.sum(month => month.days.value() else 0)
+
+  <fieldset class="months">
+    <legend>"Months of the story's year"</legend>
+    for i, month in @calendar.months {
+      <div class="month">
+        <div>
+          <input aria-label="Name of month {i + 1}" value={edit @calendar.months[i].name} required/>
+        </div>
+        <div>
+          <div class="input">
+            <input
+              aria-label="Days in month {i + 1}"
+              inputmode="numeric"
+              value={edit @calendar.months[i].days}
+              required
+            />
+            <span>"days"</span>
+          </div>
+        </div>
+        <button
+          type="button"
+          class="ghost icon"
+          aria-label="Remove month {i + 1}"
+          disabled={@count == 1}
+          on.click={_ = @calendar.months.remove(i)}
+        >
+          <Icon name={icons.x}/>
+        </button>
+      </div>
+    }
+    <div class="row">
+      <button
+        type="button"
+        disabled={@count >= max_months}
+        on.click={@calendar.months.add().id.set(Random.below(1 << 50))}
+      >
+        "Add a month"
+      </button>
+      <output class="muted end">"A year has {@year_length.with_noun("day", "days")}."</output>
+    </div>
+  </fieldset>
+}

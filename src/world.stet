@@ -1,0 +1,30 @@
+// The shared world: its name, its calendar, and the time zone that its real evenings are in.
+import calls { Edit }
+import time
+import tzdata
+import server/backend { Now, Staff, User }
+import ./roles
+import ./state { State }
+
+pub type World = state.World
+
+// What the screens need in order to write dates.
+pub data Setting { world: World, today: time.Date }
+
+export query setting(_user: User, db: State, now: Now) -> Setting {
+  Setting { world: db.world, today: db.world.today(now) }
+}
+
+export query time_zones(_staff: Staff) -> List<Text> { tzdata.names().sorted() }
+
+// allow(mass-assignment): An admin sets every part of the world.
+export mutation update(staff: Staff, edit db: State, change: Edit<World>) -> World {
+  roles.check_at_least(staff.role, :admin)
+  world = change.over(db.world)
+  if tzdata.load(world.time_zone) is none {
+    fail calls.invalid("Choose a time zone from the list.", field: "time_zone")
+  }
+
+  db.world = world
+  world
+}
