@@ -42,6 +42,14 @@ pub fn Calendar.day_of(self, date: StoryDate) -> Day? {
   Day.of(date.year * @year_length() + days_before_month + date.day - 1)
 }
 
+// Explains a date for which `day_of` is none.
+pub fn Calendar.why_not(self, date: StoryDate) -> Text {
+  if not (0 <= date.year <= max_year) { return "Enter a year from 0 to {max_year.with_commas()}." }
+  if not (1 <= date.month <= @months.size) { return "Choose one of the world's months." }
+  month = @month_of(date)
+  "{month.name} has {month.days.with_noun("day", "days")}."
+}
+
 pub fn Calendar.date_of(self, day: Int) -> StoryDate {
   year = day.floor_div(@year_length())
   var rest = day.floor_mod(@year_length())

@@ -2,7 +2,15 @@
 
 @palette { color: #6b3fa0; gray: warm }
 
-:root { --font-heading: "Iowan Old Style", "Palatino Linotype", Palatino, Georgia, "Liberation Serif", serif }
+:root {
+  --font-heading: "Iowan Old Style", "Palatino Linotype", Palatino, Georgia, "Liberation Serif", serif;
+
+  /* Real evenings are always violet, and story days are always gold. */
+  --real: light-dark(#5b3491, #c9aef5);
+  --real-tint: light-dark(#f1eafb, #2b2140);
+  --story: light-dark(#7d5200, #f0c36a);
+  --story-tint: light-dark(#fbf1da, #372b12);
+}
 
 /* Signing in */
 .sign-in { width: 100%; max-width: 24rem; margin-inline: auto }
@@ -23,3 +31,25 @@ fieldset[name=code] { display: contents }
 .months { display: grid; gap: .5rem }
 .month { display: grid; grid-template-columns: 1fr 7.5rem auto; gap: .5rem; align-items: start }
 .month input { width: 100% }
+
+/* The two calendars */
+.real { --tone: var(--real); --tint: var(--real-tint) }
+.story { --tone: var(--story); --tint: var(--story-tint) }
+.calendar-panel { display: grid; gap: .5rem; padding: 1rem; border: 0; border-radius: var(--radius); background: var(--tint) }
+.calendar-panel > :is(legend, h2) { float: left; display: flex; align-items: center; gap: .4rem; margin: 0; color: var(--tone); font: 600 .8rem var(--font-sans); letter-spacing: .06em; text-transform: uppercase }
+.story-range { min-height: 1.5em; color: var(--story); font-weight: 600 }
+.story-days { display: inline-flex; align-items: center; gap: .3rem; padding: .1rem .5rem; border-radius: 1rem; background: var(--story-tint); color: var(--story); font-weight: 600 }
+.evening-tile { display: grid; flex: none; align-self: start; width: 3.75rem; padding: .4rem 0; border-radius: var(--radius); background: var(--real-tint); color: var(--real); font-size: .75rem; font-weight: 600; line-height: 1.25; text-align: center; text-transform: uppercase }
+.evening-tile b { font: 700 1.75rem/1.05 var(--font-heading) }
+
+/* Forms */
+.long-form { max-width: 42rem }
+.field-row { display: grid; grid-template-columns: repeat(auto-fit, minmax(7.5rem, 1fr)); gap: .75rem; align-items: start }
+
+/* The board */
+.sessions { display: grid; gap: .75rem; padding: 0; list-style: none }
+.session-card { position: relative; display: flex; gap: 1rem }
+.session-card > .stack { --gap: .5rem; flex: 1; min-width: 0 }
+.session-card h2 { margin: 0; font-size: 1.3rem }
+.facts { display: flex; flex-wrap: wrap; align-items: center; gap: .25rem 1rem; color: var(--muted-foreground); font-size: .9rem }
+.facts > span { display: inline-flex; align-items: center; gap: .3rem }

@@ -14,6 +14,7 @@ test "a newcomer creates a character, who is listed with everyone else's"
     _ = new_character(joined("bo"), "Bram", "Dwarf cleric")
     tab = open_tab("/")
     join_by_form(tab, "ann")
+    tab.click("Characters")
     expect tab.has_text(css("main"), "You have no character yet.")
 
     tab.click("New character")

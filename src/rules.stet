@@ -9,7 +9,7 @@ pub State is saved_state.Stored {
 
   fn rules(before: State, after: State, edit tx: saved_state.Tx) {
     // A new table won't compile until it's listed here.
-    State { world, names, characters } = after
+    State { world, names, characters, sessions } = after
     is_game_master = tx.role >= Role.game_master.rank()
     is_admin = tx.role >= Role.admin.rank()
 
@@ -28,5 +28,35 @@ pub State is saved_state.Stored {
       only_own_characters,
     )
     proved require kept_characters
+
+    same_months = world.calendar.month_lengths() == before.world.calendar.month_lengths()
+    kept_months = tx.keeps_rule(
+      "once there's a session, the months keep their lengths",
+      same_months or before.sessions.size() == 0,
+    )
+    proved require kept_months
+
+    only_own_sessions = sessions.all_changes(before.sessions, (_, was, now) => match (was, now) {
+      (_, none) => false
+      (none, some(new)) => is_game_master and new.game_master_id == tx.user_id
+      (some(saved), some(new)) =>
+        saved.game_master_id == tx.user_id and new.game_master_id == tx.user_id
+    })
+
+    kept_sessions = tx.keeps_rule(
+      "only a game master posts a session, only they change it, and nobody deletes one",
+      only_own_sessions,
+    )
+    proved require kept_sessions
+
+    evenings_are_free = sessions.all_changes(before.sessions, (id, was, now) => {
+      session = now else return true
+      evening = session.slot.evening
+      was?.slot.evening == evening or after.other_table(session.game_master_id, evening, id) is none
+    })
+
+    kept_evenings =
+      tx.keeps_rule("a session only goes where its game master is free", evenings_are_free)
+    proved require kept_evenings
   }
 }

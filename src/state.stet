@@ -1,5 +1,6 @@
 // What the server saves. rules.stet has the rules that every change has to follow. Rows are held in
 // memory, and each change is synced to a log on disk before the reply is sent.
+part calendars
 part rules
 
 import json { Json }
@@ -9,6 +10,7 @@ import server/members
 import server/saved_state
 import server/store
 import ../share/calendar { Calendar }
+import ../share/schedule { DayCount, Slot }
 import ./roles { Role }
 
 // A form shows the message that follows each `where`.
@@ -49,6 +51,29 @@ pub CharacterIndexes is store.Indexes<Text, Character> {
   fn add_keys(edit self, _id: Text, character: Character) { @player.add(character.player_id) }
 }
 
+// ## Sessions
+
+pub type Seats = Int where 1 <= it <= 30, "Choose from 1 to 30 seats."
+
+// What a game master tells the players about a session.
+pub data Posting { title: Name, destination: Name, pitch: Prose = "", seats: Seats = 5 }
+
+// `planned_days` is how long it was when it was posted.
+pub data Session {
+  game_master_id: Text,
+  posting: Posting,
+  slot: Slot,
+  starts_at: time.TimeOfDay,
+  planned_days: DayCount,
+  is_canceled: Bool = false,
+}
+
+pub data SessionIndexes { evening: store.Index<time.Date> }
+
+pub SessionIndexes is store.Indexes<Text, Session> {
+  fn add_keys(edit self, _id: Text, session: Session) { @evening.add(session.slot.evening) }
+}
+
 // ## The store
 
 pub type State {
@@ -57,9 +82,15 @@ pub type State {
   // By user id. Show these to others, and not email addresses.
   pub names: store.Table<Text, UserName> = store.Table(),
   pub characters: store.Table<Text, Character, store.InMemory, CharacterIndexes> = store.Table(),
+  pub sessions: store.Table<Text, Session, store.InMemory, SessionIndexes> = store.Table(),
 }
 
 pub State is store.Tables
+
+// This is for an id that came from another row, and not from a caller.
+pub fn State.session(self, id: Str) -> Session {
+  @sessions.get(id) else panic("a session is never deleted")
+}
 
 pub const database = saved_state.Database<State>.new()
 

@@ -9,10 +9,10 @@ import ./state { State }
 pub type World = state.World
 
 // What the screens need in order to write dates.
-pub data Setting { world: World, today: time.Date }
+pub data Setting { world: World, today: time.Date, has_sessions: Bool }
 
 export query setting(_user: User, db: State, now: Now) -> Setting {
-  Setting { world: db.world, today: db.world.today(now) }
+  Setting { world: db.world, today: db.world.today(now), has_sessions: db.sessions.size() > 0 }
 }
 
 export query time_zones(_staff: Staff) -> List<Text> { tzdata.names().sorted() }
@@ -23,6 +23,13 @@ export mutation update(staff: Staff, edit db: State, change: Edit<World>) -> Wor
   world = change.over(db.world)
   if tzdata.load(world.time_zone) is none {
     fail calls.invalid("Choose a time zone from the list.", field: "time_zone")
+  }
+
+  is_resized = world.calendar.month_lengths() != db.world.calendar.month_lengths()
+  if is_resized and db.sessions.size() > 0 {
+    fail calls.invalid(
+      "Sessions have been posted, and new month lengths would shift their story dates."
+    )
   }
 
   db.world = world

@@ -3,8 +3,10 @@ import calls { CallError }
 import site
 import ./layout { Narrow }
 import ./account_screen
+import ./board_screen
 import ./characters_screen
 import ./people_screen
+import ./post_screen
 import ./reset_screens
 import ./sign_in { SignInForm }
 import ./world_screen

@@ -6,7 +6,7 @@ import ../../src/characters { ListedCharacter }
 import ./character_forms { NewCharacterDialog }
 import ./shell { Shell }
 
-view CharactersScreen() at "/" in Shell {
+view CharactersScreen() at "/characters" in Shell {
   live everyone = await Server.characters.list()
   live mine = @everyone.filter(character => character.is_mine)
   var is_creating = false

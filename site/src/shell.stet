@@ -19,7 +19,8 @@ pub view Shell(children: view()) in Layout {
     <header>
       <a class="brand" href="/"><Icon name={icons.dices}/>{@setting.world.name}</a>
       <nav aria-label="Main">
-        <NavLink href="/" section="" icon={icons.swords} label="Characters"/>
+        <NavLink href="/" section="" icon={icons.scroll_text} label="Board"/>
+        <NavLink href="/characters" section="characters" icon={icons.swords} label="Characters"/>
         if @is_staff {
           <NavLink href="/people" section="people" icon={icons.users} label="People"/>
         }

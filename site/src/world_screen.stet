@@ -32,17 +32,20 @@ view WorldScreen() at "/world" in Shell {
       </select>
       <small>"A session's evening is over at midnight here."</small>
     </label>
-    <MonthFields calendar={edit @draft.calendar}/>
+    <MonthFields calendar={edit @draft.calendar} is_settled={@setting.has_sessions}/>
     <footer><button class="primary">"Save"</button></footer>
   </form>
 }
 
-view MonthFields(edit calendar: Draft<Calendar>) {
+view MonthFields(edit calendar: Draft<Calendar>, is_settled: Bool) {
   live count = @calendar.months.size
   live year_length = @calendar.months.sum(month => month.days.value() else 0)
 
   <fieldset class="months">
     <legend>"Months of the story's year"</legend>
+    <p class="muted">
+      "Months can be renamed at any time. Their number and lengths are fixed once a session has been posted."
+    </p>
     for i, month in @calendar.months {
       <div class="month">
         <div>
@@ -53,6 +56,7 @@ view MonthFields(edit calendar: Draft<Calendar>) {
             <input
               aria-label="Days in month {i + 1}"
               inputmode="numeric"
+              readonly={is_settled}
               value={edit @calendar.months[i].days}
               required
             />
@@ -63,7 +67,7 @@ view MonthFields(edit calendar: Draft<Calendar>) {
           type="button"
           class="ghost icon"
           aria-label="Remove month {i + 1}"
-          disabled={@count == 1}
+          disabled={is_settled or @count == 1}
           on.click={_ = @calendar.months.remove(i)}
         >
           <Icon name={icons.x}/>
@@ -73,7 +77,7 @@ view MonthFields(edit calendar: Draft<Calendar>) {
     <div class="row">
       <button
         type="button"
-        disabled={@count >= max_months}
+        disabled={is_settled or @count >= max_months}
         on.click={@calendar.months.add().id.set(Random.below(1 << 50))}
       >
         "Add a month"

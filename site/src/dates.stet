@@ -1,0 +1,22 @@
+// How the two calendars are drawn. Real evenings always have one color, and story days the other.
+import icons { Icon }
+import locale
+import time
+import ../../share/calendar { Calendar }
+import ../../share/schedule { Span }
+
+// A leaf from a tear-off calendar.
+pub view EveningTile(evening: time.Date) {
+  <time class="evening-tile" datetime="{evening}">
+    <span>{locale.date(evening, :short_weekday)}</span>
+    <b>"{evening.day}"</b>
+    <span>{locale.date(evening, :short_month)}</span>
+  </time>
+}
+
+pub view StoryDays(span: Span, calendar: Calendar) {
+  <span class="story-days">
+    <Icon name={icons.hourglass}/>
+    {calendar.range_text(span.first, span.last())}
+  </span>
+}

@@ -1,0 +1,43 @@
+// Where a game master posts a session.
+import editing { Draft }
+import router
+import time
+import ../../share/calendar { StoryDate }
+import ../../src/board
+import ../../src/sessions { NewSession }
+import ../../src/world
+import ./session_fields { DateFields, PostingFields }
+import ./shell { Shell }
+
+view PostScreen() at "/post" in Shell {
+  live setting = await Server.world.setting()
+  live last_day = await Server.board.last_story_day()
+  live calendar = @setting.world.calendar
+  live next_date = @last_day.map(day => @calendar.date_of(day + 1))
+    else StoryDate { year: 1, month: 1, day: 1 }
+
+  var draft = Draft<NewSession>.blank().preset((edit new) => {
+    new.dates.starts_at.set(time.TimeOfDay { hour: 19, minute: 0, second: 0, ms: 0 })
+    new.dates.first_day.set(@next_date)
+    new.dates.days.set(1)
+  })
+
+  <title>"Post a session"</title>
+  <h1>"Post a session"</h1>
+  <form
+    class="card long-form"
+    edits={edit @draft}
+    key={1}
+    on.submit={
+      _ = await Server.sessions.post(form)
+      router.push("/")
+    }
+  >
+    <PostingFields posting={edit @draft.posting}/>
+    <DateFields dates={edit @draft.dates} calendar={@calendar}/>
+    <footer>
+      <button type="button" on.click={router.push("/")}>"Cancel"</button>
+      <button class="primary">"Post it"</button>
+    </footer>
+  </form>
+}
