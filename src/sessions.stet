@@ -19,12 +19,12 @@ pub data Dates {
 pub data NewSession { posting: Posting, dates: Dates }
 
 // Returns the new session's id.
-export mutation post(staff: Staff, edit db: State, edit tx: Tx, new: NewSession) -> Text {
+export mutation post(_staff: Staff, edit db: State, edit tx: Tx, new: NewSession) -> Text {
   NewSession { posting, dates } = new
   (id, slot) = (tx.new_id(), dates.slot(db.world.calendar))
   check_evening(db, tx, id, slot.evening)
   db.sessions.insert(id, Session {
-    game_master_id: staff.id,
+    game_master_id: tx.user_id,
     posting,
     slot,
     starts_at: dates.starts_at,
