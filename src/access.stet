@@ -1,7 +1,8 @@
 // Who may do what. Queries and mutations get their rows from these functions, and don't test the
 // user themselves. Everyone who is signed in may read the whole campaign.
+import calls
 import time
-import server/backend { User }
+import server/backend { Tx, User }
 import ./state { Character, Session, State }
 
 // ## Characters
@@ -12,6 +13,16 @@ pub fn characters(db: State, _user: User) -> List<(Text, Character)> {
   db.characters.all().to_list()
 }
 
+pub fn character(db: State, _user: User, id: Str) -> Character {
+  db.characters.get(id) else fail calls.not_found("There's no such character.")
+}
+
+pub fn own_character(db: State, tx: Tx, id: Str) -> Character {
+  saved = db.characters.get(id) else fail calls.not_found("There's no such character.")
+  if saved.player_id != tx.user_id { fail calls.forbidden("That isn't your character.") }
+  saved
+}
+
 // ## Sessions
 
 pub fn runs(user: User, session: Session) -> Bool { session.game_master_id == user.id }
@@ -20,4 +31,24 @@ pub fn sessions(db: State, _user: User) -> List<(Text, Session)> { db.sessions.a
 
 pub fn sessions_from(db: State, _user: User, evening: time.Date) -> List<(Text, Session)> {
   db.sessions.all_by(it => it.evening).from(evening).to_list()
+}
+
+pub fn session(db: State, _user: User, id: Str) -> Session {
+  db.sessions.get(id) else fail calls.not_found("There's no such session.")
+}
+
+// ## Sign-ups
+
+// Returns why the user may not take that player's character out of the party, or none if they may.
+pub fn leaving_refusal(user_id: Str, saved: Session, player_id: Str, today: time.Date) -> Str? {
+  if saved.game_master_id == user_id { return none }
+  if player_id != user_id {
+    return "Only their player or the game master can take a character out."
+  }
+
+  if saved.slot.evening < today {
+    return "This session has been played, so ask its game master."
+  }
+
+  none
 }

@@ -2,8 +2,12 @@ import server/access_test { Customer }
 import server/scenarios { anonymous }
 import server/two_worlds
 import ./account { joined, signed_in }
+import ./characters { new_character }
 import ./main { play }
 import ./people { invited }
+import ./sessions { dates, new_session }
+import ./sign_ups
+import ./sign_ups { sign_up }
 
 // This fails if a user can see or change what's another's, or use what's only for staff. It finds
 // each export by itself. Those that are listed are meant for everyone in the campaign.
@@ -15,6 +19,7 @@ test "each route keeps users apart" with scenarios {
     :shared("/_calls/board/*"),
     :shared("/_calls/characters/list"),
     :shared("/_calls/world/setting"),
+    :shared_input("/_calls/sign_ups/*", "session_id"),
   ])
 }
 
@@ -46,6 +51,12 @@ fn set_up_users(name: Str) -> Customer {
   expect signed_out.post("/_calls/sign_out", "").status() == 204
   ((clerk, _), (leaver, leaver_id)) =
     (invited("clerk-{name}", :game_master), invited("left-{name}", :game_master))
+  (session_id, character_id) =
+    (new_session(clerk, "{name}'s tower", dates(10, 10, 14)), new_character(user, "{name}'s hero"))
+  sign_up(user, session_id, character_id)
+  user.send(Server.sign_ups.leave(session_id, character_id))
+  sign_up(user, session_id, character_id)
+
   Customer {
     people: [user],
     staff: [copy admin, copy clerk],  // They may see every user's data.

@@ -2,19 +2,53 @@
 // functions, so each claims exactly what it finds.
 part of state
 
-// Returns another session on that evening that the person runs.
+// ## Real evenings
+
+// Returns another session on that evening that the person runs or plays in.
 pub fn State.other_table(self, person_id: Str, evening: time.Date, session_id: Str) -> Text? {
-  claim (result is none) == every id: Text {
-    if id != session_id and @sessions.row(id) is some(other) and not other.is_canceled {
-      other.slot.evening != evening or other.game_master_id != person_id
-    }
-  }
+  claim (result is none) == @is_free(person_id, evening, session_id)
 
   for row in @sessions.all_with_key(it => it.evening, evening) {
     (id, other) = (row.key(), row.value())
     if id == session_id or other.is_canceled { continue }
-    if other.game_master_id == person_id { return id }
+    if other.game_master_id == person_id or @sign_ups.has((id, person_id)) { return id }
   }
 
   none
+}
+
+pub spec fn State.is_free(self, person_id: Str, evening: time.Date, session_id: Str) -> Bool {
+  every id: Text {
+    if id != session_id and @sessions.row(id) is some(other) and not other.is_canceled {
+      other.slot.evening != evening
+        or (other.game_master_id != person_id and @sign_ups.row((id, person_id)) is none)
+    }
+  }
+}
+
+// ## Story days
+
+// Returns another of the character's sessions that clashes in the story with one in this slot.
+pub fn State.other_story(self, character_id: Str, slot: Slot, session_id: Str) -> Text? {
+  claim (result is none) == @fits_story(character_id, slot, session_id)
+
+  for row in @sign_ups.all_with_key(it => it.character, character_id) {
+    (id, _) = row.key()
+    other = @sessions.get(id) else continue
+    if id == session_id or other.is_canceled { continue }
+    if story_clash(slot, other.slot) is not none { return id }
+  }
+
+  none
+}
+
+pub spec fn State.fits_story(self, character_id: Str, slot: Slot, session_id: Str) -> Bool {
+  every key: (Text, Text) {
+    if key.0 != session_id
+        and @sign_ups.row(key)?.character_id == character_id
+        and @sessions.row(key.0) is some(other)
+        and not other.is_canceled {
+      story_clash(slot, other.slot) is none
+    }
+  }
 }

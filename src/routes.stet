@@ -8,6 +8,7 @@ import ./characters
 import ./people
 import ./reset
 import ./sessions
+import ./sign_ups
 import ./state { database }
 import ./world
 
@@ -26,6 +27,7 @@ pub fn add(edit router: backend.Router) {
   people.add_routes(edit router)
   reset.add_routes(edit router)
   sessions.add_routes(edit router)
+  sign_ups.add_routes(edit router)
   world.add_routes(edit router)
   backend.add_sign_out(edit router, database)
   router.background(() => account_mail.send_codes(database))

@@ -9,25 +9,14 @@ pub State is saved_state.Stored {
 
   fn rules(before: State, after: State, edit tx: saved_state.Tx) {
     // A new table won't compile until it's listed here.
-    State { world, names, characters, sessions } = after
+    State { world, names, characters, sessions, sign_ups } = after
     is_game_master = tx.role >= Role.game_master.rank()
     is_admin = tx.role >= Role.admin.rank()
 
+    // ## The world and its people
+
     kept_world = tx.keeps_rule("only an admin changes the world", is_admin or world == before.world)
     proved require kept_world
-
-    only_own_name = names.all_changes(before.names, (member_id, _, _) => member_id == tx.user_id)
-    tx.guard_rule("only staff can set someone else's name", only_own_name or is_game_master)
-
-    only_own_characters = characters.all_changes(before.characters, (_, was, now) => {
-      now?.player_id == tx.user_id and (was is none or was?.player_id == tx.user_id)
-    })
-
-    kept_characters = tx.keeps_rule(
-      "only its player makes or changes a character, and nobody deletes one",
-      only_own_characters,
-    )
-    proved require kept_characters
 
     same_months = world.calendar.month_lengths() == before.world.calendar.month_lengths()
     kept_months = tx.keeps_rule(
@@ -36,27 +25,108 @@ pub State is saved_state.Stored {
     )
     proved require kept_months
 
-    only_own_sessions = sessions.all_changes(before.sessions, (_, was, now) => match (was, now) {
-      (_, none) => false
-      (none, some(new)) => is_game_master and new.game_master_id == tx.user_id
-      (some(saved), some(new)) =>
-        saved.game_master_id == tx.user_id and new.game_master_id == tx.user_id
-    })
+    only_own_name = names.all_changes(before.names, (member_id, _, _) => member_id == tx.user_id)
+    tx.guard_rule("only staff can set someone else's name", only_own_name or is_game_master)
+
+    kept_characters = tx.keeps_rule(
+      "only its player makes or changes a character, and nobody deletes one",
+      characters.all_changes(before.characters, (_, was, now) => {
+        now?.player_id == tx.user_id and (was is none or was?.player_id == tx.user_id)
+      }),
+    )
+    proved require kept_characters
+
+    // ## Sessions
 
     kept_sessions = tx.keeps_rule(
       "only a game master posts a session, only they change it, and nobody deletes one",
-      only_own_sessions,
+      sessions.all_changes(before.sessions, (_, was, now) => match (was, now) {
+        (_, none) => false
+        (none, some(new)) => is_game_master and new.game_master_id == tx.user_id
+        (some(saved), some(new)) =>
+          saved.game_master_id == tx.user_id and new.game_master_id == tx.user_id
+      }),
     )
     proved require kept_sessions
 
-    evenings_are_free = sessions.all_changes(before.sessions, (id, was, now) => {
-      session = now else return true
-      evening = session.slot.evening
-      was?.slot.evening == evening or after.other_table(session.game_master_id, evening, id) is none
-    })
-
-    kept_evenings =
-      tx.keeps_rule("a session only goes where its game master is free", evenings_are_free)
+    kept_evenings = tx.keeps_rule(
+      "a session only goes where its game master is free",
+      sessions.all_changes(before.sessions, (id, was, now) => {
+        session = now else return true
+        evening = session.slot.evening
+        was?.slot.evening == evening
+          or after.other_table(session.game_master_id, evening, id) is none
+      }),
+    )
     proved require kept_evenings
+
+    // ## Sign-ups
+
+    kept_own_sign_ups = tx.keeps_rule(
+      "players sign up only their own characters",
+      sign_ups.all_changes(before.sign_ups, ((_, player_id), _, now) => {
+        sign_up = now else return true
+        player_id == tx.user_id and characters.get(sign_up.character_id)?.player_id == player_id
+      }),
+    )
+    proved require kept_own_sign_ups
+
+    kept_story = tx.keeps_rule(
+      "no sign-up puts a character in two places, or sends them backward",
+      sign_ups.all_changes(before.sign_ups, ((id, _), _, now) => {
+        sign_up = now else return true
+        sessions.get(id) is some(session)
+          and after.other_story(sign_up.character_id, session.slot, id) is none
+      }),
+    )
+    proved require kept_story
+
+    kept_tables = tx.keeps_rule(
+      "no sign-up puts a person at two tables on one evening",
+      sign_ups.all_changes(before.sign_ups, ((id, player_id), _, now) => {
+        if now is none { return true }
+        sessions.get(id) is some(session)
+          and session.game_master_id != player_id
+          and after.other_table(player_id, session.slot.evening, id) is none
+      }),
+    )
+    proved require kept_tables
+
+    kept_open = tx.keeps_rule(
+      "nobody signs up for a session that's canceled or past",
+      sign_ups.all_changes(before.sign_ups, ((id, _), _, now) => {
+        if now is none { return true }
+        sessions.get(id) is some(session)
+          and not session.is_canceled
+          and world.today(tx.now) <= session.slot.evening
+      }),
+    )
+    proved require kept_open
+
+    kept_leaving = tx.keeps_rule(
+      "only its player or the game master takes a character out of a party",
+      sign_ups.all_changes(before.sign_ups, ((id, player_id), _, now) => {
+        now is not none or player_id == tx.user_id or sessions.get(id)?.game_master_id == tx.user_id
+      }),
+    )
+    proved require kept_leaving
+
+    // A party can outgrow its table by a sign-up, or by losing seats.
+    kept_seats = tx.keeps_rule(
+      "no party is larger than its session has seats",
+      sign_ups.all_changes(
+        before.sign_ups,
+        ((id, _), _, now) => now is none or after.seats_party(id),
+      )
+        and sessions.all_changes(before.sessions, (id, was, now) => {
+          was is none or was?.posting.seats == now?.posting.seats or after.seats_party(id)
+        }),
+    )
+    proved require kept_seats
   }
+}
+
+fn State.seats_party(self, session_id: Str) -> Bool {
+  @sessions.get(session_id) is some(session)
+    and @sign_ups.count_under(session_id) <= session.posting.seats
 }

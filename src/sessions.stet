@@ -4,6 +4,7 @@ import time
 import server/backend { Staff, Tx }
 import ../share/calendar { Calendar, StoryDate }
 import ../share/schedule { DayCount, Slot, Span }
+import ./reasons
 import ./state { Session, State }
 
 pub type Posting = state.Posting
@@ -43,6 +44,6 @@ fn Dates.slot(self, calendar: Calendar) -> Slot {
 fn check_evening(db: State, tx: Tx, session_id: Str, evening: time.Date) {
   if evening < db.world.today(tx.now) { fail calls.invalid("That evening has already passed.") }
   if db.other_table(tx.user_id, evening, session_id) is some(other_id) {
-    fail calls.invalid("You're already at “{db.session(other_id).posting.title}” that evening.")
+    fail calls.invalid(reasons.evening_reason("You're", db.session(other_id)))
   }
 }

@@ -62,7 +62,7 @@ test "a session needs a free evening that hasn't passed, and a date that exists"
     gia = new_game_master("gia")
     _ = new_session(gia, "Tower", dates(1, 1, 2))
     expect new_session(gia, "Crypt", dates(1, 5, 6)) fails e
-      and e.message == "You're already at “Tower” that evening."
+      and e.message == "You're already at “Tower” on Mon, Mar 1."
     expect new_session(gia, "Crypt", dates(2, 31, 32)) fails e and e.message == "Thaw has 30 days."
 
     yesterday = Dates { ..dates(1, 5, 6), evening: time.Date { year: 2027, month: 2, day: 28 } }

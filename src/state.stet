@@ -10,7 +10,7 @@ import server/members
 import server/saved_state
 import server/store
 import ../share/calendar { Calendar }
-import ../share/schedule { DayCount, Slot }
+import ../share/schedule { DayCount, Slot, story_clash }
 import ./roles { Role }
 
 // A form shows the message that follows each `where`.
@@ -74,6 +74,17 @@ pub SessionIndexes is store.Indexes<Text, Session> {
   fn add_keys(edit self, _id: Text, session: Session) { @evening.add(session.slot.evening) }
 }
 
+// ## Sign-ups
+
+pub data SignUp { character_id: Text }
+pub data SignUpIndexes { character: store.Index<Text> }
+
+pub SignUpIndexes is store.Indexes<(Text, Text), SignUp> {
+  fn add_keys(edit self, _key: (Text, Text), sign_up: SignUp) {
+    @character.add(sign_up.character_id)
+  }
+}
+
 // ## The store
 
 pub type State {
@@ -83,6 +94,9 @@ pub type State {
   pub names: store.Table<Text, UserName> = store.Table(),
   pub characters: store.Table<Text, Character, store.InMemory, CharacterIndexes> = store.Table(),
   pub sessions: store.Table<Text, Session, store.InMemory, SessionIndexes> = store.Table(),
+
+  // By session and player, so that a player has at most one character in a party.
+  pub sign_ups: store.Table<(Text, Text), SignUp, store.InMemory, SignUpIndexes> = store.Table(),
 }
 
 pub State is store.Tables

@@ -2,11 +2,13 @@
 // rule were weakened or removed.
 import ../share/schedule { Span }
 
-// Ann plays Wren. Gia runs "tower" on March 5, which covers the story days from 10 to 14.
+// Ann plays Wren. Gia runs "tower" on March 5, which covers the story days from 10 to 14,
+// and Wren is in its party.
 fn sample() -> State {
   var db = State {}
   db.characters.put("wren", played_by("ann"))
   db.sessions.put("tower", run_by("gia", 5, 10))
+  db.sign_ups.put(("tower", "ann"), SignUp { character_id: "wren" })
   db
 }
 
@@ -28,10 +30,15 @@ fn played_by(player_id: Str) -> Character {
   Character { player_id, profile: Profile { name: "A" } }
 }
 
+const now = Moment.from_ms(1_803_891_600_000)  // March 1, 2027
+
 // Returns whether the rules let `user_id` make this edit to the sample.
 fn is_allowed(user_id: Str, role: Role = :player, make_edit: fn(edit State)) -> Bool {
-  before = sample()
-  var after = copy before, tx = saved_state.fake_tx(user_id, Moment.epoch(), role.rank())
+  allows(sample(), user_id, role, make_edit)
+}
+
+fn allows(before: State, user_id: Str, role: Role, make_edit: fn(edit State)) -> Bool {
+  var after = copy before, tx = saved_state.fake_tx(user_id, now, role.rank())
   make_edit(edit after)
   saved_state.run_rules(before, after, edit tx)
   tx.broken_rule is none
@@ -78,4 +85,61 @@ test "only a game master posts a session, only they change it, and nobody delete
 test "a session only goes where its game master is free" {
   expect is_allowed("gia", :game_master, db => db.sessions.put("new", run_by("gia", 6, 10)))
   expect not is_allowed("gia", :game_master, db => db.sessions.put("new", run_by("gia", 5, 20)))
+}
+
+// Returns whether the rules let `user_id` sign Ann's Wren up for this session too.
+fn may_also_join(session: Session, user_id: Str = "ann", player_id: Str = "ann") -> Bool {
+  var before = sample()
+  before.sessions.put("crypt", session)
+  allows(before, user_id, :admin, db => db.sign_ups.put(("crypt", player_id), SignUp {
+    character_id: "wren",
+  }))
+}
+
+test "players sign up only their own characters" {
+  expect may_also_join(run_by("hal", 6, 15))
+  expect not may_also_join(
+    run_by("hal", 6, 15),
+    user_id: each("bo", "hal"),
+    player_id: each("ann", "bo"),
+  )
+}
+
+test "no sign-up puts a character in two places, or sends them backward" {
+  (evening, first) = each((6, 14), (4, 6), (6, 1), (4, 20))
+  expect not may_also_join(run_by("hal", evening, first))
+}
+
+test "no sign-up puts a person at two tables on one evening" {
+  expect not may_also_join(run_by("hal", 5, 15))
+  expect not may_also_join(run_by("ann", 6, 15))
+}
+
+test "nobody signs up for a session that's canceled or past" {
+  expect not may_also_join(Session { ..run_by("hal", 6, 15), is_canceled: true })
+  var past = run_by("hal", 1, 1)
+  expect may_also_join(past)
+  past.slot.evening = time.Date { year: 2027, month: 2, day: 28 }
+  expect not may_also_join(past)
+}
+
+test "only its player or the game master takes a character out of a party" {
+  expect is_allowed(each("ann", "gia"), db => db.sign_ups.remove(("tower", "ann")))
+  expect not is_allowed("hal", :admin, db => db.sign_ups.remove(("tower", "ann")))
+}
+
+test "no party is larger than its session has seats" {
+  var before = sample()
+  before.characters.put("bram", played_by("bo"))
+  var tower = run_by("gia", 5, 10)
+  tower.posting.seats = each(1, 2)
+  before.sessions.put("tower", tower)
+  bram = SignUp { character_id: "bram" }
+  expect allows(before, "bo", :player, db => db.sign_ups.put(("tower", "bo"), bram))
+    == (tower.posting.seats == 2)
+
+  before.sign_ups.put(("tower", "bo"), bram)
+  before.sessions.put("tower", run_by("gia", 5, 10))
+  expect allows(before, "gia", :player, db => db.sessions.put("tower", tower))
+    == (tower.posting.seats == 2)
 }

@@ -14,7 +14,7 @@ view PostScreen() at "/post" in Shell {
   live last_day = await Server.board.last_story_day()
   live calendar = @setting.world.calendar
   live next_date = @last_day.map(day => @calendar.date_of(day + 1))
-    else StoryDate { year: 1, month: 1, day: 1 }
+    else StoryDate { year: 1000, month: 1, day: 1 }
 
   var draft = Draft<NewSession>.blank().preset((edit new) => {
     new.dates.starts_at.set(time.TimeOfDay { hour: 19, minute: 0, second: 0, ms: 0 })

@@ -1,0 +1,95 @@
+// Taking a seat in a session's party, and giving it up.
+import calls { Seen }
+import time
+import server/backend { Tx, User }
+import ../share/schedule { Slot }
+import ./access
+import ./reasons
+import ./state { SignUp, State }
+
+// A session's dates as a person saw them when they decided something.
+pub data Booking { session_id: Text, slot: Slot }
+
+// What keeps a character out of a session. The last two have the id of the session that's in the
+// way.
+pub type Obstacle = canceled | played | own_session | seated | full | evening(Text) | story(Text)
+
+// The session screen asks this too, so it offers just the sign-ups that the server would accept.
+pub fn obstacle(
+  db: State,
+  session_id: Str,
+  player_id: Str,
+  character_id: Str,
+  today: time.Date,
+) -> Obstacle? {
+  // The rules would all hold if every sign-up were refused, so this claims exactly when one isn't.
+  claim db.sessions.row(session_id) is some(wanted)
+    and (result is none)
+      == (not wanted.is_canceled
+        and today <= wanted.slot.evening
+        and wanted.game_master_id != player_id
+        and db.sign_ups.row((session_id, player_id)) is none
+        and db.sign_ups.count_in(:under(session_id)) < wanted.posting.seats
+        and db.is_free(player_id, wanted.slot.evening, session_id)
+        and db.fits_story(character_id, wanted.slot, session_id))
+
+  session = db.session(session_id)
+  if session.is_canceled { return :canceled }
+  if session.slot.evening < today { return :played }
+  if session.game_master_id == player_id { return :own_session }
+  if db.sign_ups.has((session_id, player_id)) { return :seated }
+  if db.sign_ups.count_under(session_id) >= session.posting.seats { return :full }
+  if db.other_table(player_id, session.slot.evening, session_id) is some(id) { return :evening(id) }
+  if db.other_story(character_id, session.slot, session_id) is some(id) { return :story(id) }
+  none
+}
+
+pub fn explain(db: State, obstacle: Obstacle, session_id: Str, name: Str) -> Text {
+  match obstacle {
+    :canceled => "This session has been canceled."
+    :played => "This session's evening has passed."
+    :own_session => "You're running this session, so you can't also play in it."
+    :seated => "You already have a character in this party."
+    :full => "Every seat at this table is taken."
+    :evening(id) => reasons.evening_reason("You're", db.session(id))
+    :story(id) =>
+      reasons.story_reason(db.world.calendar, name, db.session(session_id), db.session(id))
+  }
+}
+
+export mutation join(
+  user: User,
+  edit db: State,
+  edit tx: Tx,
+  seen: Seen<Booking>,
+  character_id: Text,
+) {
+  session_id = seen.value.session_id
+  character = access.own_character(db, tx, character_id)
+  seen.check_unchanged(Booking { session_id, slot: access.session(db, user, session_id).slot })
+  if obstacle(db, session_id, tx.user_id, character_id, db.world.today(tx.now)) is some(found) {
+    fail calls.invalid(explain(db, found, session_id, character.profile.name))
+  }
+
+  db.sign_ups.insert((session_id, tx.user_id), SignUp { character_id })
+}
+
+// Takes a character out of a party. It does nothing if they've already left.
+export mutation leave(
+  user: User,
+  edit db: State,
+  edit tx: Tx,
+  session_id: Text,
+  character_id: Text,
+) {
+  session = access.session(db, user, session_id)
+  player_id = access.character(db, user, character_id).player_id
+  today = db.world.today(tx.now)
+  if access.leaving_refusal(tx.user_id, session, player_id, today) is some(reason) {
+    fail calls.forbidden(reason)
+  }
+
+  if db.sign_ups.get((session_id, player_id))?.character_id == character_id {
+    db.sign_ups.remove((session_id, player_id))
+  }
+}
