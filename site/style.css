@@ -53,3 +53,21 @@ fieldset[name=code] { display: contents }
 .session-card h2 { margin: 0; font-size: 1.3rem }
 .facts { display: flex; flex-wrap: wrap; align-items: center; gap: .25rem 1rem; color: var(--muted-foreground); font-size: .9rem }
 .facts > span { display: inline-flex; align-items: center; gap: .3rem }
+.session-card:hover { border-color: var(--primary) }
+.session-card.canceled h2 { color: var(--muted-foreground); text-decoration: line-through }
+.cover-link { color: inherit; text-decoration: none }
+.cover-link::after { content: ""; position: absolute; inset: 0 }
+.party-line { display: flex; flex-wrap: wrap; align-items: center; gap: .25rem .6rem; padding-top: .6rem; border-top: 1px solid var(--border); font-size: .9rem }
+.party-line .seats { margin-inline-start: auto; color: var(--muted-foreground) }
+.pips { display: flex; flex-wrap: wrap; gap: 3px }
+.pips i { width: .6rem; height: .6rem; border: 1.5px solid var(--real); border-radius: 50% }
+.pips .taken { background: var(--real) }
+
+/* A session */
+.two-columns { display: grid; grid-template-columns: minmax(0, 1fr) 22rem; gap: 1.5rem; align-items: start }
+.two-columns > .stack { --gap: 1rem }
+.both-calendars { display: grid; grid-template-columns: repeat(auto-fit, minmax(15rem, 1fr)); gap: 1rem }
+.both-calendars > * { align-content: start }
+.big-date { font: 700 1.4rem/1.2 var(--font-heading) }
+.prose-text { max-width: 42rem; font: 1.15rem/1.55 var(--font-heading); white-space: pre-line; overflow-wrap: anywhere }
+@media (max-width: 56rem) { .two-columns { grid-template-columns: minmax(0, 1fr) } }

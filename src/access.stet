@@ -13,6 +13,10 @@ pub fn characters(db: State, _user: User) -> List<(Text, Character)> {
   db.characters.all().to_list()
 }
 
+pub fn own_characters(db: State, user: User) -> List<(Text, Character)> {
+  db.characters.all_with_key(it => it.player, user.id).to_list()
+}
+
 pub fn character(db: State, _user: User, id: Str) -> Character {
   db.characters.get(id) else fail calls.not_found("There's no such character.")
 }

@@ -1,9 +1,11 @@
-// The lists of sessions.
+// What the board and a session's own screen show.
 import time
 import server/backend { Now, User }
 import ../share/schedule { Slot }
 import ./access
 import ./account
+import ./parties { Member, Offer }
+import ./sessions { Posting }
 import ./state { Session, State }
 
 pub type Status = upcoming | played | canceled
@@ -19,15 +21,15 @@ pub data Summary {
   status: Status,
 }
 
-pub fn summary(db: State, id: Str, session: Session, today: time.Date) -> Summary {
+pub fn summary(db: State, id: Str, saved: Session, today: time.Date) -> Summary {
   Summary {
     id,
-    title: session.posting.title,
-    destination: session.posting.destination,
-    game_master: account.name_of(db, session.game_master_id),
-    slot: session.slot,
-    starts_at: session.starts_at,
-    status: status(session.is_canceled, has_passed: session.slot.evening < today),
+    title: saved.posting.title,
+    destination: saved.posting.destination,
+    game_master: account.name_of(db, saved.game_master_id),
+    slot: saved.slot,
+    starts_at: saved.starts_at,
+    status: status(saved.is_canceled, has_passed: saved.slot.evening < today),
   }
 }
 
@@ -37,22 +39,46 @@ table status(is_canceled: Bool, has_passed: Bool) -> Status {
   false | false => :upcoming
 }
 
-pub data Listing { summary: Summary, seats: Int, is_run_by_me: Bool }
+// A session with its party, as one user sees it. `is_open_to_me` says that it's still to come, and
+// that they aren't at its table yet. Only then does it have `offers`.
+pub data Listing {
+  summary: Summary,
+  seats: Int,
+  party: List<Member>,
+  is_run_by_me: Bool,
+  is_open_to_me: Bool,
+  offers: List<Offer>,
+}
+
+fn listing(db: State, user: User, id: Str, saved: Session, today: time.Date) -> Listing {
+  about = summary(db, id, saved, today)
+  party = parties.members(db, user, id, saved, today)
+  is_run_by_me = access.runs(user, saved)
+  is_open_to_me = about.status is :upcoming and not is_run_by_me and not party.any(it => it.is_mine)
+  offers: List<Offer> = if is_open_to_me { parties.offers(db, user, id, today) } else { [] }
+  Listing { summary: about, seats: saved.posting.seats, party, is_run_by_me, is_open_to_me, offers }
+}
 
 // The sessions from tonight on, soonest first.
 export query upcoming(user: User, db: State, now: Now) -> List<Listing> {
   today = db.world.today(now)
-  listings = access.sessions_from(db, user, today).map(((id, session)) => Listing {
-    summary: summary(db, id, session, today),
-    seats: session.posting.seats,
-    is_run_by_me: access.runs(user, session),
-  })
+  access.sessions_from(db, user, today)
+    .map(((id, saved)) => listing(db, user, id, saved, today))
+    .sorted_by(it => (it.summary.slot.evening, it.summary.starts_at))
+}
 
-  listings.sorted_by(listing => (listing.summary.slot.evening, listing.summary.starts_at))
+pub data SessionDetails { listing: Listing, posting: Posting }
+
+export query session(user: User, db: State, now: Now, id: Text) -> SessionDetails {
+  saved = access.session(db, user, id)
+  SessionDetails {
+    listing: listing(db, user, id, saved, db.world.today(now)),
+    posting: saved.posting,
+  }
 }
 
 // The last story day that any session covers, which is where a new one is likely to follow on.
 export query last_story_day(user: User, db: State) -> Int? {
-  live_sessions = access.sessions(db, user).filter(((_, session)) => not session.is_canceled)
-  live_sessions.map(((_, session)) => session.slot.span.last()).max()
+  live_sessions = access.sessions(db, user).filter(((_, saved)) => not saved.is_canceled)
+  live_sessions.map(((_, saved)) => saved.slot.span.last()).max()
 }

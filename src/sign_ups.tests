@@ -9,9 +9,10 @@ import ./board
 
 // The session's dates, as they are now.
 pub fn booking(viewer: TestClient, session_id: Str) -> Seen<Booking> {
-  listings = viewer.send(Server.board.upcoming())
-  listing = listings.first_where(it => it.summary.id == session_id) else panic("not listed")
-  Seen.of(Booking { session_id, slot: listing.summary.slot })
+  Seen.of(Booking {
+    session_id,
+    slot: viewer.send(Server.board.session(session_id)).listing.summary.slot,
+  })
 }
 
 fn joining(player: TestClient, session_id: Str, character_id: Str) -> ExportCall<()> {

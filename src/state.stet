@@ -106,6 +106,16 @@ pub fn State.session(self, id: Str) -> Session {
   @sessions.get(id) else panic("a session is never deleted")
 }
 
+// So is this.
+pub fn State.character(self, id: Str) -> Character {
+  @characters.get(id) else panic("a character is never deleted")
+}
+
+// The ids of the characters who are signed up for a session.
+pub fn State.party(self, session_id: Str) -> List<Text> {
+  @sign_ups.all().under(session_id).map(row => row.value().character_id)
+}
+
 pub const database = saved_state.Database<State>.new()
 
 // Users sign in with an email address that they've shown is theirs. Their session is in a cookie.

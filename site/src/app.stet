@@ -8,6 +8,7 @@ import ./characters_screen
 import ./people_screen
 import ./post_screen
 import ./reset_screens
+import ./session_screen
 import ./sign_in { SignInForm }
 import ./world_screen
 

@@ -47,7 +47,10 @@ view SessionCard(listing: Listing, calendar: Calendar) {
   <li class="card session-card {@session.status.name}">
     <EveningTile evening={@session.slot.evening}/>
     <div class="stack">
-      <h2>{@session.title}</h2>
+      <div class="row">
+        <h2><a class="cover-link" href="/sessions/{@session.id}">{@session.title}</a></h2>
+        <MyPart listing={listing}/>
+      </div>
       <p class="facts">
         <span><Icon name={icons.map_pin}/>{@session.destination}</span>
         <span><Icon name={icons.clock}/>{locale.time(@session.starts_at)}</span>
@@ -57,6 +60,44 @@ view SessionCard(listing: Listing, calendar: Calendar) {
         <StoryDays span={@session.slot.span} calendar={calendar}/>
         <span>{days_text(@session.slot.span.days)}</span>
       </p>
+      if @session.status is :upcoming { <PartyLine listing={listing}/> }
     </div>
   </li>
+}
+
+// Says what the session has to do with the user, if anything.
+view MyPart(listing: Listing) {
+  live can_go = listing.offers.filter(offer => offer.refusal is none).map(offer => offer.name)
+
+  if listing.summary.status is :canceled {
+    <span class="my-part badge danger end">"Canceled"</span>
+  } else if listing.is_run_by_me {
+    <span class="my-part badge primary end">"You're running this"</span>
+  } else if listing.party.first_where(it => it.is_mine) is some(mine) {
+    <span class="my-part badge primary end">"{mine.name} is going"</span>
+  } else if not @can_go.is_empty() {
+    <span class="my-part badge success end">"{locale.list(@can_go, :disjunction)} can go"</span>
+  } else if not listing.offers.is_empty() and listing.party.size < listing.seats {
+    <span class="my-part badge end">"Doesn't fit your calendars"</span>
+  }
+}
+
+view PartyLine(listing: Listing) {
+  live left = listing.seats - listing.party.size
+
+  <p class="party-line">
+    <span class="pips" aria-hidden="true">
+      for seat in 0..listing.seats { <i class.taken={seat < listing.party.size}></i> }
+    </span>
+    <span class="party-names">
+      if listing.party.is_empty() {
+        "Nobody yet"
+      } else {
+        {listing.party.map(it => it.name).join(", ")}
+      }
+    </span>
+    <span class="seats">
+      if @left == 0 { "Full" } else { "{@left.with_noun("seat", "seats")} left" }
+    </span>
+  </p>
 }

@@ -29,8 +29,9 @@ view PostScreen() at "/post" in Shell {
     edits={edit @draft}
     key={1}
     on.submit={
-      _ = await Server.sessions.post(form)
-      router.push("/")
+      id = await Server.sessions.post(form)
+      form.reset()
+      router.push("/sessions/{id}")
     }
   >
     <PostingFields posting={edit @draft.posting}/>

@@ -1,0 +1,68 @@
+// One session: its dates on both calendars, and its party.
+import icons { Icon }
+import locale
+import time
+import ../../share/calendar { Calendar }
+import ../../share/wording { countdown_text, days_text }
+import ../../src/board { Summary }
+import ../../src/world
+import ./party { Party, SignUpPanel }
+import ./shell { Shell }
+
+view SessionScreen(id: Text) at "/sessions/{id}" in Shell {
+  live details = await Server.board.session(id)
+  live setting = await Server.world.setting()
+  live listing = @details.listing
+  live session = @listing.summary
+
+  <title>{@session.title}</title>
+  <header>
+    <hgroup>
+      <h1>{@session.title}</h1>
+      <p class="facts">
+        <span><Icon name={icons.map_pin}/>{@session.destination}</span>
+        <span><Icon name={icons.crown}/>"Run by {@session.game_master}"</span>
+        match @session.status {
+          :upcoming => {}
+          :played => <span class="badge">"Played"</span>
+          :canceled => <span class="badge danger">"Canceled"</span>
+        }
+      </p>
+    </hgroup>
+  </header>
+  <div class="two-columns">
+    <div class="stack">
+      <div class="both-calendars">
+        <RealPanel session={@session} today={@setting.today}/>
+        <StoryPanel session={@session} calendar={@setting.world.calendar}/>
+      </div>
+      if not @details.posting.pitch.is_blank() {
+        <p class="prose-text">{@details.posting.pitch}</p>
+      }
+    </div>
+    <aside class="stack">
+      <Party listing={@listing}/>
+      if @listing.is_open_to_me { <SignUpPanel listing={@listing}/> }
+    </aside>
+  </div>
+}
+
+view RealPanel(session: Summary, today: time.Date) {
+  live evening = session.slot.evening
+
+  <div class="calendar-panel real">
+    <h2><Icon name={icons.calendar_days}/>"At the table"</h2>
+    <p class="big-date">{locale.date(@evening, :full)}</p>
+    <p>"{locale.time(session.starts_at)} · {countdown_text(@evening, today)}"</p>
+  </div>
+}
+
+view StoryPanel(session: Summary, calendar: Calendar) {
+  live span = session.slot.span
+
+  <div class="calendar-panel story">
+    <h2><Icon name={icons.hourglass}/>"In the story"</h2>
+    <p class="big-date">{calendar.range_text(@span.first, @span.last())}</p>
+    <p>{days_text(@span.days)}</p>
+  </div>
+}

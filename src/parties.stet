@@ -1,0 +1,54 @@
+// Who is in a session's party, and whom the user could add to it.
+import time
+import server/backend { User }
+import ./access
+import ./account
+import ./sign_ups
+import ./state { Session, State }
+
+pub data Member {
+  key character_id: Text,
+  name: Text,
+  calling: Text,
+  player: Text,
+  is_mine: Bool,
+  may_take_out: Bool,
+}
+
+// In the order of their names.
+pub fn members(
+  db: State,
+  user: User,
+  session_id: Str,
+  session: Session,
+  today: time.Date,
+) -> List<Member> {
+  party = db.party(session_id).map(character_id => {
+    character = db.character(character_id)
+    Member {
+      character_id,
+      name: character.profile.name,
+      calling: character.profile.calling,
+      player: account.name_of(db, character.player_id),
+      is_mine: access.plays(user, character),
+      may_take_out: access.leaving_refusal(user.id, session, character.player_id, today) is none,
+    }
+  })
+
+  party.sorted_by(member => member.name[..])
+}
+
+// One of the user's characters, and why they can't go, if they can't.
+pub data Offer { key character_id: Text, name: Text, refusal: Text? }
+
+pub fn offers(db: State, user: User, session_id: Str, today: time.Date) -> List<Offer> {
+  access.own_characters(db, user).map(((character_id, character)) => {
+    name = character.profile.name
+    obstacle = sign_ups.obstacle(db, session_id, user.id, character_id, today)
+    Offer {
+      character_id,
+      name,
+      refusal: obstacle.map(it => sign_ups.explain(db, it, session_id, name)),
+    }
+  })
+}
