@@ -36,7 +36,7 @@ The rest:
 - A session's first and last story days both count.
 - Travel takes no time. Game masters include it in a session's days.
 - A player brings one character to a session, and a game master brings none to their own.
-- A session can't be posted for, or moved to, an evening that has passed. Its story days can be changed at any time, even after it's played.
+- A session can't be posted for, or moved to, an evening that has passed. Its story days can be changed at any time, even after it's played. One that didn't take place can be moved to a new evening, with its party.
 - When two sessions clash in the story, the one on the later evening is flagged. If they're on the same evening, both are.
 - A character who is flagged can still sign up for any session that fits with all of their others.
 - Once an evening has passed, a player can't withdraw from it, but its game master can take out someone who didn't come.

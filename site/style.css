@@ -43,6 +43,7 @@ fieldset[name=code] { display: contents }
 .evening-tile b { font: 700 1.75rem/1.05 var(--font-heading) }
 
 /* Forms */
+dialog.roomy { width: 38rem }
 .long-form { max-width: 42rem }
 .field-row { display: grid; grid-template-columns: repeat(auto-fit, minmax(7.5rem, 1fr)); gap: .75rem; align-items: start }
 

@@ -3,6 +3,7 @@
 import calls
 import time
 import server/backend { Tx, User }
+import ./roles { Role }
 import ./state { Character, Session, State }
 
 // ## Characters
@@ -39,6 +40,24 @@ pub fn sessions_from(db: State, _user: User, evening: time.Date) -> List<(Text, 
 
 pub fn session(db: State, _user: User, id: Str) -> Session {
   db.sessions.get(id) else fail calls.not_found("There's no such session.")
+}
+
+// Returns why the user may not change the session, or none if they may.
+pub fn change_refusal(user_id: Str, saved: Session) -> Str? {
+  if saved.game_master_id != user_id { return "Only this session's game master can change it." }
+  if saved.is_canceled { return "This session has been canceled." }
+  none
+}
+
+pub fn session_to_change(db: State, tx: Tx, id: Str) -> Session {
+  saved = db.sessions.get(id) else fail calls.not_found("There's no such session.")
+  if change_refusal(tx.user_id, saved) is some(reason) { fail calls.forbidden(reason) }
+  saved
+}
+
+// An admin may, in case the game master has left.
+pub fn may_cancel(user_id: Str, rank: Int, saved: Session) -> Bool {
+  saved.game_master_id == user_id or rank >= Role.admin.rank()
 }
 
 // ## Sign-ups

@@ -1,11 +1,11 @@
 import server/access_test { Customer }
-import server/scenarios { anonymous }
+import server/scenarios { TestClient, anonymous }
 import server/two_worlds
 import ./account { joined, signed_in }
 import ./characters { new_character }
 import ./main { play }
 import ./people { invited }
-import ./sessions { dates, new_session }
+import ./sessions { call_off, dates, extend_by, move_to, new_session, set_seats }
 import ./sign_ups
 import ./sign_ups { sign_up }
 
@@ -58,7 +58,7 @@ fn set_up_users(name: Str) -> Customer {
   sign_up(user, session_id, character_id)
 
   Customer {
-    people: [user],
+    people: [former_game_master(name, admin), user],
     staff: [copy admin, copy clerk],  // They may see every user's data.
     staff_only: [
       "/_calls/sessions/post", "/_calls/people/*", "/_calls/world/update",
@@ -67,4 +67,18 @@ fn set_up_users(name: Str) -> Customer {
     refused: [(signed_out, "/_calls/account/my_name"), (clerk, only_for_admins)],
     leavers: [(leaver, admin.new_call(Server.people.set_disabled(leaver_id, true)))],
   }
+}
+
+// The test lets staff do anything. Someone who was a game master isn't staff, but still has their
+// sessions, so this has it try the routes that change one.
+fn former_game_master(name: Str, admin: TestClient) -> TestClient {
+  (host, host_id) = invited("host-{name}", :game_master)
+  crypt = new_session(host, "{name}'s crypt", dates(11, 1, 2))
+  fen = new_session(host, "{name}'s fen", dates(12, 1, 2))
+  admin.send(Server.people.set_role(host_id, :player))
+  extend_by(host, crypt, 1)
+  move_to(host, crypt, dates(13, 1, 2))
+  set_seats(host, crypt, 4)
+  call_off(host, fen)
+  host
 }

@@ -5,7 +5,8 @@ import ../share/schedule { Slot }
 import ./access
 import ./account
 import ./parties { Member, Offer }
-import ./sessions { Posting }
+import ./sessions { Dates, Posting }
+import ./sign_ups { Booking }
 import ./state { Session, State }
 
 pub type Status = upcoming | played | canceled
@@ -19,6 +20,7 @@ pub data Summary {
   slot: Slot,
   starts_at: time.TimeOfDay,
   status: Status,
+  extra_days: Int,  // how far it has been extended past its first plan
 }
 
 pub fn summary(db: State, id: Str, saved: Session, today: time.Date) -> Summary {
@@ -30,6 +32,7 @@ pub fn summary(db: State, id: Str, saved: Session, today: time.Date) -> Summary 
     slot: saved.slot,
     starts_at: saved.starts_at,
     status: status(saved.is_canceled, has_passed: saved.slot.evening < today),
+    extra_days: max(0, saved.slot.span.days - saved.planned_days),
   }
 }
 
@@ -67,13 +70,25 @@ export query upcoming(user: User, db: State, now: Now) -> List<Listing> {
     .sorted_by(it => (it.summary.slot.evening, it.summary.starts_at))
 }
 
-pub data SessionDetails { listing: Listing, posting: Posting }
+// `posting` and `dates` are what the game master's forms start from.
+pub data SessionDetails {
+  listing: Listing,
+  booking: Booking,
+  posting: Posting,
+  dates: Dates,
+  may_change: Bool,
+  may_cancel: Bool,
+}
 
 export query session(user: User, db: State, now: Now, id: Text) -> SessionDetails {
   saved = access.session(db, user, id)
   SessionDetails {
     listing: listing(db, user, id, saved, db.world.today(now)),
+    booking: Booking { session_id: id, slot: saved.slot },
     posting: saved.posting,
+    dates: Dates(saved, db.world.calendar),
+    may_change: access.change_refusal(user.id, saved) is none,
+    may_cancel: access.may_cancel(user.id, user.role, saved) and not saved.is_canceled,
   }
 }
 

@@ -39,15 +39,22 @@ pub State is saved_state.Stored {
     // ## Sessions
 
     kept_sessions = tx.keeps_rule(
-      "only a game master posts a session, only they change it, and nobody deletes one",
+      "only its game master posts or changes a session, though an admin may cancel it",
       sessions.all_changes(before.sessions, (_, was, now) => match (was, now) {
         (_, none) => false
         (none, some(new)) => is_game_master and new.game_master_id == tx.user_id
-        (some(saved), some(new)) =>
-          saved.game_master_id == tx.user_id and new.game_master_id == tx.user_id
+        (some(saved), some(new)) => (saved.game_master_id == tx.user_id
+            and new.game_master_id == tx.user_id)
+          or (is_admin and new == Session { ..saved, is_canceled: true })
       }),
     )
     proved require kept_sessions
+
+    kept_canceled = tx.keeps_rule(
+      "a canceled session stays as it is",
+      sessions.all_old_rows(before.sessions, session => not session.is_canceled),
+    )
+    proved require kept_canceled
 
     kept_evenings = tx.keeps_rule(
       "a session only goes where its game master is free",

@@ -1,10 +1,12 @@
 // What a game master does with their sessions.
-import calls
+import calls { Edit, Seen }
 import time
-import server/backend { Staff, Tx }
+import server/backend { Staff, Tx, User }
 import ../share/calendar { Calendar, StoryDate }
-import ../share/schedule { DayCount, Slot, Span }
+import ../share/schedule { DayCount, Slot, Span, max_days }
+import ./access
 import ./reasons
+import ./sign_ups { Booking }
 import ./state { Session, State }
 
 pub type Posting = state.Posting
@@ -33,6 +35,59 @@ export mutation post(_staff: Staff, edit db: State, edit tx: Tx, new: NewSession
   })
 
   id
+}
+
+// Adds days to the end of a session. `seen` keeps two tabs from both adding them.
+export mutation extend(edit db: State, edit tx: Tx, seen: Seen<Booking>, extra_days: DayCount) {
+  id = seen.value.session_id
+  var session = access.session_to_change(db, tx, id)
+  seen.check_unchanged(Booking { session_id: id, slot: session.slot })
+  session.slot.span.days = DayCount.of(session.slot.span.days + extra_days)
+    else fail calls.invalid("A session can't cover more than {max_days.with_commas()} days.")
+  db.sessions.put(id, session)
+}
+
+export mutation reschedule(edit db: State, edit tx: Tx, id: Text, change: Edit<Dates>) -> Dates {
+  saved = access.session_to_change(db, tx, id)
+  dates = change.over(Dates(saved, db.world.calendar))
+  slot = dates.slot(db.world.calendar)
+  if slot.evening != saved.slot.evening { check_evening(db, tx, id, slot.evening) }
+  db.sessions.put(id, Session { ..saved, slot, starts_at: dates.starts_at })
+  dates
+}
+
+export mutation describe(edit db: State, edit tx: Tx, id: Text, change: Edit<Posting>) -> Posting {
+  saved = access.session_to_change(db, tx, id)
+  posting = change.over(saved.posting)
+  party_size = db.sign_ups.count_under(id)
+  if posting.seats < party_size {
+    fail calls.invalid("{party_size} have signed up, so take someone out first.", field: "seats")
+  }
+
+  db.sessions.put(id, Session { ..saved, posting })
+  posting
+}
+
+// Its sign-ups stay, so that its players can see what became of it.
+export mutation cancel(user: User, edit db: State, edit tx: Tx, seen: Seen<Booking>) {
+  id = seen.value.session_id
+  saved = access.session(db, user, id)
+  if not access.may_cancel(tx.user_id, tx.role, saved) {
+    fail calls.forbidden("Only its game master or an admin can cancel a session.")
+  }
+
+  seen.check_unchanged(Booking { session_id: id, slot: saved.slot })
+  db.sessions.put(id, Session { ..saved, is_canceled: true })
+}
+
+pub fn Dates.new(session: Session, calendar: Calendar) -> Dates {
+  Slot { evening, span } = session.slot
+  Dates {
+    evening,
+    starts_at: session.starts_at,
+    first_day: calendar.date_of(span.first),
+    days: span.days,
+  }
 }
 
 fn Dates.slot(self, calendar: Calendar) -> Slot {

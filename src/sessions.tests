@@ -1,8 +1,11 @@
 import test_tabs { css }
-import server/scenarios { TestClient }
+import server/scenarios { TestClient, wait }
 import ./account { joined, signed_in }
+import ./board
+import ./characters { new_character }
 import ./main { play }
 import ./people { invited }
+import ./sign_ups { booking, campaign, sign_up }
 import ./world { change_world }
 
 // Scenes start on March 1.
@@ -22,6 +25,24 @@ pub fn dates(evening: Int, first: Int, last: Int) -> Dates {
 pub fn new_session(game_master: TestClient, title: Str, when: Dates, seats: Int = 5) -> Text {
   posting = Posting { title, destination: "The {title}", seats }
   game_master.send(Server.sessions.post(NewSession { posting, dates: when }))
+}
+
+pub fn extend_by(game_master: TestClient, id: Str, days: Int) {
+  game_master.send(Server.sessions.extend(booking(game_master, id), days))
+}
+
+pub fn move_to(game_master: TestClient, id: Str, when: Dates) {
+  before = game_master.send(Server.board.session(id)).dates
+  _ = game_master.send(Server.sessions.reschedule(id, Edit.of(before, when)))
+}
+
+pub fn call_off(someone: TestClient, id: Str) {
+  someone.send(Server.sessions.cancel(booking(someone, id)))
+}
+
+pub fn set_seats(game_master: TestClient, id: Str, seats: Int) {
+  before = game_master.send(Server.board.session(id)).posting
+  _ = game_master.send(Server.sessions.describe(id, Edit.of(before, Posting { ..before, seats })))
 }
 
 pub fn new_game_master(name: Str) -> TestClient { invited(name, :game_master).0 }
@@ -79,5 +100,121 @@ test "once a session is posted, a month can be renamed but not resized" with sce
     change_world(admin, world => { world.calendar.months[0].name = "Ice" })
     expect change_world(admin, world => { world.calendar.months[0].days = 31 }) fails e
       and e.message.contains("would shift their story dates")
+  })
+}
+
+test "a game master extends, moves, describes and cancels their session" with scenarios, test_tabs {
+  play(() => {
+    it = campaign()
+    tab = it.gia.open_tab("/sessions/{it.tower}")
+    tab.click("Extend")
+    tab.type("Extra days", "3")
+    expect tab.is_visible("It will end on 17 Thaw 412")
+    tab.click("Extend it")
+    expect tab.texts(css(".story p")) == ["10–17 Thaw 412", "8 days, extended by 3"]
+
+    tab.click("Change dates")
+    tab.type("Evening", "2027-03-02")
+    tab.type("Starts at", "18:30")
+    tab.type("Month", "Rains")
+    tab.click("Save")
+    expect tab.texts(css(".calendar-panel p")) == [
+      "Tuesday, March 2, 2027",
+      "6:30 PM · tomorrow",
+      "10–17 Rains 412",
+      "8 days, extended by 3",
+    ]
+
+    tab.click("More")
+    tab.click("Edit the description")
+    tab.type("What the players know", "Bring rope.")
+    tab.click("Save")
+    expect tab.is_visible("Bring rope.")
+
+    tab.click("More")
+    tab.click("Cancel this session")
+    tab.click("Cancel the session")
+    expect tab.is_visible("Canceled") and not tab.is_visible("Extend")
+    expect it.ann.open_tab("/").texts(css(".my-part")) == ["Canceled"]
+  })
+}
+
+test "nobody else changes a session, though an admin can cancel it" with scenarios, test_tabs {
+  play(() => {
+    (it, admin) = (campaign(), signed_in("admin"))
+    for other in [copy it.ann, copy it.hal, copy admin] {
+      expect not other.open_tab("/sessions/{it.tower}").is_visible("Change dates")
+      expect extend_by(other, it.tower, 1) fails e
+        and e.message == "Only this session's game master can change it."
+      expect move_to(other, it.tower, dates(11, 1, 2)) fails e and e.kind is :forbidden
+      expect set_seats(other, it.tower, 9) fails e and e.kind is :forbidden
+    }
+
+    expect call_off(it.ann, it.tower) fails e and e.kind is :forbidden
+    expect call_off(it.hal, it.tower) fails e and e.kind is :forbidden
+    call_off(admin, it.tower)
+  })
+}
+
+test "a canceled session frees its evening and its days, and takes no changes" with scenarios {
+  play(() => {
+    it = campaign()
+    call_off(it.gia, it.tower)
+    call_off(it.gia, it.tower)
+    sign_up(it.ann, new_session(it.gia, "Crypt", dates(10, 10, 14)), it.wren)
+    expect extend_by(it.gia, it.tower, 1) fails e and e.message == "This session has been canceled."
+    expect sign_up(it.hal, it.tower, new_character(it.hal, "Moss")) fails e
+      and e.message == "This session has been canceled."
+  })
+}
+
+test "nobody extends, cancels or joins a session by dates that have since changed" with scenarios {
+  play(() => {
+    it = campaign()
+    (seen, moss) = (booking(it.gia, it.tower), new_character(it.hal, "Moss"))
+    extend_by(it.gia, it.tower, 2)
+    expect it.gia.send(Server.sessions.extend(seen, 2)) fails e and e.code == "changed_elsewhere"
+    expect it.gia.send(Server.sessions.cancel(seen)) fails e and e.code == "changed_elsewhere"
+    expect it.hal.send(Server.sign_ups.join(seen, moss)) fails e and e.code == "changed_elsewhere"
+
+    stale = Server.sessions.reschedule(it.tower, Edit.of(dates(10, 10, 14), dates(11, 10, 14)))
+    expect it.gia.send(stale) fails e and e.code == "changed_elsewhere"
+  })
+}
+
+test "an extension is saved once, even if the server crashes or its disk fails" with scenarios {
+  play(() => {
+    it = campaign()
+    same_call = it.gia.with_header("idempotency-key", "extension")
+    extending = Server.sessions.extend(booking(it.gia, it.tower), 2)
+    _ = simulate(() => same_call.post_call(extending))
+    same_call.send(extending)
+    expect booking(it.gia, it.tower).value.slot.span.days == 7
+  })
+}
+
+test "a played session's story days can change, but it can't move to a past or busy evening"
+    with scenarios {
+  play(() => {
+    it = campaign()
+    _ = new_session(it.gia, "Crypt", dates(20, 1, 2))
+    wait(24h * 12)
+    move_to(it.gia, it.tower, dates(10, 11, 15))
+    extend_by(it.gia, it.tower, 1)
+    expect move_to(it.gia, it.tower, dates(11, 11, 15)) fails e
+      and e.message.contains("has already passed")
+    expect move_to(it.gia, it.tower, dates(20, 11, 15)) fails e
+      and e.message.contains("already at “Crypt”")
+    expect extend_by(it.gia, it.tower, 9_999) fails e and e.message.contains("more than 9,999 days")
+  })
+}
+
+test "a table can't lose a seat that's taken" with scenarios {
+  play(() => {
+    it = campaign()
+    sign_up(it.hal, it.tower, new_character(it.hal, "Moss"))
+    set_seats(it.gia, it.tower, 2)
+    expect set_seats(it.gia, it.tower, 1) fails e
+      and e.message == "2 have signed up, so take someone out first."
   })
 }

@@ -9,10 +9,7 @@ import ./board
 
 // The session's dates, as they are now.
 pub fn booking(viewer: TestClient, session_id: Str) -> Seen<Booking> {
-  Seen.of(Booking {
-    session_id,
-    slot: viewer.send(Server.board.session(session_id)).listing.summary.slot,
-  })
+  Seen.of(viewer.send(Server.board.session(session_id)).booking)
 }
 
 fn joining(player: TestClient, session_id: Str, character_id: Str) -> ExportCall<()> {

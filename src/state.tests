@@ -67,7 +67,7 @@ test "once there's a session, the months keep their lengths" {
   expect not is_allowed("bo", :admin, db => { db.world.calendar.months[0].days = 31 })
 }
 
-test "only a game master posts a session, only they change it, and nobody deletes one" {
+test "only its game master posts or changes a session, though an admin may cancel it" {
   expect is_allowed("hal", :game_master, db => db.sessions.put("new", run_by("hal", 5, 10)))
   expect not is_allowed("bo", db => db.sessions.put("new", run_by("bo", 5, 10)))
   expect not is_allowed("hal", :admin, db => db.sessions.put("new", run_by("gia", 6, 10)))
@@ -80,6 +80,18 @@ test "only a game master posts a session, only they change it, and nobody delete
     db => db.sessions.put("tower", run_by("hal", 5, 10)),
   )
   expect not is_allowed("gia", :admin, db => db.sessions.remove("tower"))
+
+  expect is_allowed("hal", :admin, db => db.sessions.put("tower", canceled(10)))
+  expect not is_allowed("hal", :admin, db => db.sessions.put("tower", canceled(11)))
+  expect not is_allowed("hal", :game_master, db => db.sessions.put("tower", canceled(10)))
+}
+
+fn canceled(first: Int) -> Session { Session { ..run_by("gia", 5, first), is_canceled: true } }
+
+test "a canceled session stays as it is" {
+  var before = sample()
+  before.sessions.put("tower", canceled(10))
+  expect not allows(before, "gia", :admin, db => db.sessions.put("tower", run_by("gia", 5, 10)))
 }
 
 test "a session only goes where its game master is free" {

@@ -2,11 +2,10 @@
 import icons { Icon }
 import locale
 import ../../share/calendar { Calendar }
-import ../../share/wording { days_text }
 import ../../src/account
 import ../../src/board { Listing }
 import ../../src/world
-import ./dates { EveningTile, StoryDays }
+import ./dates { EveningTile, Length, StoryDays }
 import ./shell { Shell }
 
 view BoardScreen() at "/" in Shell {
@@ -58,7 +57,7 @@ view SessionCard(listing: Listing, calendar: Calendar) {
       </p>
       <p class="facts">
         <StoryDays span={@session.slot.span} calendar={calendar}/>
-        <span>{days_text(@session.slot.span.days)}</span>
+        <span><Length session={@session}/></span>
       </p>
       if @session.status is :upcoming { <PartyLine listing={listing}/> }
     </div>

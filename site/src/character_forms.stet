@@ -2,7 +2,7 @@
 import editing { Draft }
 import widgets/dialog
 import ../../src/characters { Profile }
-import ./layout { Field, LongField }
+import ./layout { Field, FormFooter, LongField }
 
 pub view NewCharacterDialog(on.close) {
   var draft = Draft<Profile>.blank()
@@ -18,10 +18,7 @@ pub view NewCharacterDialog(on.close) {
     >
       <h2>"A new character"</h2>
       <ProfileFields profile={edit @draft}/>
-      <footer>
-        <button type="button" on.click={on.close()}>"Cancel"</button>
-        <button class="primary">"Create"</button>
-      </footer>
+      <FormFooter accept="Create" on.cancel={on.close()}/>
     </form>
   </dialog.Dialog>
 }

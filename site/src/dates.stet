@@ -4,6 +4,8 @@ import locale
 import time
 import ../../share/calendar { Calendar }
 import ../../share/schedule { Span }
+import ../../share/wording { days_text }
+import ../../src/board { Summary }
 
 // A leaf from a tear-off calendar.
 pub view EveningTile(evening: time.Date) {
@@ -19,4 +21,9 @@ pub view StoryDays(span: Span, calendar: Calendar) {
     <Icon name={icons.hourglass}/>
     {calendar.range_text(span.first, span.last())}
   </span>
+}
+
+pub view Length(session: Summary) {
+  {days_text(session.slot.span.days)}
+  if session.extra_days > 0 { ", extended by {session.extra_days}" }
 }

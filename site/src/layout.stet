@@ -26,3 +26,10 @@ pub view Field(label: Str, ...input) {<div><label>{label} <input .../></label></
 pub view LongField(label: Str, ...textarea) {
   <div><label>{label} <textarea rows="3" ...></textarea></label></div>
 }
+
+pub view FormFooter(accept: Str, on.cancel) {
+  <footer>
+    <button type="button" on.click={on.cancel()}>"Cancel"</button>
+    <button class="primary">{accept}</button>
+  </footer>
+}

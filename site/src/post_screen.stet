@@ -6,6 +6,7 @@ import ../../share/calendar { StoryDate }
 import ../../src/board
 import ../../src/sessions { NewSession }
 import ../../src/world
+import ./layout { FormFooter }
 import ./session_fields { DateFields, PostingFields }
 import ./shell { Shell }
 
@@ -36,9 +37,6 @@ view PostScreen() at "/post" in Shell {
   >
     <PostingFields posting={edit @draft.posting}/>
     <DateFields dates={edit @draft.dates} calendar={@calendar}/>
-    <footer>
-      <button type="button" on.click={router.push("/")}>"Cancel"</button>
-      <button class="primary">"Post it"</button>
-    </footer>
+    <FormFooter accept="Post it" on.cancel={router.push("/")}/>
   </form>
 }

@@ -3,9 +3,11 @@ import icons { Icon }
 import locale
 import time
 import ../../share/calendar { Calendar }
-import ../../share/wording { countdown_text, days_text }
+import ../../share/wording { countdown_text }
 import ../../src/board { Summary }
 import ../../src/world
+import ./dates { Length }
+import ./game_master_tools { GameMasterTools }
 import ./party { Party, SignUpPanel }
 import ./shell { Shell }
 
@@ -29,6 +31,7 @@ view SessionScreen(id: Text) at "/sessions/{id}" in Shell {
         }
       </p>
     </hgroup>
+    <GameMasterTools details={@details} calendar={@setting.world.calendar}/>
   </header>
   <div class="two-columns">
     <div class="stack">
@@ -63,6 +66,6 @@ view StoryPanel(session: Summary, calendar: Calendar) {
   <div class="calendar-panel story">
     <h2><Icon name={icons.hourglass}/>"In the story"</h2>
     <p class="big-date">{calendar.range_text(@span.first, @span.last())}</p>
-    <p>{days_text(@span.days)}</p>
+    <p><Length session={session}/></p>
   </div>
 }

@@ -1,0 +1,56 @@
+// The two ways that a game master changes a session's dates.
+import calls
+import editing { Draft }
+import widgets/dialog
+import ../../share/calendar { Calendar }
+import ../../share/schedule { DayCount }
+import ../../src/board { SessionDetails }
+import ../../src/sessions
+import ./layout { Field, FormFooter }
+import ./session_fields { DateFields }
+
+pub view ExtendDialog(details: SessionDetails, calendar: Calendar, on.close) {
+  live span = details.booking.slot.span
+  live decision = calls.deciding_on(details.booking)
+  var extra: DayCount? = 1
+
+  fn save() {
+    days = @extra else fail calls.invalid("Enter a number of days.")
+    await Server.sessions.extend(@decision.seen, days)
+    await on.close()
+  }
+
+  <dialog.Dialog class="roomy" aria-label="Did it run long?" on.close={on.close()}>
+    <form on.submit={await save()}>
+      <h2>"Did it run long?"</h2>
+      <div class="calendar-panel story">
+        <p>"So far it ends on {calendar.day_text(@span.last())}."</p>
+        <Field label="Extra days" type="number" min="1" value={edit @extra} required autofocus/>
+        <output class="story-range">
+          if @extra is some(days) { "It will end on {calendar.day_text(@span.last() + days)}" }
+        </output>
+      </div>
+      <FormFooter accept="Extend it" on.cancel={on.close()}/>
+    </form>
+  </dialog.Dialog>
+}
+
+pub view DatesDialog(details: SessionDetails, calendar: Calendar, on.close) {
+  live id = details.booking.session_id
+  var draft = Draft.of(details.dates)
+
+  <dialog.Dialog class="roomy" aria-label="New dates" on.close={on.close()}>
+    <form
+      edits={edit @draft}
+      key={@id}
+      on.submit={
+        await Server.sessions.reschedule(@id, form)
+        on.close()
+      }
+    >
+      <h2>"New dates"</h2>
+      <DateFields dates={edit @draft} calendar={calendar}/>
+      <FormFooter accept="Save" on.cancel={on.close()}/>
+    </form>
+  </dialog.Dialog>
+}
