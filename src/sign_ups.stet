@@ -4,6 +4,7 @@ import time
 import server/backend { Tx, User }
 import ../share/schedule { Slot }
 import ./access
+import ./itineraries { stop }
 import ./reasons
 import ./state { SignUp, State }
 
@@ -52,8 +53,7 @@ pub fn explain(db: State, obstacle: Obstacle, session_id: Str, name: Str) -> Tex
     :seated => "You already have a character in this party."
     :full => "Every seat at this table is taken."
     :evening(id) => reasons.evening_reason("You're", db.session(id))
-    :story(id) =>
-      reasons.story_reason(db.world.calendar, name, db.session(session_id), db.session(id))
+    :story(id) => reasons.story_reason(db.world.calendar, name, stop(db, session_id), stop(db, id))
   }
 }
 

@@ -1,0 +1,126 @@
+import server/scenarios { TestClient }
+import ./account { joined }
+import ./characters { new_character }
+import ./main { play }
+import ./sessions { call_off, dates, extend_by, move_to, new_session }
+import ./sign_ups { Campaign, booking, campaign, sign_up }
+
+// Wren goes on to Hal's "Crypt" on 16 and 17 Thaw, and then to his "Fen" on 20 and 21 Thaw. Bram
+// only goes to "Crypt". Returns those sessions' ids.
+pub fn add_sequels(it: Campaign) -> (Text, Text) {
+  // They're posted out of order, so that their ids don't happen to sort by evening.
+  fen = new_session(it.hal, "Fen", dates(14, 20, 21))
+  crypt = new_session(it.hal, "Crypt", dates(12, 16, 17))
+  for session_id in [copy fen, copy crypt] { sign_up(it.ann, session_id, it.wren) }
+  bo = joined("bo")
+  sign_up(bo, crypt, new_character(bo, "Bram"))
+  (crypt, fen)
+}
+
+fn flagged(viewer: TestClient) -> List<Text> {
+  viewer.send(Server.flags.all()).map(flag => "{flag.character} in {flag.session.title}")
+}
+
+test "an extension flags just the later sessions and characters that it reaches" with scenarios {
+  play(() => {
+    it = campaign()
+    _ = add_sequels(it)
+    extend_by(it.gia, it.tower, 1)
+    expect flagged(it.ann).is_empty()
+    extend_by(it.gia, it.tower, 1)
+    expect flagged(it.ann) == ["Wren in Crypt"]
+    extend_by(it.gia, it.tower, 4)
+    expect it.ann.send(Server.flags.all()).map(flag => flag.reason) == [
+      "Wren would be in two places on 16–17 Thaw 412, which “Tower” also covers.",
+      "Wren would be in two places on 20 Thaw 412, which “Tower” also covers.",
+    ]
+  })
+}
+
+test "a flag is for the character's player and the later session's game master" with scenarios {
+  play(() => {
+    it = campaign()
+    _ = add_sequels(it)
+    extend_by(it.gia, it.tower, 2)
+    viewers = [copy it.ann, copy it.hal, copy it.gia, joined("cy")]
+    expect viewers.map(viewer => viewer.send(Server.flags.all())[0].is_mine)
+      == [true, true, false, false]
+  })
+}
+
+test "a flag goes as soon as anyone mends its cause" with scenarios {
+  play(() => {
+    it = campaign()
+    (crypt, _) = add_sequels(it)
+    extend_by(it.gia, it.tower, 2)
+    match each(0..5) {
+      0 => it.ann.send(Server.sign_ups.leave(crypt, it.wren))
+      1 => move_to(it.hal, crypt, dates(12, 17, 18))
+      2 => move_to(it.gia, it.tower, dates(10, 10, 15))
+      3 => call_off(it.hal, crypt)
+      else => call_off(it.gia, it.tower)
+    }
+
+    expect flagged(it.ann).is_empty()
+  })
+}
+
+test "moving an evening past the sequels sends a character backward" with scenarios {
+  play(() => {
+    it = campaign()
+    _ = add_sequels(it)
+    move_to(it.gia, it.tower, dates(13, 10, 14))
+    expect flagged(it.ann) == ["Wren in Tower"]
+    expect it.ann.send(Server.flags.all())[0].reason
+      == "Wren would go backward in time: “Crypt” ends on 17 Thaw 412, but “Tower” is played later and starts on 10 Thaw 412."
+  })
+}
+
+test "moving onto a player's other evening flags both tables" with scenarios {
+  play(() => {
+    it = campaign()
+    sign_up(it.ann, new_session(it.hal, "Fen", dates(11, 1, 2)), new_character(it.ann, "Bram"))
+    move_to(it.gia, it.tower, dates(11, 10, 14))
+    expect it.ann.send(Server.flags.all()).map(flag => flag.reason) == [
+      "Wren's player, ann, is already at “Fen” on Thu, Mar 11.",
+      "Bram's player, ann, is already at “Tower” on Thu, Mar 11.",
+    ]
+  })
+}
+
+test "a flagged character can still join a session that fits with all of their others"
+    with scenarios {
+  play(() => {
+    it = campaign()
+    _ = add_sequels(it)
+    extend_by(it.gia, it.tower, 10)
+    expect sign_up(it.ann, new_session(it.hal, "Mine", dates(20, 24, 24)), it.wren) fails _
+    sign_up(it.ann, new_session(it.hal, "Peak", dates(21, 25, 25)), it.wren)
+  })
+}
+
+test "a preview has the flags that the change then brings" with scenarios {
+  play(() => {
+    it = campaign()
+    _ = add_sequels(it)
+    (evening, last, count) = each((10, 15, 0), (10, 20, 2), (13, 14, 1), (20, 14, 2))
+    var slot = booking(it.gia, it.tower).value.slot
+    slot.evening.day = evening
+    slot.span.days = last - 9
+    foreseen = it.gia.send(Server.flags.preview(it.tower, slot))
+    expect foreseen.size == count and flagged(it.gia).is_empty()
+    move_to(it.gia, it.tower, dates(evening, 10, last))
+    expect it.gia.send(Server.flags.all()) == foreseen
+  })
+}
+
+test "a preview of moving off a shared evening has no flag" with scenarios {
+  play(() => {
+    it = campaign()
+    _ = add_sequels(it)
+    first_slot = booking(it.gia, it.tower).value.slot
+    move_to(it.gia, it.tower, dates(12, 10, 14))
+    expect flagged(it.gia) == ["Wren in Tower", "Wren in Crypt"]
+    expect it.gia.send(Server.flags.preview(it.tower, first_slot)).is_empty()
+  })
+}
