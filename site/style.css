@@ -10,6 +10,8 @@
   --real-tint: light-dark(#f1eafb, #2b2140);
   --story: light-dark(#7d5200, #f0c36a);
   --story-tint: light-dark(#fbf1da, #372b12);
+  --flag: light-dark(#b3261e, #ff9b91);
+  --flag-tint: light-dark(#fdecea, #3d1b18);
 }
 
 /* Signing in */
@@ -72,3 +74,18 @@ dialog.roomy { width: 38rem }
 .big-date { font: 700 1.4rem/1.2 var(--font-heading) }
 .prose-text { max-width: 42rem; font: 1.15rem/1.55 var(--font-heading); white-space: pre-line; overflow-wrap: anywhere }
 @media (max-width: 56rem) { .two-columns { grid-template-columns: minmax(0, 1fr) } }
+
+/* Flags */
+.trouble { display: grid; gap: .75rem; padding: 1rem; border: 1px solid color-mix(in srgb, var(--flag) 35%, transparent); border-radius: var(--radius); background: var(--flag-tint) }
+.trouble > h2 { display: flex; align-items: center; gap: .5rem; margin: 0; color: var(--flag); font: 600 1rem var(--font-sans) }
+.trouble.banner { display: flex; align-items: center; gap: .5rem; padding-block: .75rem; color: var(--flag); text-decoration: none }
+.trouble.banner .end { margin-inline-start: auto; text-decoration: underline }
+.flagged-session h3 { margin: 0 0 .25rem; font-size: 1.1rem }
+.flagged-session h3 small { font: 400 .85rem var(--font-sans) }
+.reasons { display: grid; gap: .25rem; margin: 0; padding-inline-start: 1.1rem; list-style: disc }
+.reasons ::marker { color: var(--flag) }
+.remedy { justify-content: space-between; font-weight: 600 }
+.preview { min-height: 1.5rem }
+.session-card.flagged { border-color: var(--flag) }
+.session-card .reasons { color: var(--flag); font-size: .9rem }
+.nav-count { min-width: 1.2rem; padding-inline: .3rem; border-radius: 1rem; background: var(--flag); color: var(--background); font-size: .75rem; font-weight: 700; line-height: 1.2rem; text-align: center }

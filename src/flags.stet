@@ -6,7 +6,7 @@ import ./access
 import ./account
 import ./itineraries { Stop, in_the_way, itinerary }
 import ./reasons
-import ./state { State }
+import ./state { Session, State }
 
 // A character who doesn't fit in `session`, because of the session whose id is `cause_id`.
 // `is_mine` says that the user can mend it, as their player or as that session's game master.
@@ -89,4 +89,16 @@ fn in_order(flags: [Flag]) -> List<Flag> {
   flags.sorted_by(
     flag => (flag.session.slot.evening, flag.session.session_id[..], flag.character[..])
   )
+}
+
+// If the session starts too early in the story for some of its party, this gives the first day on
+// which they're all back from the sessions that are played before it.
+pub fn earliest_start(db: State, session_id: Str, session: Session) -> Int? {
+  last_day = try db.party(session_id)
+    .flat_map(id => itinerary(db, id))
+    .filter(stop => stop.slot.evening < session.slot.evening)
+    .map(stop => stop.slot.span.last())
+    .max()
+
+  if session.slot.span.first <= last_day { last_day + 1 } else { none }
 }

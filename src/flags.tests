@@ -1,4 +1,5 @@
-import server/scenarios { TestClient }
+import test_tabs { css }
+import server/scenarios { TestClient, becomes_true }
 import ./account { joined }
 import ./characters { new_character }
 import ./main { play }
@@ -122,5 +123,60 @@ test "a preview of moving off a shared evening has no flag" with scenarios {
     move_to(it.gia, it.tower, dates(12, 10, 14))
     expect flagged(it.gia) == ["Wren in Tower", "Wren in Crypt"]
     expect it.gia.send(Server.flags.preview(it.tower, first_slot)).is_empty()
+  })
+}
+
+// ## Through the page
+
+test "a game master sees whom an extension will flag, and the players see it happen"
+    with scenarios, test_tabs {
+  play(() => {
+    it = campaign()
+    _ = add_sequels(it)
+    (board, tab) = (it.ann.open_tab("/"), it.gia.open_tab("/sessions/{it.tower}"))
+    tab.click("Extend")
+    expect tab.has_text(css(".preview"), "Everyone in the party still fits.")
+    tab.type("Extra days", "6")
+    expect tab.texts(css(".preview h3")) == ["Crypt Fri, Mar 12", "Fen Sun, Mar 14"]
+    expect board.count(css(".flagged")) == 0
+
+    tab.click("Extend it")
+    expect tab.texts(css(".trouble h2")) == ["It gets in the way of"]
+    expect tab.texts(css(".trouble h3 a")) == ["Crypt", "Fen"] and tab.count(css(".nav-count")) == 0
+    expect becomes_true(15s, () => board.texts(css(".flagged h2")) == ["Crypt", "Fen"])
+    expect board.is_visible("2 sessions no longer fit") and board.texts(css(".nav-count")) == ["2"]
+  })
+}
+
+test "the later game master moves their session to the day that's suggested"
+    with scenarios, test_tabs {
+  play(() => {
+    it = campaign()
+    (crypt, _) = add_sequels(it)
+    extend_by(it.gia, it.tower, 3)
+    expect not it.ann.open_tab("/sessions/{crypt}").is_visible("Start it then…")
+
+    tab = it.hal.open_tab("/sessions/{crypt}")
+    expect tab.texts(css(".party li:has(.badge) b")) == ["Wren"]
+    expect tab.is_visible("The whole party is free from 18 Thaw 412.")
+    tab.click("Start it then…")
+    expect tab.is_visible("Covers 18–19 Thaw 412")
+    expect tab.has_text(css(".preview"), "Everyone in the party still fits.")
+    tab.click("Save")
+    expect tab.count(css(".trouble")) == 0 and tab.is_visible("18–19 Thaw 412")
+    tab.click("Flags")
+    expect tab.is_visible("Everyone fits on both calendars.")
+  })
+}
+
+test "the flags screen tells the user's own from other people's" with scenarios, test_tabs {
+  play(() => {
+    it = campaign()
+    _ = add_sequels(it)
+    extend_by(it.gia, it.tower, 2)
+    reason = "Wren would be in two places on 16 Thaw 412, which “Tower” also covers."
+    (anns, gias) = (it.ann.open_tab("/flags"), it.gia.open_tab("/flags"))
+    expect anns.texts(css("main h2, .reasons li")) == ["Yours to mend", reason]
+    expect gias.texts(css("main h2, .reasons li")) == ["Waiting on others", reason]
   })
 }

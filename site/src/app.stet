@@ -5,6 +5,7 @@ import ./layout { Narrow }
 import ./account_screen
 import ./board_screen
 import ./characters_screen
+import ./flags_screen
 import ./people_screen
 import ./post_screen
 import ./reset_screens

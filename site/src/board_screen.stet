@@ -4,13 +4,16 @@ import locale
 import ../../share/calendar { Calendar }
 import ../../src/account
 import ../../src/board { Listing }
+import ../../src/flags { Flag }
 import ../../src/world
 import ./dates { EveningTile, Length, StoryDays }
+import ./flag_list { Reasons, headline, on_session }
 import ./shell { Shell }
 
 view BoardScreen() at "/" in Shell {
   live listings = await Server.board.upcoming()
   live setting = await Server.world.setting()
+  live flags = await Server.flags.all()
   live may_post = await Server.account.is_staff()
 
   <title>"The board"</title>
@@ -23,6 +26,13 @@ view BoardScreen() at "/" in Shell {
       <a class="button primary" href="/post"><Icon name={icons.plus}/>"Post a session"</a>
     }
   </header>
+  if not @flags.is_empty() {
+    <a class="trouble banner" href="/flags">
+      <Icon name={icons.flag}/>
+      <b>{headline(@flags)}</b>
+      <span class="end">"See the flags"</span>
+    </a>
+  }
   if @listings.is_empty() {
     <p class="empty">
       "No sessions are planned. "
@@ -35,15 +45,19 @@ view BoardScreen() at "/" in Shell {
   }
   <ul class="sessions">
     for listing in @listings key listing.summary.id {
-      <SessionCard listing={listing} calendar={@setting.world.calendar}/>
+      <SessionCard
+        listing={listing}
+        flags={on_session(@flags, listing.summary.id)}
+        calendar={@setting.world.calendar}
+      />
     }
   </ul>
 }
 
-view SessionCard(listing: Listing, calendar: Calendar) {
+view SessionCard(listing: Listing, flags: List<Flag>, calendar: Calendar) {
   live session = listing.summary
 
-  <li class="card session-card {@session.status.name}">
+  <li class="card session-card {@session.status.name}" class.flagged={not flags.is_empty()}>
     <EveningTile evening={@session.slot.evening}/>
     <div class="stack">
       <div class="row">
@@ -59,6 +73,7 @@ view SessionCard(listing: Listing, calendar: Calendar) {
         <StoryDays span={@session.slot.span} calendar={calendar}/>
         <span><Length session={@session}/></span>
       </p>
+      if not flags.is_empty() { <Reasons flags={flags}/> }
       if @session.status is :upcoming { <PartyLine listing={listing}/> }
     </div>
   </li>

@@ -3,9 +3,10 @@ import calls
 import editing { Draft }
 import widgets/dialog
 import ../../share/calendar { Calendar }
-import ../../share/schedule { DayCount }
+import ../../share/schedule { DayCount, Slot, Span }
 import ../../src/board { SessionDetails }
-import ../../src/sessions
+import ../../src/sessions { Dates }
+import ./flag_list { Preview }
 import ./layout { Field, FormFooter }
 import ./session_fields { DateFields }
 
@@ -30,14 +31,29 @@ pub view ExtendDialog(details: SessionDetails, calendar: Calendar, on.close) {
           if @extra is some(days) { "It will end on {calendar.day_text(@span.last() + days)}" }
         </output>
       </div>
+      if extended(details.booking.slot, @extra) is some(slot) {
+        <Preview session_id={details.booking.session_id} slot={slot}/>
+      }
       <FormFooter accept="Extend it" on.cancel={on.close()}/>
     </form>
   </dialog.Dialog>
 }
 
-pub view DatesDialog(details: SessionDetails, calendar: Calendar, on.close) {
+fn extended(slot: Slot, extra: Int?) -> Slot? {
+  Slot { ..slot, span: Span { ..slot.span, days: try DayCount.of(slot.span.days + try extra) } }
+}
+
+// `suggested` is a first story day to start the form with, in place of the saved one.
+pub view DatesDialog(
+  details: SessionDetails,
+  calendar: Calendar,
+  suggested: Int? = none,
+  on.close,
+) {
   live id = details.booking.session_id
-  var draft = Draft.of(details.dates)
+  var draft = Draft.of(details.dates).preset((edit new) => {
+    if suggested is some(day) { new.first_day.set(calendar.date_of(day)) }
+  })
 
   <dialog.Dialog class="roomy" aria-label="New dates" on.close={on.close()}>
     <form
@@ -50,7 +66,16 @@ pub view DatesDialog(details: SessionDetails, calendar: Calendar, on.close) {
     >
       <h2>"New dates"</h2>
       <DateFields dates={edit @draft} calendar={calendar}/>
+      if slot_of(@draft.value(), calendar) is some(slot) { <Preview session_id={@id} slot={slot}/> }
       <FormFooter accept="Save" on.cancel={on.close()}/>
     </form>
   </dialog.Dialog>
+}
+
+fn slot_of(typed: Dates?, calendar: Calendar) -> Slot? {
+  dates = try typed
+  Slot {
+    evening: dates.evening,
+    span: Span { first: try calendar.day_of(dates.first_day), days: dates.days },
+  }
 }

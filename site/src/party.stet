@@ -5,10 +5,11 @@ import icons { Icon }
 import widgets/dialog
 import widgets/toasts
 import ../../src/board { Listing }
+import ../../src/flags { Flag }
 import ../../src/parties { Member, Offer }
 import ../../src/sign_ups { Booking }
 
-pub view Party(listing: Listing) {
+pub view Party(listing: Listing, flags: List<Flag>) {
   <div class="card stack party">
     <header class="row">
       <h2>"The party"</h2>
@@ -19,19 +20,24 @@ pub view Party(listing: Listing) {
     if listing.party.is_empty() { <p class="muted">"Nobody has signed up."</p> }
     <ul class="list">
       for member in listing.party {
-        <MemberRow session_id={listing.summary.id} member={member}/>
+        <MemberRow
+          session_id={listing.summary.id}
+          member={member}
+          is_flagged={flags.any(flag => flag.character_id == member.character_id)}
+        />
       }
     </ul>
   </div>
 }
 
-view MemberRow(session_id: Text, member: Member) {
+view MemberRow(session_id: Text, member: Member, is_flagged: Bool) {
   live verb = if member.is_mine { "Withdraw" } else { "Take out" }
 
   <li>
     <Avatar name={member.name}/>
     <div>
       <b>{member.name}</b>
+      if is_flagged { " " <span class="badge danger">"Doesn't fit"</span> }
       <small>
         if not member.calling.is_blank() { "{member.calling} · " }
         "played by {member.player}"

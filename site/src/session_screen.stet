@@ -5,15 +5,19 @@ import time
 import ../../share/calendar { Calendar }
 import ../../share/wording { countdown_text }
 import ../../src/board { Summary }
+import ../../src/flags
 import ../../src/world
 import ./dates { Length }
+import ./flag_list { on_session }
 import ./game_master_tools { GameMasterTools }
 import ./party { Party, SignUpPanel }
+import ./session_flags { SessionFlags }
 import ./shell { Shell }
 
 view SessionScreen(id: Text) at "/sessions/{id}" in Shell {
   live details = await Server.board.session(id)
   live setting = await Server.world.setting()
+  live flags = await Server.flags.all()
   live listing = @details.listing
   live session = @listing.summary
 
@@ -39,12 +43,13 @@ view SessionScreen(id: Text) at "/sessions/{id}" in Shell {
         <RealPanel session={@session} today={@setting.today}/>
         <StoryPanel session={@session} calendar={@setting.world.calendar}/>
       </div>
+      <SessionFlags details={@details} flags={@flags} calendar={@setting.world.calendar}/>
       if not @details.posting.pitch.is_blank() {
         <p class="prose-text">{@details.posting.pitch}</p>
       }
     </div>
     <aside class="stack">
-      <Party listing={@listing}/>
+      <Party listing={@listing} flags={on_session(@flags, id)}/>
       if @listing.is_open_to_me { <SignUpPanel listing={@listing}/> }
     </aside>
   </div>
