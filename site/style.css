@@ -27,7 +27,8 @@ fieldset[name=code] { display: contents }
 .account { display: flex; align-items: center; gap: .5rem; margin-inline-start: auto; color: inherit; text-decoration: none }
 .short-form { max-width: 32rem }
 .cards { display: grid; grid-template-columns: repeat(auto-fill, minmax(min(17rem, 100%), 1fr)); gap: 1rem; padding: 0; list-style: none }
-.character-card { display: flex; gap: .75rem; align-items: start }
+.quiet-link { color: inherit; text-decoration: none }
+.quiet-link:hover { text-decoration: underline }
 
 /* The world's months */
 .months { display: grid; gap: .5rem }
@@ -89,3 +90,11 @@ dialog.roomy { width: 38rem }
 .session-card.flagged { border-color: var(--flag) }
 .session-card .reasons { color: var(--flag); font-size: .9rem }
 .nav-count { min-width: 1.2rem; padding-inline: .3rem; border-radius: 1rem; background: var(--flag); color: var(--background); font-size: .75rem; font-weight: 700; line-height: 1.2rem; text-align: center }
+
+/* Characters */
+.character-card { position: relative; display: flex; gap: .75rem; align-items: start }
+.character-card:hover { border-color: var(--primary) }
+.character-card h3 { margin: 0; font-size: 1.2rem }
+.whereabouts { margin-top: .4rem; color: var(--story); font-weight: 600 }
+.portrait { display: flex; flex: 1; align-items: center; gap: 1rem }
+.portrait > :first-child { width: 3.5rem; height: 3.5rem; font-size: 1.4rem }

@@ -18,6 +18,7 @@ test "each route keeps users apart" with scenarios {
     :shared("/_calls/reset/*"),
     :shared("/_calls/board/*"),
     :shared("/_calls/characters/list"),
+    :shared("/_calls/characters/sheet"),
     :shared("/_calls/flags/*"),
     :shared("/_calls/world/setting"),
     :shared_input("/_calls/sign_ups/*", "session_id"),

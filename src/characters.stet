@@ -1,29 +1,77 @@
 // The players' characters.
+import calls { Edit }
 import fields
 import server/backend { Tx, User }
 import ./access
 import ./account
+import ./itineraries { itinerary }
 import ./state { Character, State }
 
 pub type Profile = state.Profile
 
-pub data ListedCharacter { key id: Text, name: Text, calling: Text, player: Text, is_mine: Bool }
+// `free_from` is the story day after all of their sessions, if they have any.
+pub data ListedCharacter {
+  key id: Text,
+  name: Text,
+  calling: Text,
+  player: Text,
+  is_mine: Bool,
+  is_retired: Bool,
+  session_count: Int,
+  free_from: Int?,
+}
 
 pub ListedCharacter is fields.Fields
 
 export query list(user: User, db: State) -> List<ListedCharacter> {
-  access.characters(db, user).map(((id, character)) => ListedCharacter {
-    id,
-    name: character.profile.name,
-    calling: character.profile.calling,
-    player: account.name_of(db, character.player_id),
-    is_mine: access.plays(user, character),
+  access.characters(db, user).map(((id, character)) => {
+    stops = itinerary(db, id)
+    ListedCharacter {
+      id,
+      name: character.profile.name,
+      calling: character.profile.calling,
+      player: account.name_of(db, character.player_id),
+      is_mine: access.plays(user, character),
+      is_retired: character.is_retired,
+      session_count: stops.size,
+      free_from: stops.map(stop => stop.slot.span.last() + 1).max(),
+    }
   })
 }
 
+pub data Sheet { profile: Profile, player: Text, is_mine: Bool, is_retired: Bool }
+
+export query sheet(user: User, db: State, id: Text) -> Sheet {
+  character = access.character(db, user, id)
+  Sheet {
+    profile: character.profile,
+    player: account.name_of(db, character.player_id),
+    is_mine: access.plays(user, character),
+    is_retired: character.is_retired,
+  }
+}
+
 // Returns the new character's id.
-export mutation create(user: User, edit db: State, edit tx: Tx, profile: Profile) -> Text {
+export mutation create(edit db: State, edit tx: Tx, profile: Profile) -> Text {
   id = tx.new_id()
-  db.characters.insert(id, Character { player_id: user.id, profile })
+  db.characters.insert(id, Character { player_id: tx.user_id, profile })
   id
+}
+
+export mutation update(edit db: State, edit tx: Tx, id: Text, change: Edit<Profile>) -> Profile {
+  saved = access.own_character(db, tx, id)
+  profile = change.over(saved.profile)
+  db.characters.put(id, Character { ..saved, profile })
+  profile
+}
+
+export mutation set_retired(edit db: State, edit tx: Tx, id: Text, is_retired: Bool) {
+  saved = access.own_character(db, tx, id)
+  today = db.world.today(tx.now)
+  if is_retired
+      and itinerary(db, id).first_where(stop => today <= stop.slot.evening) is some(next) {
+    fail calls.invalid("Withdraw {saved.profile.name} from “{next.title}” first.")
+  }
+
+  db.characters.put(id, Character { ..saved, is_retired })
 }

@@ -1,7 +1,10 @@
 import test_tabs { css, open_tab }
-import server/scenarios { TestClient }
+import server/scenarios { TestClient, wait }
 import ./account { join_by_form, joined }
+import ./flags { add_sequels }
 import ./main { play }
+import ./sessions { call_off, dates, new_session }
+import ./sign_ups { campaign, sign_up }
 
 // Returns the new character's id.
 pub fn new_character(player: TestClient, name: Str, calling: Str = "") -> Text {
@@ -25,6 +28,55 @@ test "a newcomer creates a character, who is listed with everyone else's"
     tab.type("Calling", "Ranger")
     tab.click("Create")
     expect tab.texts(css(".character-card h3")) == ["Wren"]
-    expect tab.texts(css("tbody tr")) == ["Bram Dwarf cleric bo", "Wren Ranger ann"]
+    expect tab.texts(css("tbody tr"))
+      == ["Bram Dwarf cleric bo 0 Any day", "Wren Ranger ann 0 Any day"]
+  })
+}
+
+test "the roster counts each character's sessions, and says when they're free"
+    with scenarios, test_tabs {
+  play(() => {
+    it = campaign()
+    (_, fen) = add_sequels(it)
+    expect it.ann.open_tab("/characters").texts(css(".whereabouts")) == ["Free from 22 Thaw 412"]
+    call_off(it.hal, fen)
+    expect it.gia.open_tab("/characters").texts(css("tbody tr"))
+      == ["Bram bo 1 18 Thaw 412", "Wren ann 2 18 Thaw 412"]
+  })
+}
+
+test "a player edits their character, and retires them once nothing is planned"
+    with scenarios, test_tabs {
+  play(() => {
+    it = campaign()
+    tab = it.ann.open_tab("/characters/{it.wren}")
+    tab.click("Edit")
+    tab.type("About them", "Owes money in three towns.")
+    tab.click("Save")
+    expect tab.is_visible("Owes money in three towns.")
+    tab.click("Retire")
+    expect tab.has_text(css("#notices"), "Withdraw Wren from “Tower” first.")
+
+    tab.close()  // An open tab would ask for changes all through the ten days.
+    wait(24h * 10)
+    later = it.ann.open_tab("/characters/{it.wren}")
+    later.click("Retire")
+    fen = new_session(it.hal, "Fen", dates(20, 20, 21))
+    expect not it.ann.open_tab("/sessions/{fen}").is_visible("Sign up Wren")
+    expect sign_up(it.ann, fen, it.wren) fails e and e.message == "Wren has retired."
+    later.click("Bring back")
+    sign_up(it.ann, fen, it.wren)
+  })
+}
+
+test "nobody else edits or retires a character" with scenarios, test_tabs {
+  play(() => {
+    it = campaign()
+    expect not it.gia.open_tab("/characters/{it.wren}").is_visible("Edit")
+    renaming =
+      Server.characters.update(it.wren, Edit.of(Profile { name: "Wren" }, Profile { name: "Fool" }))
+    expect it.gia.send(renaming) fails e and e.message == "That isn't your character."
+    expect it.gia.send(Server.characters.set_retired(it.wren, true)) fails e
+      and e.kind is :forbidden
   })
 }

@@ -42,7 +42,8 @@ pub fn members(
 pub data Offer { key character_id: Text, name: Text, refusal: Text? }
 
 pub fn offers(db: State, user: User, session_id: Str, today: time.Date) -> List<Offer> {
-  access.own_characters(db, user).map(((character_id, character)) => {
+  active = access.own_characters(db, user).filter(((_, character)) => not character.is_retired)
+  active.map(((character_id, character)) => {
     name = character.profile.name
     obstacle = sign_ups.obstacle(db, session_id, user.id, character_id, today)
     Offer {

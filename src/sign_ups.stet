@@ -66,6 +66,7 @@ export mutation join(
 ) {
   session_id = seen.value.session_id
   character = access.own_character(db, tx, character_id)
+  if character.is_retired { fail calls.invalid("{character.profile.name} has retired.") }
   seen.check_unchanged(Booking { session_id, slot: access.session(db, user, session_id).slot })
   if obstacle(db, session_id, tx.user_id, character_id, db.world.today(tx.now)) is some(found) {
     fail calls.invalid(explain(db, found, session_id, character.profile.name))

@@ -44,7 +44,7 @@ pub fn World.today(self, now: Moment) -> time.Date {
 // What a player writes about a character. A calling is something like "Half-elf ranger".
 pub data Profile { name: Name, calling: Phrase = "", about: Prose = "" }
 
-pub data Character { player_id: Text, profile: Profile }
+pub data Character { player_id: Text, profile: Profile, is_retired: Bool = false }
 pub data CharacterIndexes { player: store.Index<Text> }
 
 pub CharacterIndexes is store.Indexes<Text, Character> {

@@ -4,6 +4,7 @@ import site
 import ./layout { Narrow }
 import ./account_screen
 import ./board_screen
+import ./character_screen
 import ./characters_screen
 import ./flags_screen
 import ./people_screen

@@ -23,6 +23,25 @@ pub view NewCharacterDialog(on.close) {
   </dialog.Dialog>
 }
 
+pub view ProfileDialog(id: Text, profile: Profile, on.close) {
+  var draft = Draft.of(profile)
+
+  <dialog.Dialog aria-label="Edit your character" on.close={on.close()}>
+    <form
+      edits={edit @draft}
+      key={id}
+      on.submit={
+        await Server.characters.update(id, form)
+        on.close()
+      }
+    >
+      <h2>"Edit your character"</h2>
+      <ProfileFields profile={edit @draft}/>
+      <FormFooter accept="Save" on.cancel={on.close()}/>
+    </form>
+  </dialog.Dialog>
+}
+
 view ProfileFields(edit profile: Draft<Profile>) {
   <Field label="Name" value={edit @profile.name} required autofocus autocomplete="off"/>
   <Field label="Calling" value={edit @profile.calling} placeholder="Half-elf ranger"/>

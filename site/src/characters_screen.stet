@@ -2,12 +2,15 @@
 import avatar { Avatar }
 import icons { Icon }
 import extra/data_table { DataTable }
+import ../../share/calendar { Calendar }
 import ../../src/characters { ListedCharacter }
+import ../../src/world
 import ./character_forms { NewCharacterDialog }
 import ./shell { Shell }
 
 view CharactersScreen() at "/characters" in Shell {
   live everyone = await Server.characters.list()
+  live setting = await Server.world.setting()
   live mine = @everyone.filter(character => character.is_mine)
   var is_creating = false
 
@@ -23,33 +26,55 @@ view CharactersScreen() at "/characters" in Shell {
     <p class="empty">"You have no character yet. Create one, and then pick a session for them."</p>
   } else {
     <ul class="cards">
-      for character in @mine { <CharacterCard character={character}/> }
+      for character in @mine {
+        <CharacterCard character={character} calendar={@setting.world.calendar}/>
+      }
     </ul>
   }
   <section>
     <h2>"Everyone in the world"</h2>
-    <Roster everyone={@everyone}/>
+    <Roster everyone={@everyone} calendar={@setting.world.calendar}/>
   </section>
   if @is_creating { <NewCharacterDialog on.close={@is_creating = false}/> }
 }
 
-view CharacterCard(character: ListedCharacter) {
+view CharacterCard(character: ListedCharacter, calendar: Calendar) {
   <li class="card character-card">
     <Avatar name={character.name}/>
     <div>
-      <h3>{character.name}</h3>
+      <h3><a class="cover-link" href="/characters/{character.id}">{character.name}</a></h3>
       <p class="muted">{character.calling}</p>
+      <p class="whereabouts">
+        if character.is_retired {
+          "Retired"
+        } else if character.free_from is some(day) {
+          "Free from {calendar.day_text(day)}"
+        } else {
+          "Ready for a first adventure"
+        }
+      </p>
     </div>
   </li>
 }
 
-view Roster(everyone: List<ListedCharacter>) {
+view Roster(everyone: List<ListedCharacter>, calendar: Calendar) {
   live columns = [
     data_table.column("name", "Name"),
     data_table.column("calling", "Calling"),
     data_table.column("player", "Player", filter: true),
+    data_table.column("session_count", "Sessions", searchable: false),
+    data_table.column("free_from", "Free from", searchable: false),
   ]
   live table = data_table.table(everyone, character => character.id, @columns, default_sort: "name")
 
-  <DataTable table={@table} label="Characters" empty="Nobody has a character yet."/>
+  <DataTable table={@table} label="Characters" empty="Nobody has a character yet.">
+    view cell(character, field) {
+      match field {
+        "name" => <a class="row-link" href="/characters/{character.id}">{character.name}</a>
+        "free_from" if character.is_retired => <span class="badge">"Retired"</span>
+        "free_from" => "{character.free_from.map(day => calendar.day_text(day)) else "Any day"}"
+        else => "{@table.cell_text(character, field)}"
+      }
+    }
+  </DataTable>
 }

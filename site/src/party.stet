@@ -36,7 +36,7 @@ view MemberRow(session_id: Text, member: Member, is_flagged: Bool) {
   <li>
     <Avatar name={member.name}/>
     <div>
-      <b>{member.name}</b>
+      <b><a class="quiet-link" href="/characters/{member.character_id}">{member.name}</a></b>
       if is_flagged { " " <span class="badge danger">"Doesn't fit"</span> }
       <small>
         if not member.calling.is_blank() { "{member.calling} · " }
