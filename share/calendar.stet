@@ -38,8 +38,19 @@ pub fn Calendar.year_length(self) -> Int { @month_lengths().sum() }
 pub fn Calendar.day_of(self, date: StoryDate) -> Day? {
   if not (0 <= date.year <= max_year and 1 <= date.month <= @months.size) { return none }
   if not (1 <= date.day <= @months[date.month - 1].days) { return none }
-  days_before_month = @month_lengths()[..date.month - 1].sum()
-  Day.of(date.year * @year_length() + days_before_month + date.day - 1)
+  Day.of(@start_of_month(date.year * @months.size + date.month - 1) + date.day - 1)
+}
+
+// Returns the first day of the month that comes after this many whole months.
+pub fn Calendar.start_of_month(self, months: Int) -> Int {
+  (year, month) = (months.floor_div(@months.size), months.floor_mod(@months.size))
+  year * @year_length() + @month_lengths()[..month].sum()
+}
+
+// Returns how many whole months come before this day's.
+pub fn Calendar.months_before(self, day: Int) -> Int {
+  date = @date_of(day)
+  date.year * @months.size + date.month - 1
 }
 
 // Explains a date for which `day_of` is none.

@@ -1,4 +1,5 @@
 @import "stet/look";
+@import "./timeline.css";
 
 @palette { color: #6b3fa0; gray: warm }
 

@@ -20,6 +20,7 @@ test "each route keeps users apart" with scenarios {
     :shared("/_calls/characters/list"),
     :shared("/_calls/characters/sheet"),
     :shared("/_calls/flags/*"),
+    :shared("/_calls/timelines/*"),
     :shared("/_calls/world/setting"),
     :shared_input("/_calls/sign_ups/*", "session_id"),
   ])

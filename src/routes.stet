@@ -11,6 +11,7 @@ import ./reset
 import ./sessions
 import ./sign_ups
 import ./state { database }
+import ./timelines
 import ./world
 
 // To keep one user from filling the server, add `calls_per_tenant` (`stet doc OVERLOAD`).
@@ -30,6 +31,7 @@ pub fn add(edit router: backend.Router) {
   reset.add_routes(edit router)
   sessions.add_routes(edit router)
   sign_ups.add_routes(edit router)
+  timelines.add_routes(edit router)
   world.add_routes(edit router)
   backend.add_sign_out(edit router, database)
   router.background(() => account_mail.send_codes(database))

@@ -1,11 +1,18 @@
-// One character.
+// One character, and their timeline.
 import avatar { Avatar }
 import ../../src/characters
+import ../../src/flags
+import ../../src/timelines
+import ../../src/world
 import ./character_forms { ProfileDialog }
+import ./character_timeline { CharacterTimeline }
 import ./shell { Shell }
 
 view CharacterScreen(id: Text) at "/characters/{id}" in Shell {
   live sheet = await Server.characters.sheet(id)
+  live sessions = await Server.timelines.of_character(id)
+  live flags = await Server.flags.all()
+  live setting = await Server.world.setting()
   live profile = @sheet.profile
   var is_editing = false
 
@@ -32,6 +39,14 @@ view CharacterScreen(id: Text) at "/characters/{id}" in Shell {
     }
   </header>
   if not @profile.about.is_blank() { <p class="prose-text">{@profile.about}</p> }
+  <section>
+    <h2>"Timeline"</h2>
+    <CharacterTimeline
+      sessions={@sessions}
+      flags={@flags.filter(flag => flag.character_id == id)}
+      calendar={@setting.world.calendar}
+    />
+  </section>
   if @is_editing {
     <ProfileDialog id={id} profile={@profile} on.close={@is_editing = false}/>
   }

@@ -1,6 +1,7 @@
 // What every screen shares, whether or not anyone is signed in.
 import widgets/dialog
 import widgets/toasts
+import widgets/tooltips
 import ./sign_in { SignInAgain }
 
 pub view Layout(children: view()) {
@@ -11,6 +12,7 @@ pub view Layout(children: view()) {
   <div class.signed-out={Server.session_ended}>children()</div>
   <dialog.ConfirmDialog/>
   <toasts.ToastList/>
+  <tooltips.Tooltips/>
 
   // The last title wins, and the screen's may be private.
   if Server.session_ended { <title>"Sign in again"</title> }

@@ -1,0 +1,27 @@
+import ../../share/calendar
+
+fn periods_of(first: Int, days: Int) -> List<(Text, F64, F64)> {
+  Ruler { first, days }.periods(calendar.standard())
+    .map(it => (it.label, it.extent.left, it.extent.width))
+}
+
+test "a span is as wide as its days, and is cut off at the ends" {
+  ruler = Ruler { first: 100, days: 20 }
+  expect ruler.extent(105, 105) == Extent { left: 25.0, width: 5.0 }
+  expect ruler.extent(90, 101) == Extent { left: 0.0, width: 10.0 }
+  expect ruler.extent(119, 500) == Extent { left: 95.0, width: 5.0 }
+  expect ruler.shows(Span { first: 99, days: 2 }) and not ruler.shows(Span { first: 99, days: 1 })
+  expect ruler.shows(Span { first: 119, days: 2 }) and not ruler.shows(Span { first: 120, days: 1 })
+}
+
+test "a short line is divided into months, and a long one into years" {
+  expect periods_of(350, 50)
+    == [("Longnight 0", 0.0, 20.0), ("Deepfrost 1", 20.0, 60.0), ("Thaw 1", 80.0, 20.0)]
+  expect periods_of(720, 1440).map(it => it.0) == ["2", "3", "4", "5"]
+}
+
+test "the periods are few, and fill any line" (months: Calendar, first: u32, days: u32) {
+  periods = Ruler { first, days: Int(days) + 1 }.periods(months)
+  expect periods.size <= max_periods + 1
+  expect (periods.sum(it => it.extent.width) - 100.0).abs() < 0.001
+}

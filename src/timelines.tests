@@ -1,0 +1,55 @@
+import test_tabs { BrowserTab, css }
+import server/scenarios { wait }
+import ./characters { new_character }
+import ./flags { add_sequels }
+import ./main { play }
+import ./sessions { call_off, dates, extend_by, new_session }
+import ./sign_ups { campaign, sign_up }
+
+// Returns the numbers on the axis that a bar lies under, as the browser has laid them out.
+fn days_under(tab: BrowserTab, bar: Str) -> List<Text> {
+  (box, labels) = (tab.bounding_box(bar), tab.texts(css(".axis span")))
+  var days = List<Text>()
+  for i, mark in tab.bounding_boxes(css(".axis span")) {
+    if box.x < mark.x + mark.width / 2.0 < box.x + box.width { days.push(labels[i]) }
+  }
+
+  days
+}
+
+test "a character's timeline draws each session under its story days" with scenarios, test_tabs {
+  set_time_limit(2m)
+  play(() => {
+    it = campaign()
+    _ = add_sequels(it)
+    called_off = new_session(it.gia, "Mine", dates(20, 25, 26))
+    sign_up(it.ann, called_off, it.wren)
+    call_off(it.gia, called_off)
+    wait(24h * 10)
+    extend_by(it.gia, it.tower, 2)
+
+    tab = it.hal.open_tab("/characters/{it.wren}")
+    expect tab.texts(css(".leg h3")) == ["Tower", "Crypt", "Fen"]
+    expect tab.texts(css(".leg-days"))
+      == ["10–16 Thaw 412", "16–17 Thaw 412", "20–21 Thaw 412, after 2 days of rest"]
+    expect tab.texts(css(".axis b")) == ["Thaw 412"]
+    expect days_under(tab, css("a.bar.played")) == ["10", "11", "12", "13", "14", "15", "16"]
+    expect days_under(tab, css("a.bar .extension")) == ["15", "16"]
+    expect days_under(tab, css("a.bar.flagged")) == ["16", "17"]
+    expect days_under(tab, "Fen: 20–21 Thaw 412, on Sun, Mar 14") == ["20", "21"]
+  })
+}
+
+test "a timeline has only its own character's sessions and flags" with scenarios, test_tabs {
+  play(() => {
+    it = campaign()
+    (crypt, _) = add_sequels(it)
+    extend_by(it.gia, it.tower, 2)
+    moss = new_character(it.gia, "Moss")
+    tab = it.gia.open_tab("/characters/{moss}")
+    expect tab.has_text(css(".empty"), "No adventures yet.")
+    sign_up(it.gia, crypt, moss)
+    tab.reload()
+    expect tab.texts(css(".leg h3")) == ["Crypt"] and tab.count(css("a.bar.flagged")) == 0
+  })
+}
