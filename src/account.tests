@@ -90,3 +90,13 @@ test "a sign-out clears every tab" with scenarios, test_tabs {
     expect tab.is_visible("Sign in") and not tab.is_visible("Your account")
   })
 }
+
+test "the first admin gives themselves a name" with scenarios, test_tabs {
+  play(() => {
+    admin = signed_in("admin")
+    tab = admin.open_tab("/account")
+    tab.type("What the others call you", "Odile")
+    tab.click("Change name")
+    expect admin.send(Server.account.my_name()) == "Odile"
+  })
+}
