@@ -25,7 +25,16 @@
 fieldset[name=code] { display: contents }
 
 /* The frame */
-.account { display: flex; align-items: center; gap: .5rem; margin-inline-start: auto; color: inherit; text-decoration: none }
+.shell > header, .shell > header > nav { background: #281c3d }
+.brand { font-size: 1.15rem }
+h1 { font-size: 2.1rem }
+h2, h3 { font-family: var(--font-heading) }
+h2 { font-size: 1.3rem }
+main > section { border-color: var(--border); border-top-width: 1px }
+:is(.card, .calendar-panel, .trouble) :is(p, ul) { max-width: none; margin-block: 0 }
+.card > header { margin: 0 }
+.list small { white-space: normal }
+.list small.success, .preview .success { display: flex; align-items: center; gap: .25rem; color: var(--success) }
 .short-form { max-width: 32rem }
 .cards { display: grid; grid-template-columns: repeat(auto-fill, minmax(min(17rem, 100%), 1fr)); gap: 1rem; padding: 0; list-style: none }
 .quiet-link { color: inherit; text-decoration: none }
@@ -43,7 +52,7 @@ fieldset[name=code] { display: contents }
 .calendar-panel > :is(legend, h2) { float: left; display: flex; align-items: center; gap: .4rem; margin: 0; color: var(--tone); font: 600 .8rem var(--font-sans); letter-spacing: .06em; text-transform: uppercase }
 .story-range { min-height: 1.5em; color: var(--story); font-weight: 600 }
 .story-days { display: inline-flex; align-items: center; gap: .3rem; padding: .1rem .5rem; border-radius: 1rem; background: var(--story-tint); color: var(--story); font-weight: 600 }
-.evening-tile { display: grid; flex: none; align-self: start; width: 3.75rem; padding: .4rem 0; border-radius: var(--radius); background: var(--real-tint); color: var(--real); font-size: .75rem; font-weight: 600; line-height: 1.25; text-align: center; text-transform: uppercase }
+.evening-tile { display: grid; flex: none; align-self: start; width: 4rem; padding: .4rem 0; border-radius: var(--radius); background: var(--real-tint); color: var(--real); font-size: .75rem; font-weight: 600; line-height: 1.25; text-align: center; text-transform: uppercase }
 .evening-tile b { font: 700 1.75rem/1.05 var(--font-heading) }
 
 /* Forms */
@@ -55,7 +64,7 @@ dialog.roomy { width: 38rem }
 .sessions { display: grid; gap: .75rem; padding: 0; list-style: none }
 .session-card { position: relative; display: flex; gap: 1rem }
 .session-card > .stack { --gap: .5rem; flex: 1; min-width: 0 }
-.session-card h2 { margin: 0; font-size: 1.3rem }
+.session-card h2 { margin: 0; font-size: 1.4rem }
 .facts { display: flex; flex-wrap: wrap; align-items: center; gap: .25rem 1rem; color: var(--muted-foreground); font-size: .9rem }
 .facts > span { display: inline-flex; align-items: center; gap: .3rem }
 .session-card:hover { border-color: var(--primary) }
@@ -82,7 +91,8 @@ dialog.roomy { width: 38rem }
 .trouble > h2 { display: flex; align-items: center; gap: .5rem; margin: 0; color: var(--flag); font: 600 1rem var(--font-sans) }
 .trouble.banner { display: flex; align-items: center; gap: .5rem; padding-block: .75rem; color: var(--flag); text-decoration: none }
 .trouble.banner .end { margin-inline-start: auto; text-decoration: underline }
-.flagged-session h3 { margin: 0 0 .25rem; font-size: 1.1rem }
+.flagged-session h3 { margin: 0 0 .25rem; font-size: 1.15rem }
+.flagged-session h3 a { color: inherit }
 .flagged-session h3 small { font: 400 .85rem var(--font-sans) }
 .reasons { display: grid; gap: .25rem; margin: 0; padding-inline-start: 1.1rem; list-style: disc }
 .reasons ::marker { color: var(--flag) }
@@ -96,6 +106,6 @@ dialog.roomy { width: 38rem }
 .character-card { position: relative; display: flex; gap: .75rem; align-items: start }
 .character-card:hover { border-color: var(--primary) }
 .character-card h3 { margin: 0; font-size: 1.2rem }
-.whereabouts { margin-top: .4rem; color: var(--story); font-weight: 600 }
+.character-card .whereabouts { margin-top: .4rem; color: var(--story); font-weight: 600 }
 .portrait { display: flex; flex: 1; align-items: center; gap: 1rem }
 .portrait > :first-child { width: 3.5rem; height: 3.5rem; font-size: 1.4rem }

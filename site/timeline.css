@@ -1,6 +1,6 @@
 /* Timelines. Each row has a label, and then a track on which story days run from left to right. */
 .timeline { --label-width: 10rem; padding: 0; overflow: clip }
-.timeline.journey { --label-width: 22rem }
+.timeline.journey { --label-width: 24rem }
 .timeline :is(ol, ul:not(.reasons)) { margin: 0; padding: 0; list-style: none }
 .timeline-row { display: grid; grid-template-columns: var(--label-width) minmax(0, 1fr); margin: 0; border-top: 1px solid var(--border) }
 .timeline-row.heading { border: 0; background: var(--story-tint) }

@@ -86,7 +86,9 @@ test "a sign-out clears every tab" with scenarios, test_tabs {
     tab = open_tab("/")
     join_by_form(tab, "ann")
     expect tab.is_visible("Your account")
-    open_tab("/account").click("Sign out")
+    other = open_tab("/")
+    other.click("Your account")
+    other.click("Sign out")
     expect tab.is_visible("Sign in") and not tab.is_visible("Your account")
   })
 }

@@ -22,6 +22,7 @@ fn id_of(staff: TestClient, name: Str) -> Text {
 test "an admin invites a game master, demotes them, and disables them" with scenarios, test_tabs {
   play(() => {
     (office, since) = (signed_in("admin").open_tab("/account"), checkpoint())
+    office.click("Your account")
     office.click("People")
     office.type("Their name", "ann")
     office.type("Their email", "ann@example.com")

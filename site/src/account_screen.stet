@@ -10,11 +10,7 @@ view AccountScreen() at "/account" in Shell {
   var is_changed = false
 
   <title>"Your account"</title>
-  <header>
-    <h1>"Your account"</h1>
-    // This waits for unfinished saves itself, and holds even if the tab is closed meanwhile.
-    <button on.click={Server.sign_out("/")}>"Sign out"</button>
-  </header>
+  <h1>"Your account"</h1>
   <NameForm name={@name}/>
   <form
     class="card short-form"

@@ -49,16 +49,17 @@ view BoardScreen() at "/" in Shell {
         listing={listing}
         flags={on_session(@flags, listing.summary.id)}
         calendar={@setting.world.calendar}
+        is_another_year={listing.summary.slot.evening.year != @setting.today.year}
       />
     }
   </ul>
 }
 
-view SessionCard(listing: Listing, flags: List<Flag>, calendar: Calendar) {
+view SessionCard(listing: Listing, flags: List<Flag>, calendar: Calendar, is_another_year: Bool) {
   live session = listing.summary
 
   <li class="card session-card {@session.status.name}" class.flagged={not flags.is_empty()}>
-    <EveningTile evening={@session.slot.evening}/>
+    <EveningTile evening={@session.slot.evening} with_year={is_another_year}/>
     <div class="stack">
       <div class="row">
         <h2><a class="cover-link" href="/sessions/{@session.id}">{@session.title}</a></h2>

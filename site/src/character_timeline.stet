@@ -46,7 +46,7 @@ view Leg(session: Summary, downtime: Int, flags: List<Flag>, ruler: Ruler, calen
 
   <li class="timeline-row">
     <div class="leg">
-      <EveningTile evening={session.slot.evening}/>
+      <EveningTile evening={session.slot.evening} with_year={true}/>
       <div>
         <h3><a class="quiet-link" href="/sessions/{session.id}">{session.title}</a></h3>
         <p class="muted">{session.destination}</p>

@@ -8,11 +8,14 @@ import ../../share/wording { days_text }
 import ../../src/board { Summary }
 
 // A leaf from a tear-off calendar.
-pub view EveningTile(evening: time.Date) {
+pub view EveningTile(evening: time.Date, with_year: Bool = false) {
   <time class="evening-tile" datetime="{evening}">
     <span>{locale.date(evening, :short_weekday)}</span>
     <b>"{evening.day}"</b>
-    <span>{locale.date(evening, :short_month)}</span>
+    <span>
+      {locale.date(evening, :short_month)}
+      if with_year { " ’{(evening.year % 100).zero_pad(2)}" }
+    </span>
   </time>
 }
 

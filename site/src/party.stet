@@ -18,7 +18,7 @@ pub view Party(listing: Listing, flags: List<Flag>) {
       </span>
     </header>
     if listing.party.is_empty() { <p class="muted">"Nobody has signed up."</p> }
-    <ul class="list">
+    <ul class="list" hidden={listing.party.is_empty()}>
       for member in listing.party {
         <MemberRow
           session_id={listing.summary.id}

@@ -2,6 +2,7 @@
 import avatar { Avatar }
 import icons { Icon }
 import router
+import widgets/menus
 import ../../src/account
 import ../../src/flags
 import ../../src/world
@@ -20,23 +21,16 @@ pub view Shell(children: view()) in Layout {
   task live { await Server.follow_changes() }
 
   <div class="shell">
-    <header>
+    <header class="dark">
       <a class="brand" href="/"><Icon name={icons.dices}/>{@setting.world.name}</a>
       <nav aria-label="Main">
         <NavLink href="/" section="" icon={icons.scroll_text} label="Board"/>
         <NavLink href="/characters" section="characters" icon={icons.swords} label="Characters"/>
         <NavLink href="/flags" section="flags" icon={icons.flag} label="Flags" count={@to_mend}/>
-        if @is_staff {
-          <NavLink href="/people" section="people" icon={icons.users} label="People"/>
-        }
-        if @is_admin {
-          <NavLink href="/world" section="world" icon={icons.globe} label="World"/>
-        }
       </nav>
-      <a class="account" href="/account" aria-label="Your account">
-        <Avatar name={@name}/>
-        <span class="wide-only">{@name}</span>
-      </a>
+      <div class="row end">
+        <AccountMenu name={@name} is_staff={@is_staff} is_admin={@is_admin}/>
+      </div>
     </header>
     <main class="flow">children()</main>
   </div>
@@ -51,4 +45,19 @@ view NavLink(href: Href, section: Str, icon: icons.Drawing, label: Str, count: I
     {label}
     if count > 0 { <span class="nav-count">"{count}"</span> }
   </a>
+}
+
+view AccountMenu(name: Str, is_staff: Bool, is_admin: Bool) {
+  <menus.Menu class="ghost" aria-label="Your account">
+    view label() {
+      <Avatar name={name}/>
+      <span class="wide-only">{name}</span>
+      <Icon name={icons.chevron_down}/>
+    }
+    <menus.MenuLink href="/account">"Name and password"</menus.MenuLink>
+    if is_staff { <menus.MenuLink href="/people">"People"</menus.MenuLink> }
+    if is_admin { <menus.MenuLink href="/world">"The world"</menus.MenuLink> }
+    // This waits for unfinished saves itself, and holds even if the tab is closed meanwhile.
+    <menus.MenuItem on.click={Server.sign_out("/")}>"Sign out"</menus.MenuItem>
+  </menus.Menu>
 }

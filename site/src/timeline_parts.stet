@@ -7,7 +7,9 @@ import ./ruler { Ruler }
 pub view Axis(ruler: Ruler, calendar: Calendar) {
   <div class="axis" aria-hidden="true">
     for mark in ruler.periods(calendar) {
-      <b style.left="{mark.extent.left}%" style.width="{mark.extent.width}%">{mark.label}</b>
+      <b style.left="{mark.extent.left}%" style.width="{mark.extent.width}%">
+        if mark.extent.width > 8.0 { {mark.label} }
+      </b>
     }
     for mark in ruler.day_marks(calendar) {
       <span style.left="{mark.extent.left}%" style.width="{mark.extent.width}%">{mark.label}</span>
