@@ -13,3 +13,14 @@ export query of_character(user: User, db: State, now: Now, id: Text) -> List<Sum
     .map(stop => summary(db, stop.session_id, db.session(stop.session_id), today))
     .sorted_by(it => (it.slot.evening, it.slot.span.first))
 }
+
+// A session, and the ids of the characters in its party.
+pub data Outing { session: Summary, party: List<Text> }
+
+// Every session that isn't canceled.
+export query of_world(user: User, db: State, now: Now) -> List<Outing> {
+  today = db.world.today(now)
+  access.sessions(db, user)
+    .filter(((_, saved)) => not saved.is_canceled)
+    .map(((id, saved)) => Outing { session: summary(db, id, saved, today), party: db.party(id) })
+}

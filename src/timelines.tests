@@ -53,3 +53,40 @@ test "a timeline has only its own character's sessions and flags" with scenarios
     expect tab.texts(css(".leg h3")) == ["Crypt"] and tab.count(css("a.bar.flagged")) == 0
   })
 }
+
+test "the world's timeline has a row for each character, with just their sessions"
+    with scenarios, test_tabs {
+  set_time_limit(2m)
+  play(() => {
+    it = campaign()
+    _ = add_sequels(it)
+    _ = new_session(it.gia, "Mine", dates(20, 25, 26))
+    call_off(it.gia, new_session(it.gia, "Peak", dates(21, 12, 13)))
+    extend_by(it.gia, it.tower, 2)
+
+    tab = it.ann.open_tab("/timeline")
+    tab.click("30 days")
+    expect tab.texts(css(".showing")) == ["30 Deepfrost – 29 Thaw 412"]
+    expect tab.texts(css(".timeline-row:not(.heading)"))
+      == ["Every session Tower Crypt Fen Mine", "Wren ann Tower Crypt Fen", "Bram bo Crypt"]
+    expect tab.texts(css(".timeline-row:has(.flagged) .who")) == ["Every session", "Wren ann"]
+    expect days_under(tab, css("a.bar", text: "Mine")) == ["25", "26"]
+    bars = tab.bounding_boxes(css(".all-sessions a.bar"))
+    expect not bars[0].overlaps(bars[1])
+  })
+}
+
+test "the world's timeline steps to sessions that are years apart" with scenarios, test_tabs {
+  play(() => {
+    it = campaign()
+    var flashback = dates(20, 10, 12)
+    flashback.first_day.year = 3
+    _ = new_session(it.hal, "Long ago", flashback)
+
+    tab = it.ann.open_tab("/timeline")
+    expect tab.texts(css(".all-sessions a")) == ["Tower"] and tab.is_disabled("Later")
+    tab.click("Earlier")
+    tab.reload()
+    expect tab.texts(css(".all-sessions a")) == ["Long ago"] and tab.is_disabled("Earlier")
+  })
+}

@@ -12,6 +12,7 @@ import ./post_screen
 import ./reset_screens
 import ./session_screen
 import ./sign_in { SignInForm }
+import ./timeline_screen
 import ./world_screen
 
 // The page's settings, which an ordinary app leaves as they are.

@@ -17,6 +17,34 @@ pub fn Ruler.around(spans: [Span]) -> Ruler? {
 
 pub fn Ruler.shows(self, span: Span) -> Bool { span.first <= @last() and @first <= span.last() }
 
+// Returns where the line starts after a step back, or none if no span has a day before it. A step
+// is half of the line, unless that would show nothing new, when it skips the empty days.
+pub fn Ruler.earlier(self, spans: [Span]) -> Int? {
+  nearest = try spans.filter(it => it.first < @first).map(it => min(it.last(), @first - 1)).max()
+  step = @days.ceil_div(2)
+  max(0, if nearest >= @first - step { @first - step } else { nearest - step })
+}
+
+// The same for a step forward.
+pub fn Ruler.later(self, spans: [Span]) -> Int? {
+  nearest = try spans.filter(it => it.last() > @last()).map(it => max(it.first, @last() + 1)).min()
+  step = @days.ceil_div(2)
+  if nearest <= @last() + step { @first + step } else { nearest - step }
+}
+
+// Gives each span the first lane, from 0, in which it covers no other. They have to be in the order
+// of their first days.
+pub fn lanes(spans: [Span]) -> List<Int> {
+  var last_days = List<Int>(), chosen = List<Int>()
+  for span in spans {
+    lane = last_days.find_where(last => last < span.first) else last_days.size
+    if lane == last_days.size { last_days.push(span.last()) } else { last_days[lane] = span.last() }
+    chosen.push(lane)
+  }
+
+  chosen
+}
+
 pub data Extent { left: F64, width: F64 }
 
 // Where the days from `first` to `last` go. What's beyond either end is cut off.

@@ -25,3 +25,26 @@ test "the periods are few, and fill any line" (months: Calendar, first: u32, day
   expect periods.size <= max_periods + 1
   expect (periods.sum(it => it.extent.width) - 100.0).abs() < 0.001
 }
+
+test "a step is half of the line, but skips empty centuries and stops at the ends" {
+  spans = [Span { first: 5, days: 2 }, Span { first: 90_000, days: 40 }]
+  expect Ruler { first: 0, days: 30 }.earlier(spans) is none
+  expect Ruler { first: 0, days: 30 }.later(spans) == some(89_985)
+  expect Ruler { first: 89_985, days: 30 }.later(spans) == some(90_000)
+  expect Ruler { first: 90_010, days: 30 }.later(spans) is none
+  expect Ruler { first: 90_010, days: 30 }.earlier(spans) == some(89_995)
+  expect Ruler { first: 89_995, days: 30 }.earlier(spans) == some(0)
+}
+
+test "no bar hides another" (starts: List<(u8, u8)>) {
+  spans = starts.sorted().map(((first, days)) => Span { first, days: Int(days) + 1 })
+  chosen = lanes(spans)
+  for later in 0..spans.size {
+    for sooner in 0..later {
+      expect chosen[sooner] != chosen[later] or spans[sooner].last() < spans[later].first
+    }
+  }
+}
+
+expect lanes([Span { first: 1, days: 3 }, Span { first: 3, days: 2 }, Span { first: 4, days: 1 }])
+  == [0, 1, 0]

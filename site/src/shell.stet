@@ -25,6 +25,7 @@ pub view Shell(children: view()) in Layout {
       <a class="brand" href="/"><Icon name={icons.dices}/>{@setting.world.name}</a>
       <nav aria-label="Main">
         <NavLink href="/" section="" icon={icons.scroll_text} label="Board"/>
+        <NavLink href="/timeline" section="timeline" icon={icons.chart_gantt} label="Timeline"/>
         <NavLink href="/characters" section="characters" icon={icons.swords} label="Characters"/>
         <NavLink href="/flags" section="flags" icon={icons.flag} label="Flags" count={@to_mend}/>
       </nav>

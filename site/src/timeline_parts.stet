@@ -33,6 +33,7 @@ pub view Bar(
   ruler: Ruler,
   calendar: Calendar,
   is_flagged: Bool,
+  lane: Int = 0,
   children: view(),
 ) {
   live span = session.slot.span
@@ -48,6 +49,7 @@ pub view Bar(
     href="/sessions/{session.id}"
     aria-label={@label}
     data-tip={@label}
+    style.grid-area="{lane + 1} / 1"
     style.margin-left="{@extent.left}%"
     style.width="{@extent.width}%"
   >

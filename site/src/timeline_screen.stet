@@ -1,0 +1,134 @@
+// Where everyone is in the story, with a row for each character.
+import icons { Icon }
+import ../../share/calendar { Calendar }
+import ../../src/board { Summary }
+import ../../src/characters
+import ../../src/flags { Flag }
+import ../../src/timelines { Outing }
+import ../../src/world
+import ./ruler { Ruler, lanes }
+import ./shell { Shell }
+import ./timeline_parts { Axis, Bar, Legend, Track }
+
+table Zoom | label: Str | days: Int {
+  close    | "30 days"  | 30
+  medium   | "60 days"  | 60
+  far      | "360 days" | 360
+}
+
+// `from` is the first story day that's shown. It's kept in the address, as the zoom is.
+view TimelineScreen(edit from: u32? = none, edit zoom: Zoom = :medium) at "/timeline" in Shell {
+  live outings = await Server.timelines.of_world()
+  live everyone = await Server.characters.list()
+  live flags = await Server.flags.all()
+  live setting = await Server.world.setting()
+  live calendar = @setting.world.calendar
+  live spans = @outings.map(outing => outing.session.slot.span)
+  live ruler = Ruler {
+    first: @from.map(day => Int(day)) else opening_day(@outings, @zoom.days),
+    days: @zoom.days,
+  }
+
+  live shown = @outings.filter(outing => @ruler.shows(outing.session.slot.span))
+
+  <title>"Timeline"</title>
+  <header>
+    <hgroup>
+      <h1>"Where everyone is"</h1>
+      <p class="showing">{@calendar.range_text(@ruler.first, @ruler.last())}</p>
+    </hgroup>
+    <div class="row">
+      <div class="segmented" role="group" aria-label="Days shown">
+        for choice in Zoom.all {
+          <button aria-pressed={@zoom == choice} on.click={@zoom = choice}>{choice.label}</button>
+        }
+      </div>
+      <StepButton
+        label="Earlier"
+        icon={icons.chevron_left}
+        to={@ruler.earlier(@spans)}
+        on.go={@from = u32.of(value)}
+      />
+      <StepButton
+        label="Later"
+        icon={icons.chevron_right}
+        to={@ruler.later(@spans)}
+        on.go={@from = u32.of(value)}
+      />
+    </div>
+  </header>
+  if @outings.is_empty() {
+    <p class="empty">"The story hasn't begun. Each session that's posted will be drawn here."</p>
+  } else {
+    <div class="timeline-frame" tabindex="0" role="region" aria-label="The world's timeline">
+      <div class="card timeline">
+        <div class="timeline-row heading">
+          <span class="who"></span><Axis ruler={@ruler} calendar={@calendar}/>
+        </div>
+        <div class="timeline-row all-sessions">
+          <b class="who">"Every session"</b>
+          <Bars
+            sessions={@shown.map(it => it.session)}
+            flags={@flags}
+            ruler={@ruler}
+            calendar={@calendar}
+          />
+        </div>
+        for character in @everyone.sorted_by(it => (not it.is_mine, it.name[..])) {
+          theirs = @shown.filter(outing => outing.party.has(character.id))
+          if character.is_retired and theirs.is_empty() { continue }
+          <div class="timeline-row">
+            <a class="who quiet-link" href="/characters/{character.id}">
+              <b>{character.name}</b>
+              <small class="muted">{character.player}</small>
+            </a>
+            <Bars
+              sessions={theirs.map(it => it.session)}
+              flags={@flags.filter(flag => flag.character_id == character.id)}
+              ruler={@ruler}
+              calendar={@calendar}
+            />
+          </div>
+        }
+      </div>
+    </div>
+    <Legend/>
+  }
+}
+
+// The drawing opens a little before the next session to be played, or else the last that was.
+fn opening_day(outings: [Outing], days_shown: Int) -> Int {
+  by_evening = outings.map(outing => outing.session).sorted_by(session => session.slot.evening)
+  focus = by_evening.first_where(it => it.status is :upcoming) else by_evening.last() else return 0
+  max(0, focus.slot.span.first - days_shown / 3)
+}
+
+view StepButton(label: Str, icon: icons.Drawing, to: Int?, on.go: Int) {
+  <button
+    class="icon"
+    aria-label={label}
+    disabled={to is none}
+    on.click={if to is some(day) { on.go(day) }}
+  >
+    <Icon name={icon}/>
+  </button>
+}
+
+view Bars(sessions: List<Summary>, flags: List<Flag>, ruler: Ruler, calendar: Calendar) {
+  live in_order = sessions.sorted_by(session => session.slot.span.first)
+  live lane_of = lanes(@in_order.map(session => session.slot.span))
+
+  <Track ruler={ruler} calendar={calendar}>
+    for i, session in @in_order {
+      <Bar
+        session={session}
+        ruler={ruler}
+        calendar={calendar}
+        lane={@lane_of[i]}
+        is_flagged={flags.any(flag => flag.session.session_id == session.id)}
+      >
+        <span>{session.title}</span>
+      </Bar>
+    }
+  </Track>
+}
