@@ -41,5 +41,6 @@ The rest:
 - A character who is flagged can still sign up for any session that fits with all of their others.
 - Once an evening has passed, a player can't withdraw from it, but its game master can take out someone who didn't come.
 - A canceled session holds no evening and no story day. An admin can cancel anyone's, in case its game master has left.
+- A game master can publish a recap from the session's evening on. Everyone can read it.
 - A game master who is made a player again keeps the sessions that they've posted.
 - A character is never deleted. Their player can retire them once they have no session to come, and bring them back. A retired character can't be signed up.

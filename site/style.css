@@ -109,3 +109,8 @@ dialog.roomy { width: 38rem }
 .character-card .whereabouts { margin-top: .4rem; color: var(--story); font-weight: 600 }
 .portrait { display: flex; flex: 1; align-items: center; gap: 1rem }
 .portrait > :first-child { width: 3.5rem; height: 3.5rem; font-size: 1.4rem }
+
+/* The chronicle */
+.entry { display: grid; min-width: min(18rem, 100%); padding-block: .25rem }
+.entry a { font: 700 1.15rem var(--font-heading) }
+.excerpt { display: -webkit-box; max-width: 28rem; margin: .25rem 0 0; overflow: hidden; font-weight: 400; -webkit-box-orient: vertical; -webkit-line-clamp: 2 }

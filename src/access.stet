@@ -38,6 +38,10 @@ pub fn sessions_from(db: State, _user: User, evening: time.Date) -> List<(Text, 
   db.sessions.all_by(it => it.evening).from(evening).to_list()
 }
 
+pub fn sessions_before(db: State, _user: User, evening: time.Date) -> List<(Text, Session)> {
+  db.sessions.all_by(it => it.evening).before(evening).to_list()
+}
+
 pub fn session(db: State, _user: User, id: Str) -> Session {
   db.sessions.get(id) else fail calls.not_found("There's no such session.")
 }

@@ -3,6 +3,7 @@ import server/scenarios { TestClient, anonymous }
 import server/two_worlds
 import ./account { joined, signed_in }
 import ./characters { new_character }
+import ./chronicle { first_recap }
 import ./main { play }
 import ./people { invited }
 import ./sessions { call_off, dates, extend_by, move_to, new_session, set_seats }
@@ -19,6 +20,7 @@ test "each route keeps users apart" with scenarios {
     :shared("/_calls/board/*"),
     :shared("/_calls/characters/list"),
     :shared("/_calls/characters/sheet"),
+    :shared("/_calls/chronicle/entries"),
     :shared("/_calls/flags/*"),
     :shared("/_calls/timelines/*"),
     :shared("/_calls/world/setting"),
@@ -80,7 +82,8 @@ fn former_game_master(name: Str, admin: TestClient) -> TestClient {
   fen = new_session(host, "{name}'s fen", dates(12, 1, 2))
   admin.send(Server.people.set_role(host_id, :player))
   extend_by(host, crypt, 1)
-  move_to(host, crypt, dates(13, 1, 2))
+  move_to(host, crypt, dates(1, 1, 2))
+  first_recap(host, crypt, "{name} won.")
   set_seats(host, crypt, 4)
   call_off(host, fen)
   host

@@ -4,6 +4,7 @@ import server/backend { Now, User }
 import ../share/schedule { Slot }
 import ./access
 import ./account
+import ./chronicle { Prose }
 import ./flags
 import ./parties { Member, Offer }
 import ./sessions { Dates, Posting }
@@ -77,6 +78,7 @@ pub data SessionDetails {
   booking: Booking,
   posting: Posting,
   dates: Dates,
+  recap: Prose,
   earliest_start: Int?,
   may_change: Bool,
   may_cancel: Bool,
@@ -89,6 +91,7 @@ export query session(user: User, db: State, now: Now, id: Text) -> SessionDetail
     booking: Booking { session_id: id, slot: saved.slot },
     posting: saved.posting,
     dates: Dates(saved, db.world.calendar),
+    recap: saved.recap,
     earliest_start: flags.earliest_start(db, id, saved),
     may_change: access.change_refusal(user.id, saved) is none,
     may_cancel: access.may_cancel(user.id, user.role, saved) and not saved.is_canceled,

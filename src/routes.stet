@@ -5,6 +5,7 @@ import ./account
 import ./account_mail
 import ./board
 import ./characters
+import ./chronicle
 import ./flags
 import ./people
 import ./reset
@@ -26,6 +27,7 @@ pub fn add(edit router: backend.Router) {
   account.add_routes(edit router)
   board.add_routes(edit router)
   characters.add_routes(edit router)
+  chronicle.add_routes(edit router)
   flags.add_routes(edit router)
   people.add_routes(edit router)
   reset.add_routes(edit router)

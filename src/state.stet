@@ -66,6 +66,7 @@ pub data Session {
   starts_at: time.TimeOfDay,
   planned_days: DayCount,
   is_canceled: Bool = false,
+  recap: Prose = "",
 }
 
 pub data SessionIndexes { evening: store.Index<time.Date> }

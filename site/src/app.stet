@@ -6,6 +6,7 @@ import ./account_screen
 import ./board_screen
 import ./character_screen
 import ./characters_screen
+import ./chronicle_screen
 import ./flags_screen
 import ./people_screen
 import ./post_screen

@@ -11,6 +11,7 @@ import ./dates { Length }
 import ./flag_list { on_session }
 import ./game_master_tools { GameMasterTools }
 import ./party { Party, SignUpPanel }
+import ./recap { Recap }
 import ./session_flags { SessionFlags }
 import ./shell { Shell }
 
@@ -47,6 +48,11 @@ view SessionScreen(id: Text) at "/sessions/{id}" in Shell {
       if not @details.posting.pitch.is_blank() {
         <p class="prose-text">{@details.posting.pitch}</p>
       }
+      <Recap
+        session_id={id}
+        recap={@details.recap}
+        may_write={@details.may_change and @session.slot.evening <= @setting.today}
+      />
     </div>
     <aside class="stack">
       <Party listing={@listing} flags={on_session(@flags, id)}/>

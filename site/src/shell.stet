@@ -27,6 +27,7 @@ pub view Shell(children: view()) in Layout {
         <NavLink href="/" section="" icon={icons.scroll_text} label="Board"/>
         <NavLink href="/timeline" section="timeline" icon={icons.chart_gantt} label="Timeline"/>
         <NavLink href="/characters" section="characters" icon={icons.swords} label="Characters"/>
+        <NavLink href="/chronicle" section="chronicle" icon={icons.book_open} label="Chronicle"/>
         <NavLink href="/flags" section="flags" icon={icons.flag} label="Flags" count={@to_mend}/>
       </nav>
       <div class="row end">

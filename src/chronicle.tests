@@ -1,0 +1,60 @@
+import test_tabs { css }
+import server/scenarios { TestClient, wait }
+import ./flags { add_sequels }
+import ./main { play }
+import ./sessions { call_off, dates, new_session }
+import ./sign_ups { campaign }
+
+pub fn first_recap(someone: TestClient, session_id: Str, recap: Str) {
+  _ = someone.send(Server.chronicle.write_recap(session_id, Edit.of("", recap)))
+}
+
+test "a session leaves the board for the chronicle once its evening has passed"
+    with scenarios, test_tabs {
+  play(() => {
+    it = campaign()
+    _ = add_sequels(it)
+    call_off(it.gia, new_session(it.gia, "Mine", dates(11, 1, 2)))
+    wait(24h * 13)
+
+    tab = it.ann.open_tab("/")
+    expect tab.texts(css(".session-card h2")) == ["Fen"]
+    tab.click("Chronicle")
+    expect tab.texts(css("tbody tr")) == [
+      "Crypt The Crypt Mar 12, 2027 16–17 Thaw 412 hal Bram, Wren",
+      "Tower The Tower Mar 10, 2027 10–14 Thaw 412 gia Wren",
+    ]
+  })
+}
+
+test "a game master writes a recap, which everyone can read and search" with scenarios, test_tabs {
+  play(() => {
+    it = campaign()
+    _ = add_sequels(it)
+    wait(24h * 13)
+    tab = it.gia.open_tab("/sessions/{it.tower}")
+    tab.click("Write a recap")
+    tab.type("Recap", "The wizard was a goose.")
+    tab.click("Publish")
+
+    reader = it.ann.open_tab("/chronicle")
+    reader.type(css("input[type=search]"), "goose")
+    wait(1s)
+    expect reader.texts(css("tbody a")) == ["Tower"]
+    reader.click("Tower")
+    expect reader.is_visible("The wizard was a goose.") and not reader.is_visible("Edit the recap")
+  })
+}
+
+test "only its game master writes a recap, and not before the evening" with scenarios, test_tabs {
+  play(() => {
+    it = campaign()
+    tab = it.gia.open_tab("/sessions/{it.tower}")
+    expect not tab.is_visible("Write a recap")
+    tab.close()
+    expect first_recap(it.gia, it.tower, "Spoilers") fails e and e.message.contains("has to wait")
+    wait(24h * 9)
+    expect first_recap(it.hal, it.tower, "Lies") fails e and e.kind is :forbidden
+    first_recap(it.gia, it.tower, "It went well.")
+  })
+}
