@@ -1,10 +1,12 @@
 // Who may do what. Queries and mutations get their rows from these functions, and don't test the
-// user themselves. Everyone who is signed in may read the whole campaign.
+// user themselves. Everyone who is signed in may read the whole campaign, apart from a game
+// master's notes.
 import calls
 import time
 import server/backend { Tx, User }
+import server/private_rows
 import ./roles { Role }
-import ./state { Character, Session, State }
+import ./state { Character, Prose, Session, State }
 
 // ## Characters
 
@@ -78,4 +80,18 @@ pub fn leaving_refusal(user_id: Str, saved: Session, player_id: Str, today: time
   }
 
   none
+}
+
+// ## Notes
+
+// This is the only function that can look inside a saved note, as main.stet claims.
+pub fn notes(db: State, user_id: Str, session_id: Str) -> Prose {
+  claim if succeeds { db.sessions.row(session_id)?.game_master_id == user_id }
+
+  if db.sessions.get(session_id)?.game_master_id != user_id {
+    fail calls.forbidden("Only this session's game master can see their notes.")
+  }
+
+  stored = db.notes.get(session_id) else return ""
+  stored.read(private_rows.read_as(user_id)) else panic("a session's game master never changes")
 }

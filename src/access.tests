@@ -1,3 +1,4 @@
+import calls { Edit }
 import server/access_test { Customer }
 import server/scenarios { TestClient, anonymous }
 import server/two_worlds
@@ -5,6 +6,7 @@ import ./account { joined, signed_in }
 import ./characters { new_character }
 import ./chronicle { first_recap }
 import ./main { play }
+import ./notes
 import ./people { invited }
 import ./sessions { call_off, dates, extend_by, move_to, new_session, set_seats }
 import ./sign_ups
@@ -84,6 +86,7 @@ fn former_game_master(name: Str, admin: TestClient) -> TestClient {
   extend_by(host, crypt, 1)
   move_to(host, crypt, dates(1, 1, 2))
   first_recap(host, crypt, "{name} won.")
+  _ = host.send(Server.notes.save(crypt, Edit.of("", "{name}'s secret")))
   set_seats(host, crypt, 4)
   call_off(host, fen)
   host

@@ -7,6 +7,7 @@ import ./board
 import ./characters
 import ./chronicle
 import ./flags
+import ./notes
 import ./people
 import ./reset
 import ./sessions
@@ -29,6 +30,7 @@ pub fn add(edit router: backend.Router) {
   characters.add_routes(edit router)
   chronicle.add_routes(edit router)
   flags.add_routes(edit router)
+  notes.add_routes(edit router)
   people.add_routes(edit router)
   reset.add_routes(edit router)
   sessions.add_routes(edit router)

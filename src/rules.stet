@@ -9,7 +9,7 @@ pub State is saved_state.Stored {
 
   fn rules(before: State, after: State, edit tx: saved_state.Tx) {
     // A new table won't compile until it's listed here.
-    State { world, names, characters, sessions, sign_ups } = after
+    State { world, names, characters, sessions, sign_ups, notes } = after
     is_game_master = tx.role >= Role.game_master.rank()
     is_admin = tx.role >= Role.admin.rank()
 
@@ -66,6 +66,14 @@ pub State is saved_state.Stored {
       }),
     )
     proved require kept_evenings
+
+    kept_notes = tx.keeps_rule(
+      "only its game master writes a session's notes",
+      notes.all_changes(before.notes, (id, _, now) => {
+        sessions.get(id)?.game_master_id == tx.user_id and (now is none or now?.owner == tx.user_id)
+      }),
+    )
+    proved require kept_notes
 
     // ## Sign-ups
 

@@ -7,6 +7,7 @@ import json { Json }
 import time
 import tzdata
 import server/members
+import server/private_rows { Private }
 import server/saved_state
 import server/store
 import ../share/calendar { Calendar }
@@ -98,6 +99,9 @@ pub type State {
 
   // By session and player, so that a player has at most one character in a party.
   pub sign_ups: store.Table<(Text, Text), SignUp, store.InMemory, SignUpIndexes> = store.Table(),
+
+  // By session. Each is owned by its game master.
+  pub notes: store.Table<Text, Private<Prose>> = store.Table(),
 }
 
 pub State is store.Tables

@@ -155,3 +155,13 @@ test "no party is larger than its session has seats" {
   expect allows(before, "gia", :player, db => db.sessions.put("tower", tower))
     == (tower.posting.seats == 2)
 }
+
+test "only its game master writes a session's notes" {
+  expect is_allowed("gia", db => db.notes.put("tower", Private("gia", "A goose")))
+  expect not is_allowed("gia", db => db.notes.put("tower", Private("ann", "A goose")))
+  expect not is_allowed(
+    "hal",
+    :admin,
+    db => db.notes.put("tower", Private(each("gia", "hal"), "A")),
+  )
+}

@@ -11,6 +11,7 @@ import ./dates { Length }
 import ./flag_list { on_session }
 import ./game_master_tools { GameMasterTools }
 import ./party { Party, SignUpPanel }
+import ./private_notes { PrivateNotes }
 import ./recap { Recap }
 import ./session_flags { SessionFlags }
 import ./shell { Shell }
@@ -53,6 +54,7 @@ view SessionScreen(id: Text) at "/sessions/{id}" in Shell {
         recap={@details.recap}
         may_write={@details.may_change and @session.slot.evening <= @setting.today}
       />
+      if @listing.is_run_by_me { <PrivateNotes session_id={id}/> }
     </div>
     <aside class="stack">
       <Party listing={@listing} flags={on_session(@flags, id)}/>
