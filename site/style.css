@@ -77,6 +77,21 @@ dialog.roomy { width: 38rem }
 .pips i { width: .6rem; height: .6rem; border: 1.5px solid var(--real); border-radius: 50% }
 .pips .taken { background: var(--real) }
 
+/* Beside the board */
+.weeks { display: grid; grid-template-columns: repeat(7, 1fr); gap: .25rem; justify-items: center }
+.weeks small { color: var(--real) }
+.day { display: grid; place-items: center; width: 2.1rem; height: 2.1rem; border-radius: 50%; color: inherit; text-decoration: none }
+.day.past { color: var(--muted-foreground) }
+.day.today { font-weight: 800; text-decoration: underline 2px; text-underline-offset: 4px }
+.day.others { box-shadow: inset 0 0 0 1.5px var(--real); color: var(--real); font-weight: 600 }
+.day.mine { background: var(--real); color: var(--background); font-weight: 600 }
+.legend .day { width: .8rem; height: .8rem }
+.just-played { --tone: var(--muted-foreground); --tint: var(--secondary) }
+.side-link { display: grid; color: inherit; text-decoration: none }
+.side-link b { font: 700 1.1rem var(--font-heading) }
+.side-link small { color: var(--tone) }
+.side-link:hover b { text-decoration: underline }
+
 /* A session */
 .two-columns { display: grid; grid-template-columns: minmax(0, 1fr) 22rem; gap: 1.5rem; align-items: start }
 .two-columns > .stack { --gap: 1rem }

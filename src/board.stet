@@ -72,6 +72,17 @@ export query upcoming(user: User, db: State, now: Now) -> List<Listing> {
     .sorted_by(it => (it.summary.slot.evening, it.summary.starts_at))
 }
 
+const just_played_count = 3
+
+// The latest first.
+export query just_played(user: User, db: State, now: Now) -> List<Summary> {
+  today = db.world.today(now)
+  var played = access.sessions_before(db, user, today).filter(((_, saved)) => not saved.is_canceled)
+  played.reverse()
+  played.truncate(just_played_count)
+  played.map(((id, saved)) => summary(db, id, saved, today))
+}
+
 // `posting` and `dates` are what the game master's forms start from.
 pub data SessionDetails {
   listing: Listing,

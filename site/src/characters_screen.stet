@@ -5,6 +5,7 @@ import extra/data_table { DataTable }
 import ../../share/calendar { Calendar }
 import ../../src/characters { ListedCharacter }
 import ../../src/world
+import ./board_sidebar { whereabouts }
 import ./character_forms { NewCharacterDialog }
 import ./shell { Shell }
 
@@ -44,15 +45,7 @@ view CharacterCard(character: ListedCharacter, calendar: Calendar) {
     <div>
       <h3><a class="cover-link" href="/characters/{character.id}">{character.name}</a></h3>
       <p class="muted">{character.calling}</p>
-      <p class="whereabouts">
-        if character.is_retired {
-          "Retired"
-        } else if character.free_from is some(day) {
-          "Free from {calendar.day_text(day)}"
-        } else {
-          "Ready for a first adventure"
-        }
-      </p>
+      <p class="whereabouts">{whereabouts(character, calendar)}</p>
     </div>
   </li>
 }
