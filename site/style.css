@@ -16,6 +16,9 @@
 }
 
 /* Signing in */
+.welcome { display: flex; flex-wrap: wrap; align-content: center; align-items: center; gap: 2rem 4rem; max-width: 68rem; min-height: 90dvh; margin-inline: auto; padding: 2rem 1rem }
+.welcome > :first-child { --gap: 1.25rem; flex: 1 1 30rem }
+.welcome h1 { font-size: clamp(2.2rem, 5vw, 3.4rem); line-height: 1.05 }
 .sign-in { width: 100%; max-width: 24rem; margin-inline: auto }
 .signed-out { visibility: hidden }
 .sign-in-again { width: 26rem; border: 0; background: none; box-shadow: none }

@@ -74,6 +74,7 @@ test "a player can't post a session" with scenarios, test_tabs {
   play(() => {
     ann = joined("ann")
     expect not ann.open_tab("/").is_visible("Post a session")
+    expect ann.open_tab("/post").has_text(css(".empty"), "Only a game master can post a session.")
     expect new_session(ann, "Tower", dates(9, 1, 2)) fails e and e.kind is :forbidden
   })
 }

@@ -1,8 +1,11 @@
 // A campaign in full swing, for looking at the screens with `stet eval`.
 import calls { Edit }
+import test_tabs { css }
 import server/scenarios { TestClient, wait }
 import ./account { joined, signed_in }
 import ./characters { Profile }
+import ./chronicle { first_recap }
+import ./main { play }
 import ./sessions { Dates, NewSession, Posting, call_off, dates, extend_by, new_game_master }
 import ./sign_ups { sign_up }
 import ./world { change_world }
@@ -76,5 +79,35 @@ pub fn showcase() -> Showcase {
 
   wait(24h * 9)
   extend_by(gia, bell, 4)
+  first_recap(
+    gia,
+    bell,
+    "The bell was never drowned: it was hiding. The party hauled it out of the mere over four extra days, and Saltmere now owes them a very loud favor. The east causeway is gone.",
+  )
   Showcase { gia, hal, ann, bell, crypt, peak, wren: wren.id }
+}
+
+test "no screen is wider than a phone" with scenarios, test_tabs {
+  set_time_limit(3m)
+  play(() => {
+    it = showcase()
+    tab = it.hal.open_tab("/")
+    tab.resize(360, 740)
+    addresses: List<Text> = [
+      "/",
+      "/timeline",
+      "/characters",
+      "/characters/{it.wren}",
+      "/chronicle",
+      "/flags",
+      "/post",
+      "/people",
+      "/sessions/{it.crypt}",
+      "/sessions/{it.bell}",
+    ]
+    for address in addresses {
+      tab.visit(address)
+      expect not tab.overflows_horizontally(css("html"))
+    }
+  })
 }

@@ -15,7 +15,11 @@ export query setting(_user: User, db: State, now: Now) -> Setting {
   Setting { world: db.world, today: db.world.today(now), has_sessions: db.sessions.size() > 0 }
 }
 
-export query time_zones(_staff: Staff) -> List<Text> { tzdata.names().sorted() }
+// The world's screen awaits this, so only an admin gets to its form.
+export query time_zones(staff: Staff) -> List<Text> {
+  roles.check_at_least(staff.role, :admin)
+  tzdata.names().sorted()
+}
 
 // allow(mass-assignment): An admin sets every part of the world.
 export mutation update(staff: Staff, edit db: State, change: Edit<World>) -> World {

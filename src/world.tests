@@ -29,9 +29,10 @@ test "an admin names the world and its months" with scenarios, test_tabs {
   })
 }
 
-test "only an admin changes the world" with scenarios {
+test "only an admin changes the world" with scenarios, test_tabs {
   play(() => {
     (someone, _) = invited("bo", each(:player, :game_master))
+    expect not someone.open_tab("/world").is_visible("Name of the world")
     expect change_world(someone, world => { world.name = "Mine" }) fails e and e.kind is :forbidden
   })
 }

@@ -1,7 +1,7 @@
 // The page. Each screen is a view with an address, in one of the files that's imported here.
 import calls { CallError }
 import site
-import ./layout { Narrow }
+import ./layout { Layout }
 import ./account_screen
 import ./board_screen
 import ./character_screen
@@ -12,8 +12,8 @@ import ./people_screen
 import ./post_screen
 import ./reset_screens
 import ./session_screen
-import ./sign_in { SignInForm }
 import ./timeline_screen
+import ./welcome { Welcome }
 import ./world_screen
 
 // The page's settings, which an ordinary app leaves as they are.
@@ -21,12 +21,14 @@ const config = site.Config {}
 
 // This takes a screen's place if there's no such address, or if a query that the screen awaits is
 // refused.
-view ErrorPage(error: CallError) at else in Narrow {
+view ErrorPage(error: CallError) at else in Layout {
   // If a session has just ended, the layout is already offering a sign-in.
   if error.kind is :signed_out and not Server.session_ended {
-    <SignInForm/>
+    <Welcome/>
   } else {
-    <h1>{error.message}</h1>
-    <a href="/">"Go to the board"</a>
+    <main class="flow narrow">
+      <h1>{error.message}</h1>
+      <a href="/">"Go to the board"</a>
+    </main>
   }
 }

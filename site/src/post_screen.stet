@@ -3,6 +3,7 @@ import editing { Draft }
 import router
 import time
 import ../../share/calendar { StoryDate }
+import ../../src/account
 import ../../src/board
 import ../../src/sessions { NewSession }
 import ../../src/world
@@ -13,6 +14,7 @@ import ./shell { Shell }
 view PostScreen() at "/post" in Shell {
   live setting = await Server.world.setting()
   live last_day = await Server.board.last_story_day()
+  live may_post = await Server.account.is_staff()
   live calendar = @setting.world.calendar
   live next_date = @last_day.map(day => @calendar.date_of(day + 1))
     else StoryDate { year: 1000, month: 1, day: 1 }
@@ -25,6 +27,10 @@ view PostScreen() at "/post" in Shell {
 
   <title>"Post a session"</title>
   <h1>"Post a session"</h1>
+  if not @may_post {
+    <p class="empty">"Only a game master can post a session. Ask an admin to make you one."</p>
+    return
+  }
   <form
     class="card long-form"
     edits={edit @draft}
