@@ -29,6 +29,8 @@ fieldset[name=code] { display: contents }
 
 /* The frame */
 .shell > header, .shell > header > nav { background: #281c3d }
+.shell > header { --secondary: #42325f; --accent: #42325f; --popover: #33254d; --muted-foreground: #c3b8d6 }
+main { overflow-wrap: anywhere }
 .brand { font-size: 1.15rem }
 h1 { font-size: 2.1rem }
 h2, h3 { font-family: var(--font-heading) }
@@ -74,6 +76,8 @@ dialog.roomy { width: 38rem }
 .session-card.canceled h2 { color: var(--muted-foreground); text-decoration: line-through }
 .cover-link { color: inherit; text-decoration: none }
 .cover-link::after { content: ""; position: absolute; inset: 0 }
+.session-card .row { justify-content: space-between }
+.my-part { height: auto; white-space: normal }
 .party-line { display: flex; flex-wrap: wrap; align-items: center; gap: .25rem .6rem; padding-top: .6rem; border-top: 1px solid var(--border); font-size: .9rem }
 .party-line .seats { margin-inline-start: auto; color: var(--muted-foreground) }
 .pips { display: flex; flex-wrap: wrap; gap: 3px }
@@ -118,8 +122,10 @@ dialog.roomy { width: 38rem }
 .reasons ::marker { color: var(--flag) }
 .remedy { justify-content: space-between; font-weight: 600 }
 .preview { min-height: 1.5rem }
+.preview.stale { opacity: .5 }
 .session-card.flagged { border-color: var(--flag) }
 .session-card .reasons { color: var(--flag); font-size: .9rem }
+.shell nav a { position: relative }
 .nav-count { min-width: 1.2rem; padding-inline: .3rem; border-radius: 1rem; background: var(--flag); color: var(--background); font-size: .75rem; font-weight: 700; line-height: 1.2rem; text-align: center }
 
 /* Characters */
@@ -127,10 +133,19 @@ dialog.roomy { width: 38rem }
 .character-card:hover { border-color: var(--primary) }
 .character-card h3 { margin: 0; font-size: 1.2rem }
 .character-card .whereabouts { margin-top: .4rem; color: var(--story); font-weight: 600 }
-.portrait { display: flex; flex: 1; align-items: center; gap: 1rem }
+.portrait { display: flex; flex: 1 1 18rem; align-items: center; gap: 1rem }
 .portrait > :first-child { width: 3.5rem; height: 3.5rem; font-size: 1.4rem }
 
 /* The chronicle */
+td { overflow-wrap: break-word }
 .entry { display: grid; min-width: min(18rem, 100%); padding-block: .25rem }
 .entry a { font: 700 1.15rem var(--font-heading) }
 .excerpt { display: -webkit-box; max-width: 28rem; margin: .25rem 0 0; overflow: hidden; font-weight: 400; -webkit-box-orient: vertical; -webkit-line-clamp: 2 }
+
+/* A phone, where the main links are along the bottom */
+@media (max-width: 40rem) {
+  h1 { font-size: 1.8rem }
+  .nav-count { position: absolute; top: .2rem; left: calc(50% + .4rem) }
+  .session-card { gap: .75rem; padding: .9rem }
+  .party-names { flex-basis: 100%; order: 1 }
+}

@@ -19,7 +19,9 @@
 .bar.played { --fill: light-dark(#e9c472, #7a5a14) }
 .bar.flagged { --fill: light-dark(#f8c9c4, #70271f); --edge: var(--flag) }
 a.bar:hover { box-shadow: inset 0 0 0 2px var(--edge) }
-.bar span { position: relative; padding-inline: .4rem; overflow: hidden; text-overflow: ellipsis; white-space: nowrap }
+.bar:has(span) { height: 2.2rem; container-type: inline-size }
+.bar span { position: relative; display: -webkit-box; padding-inline: .3rem; overflow: hidden; font-size: .75rem; line-height: 1.15; overflow-wrap: normal; -webkit-box-orient: vertical; -webkit-line-clamp: 2 }
+@container (max-width: 2.2rem) { .bar span { opacity: 0 } }
 .extension { position: absolute; inset: 0 0 0 auto; width: 100%; background: repeating-linear-gradient(135deg, transparent 0 4px, color-mix(in srgb, var(--edge) 30%, transparent) 4px 7px) }
 
 .legend { display: flex; flex-wrap: wrap; gap: .5rem 1.25rem; padding: 0; color: var(--muted-foreground); font-size: .85rem; list-style: none }

@@ -26,6 +26,7 @@ test "the sidebar marks each person's own evenings, and dates their characters"
     (anns, gias) = (it.ann.open_tab("/"), it.gia.open_tab("/"))
     expect anns.texts(css(".weeks > *"))[..9]
       == ["Sun", "Mon", "Tue", "Wed", "Thu", "Fri", "Sat", "28", "1"]
+    expect anns.is_visible("Feb 28 – Apr 3")
     expect anns.texts(css("a.mine")) == ["10", "12", "14"] and anns.texts(css("a.others")) == ["20"]
     expect gias.texts(css("a.mine")) == ["10", "20"] and gias.texts(css("a.others")) == ["12", "14"]
     expect anns.texts(css(".story .side-link")) == ["Wren Free from 22 Thaw 412"]

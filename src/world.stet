@@ -6,6 +6,7 @@ import server/backend { Now, Staff, User }
 import ./roles
 import ./state { State }
 
+pub type Phrase = state.Phrase
 pub type World = state.World
 
 // What the screens need in order to write dates.

@@ -14,7 +14,10 @@ pub fn change_world(admin: TestClient, make_edit: fn(edit World)) {
 test "an admin names the world and its months" with scenarios, test_tabs {
   play(() => {
     admin = signed_in("admin")
-    tab = admin.open_tab("/world")
+    tab = admin.open_tab("/")
+    tab.click("Set up the world")
+    tab.type("Time zone", "new york")
+    tab.click(css("[role=option]", text: "America/New_York"))
     tab.type("Name of the world", "Eldermark")
     tab.click("Remove month 1")
     tab.click("Add a month")
@@ -25,6 +28,7 @@ test "an admin names the world and its months" with scenarios, test_tabs {
 
     world = admin.send(Server.world.setting()).world
     expect world.name == "Eldermark" and tab.has_text(css(".brand"), "Eldermark")
+    expect world.time_zone == "America/New_York"
     expect world.calendar.range_text(0, 334) == "1 Thaw – 5 Midwinter 0"
   })
 }

@@ -17,6 +17,7 @@ view BoardScreen() at "/" in Shell {
   live flags = await Server.flags.all()
   live everyone = await Server.characters.list()
   live just_played = await Server.board.just_played()
+  live is_admin = await Server.account.is_admin()
   live may_post = await Server.account.is_staff()
 
   <title>"The board"</title>
@@ -31,6 +32,7 @@ view BoardScreen() at "/" in Shell {
   </header>
   <div class="two-columns">
     <div class="stack">
+      if @is_admin and not @setting.has_sessions { <FirstSteps/> }
       if not @flags.is_empty() {
         <a class="trouble banner" href="/flags">
           <Icon name={icons.flag}/>
@@ -64,5 +66,17 @@ view BoardScreen() at "/" in Shell {
       <MyCharacters everyone={@everyone} calendar={@setting.world.calendar}/>
       <JustPlayed sessions={@just_played} today={@setting.today}/>
     </aside>
+  </div>
+}
+
+// The months can't be resized once there's a session, so an admin is told of that first.
+view FirstSteps() {
+  <div class="card stack">
+    <h2>"Before the first session"</h2>
+    <p>"Name your world, and give it its months and your time zone. Then choose who runs games."</p>
+    <div class="row">
+      <a class="button" href="/world">"Set up the world"</a>
+      <a class="button" href="/people">"Choose game masters"</a>
+    </div>
   </div>
 }

@@ -15,6 +15,11 @@ pub view MyEvenings(listings: List<Listing>, today: time.Date) {
 
   <div class="calendar-panel real">
     <h2><Icon name={icons.calendar_days}/>"Your evenings"</h2>
+    if (@days.first(), @days.last()) is (some(first), some(last)) {
+      <p class="big-date">
+        "{locale.date(first, :month_and_day)} – {locale.date(last, :month_and_day)}"
+      </p>
+    }
     <div class="weeks">
       for i, day in @days.chunks(7).first() else [] key i {
         <small>{locale.date(day, :short_weekday)}</small>

@@ -1,4 +1,5 @@
 // Flags, under the sessions that they're on.
+import calls
 import icons { Icon }
 import ../../share/schedule { Slot }
 import ../../share/wording { evening_text }
@@ -48,10 +49,11 @@ pub view Trouble(title: Str, children: view()) {
 
 // Shows a game master what new dates would do, before they save them.
 pub view Preview(session_id: Text, slot: Slot) {
-  live flags = Server.flags.preview(session_id, slot)
+  live latest = Server.flags.preview(session_id, slot)
+  live flags = calls.keep_previous(@latest)
 
-  <div class="preview" role="status">
-    if @flags is some(found) {
+  <div class="preview" class.stale={@flags.is_stale} role="status">
+    if @flags.value is some(found) {
       if found.is_empty() {
         <p class="success"><Icon name={icons.check}/>" Everyone in the party still fits."</p>
       } else {

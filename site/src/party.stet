@@ -4,7 +4,7 @@ import calls
 import icons { Icon }
 import widgets/dialog
 import widgets/toasts
-import ../../src/board { Listing }
+import ../../src/board { Listing, Summary }
 import ../../src/flags { Flag }
 import ../../src/parties { Member, Offer }
 import ../../src/sign_ups { Booking }
@@ -21,7 +21,7 @@ pub view Party(listing: Listing, flags: List<Flag>) {
     <ul class="list" hidden={listing.party.is_empty()}>
       for member in listing.party {
         <MemberRow
-          session_id={listing.summary.id}
+          session={listing.summary}
           member={member}
           is_flagged={flags.any(flag => flag.character_id == member.character_id)}
         />
@@ -30,8 +30,13 @@ pub view Party(listing: Listing, flags: List<Flag>) {
   </div>
 }
 
-view MemberRow(session_id: Text, member: Member, is_flagged: Bool) {
+view MemberRow(session: Summary, member: Member, is_flagged: Bool) {
   live verb = if member.is_mine { "Withdraw" } else { "Take out" }
+  live warning = if session.status is :upcoming {
+    "Someone else may then take the seat."
+  } else {
+    "Sign-ups have closed, so this can't be undone."
+  }
 
   <li>
     <Avatar name={member.name}/>
@@ -48,9 +53,8 @@ view MemberRow(session_id: Text, member: Member, is_flagged: Bool) {
         class="small"
         aria-label="{@verb} {member.name}"
         on.click={
-          detail = "Someone else may then take the seat."
-          if await dialog.confirm("{@verb} {member.name}?", detail: detail, accept: @verb) {
-            await Server.sign_ups.leave(session_id, member.character_id)
+          if await dialog.confirm("{@verb} {member.name}?", detail: @warning, accept: @verb) {
+            await Server.sign_ups.leave(session.id, member.character_id)
           }
         }
       >

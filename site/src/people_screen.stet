@@ -51,10 +51,10 @@ view PersonRow(person: Person, is_admin: Bool) {
     if person.may_change {
       for role in Role.all.filter(it => is_admin and it != person.role) key role {
         <button
-          aria-label="Make {person.email} {role.label}"
+          aria-label="Make {person.email} {role.label.lower_ascii()}"
           on.click={await Server.people.set_role(person.id, role)}
         >
-          "Make {role.label}"
+          "Make {role.label.lower_ascii()}"
         </button>
       }
       verb = if person.is_disabled { "Enable" } else { "Disable" }

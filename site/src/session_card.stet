@@ -42,15 +42,15 @@ view MyPart(listing: Listing) {
   live can_go = listing.offers.filter(offer => offer.refusal is none).map(offer => offer.name)
 
   if listing.summary.status is :canceled {
-    <span class="my-part badge danger end">"Canceled"</span>
+    <span class="my-part badge danger">"Canceled"</span>
   } else if listing.is_run_by_me {
-    <span class="my-part badge primary end">"You're running this"</span>
+    <span class="my-part badge primary">"You're running this"</span>
   } else if listing.party.first_where(it => it.is_mine) is some(mine) {
-    <span class="my-part badge primary end">"{mine.name} is going"</span>
+    <span class="my-part badge primary">"{mine.name} is going"</span>
   } else if not @can_go.is_empty() {
-    <span class="my-part badge success end">"{locale.list(@can_go, :disjunction)} can go"</span>
+    <span class="my-part badge success">"{locale.list(@can_go, :disjunction)} can go"</span>
   } else if not listing.offers.is_empty() and listing.party.size < listing.seats {
-    <span class="my-part badge end">"Doesn't fit your calendars"</span>
+    <span class="my-part badge">"Doesn't fit your calendars"</span>
   }
 }
 

@@ -1,10 +1,11 @@
 // Where an admin names the world, and gives it its calendar.
-import calls
 import editing { Draft }
 import icons { Icon }
+import text_search
+import widgets/combobox
 import widgets/toasts
 import ../../share/calendar { Calendar, max_months }
-import ../../src/world
+import ../../src/world { Phrase }
 import ./layout { Field }
 import ./shell { Shell }
 
@@ -25,16 +26,32 @@ view WorldScreen() at "/world" in Shell {
     }
   >
     <Field label="Name of the world" value={edit @draft.name} required/>
-    <label>
-      "Time zone"
-      <select aria-label="Time zone" value={edit @draft.time_zone}>
-        for zone in @time_zones { <option value={zone}>{zone}</option> }
-      </select>
-      <small>"A session's evening is over at midnight here."</small>
-    </label>
+    <TimeZoneField zone={edit @draft.time_zone} zones={@time_zones}/>
     <MonthFields calendar={edit @draft.calendar} is_settled={@setting.has_sessions}/>
     <footer><button class="primary">"Save"</button></footer>
   </form>
+}
+
+view TimeZoneField(edit zone: Draft<Phrase>, zones: List<Text>) {
+  live typed = @zone.text().replace(" ", "_")
+  live matches = zones.filter(name => text_search.contains(name, @typed))
+
+  <div>
+    <label>
+      "Time zone"
+      <combobox.Combobox
+        aria-label="Time zone"
+        form-part={edit @zone}
+        text={@zone.text()}
+        options={@matches[..min(@matches.size, 50)]}
+        on.input={editing.enter(edit @zone, value)}
+        on.pick={editing.enter(edit @zone, value)}
+      >
+        view row(name) { {name} }
+      </combobox.Combobox>
+      <small>"Type a large city near you. A session's evening is over at midnight there."</small>
+    </label>
+  </div>
 }
 
 view MonthFields(edit calendar: Draft<Calendar>, is_settled: Bool) {
