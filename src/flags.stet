@@ -1,6 +1,6 @@
 // Whatever no longer fits since a session's dates changed. Flags aren't saved, but are worked out
 // from the sign-ups each time, so one goes as soon as its cause does.
-import server/backend { User }
+import server/backend { Now, User }
 import ../share/schedule { Slot }
 import ./access
 import ./account
@@ -9,7 +9,7 @@ import ./reasons
 import ./state { Session, State }
 
 // A character who doesn't fit in `session`, because of the session whose id is `cause_id`.
-// `is_mine` says that the user can mend it, as their player or as that session's game master.
+// `is_mine` says that the user can mend it, if only by taking the character out.
 pub data Flag {
   session: Stop,
   cause_id: Text,
@@ -19,76 +19,73 @@ pub data Flag {
   is_mine: Bool,
 }
 
-// In the order of their evenings.
-export query all(user: User, db: State) -> List<Flag> {
-  var flags = List<Flag>()
+// The part of a flag that's the same for every user.
+data Misfit { character_id: Text, stop: Stop, cause_id: Text, reason: Text }
+
+export query all(user: User, db: State, now: Now) -> List<Flag> {
+  var misfits = List<Misfit>()
   for (character_id, _) in access.characters(db, user) {
     stops = itinerary(db, character_id)
     for stop in stops {
-      flags.append(story_flags(db, user, character_id, stop, stops))
-      if evening_flag(db, user, character_id, stop) is some(flag) { flags.push(flag) }
+      misfits.append(story_misfits(db, character_id, stop, stops))
+      if evening_misfit(db, character_id, stop) is some(misfit) { misfits.push(misfit) }
     }
   }
 
-  in_order(flags)
+  as_flags(db, user, now, misfits)
 }
 
 // The flags that this session would have if it were in that slot, and those that it would cause in
 // later ones.
-export query preview(user: User, db: State, session_id: Text, slot: Slot) -> List<Flag> {
+export query preview(user: User, db: State, now: Now, session_id: Text, slot: Slot) -> List<Flag> {
   moved = Stop { session_id, title: access.session(db, user, session_id).posting.title, slot }
-  var flags = List<Flag>()
+  var misfits = List<Misfit>()
   for character_id in db.party(session_id) {
     others = itinerary(db, character_id).filter(stop => stop.session_id != session_id)
-    flags.append(story_flags(db, user, character_id, moved, others))
-    if evening_flag(db, user, character_id, moved) is some(flag) { flags.push(flag) }
+    misfits.append(story_misfits(db, character_id, moved, others))
+    if evening_misfit(db, character_id, moved) is some(misfit) { misfits.push(misfit) }
     for later in others.filter(stop => slot.evening < stop.slot.evening) {
-      flags.append(story_flags(db, user, character_id, later, [copy moved]))
+      misfits.append(story_misfits(db, character_id, later, [copy moved]))
     }
   }
 
-  in_order(flags)
+  as_flags(db, user, now, misfits)
 }
 
-fn story_flags(db: State, user: User, character_id: Str, stop: Stop, others: [Stop]) -> List<Flag> {
+fn story_misfits(db: State, character_id: Str, stop: Stop, others: [Stop]) -> List<Misfit> {
   in_the_way(others, stop).map(cause => {
     name = db.character(character_id).profile.name
     reason = reasons.story_reason(db.world.calendar, name, stop, cause)
-    Flag(db, user, character_id, stop, cause.session_id, reason)
+    Misfit { character_id, stop, cause_id: cause.session_id, reason }
   })
 }
 
-fn evening_flag(db: State, user: User, character_id: Str, stop: Stop) -> Flag? {
+fn evening_misfit(db: State, character_id: Str, stop: Stop) -> Misfit? {
   character = db.character(character_id)
   cause_id = try db.other_table(character.player_id, stop.slot.evening, stop.session_id)
   subject = "{character.profile.name}'s player, {account.name_of(db, character.player_id)}, is"
-  Flag(
-    db,
-    user,
-    character_id,
-    stop,
-    cause_id,
-    reasons.evening_reason(subject, db.session(cause_id)),
-  )
+  reason = reasons.evening_reason(subject, db.session(cause_id))
+  Misfit { character_id, stop, cause_id, reason }
 }
 
-fn Flag.new(
-  db: State,
-  user: User,
-  character_id: Str,
-  stop: Stop,
-  cause_id: Str,
-  reason: Str,
-) -> Flag {
-  character = db.character(character_id)
-  is_mine = access.plays(user, character) or access.runs(user, db.session(stop.session_id))
-  Flag { session: stop, cause_id, character_id, character: character.profile.name, reason, is_mine }
-}
+// They're in the order of their evenings.
+fn as_flags(db: State, user: User, now: Moment, misfits: [Misfit]) -> List<Flag> {
+  today = db.world.today(now)
+  flags = misfits.map(misfit => {
+    Misfit { character_id, stop, cause_id, reason } = misfit
+    (character, session) = (db.character(character_id), db.session(stop.session_id))
+    is_mine = access.leaving_refusal(user.id, session, character.player_id, today) is none
+    Flag {
+      session: stop,
+      cause_id,
+      character_id,
+      character: character.profile.name,
+      reason,
+      is_mine,
+    }
+  })
 
-fn in_order(flags: [Flag]) -> List<Flag> {
-  flags.sorted_by(
-    flag => (flag.session.slot.evening, flag.session.session_id[..], flag.character[..])
-  )
+  flags.sorted_by(it => (it.session.slot.evening, it.session.session_id[..], it.character[..]))
 }
 
 // If the session starts too early in the story for some of its party, this gives the first day on

@@ -1,5 +1,5 @@
 import test_tabs { css }
-import server/scenarios { TestClient, becomes_true }
+import server/scenarios { TestClient, becomes_true, wait }
 import ./account { joined }
 import ./characters { new_character }
 import ./main { play }
@@ -46,6 +46,11 @@ test "a flag is for the character's player and the later session's game master" 
     viewers = [copy it.ann, copy it.hal, copy it.gia, joined("cy")]
     expect viewers.map(viewer => viewer.send(Server.flags.all())[0].is_mine)
       == [true, true, false, false]
+
+    // Once that session has been played, the player can no longer withdraw from it.
+    wait(24h * 12)
+    expect viewers.map(viewer => viewer.send(Server.flags.all())[0].is_mine)
+      == [false, true, false, false]
   })
 }
 
