@@ -1,0 +1,92 @@
+#!/usr/bin/env python3
+# Fills the built server with ten years of weekly sessions, and then extends the first over all of
+# the rest. That's about as much work as the flags can be, and every screen asks for them.
+import datetime, json, os, subprocess, time, urllib.request, uuid
+
+SESSIONS, CHARACTERS = 520, 4
+URL, PASSWORD = os.environ["URL"], "a-long-password"
+
+
+def send(cookie, export, **arguments):
+    headers = {
+        "content-type": "application/json",
+        "cookie": cookie,
+        "origin": URL,
+        "idempotency-key": str(uuid.uuid4()),
+    }
+    request = urllib.request.Request(f"{URL}/_calls/{export}", json.dumps(arguments).encode(), headers)
+    return urllib.request.urlopen(request, timeout=30)
+
+
+def call(cookie, export, **arguments):
+    return json.loads(send(cookie, export, **arguments).read() or "null")
+
+
+def cookie_of(reply):
+    return "; ".join(header.split(";")[0] for header in reply.headers.get_all("set-cookie"))
+
+
+def wait_for(find):
+    for _ in range(300):
+        try:
+            return find()
+        except (OSError, IndexError):
+            time.sleep(0.1)
+    return find()
+
+
+def mailed_code():
+    after_subject = open("server.log").read().split('"Your code to join"\n')[1]
+    return after_subject.splitlines()[0].split()[-1]
+
+
+def post(game_master, week):
+    evening = datetime.date.today() + datetime.timedelta(weeks=week + 1)
+    first_day = {"year": week // 12, "month": week % 12 + 1, "day": 1}
+    session_id = call(game_master, "sessions/post", new={
+        "posting": {"title": f"Week {week}", "destination": "The road", "pitch": "On and on. " * 100},
+        "dates": {"evening": str(evening), "starts_at": "19:00", "first_day": first_day, "days": 3},
+    })
+    span = {"first": week * 30, "days": 3}
+    return {"session_id": session_id, "slot": {"evening": str(evening), "span": span}}
+
+
+def play():
+    wait_for(lambda: urllib.request.urlopen(f"{URL}/healthz"))
+    admin = cookie_of(send("", "account/sign_in", email="admin@example.com", password=PASSWORD))
+    joining = {"name": "Ann", "email": "ann@example.com", "password": PASSWORD}
+    send("", "account/join", **joining, code=None)
+    ann = cookie_of(send("", "account/join", **joining, code=wait_for(mailed_code)))
+    heroes = [call(ann, "characters/create", profile={"name": f"Hero {n}"}) for n in range(CHARACTERS)]
+
+    bookings = [post(admin, week) for week in range(SESSIONS)]
+    for week, booking in enumerate(bookings):
+        call(ann, "sign_ups/join", seen=booking, character_id=heroes[week % CHARACTERS])
+    assert call(ann, "flags/all") == []
+
+    # The first session then covers 9,999 days, and so reaches week 333, which starts on day 9,990.
+    call(admin, "sessions/extend", seen=bookings[0], extra_days=9_996)
+    flagged = [flag["session"]["title"] for flag in call(ann, "flags/all")]
+    assert flagged == [f"Week {week}" for week in range(CHARACTERS, 334, CHARACTERS)], flagged
+
+    for query in ["flags/all", "board/upcoming", "characters/list", "timelines/of_world"]:
+        start = time.monotonic()
+        call(ann, query)
+        seconds = time.monotonic() - start
+        print(f"{query}: {seconds * 1000:.0f} ms")
+        assert seconds < 3, f"{query} is too slow"
+
+
+settings = {
+    "ADMIN_EMAIL": "admin@example.com",
+    "ADMIN_PASSWORD": PASSWORD,
+    "SMTP": "log",
+    "MAIL_FROM": "app@example.com",
+}
+with open("server.log", "w") as log:
+    server = subprocess.Popen([os.environ["PROGRAM"]], env=os.environ | settings, stdout=log, stderr=log)
+    try:
+        play()
+    finally:
+        server.terminate()
+        server.wait()
