@@ -11,6 +11,15 @@ pub fn stop(db: State, session_id: Str) -> Stop {
 
 // Leaves out canceled sessions. They're in no particular order.
 pub fn itinerary(db: State, character_id: Str) -> List<Stop> {
+  // No session is missed, or given the wrong dates.
+  claim every key: (Text, Text) {
+    if db.sign_ups.row(key)?.character_id == character_id
+        and db.sessions.row(key.0) is some(saved)
+        and not saved.is_canceled {
+      any found in result { found.session_id == key.0 and found.slot == saved.slot }
+    }
+  }
+
   var stops = List<Stop>()
   for (session_id, _) in db.sign_ups.all_with_key(it => it.character, character_id).keys() {
     session = db.session(session_id)

@@ -49,13 +49,13 @@ view Evening(day: time.Date, today: time.Date, listings: List<Listing>) {
   live mine = listings.first_where(it => it.is_run_by_me or it.party.any(member => member.is_mine))
   live label = "{evening_text(day)}: {listings.map(it => it.summary.title).join(", ")}"
 
-  if (@mine else listings.first()) is some(listing) {
+  if (@mine?.summary.id else listings.first()?.summary.id) is some(id) {
     <a
       class="day"
       class.mine={@mine is not none}
       class.others={@mine is none}
       class.today={day == today}
-      href="/sessions/{listing.summary.id}"
+      href="/sessions/{id}"
       aria-label={@label}
       data-tip={@label}
     >
