@@ -58,7 +58,10 @@ test "a player edits their character, and retires them once nothing is planned"
     expect tab.has_text(css("#notices"), "Withdraw Wren from “Tower” first.")
 
     tab.close()  // An open tab would ask for changes all through the ten days.
-    wait(24h * 10)
+    wait(24h * 9)
+    expect it.ann.send(Server.characters.set_retired(it.wren, true)) fails e
+      and e.message.contains("Withdraw")
+    wait(24h)
     later = it.ann.open_tab("/characters/{it.wren}")
     later.click("Retire")
     fen = new_session(it.hal, "Fen", dates(20, 20, 21))

@@ -185,3 +185,19 @@ test "the flags screen tells the user's own from other people's" with scenarios,
     expect gias.texts(css("main h2, .reasons li")) == ["Waiting on others", reason]
   })
 }
+
+test "two characters who overlap by a day make one flagged session, with a start to suggest"
+    with scenarios, test_tabs {
+  play(() => {
+    (it, cy) = (campaign(), joined("cy"))
+    ((crypt, _), isolde) = (add_sequels(it), new_character(cy, "Isolde"))
+    for session_id in [copy it.tower, copy crypt] { sign_up(cy, session_id, isolde) }
+    extend_by(it.gia, it.tower, 2)
+
+    tab = it.hal.open_tab("/")
+    expect tab.count(css(".reasons li")) == 2
+    expect tab.is_visible("1 session no longer fits") and tab.texts(css(".nav-count")) == ["1"]
+    tab.click("Crypt")
+    expect tab.is_visible("The whole party is free from 17 Thaw 412.")
+  })
+}

@@ -40,6 +40,7 @@ test "the board counts the seats left, and says what each person can do" with sc
     _ = new_session(it.hal, "Crypt", dates(12, 1, 2), seats: 1)
     tab = it.ann.open_tab("/")
     expect tab.texts(css(".seats")) == ["4 seats left", "Full", "1 seat left"]
+    expect tab.count(css(".pips i")) == 7 and tab.count(css(".pips .taken")) == 2
     expect tab.texts(css(".session-card .party-names")) == ["Wren", "Bram", "Nobody yet"]
     expect tab.texts(css(".my-part")) == ["Wren is going", "Doesn't fit your calendars"]
     expect it.gia.open_tab("/").texts(css(".my-part")) == ["You're running this"]

@@ -51,7 +51,9 @@ test "a game master posts a session, and the board lists it by its evening"
     with scenarios, test_tabs {
   play(() => {
     _ = new_session(new_game_master("hal"), "Tower", dates(9, 1, 26))
-    tab = new_game_master("gia").open_tab("/")
+    gia = new_game_master("gia")
+    call_off(gia, new_session(gia, "Mine", dates(20, 28, 29)))
+    tab = gia.open_tab("/")
     tab.click("Post a session")
     expect tab.texts(css("output")) == ["Covers 27 Thaw 412"]
 
@@ -63,10 +65,10 @@ test "a game master posts a session, and the board lists it by its evening"
     tab.click("Post it")
 
     tab.visit("/")
-    expect tab.texts(css(".session-card h2")) == ["The Drowned Bell", "Tower"]
-    expect tab.texts(css(".session-card time")) == ["Fri 5 Mar", "Tue 9 Mar"]
+    expect tab.texts(css(".session-card h2")) == ["The Drowned Bell", "Tower", "Mine"]
+    expect tab.texts(css(".session-card time")) == ["Fri 5 Mar", "Tue 9 Mar", "Sat 20 Mar"]
     expect tab.texts(css(".session-card .story-days"))
-      == ["27 Thaw – 2 Seedtime 412", "1–26 Thaw 412"]
+      == ["27 Thaw – 2 Seedtime 412", "1–26 Thaw 412", "28–29 Thaw 412"]
   })
 }
 

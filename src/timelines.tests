@@ -3,7 +3,7 @@ import server/scenarios { wait }
 import ./characters { new_character }
 import ./flags { add_sequels }
 import ./main { play }
-import ./sessions { call_off, dates, extend_by, new_session }
+import ./sessions { call_off, dates, extend_by, move_to, new_session }
 import ./sign_ups { campaign, sign_up }
 
 // Returns the numbers on the axis that a bar lies under, as the browser has laid them out.
@@ -88,5 +88,17 @@ test "the world's timeline steps to sessions that are years apart" with scenario
     tab.click("Earlier")
     tab.reload()
     expect tab.texts(css(".all-sessions a")) == ["Long ago"] and tab.is_disabled("Earlier")
+  })
+}
+
+test "a timeline goes by evenings, so a step backward shows as one" with scenarios, test_tabs {
+  play(() => {
+    it = campaign()
+    _ = add_sequels(it)
+    move_to(it.gia, it.tower, dates(13, 10, 14))
+    tab = it.ann.open_tab("/characters/{it.wren}")
+    expect tab.texts(css(".leg h3")) == ["Crypt", "Tower", "Fen"]
+    expect tab.texts(css(".leg time")) == ["Fri 12 Mar ’27", "Sat 13 Mar ’27", "Sun 14 Mar ’27"]
+    expect tab.texts(css(".leg-days"))[2] == "20–21 Thaw 412, after 2 days of rest"
   })
 }
