@@ -26,6 +26,27 @@ pub spec fn State.is_free(self, person_id: Str, evening: time.Date, session_id: 
   }
 }
 
+// Returns one of the character's sessions that's on that evening or a later one.
+pub fn State.session_from(self, character_id: Str, evening: time.Date) -> Text? {
+  claim (result is none) == @is_done_before(character_id, evening)
+
+  for row in @sign_ups.all_with_key(it => it.character, character_id) {
+    (id, _) = row.key()
+    session = @sessions.get(id) else continue
+    if not session.is_canceled and evening <= session.slot.evening { return id }
+  }
+
+  none
+}
+
+pub spec fn State.is_done_before(self, character_id: Str, evening: time.Date) -> Bool {
+  every key: (Text, Text) {
+    if @sign_ups.row(key)?.character_id == character_id and @sessions.row(key.0) is some(session) {
+      session.is_canceled or session.slot.evening < evening
+    }
+  }
+}
+
 // ## Story days
 
 // Returns another of the character's sessions that clashes in the story with one in this slot.

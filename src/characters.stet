@@ -67,10 +67,9 @@ export mutation update(edit db: State, edit tx: Tx, id: Text, change: Edit<Profi
 
 export mutation set_retired(edit db: State, edit tx: Tx, id: Text, is_retired: Bool) {
   saved = access.own_character(db, tx, id)
-  today = db.world.today(tx.now)
-  if is_retired
-      and itinerary(db, id).first_where(stop => today <= stop.slot.evening) is some(next) {
-    fail calls.invalid("Withdraw {saved.profile.name} from “{next.title}” first.")
+  if is_retired and db.session_from(id, db.world.today(tx.now)) is some(session_id) {
+    title = db.session(session_id).posting.title
+    fail calls.invalid("Withdraw {saved.profile.name} from “{title}” first.")
   }
 
   db.characters.put(id, Character { ..saved, is_retired })

@@ -12,6 +12,7 @@ pub State is saved_state.Stored {
     State { world, names, characters, sessions, sign_ups, notes } = after
     is_game_master = tx.role >= Role.game_master.rank()
     is_admin = tx.role >= Role.admin.rank()
+    today = world.today(tx.now)
 
     // ## The world and its people
 
@@ -35,6 +36,14 @@ pub State is saved_state.Stored {
       }),
     )
     proved require kept_characters
+
+    kept_retiring = tx.keeps_rule(
+      "a character only retires once they have no session to come",
+      characters.all_changes(before.characters, (id, was, now) => {
+        was?.is_retired != false or now?.is_retired != true or after.session_from(id, today) is none
+      }),
+    )
+    proved require kept_retiring
 
     // ## Sessions
 
@@ -67,6 +76,21 @@ pub State is saved_state.Stored {
     )
     proved require kept_evenings
 
+    kept_future = tx.keeps_rule(
+      "no session is put on an evening that has passed",
+      sessions.all_new_values(before.sessions, it => it.slot.evening, evening => today <= evening),
+    )
+    proved require kept_future
+
+    kept_recaps = tx.keeps_rule(
+      "a recap waits for its session's evening",
+      sessions.all_changes(before.sessions, (_, was, now) => {
+        session = now else return true
+        session.recap == (was?.recap else "") or session.slot.evening <= today
+      }),
+    )
+    proved require kept_recaps
+
     kept_notes = tx.keeps_rule(
       "only its game master writes a session's notes",
       notes.all_changes(before.notes, (id, _, now) => {
@@ -85,6 +109,16 @@ pub State is saved_state.Stored {
       }),
     )
     proved require kept_own_sign_ups
+
+    kept_retired = tx.keeps_rule(
+      "a retired character isn't signed up",
+      sign_ups.all_new_values(
+        before.sign_ups,
+        sign_up => sign_up.character_id,
+        id => characters.get(id)?.is_retired == false,
+      ),
+    )
+    proved require kept_retired
 
     kept_story = tx.keeps_rule(
       "no sign-up puts a character in two places, or sends them backward",
@@ -113,7 +147,7 @@ pub State is saved_state.Stored {
         if now is none { return true }
         sessions.get(id) is some(session)
           and not session.is_canceled
-          and world.today(tx.now) <= session.slot.evening
+          and today <= session.slot.evening
       }),
     )
     proved require kept_open
@@ -125,6 +159,16 @@ pub State is saved_state.Stored {
       }),
     )
     proved require kept_leaving
+
+    kept_played = tx.keeps_rule(
+      "once an evening has passed, only its game master takes a character out",
+      sign_ups.all_changes(before.sign_ups, ((id, _), _, now) => {
+        if now is not none { return true }
+        before.sessions.get(id) is some(session)
+          and (session.game_master_id == tx.user_id or today <= session.slot.evening)
+      }),
+    )
+    proved require kept_played
 
     // A party can outgrow its table by a sign-up, or by losing seats.
     kept_seats = tx.keeps_rule(

@@ -38,11 +38,25 @@ fn is_allowed(user_id: Str, role: Role = :player, make_edit: fn(edit State)) -> 
 }
 
 fn allows(before: State, user_id: Str, role: Role, make_edit: fn(edit State)) -> Bool {
-  var after = copy before, tx = saved_state.fake_tx(user_id, now, role.rank())
+  allows_at(now, before, user_id, role, make_edit)
+}
+
+fn allows_at(
+  at: Moment,
+  before: State,
+  user_id: Str,
+  role: Role,
+  make_edit: fn(edit State),
+) -> Bool {
+  var after = copy before, tx = saved_state.fake_tx(user_id, at, role.rank())
   make_edit(edit after)
   saved_state.run_rules(before, after, edit tx)
   tx.broken_rule is none
 }
+
+// The evening of "tower" begins and ends at these moments.
+const tower_begins = Moment.from_ms(1_804_204_800_000)
+const tower_ends = Moment.from_ms(1_804_291_200_000)
 
 test "only staff can set someone else's name" {
   expect is_allowed("ann", db => db.names.put("ann", "Ann"))
@@ -55,6 +69,19 @@ test "only its player makes or changes a character, and nobody deletes one" {
   expect not is_allowed("bo", :admin, db => db.characters.put("new", played_by("ann")))
   expect not is_allowed(each("ann", "bo"), db => db.characters.put("wren", played_by("bo")))
   expect not is_allowed(each("ann", "bo"), db => db.characters.remove("wren"))
+}
+
+fn retire_wren(edit db: State) {
+  db.characters.put("wren", Character { ..played_by("ann"), is_retired: true })
+}
+
+test "a character only retires once they have no session to come" {
+  expect not allows_at(tower_ends - 1ms, sample(), "ann", :player, retire_wren)
+  expect allows_at(tower_ends, sample(), "ann", :player, retire_wren)
+
+  var called_off = sample()
+  called_off.sessions.put("tower", canceled(10))
+  expect allows(called_off, "ann", :player, retire_wren)
 }
 
 test "only an admin changes the world" {
@@ -99,6 +126,39 @@ test "a session only goes where its game master is free" {
   expect not is_allowed("gia", :game_master, db => db.sessions.put("new", run_by("gia", 5, 20)))
 }
 
+test "no session is put on an evening that has passed" {
+  (id, session) = (each("new", "tower"), run_by("gia", 4, 10))
+  expect allows_at(tower_begins - 1ms, sample(), "gia", :admin, db => db.sessions.put(id, session))
+  expect not allows_at(tower_begins, sample(), "gia", :admin, db => db.sessions.put(id, session))
+
+  // One that's already there can still change its story days.
+  retold = run_by("gia", 5, 11)
+  expect allows_at(tower_ends, sample(), "gia", :player, db => db.sessions.put("tower", retold))
+}
+
+test "an evening passes at midnight in the world's time zone" {
+  var before = sample()
+  (time_zone, offset) = each(("America/Chicago", -6h), ("Pacific/Kiritimati", 14h))
+  before.world.time_zone = time_zone
+  expect not allows_at(tower_ends - offset - 1ms, before, "ann", :player, retire_wren)
+  expect allows_at(tower_ends - offset, before, "ann", :player, retire_wren)
+}
+
+test "a recap waits for its session's evening" {
+  told = Session { ..run_by("gia", 5, 10), recap: "They won." }
+  expect allows_at(tower_begins, sample(), "gia", :player, db => db.sessions.put("tower", told))
+  expect not allows_at(
+    tower_begins - 1ms,
+    sample(),
+    "gia",
+    :admin,
+    db => db.sessions.put("tower", told),
+  )
+
+  foretold = Session { ..run_by("gia", 6, 15), recap: "They won." }
+  expect not is_allowed("gia", :admin, db => db.sessions.put("new", foretold))
+}
+
 // Returns whether the rules let `user_id` sign Ann's Wren up for this session too.
 fn may_also_join(session: Session, user_id: Str = "ann", player_id: Str = "ann") -> Bool {
   var before = sample()
@@ -115,6 +175,17 @@ test "players sign up only their own characters" {
     user_id: each("bo", "hal"),
     player_id: each("ann", "bo"),
   )
+}
+
+test "a retired character isn't signed up" {
+  var before = sample()
+  is_retired = each(false, true)
+  before.characters.put("pell", Character { ..played_by("ann"), is_retired })
+  before.sessions.put("crypt", run_by("hal", 6, 15))
+
+  // Pell takes a new seat, or Wren's.
+  (id, pell) = (each("crypt", "tower"), SignUp { character_id: "pell" })
+  expect allows(before, "ann", :admin, db => db.sign_ups.put((id, "ann"), pell)) != is_retired
 }
 
 test "no sign-up puts a character in two places, or sends them backward" {
@@ -138,6 +209,14 @@ test "nobody signs up for a session that's canceled or past" {
 test "only its player or the game master takes a character out of a party" {
   expect is_allowed(each("ann", "gia"), db => db.sign_ups.remove(("tower", "ann")))
   expect not is_allowed("hal", :admin, db => db.sign_ups.remove(("tower", "ann")))
+}
+
+fn take_out_wren(edit db: State) { db.sign_ups.remove(("tower", "ann")) }
+
+test "once an evening has passed, only its game master takes a character out" {
+  expect allows_at(tower_ends - 1ms, sample(), "ann", :player, take_out_wren)
+  expect not allows_at(tower_ends, sample(), "ann", :admin, take_out_wren)
+  expect allows_at(tower_ends, sample(), "gia", :player, take_out_wren)
 }
 
 test "no party is larger than its session has seats" {
