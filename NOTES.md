@@ -38,6 +38,8 @@ The rest:
 - A player brings one character to a session, and a game master brings none to their own.
 - A session can't be posted for, or moved to, an evening that has passed. Its story days can be changed at any time, even after it's played. One that didn't take place can be moved to a new evening, with its party.
 - When two sessions clash in the story, the one on the later evening is flagged. If they're on the same evening, both are.
+- A character has a flag for each session that's in their way, so three tables on one evening each name the other two.
+- A preview of new dates lists the flags that the session would then have or cause, whether or not they're there already. It doesn't say whether the dates will be refused.
 - A flag counts as someone's own if they run the flagged session, or play the character and can still withdraw. Flags show in the app, and aren't mailed.
 - A character who is flagged can still sign up for any session that fits with all of their others.
 - Once an evening has passed, a player can't withdraw from it, but its game master can take out someone who didn't come.

@@ -17,6 +17,23 @@ pub fn State.other_table(self, person_id: Str, evening: time.Date, session_id: S
   none
 }
 
+// Returns all such sessions.
+pub fn State.other_tables(self, person_id: Str, evening: time.Date, session_id: Str) -> List<Text> {
+  var found = List<Text>()
+  for id in @sessions.all_with_key(it => it.evening, evening).keys() {
+    if id != session_id and @is_at_table(person_id, id) { found.push(id) }
+  }
+
+  found
+}
+
+// Whether the person runs the session or plays in it. Nobody is at one that's canceled.
+pub fn State.is_at_table(self, person_id: Str, session_id: Str) -> Bool {
+  session = @sessions.get(session_id) else return false
+  not session.is_canceled
+    and (session.game_master_id == person_id or @sign_ups.has((session_id, person_id)))
+}
+
 pub spec fn State.is_free(self, person_id: Str, evening: time.Date, session_id: Str) -> Bool {
   every id: Text {
     if id != session_id and @sessions.row(id) is some(other) and not other.is_canceled {

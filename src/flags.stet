@@ -6,7 +6,7 @@ import ./access
 import ./account
 import ./itineraries { Stop, in_the_way, itinerary }
 import ./reasons
-import ./state { Session, State }
+import ./state { Character, Session, State }
 
 // A character who doesn't fit in `session`, because of the session whose id is `cause_id`.
 // `is_mine` says that the user can mend it, if only by taking the character out.
@@ -19,60 +19,61 @@ pub data Flag {
   is_mine: Bool,
 }
 
-// The part of a flag that's the same for every user.
-data Misfit { character_id: Text, stop: Stop, cause_id: Text, reason: Text }
+// A flag before it's put into words.
+data Misfit { character_id: Text, stop: Stop, cause_id: Text, kind: Kind }
+type Kind = story | evening
 
 export query all(user: User, db: State, now: Now) -> List<Flag> {
   var misfits = List<Misfit>()
   for (character_id, _) in access.characters(db, user) {
-    stops = itinerary(db, character_id)
-    for stop in stops {
-      misfits.append(story_misfits(db, character_id, stop, stops))
-      if evening_misfit(db, character_id, stop) is some(misfit) { misfits.push(misfit) }
-    }
+    misfits.append(misfits_of(db, character_id))
   }
 
   as_flags(db, user, now, misfits)
 }
 
 // The flags that this session would have if it were in that slot, and those that it would cause in
-// later ones.
+// others. They're found as the real ones are, in a copy of the campaign that's never saved.
 export query preview(user: User, db: State, now: Now, session_id: Text, slot: Slot) -> List<Flag> {
-  moved = Stop { session_id, title: access.session(db, user, session_id).posting.title, slot }
+  moved = with_session(db, session_id, Session { ..access.session(db, user, session_id), slot })
   var misfits = List<Misfit>()
-  for character_id in db.party(session_id) {
-    others = itinerary(db, character_id).filter(stop => stop.session_id != session_id)
-    misfits.append(story_misfits(db, character_id, moved, others))
-    if evening_misfit(db, character_id, moved) is some(misfit) { misfits.push(misfit) }
-    for later in others.filter(stop => slot.evening < stop.slot.evening) {
-      misfits.append(story_misfits(db, character_id, later, [copy moved]))
+  for (character_id, character) in access.characters(moved, user) {
+    // A session only gets in the way of the people at its table, but of any character of theirs.
+    if not moved.is_at_table(character.player_id, session_id) { continue }
+    misfits.append(misfits_of(moved, character_id))
+  }
+
+  misfits.retain(misfit => misfit.stop.session_id == session_id or misfit.cause_id == session_id)
+  as_flags(moved, user, now, misfits)
+}
+
+fn with_session(db: State, id: Str, session: Session) -> State {
+  var changed = copy db
+  changed.sessions.put(id, session)
+  changed
+}
+
+fn misfits_of(db: State, character_id: Str) -> List<Misfit> {
+  (player_id, stops) = (db.character(character_id).player_id, itinerary(db, character_id))
+  var misfits = List<Misfit>()
+  for stop in stops {
+    for cause in in_the_way(stops, stop) {
+      misfits.push(Misfit { character_id, stop, cause_id: cause.session_id, kind: :story })
+    }
+
+    for cause_id in db.other_tables(player_id, stop.slot.evening, stop.session_id) {
+      misfits.push(Misfit { character_id, stop, cause_id, kind: :evening })
     }
   }
 
-  as_flags(db, user, now, misfits)
-}
-
-fn story_misfits(db: State, character_id: Str, stop: Stop, others: [Stop]) -> List<Misfit> {
-  in_the_way(others, stop).map(cause => {
-    name = db.character(character_id).profile.name
-    reason = reasons.story_reason(db.world.calendar, name, stop, cause)
-    Misfit { character_id, stop, cause_id: cause.session_id, reason }
-  })
-}
-
-fn evening_misfit(db: State, character_id: Str, stop: Stop) -> Misfit? {
-  character = db.character(character_id)
-  cause_id = try db.other_table(character.player_id, stop.slot.evening, stop.session_id)
-  subject = "{character.profile.name}'s player, {account.name_of(db, character.player_id)}, is"
-  reason = reasons.evening_reason(subject, db.session(cause_id))
-  Misfit { character_id, stop, cause_id, reason }
+  misfits
 }
 
 // They're in the order of their evenings.
 fn as_flags(db: State, user: User, now: Moment, misfits: [Misfit]) -> List<Flag> {
   today = db.world.today(now)
   flags = misfits.map(misfit => {
-    Misfit { character_id, stop, cause_id, reason } = misfit
+    Misfit { character_id, stop, cause_id, .. } = misfit
     (character, session) = (db.character(character_id), db.session(stop.session_id))
     is_mine = access.leaving_refusal(user.id, session, character.player_id, today) is none
     Flag {
@@ -80,12 +81,26 @@ fn as_flags(db: State, user: User, now: Moment, misfits: [Misfit]) -> List<Flag>
       cause_id,
       character_id,
       character: character.profile.name,
-      reason,
+      reason: reason(db, misfit, character),
       is_mine,
     }
   })
 
   flags.sorted_by(it => (it.session.slot.evening, it.session.session_id[..], it.character[..]))
+}
+
+fn reason(db: State, misfit: Misfit, character: Character) -> Text {
+  name = character.profile.name
+  match misfit.kind {
+    :story => {
+      cause = itineraries.stop(db, misfit.cause_id)
+      reasons.story_reason(db.world.calendar, name, misfit.stop, cause)
+    }
+    :evening => {
+      subject = "{name}'s player, {account.name_of(db, character.player_id)}, is"
+      reasons.evening_reason(subject, db.session(misfit.cause_id))
+    }
+  }
 }
 
 // If the session starts too early in the story for some of its party, this gives the first day on

@@ -3,7 +3,7 @@ import server/scenarios { TestClient, becomes_true, wait }
 import ./account { joined }
 import ./characters { new_character }
 import ./main { play }
-import ./sessions { call_off, dates, extend_by, move_to, new_session }
+import ./sessions { call_off, dates, extend_by, move_to, new_game_master, new_session }
 import ./sign_ups { Campaign, booking, campaign, sign_up }
 
 // Wren goes on to Hal's "Crypt" on 16 and 17 Thaw, and then to his "Fen" on 20 and 21 Thaw. Bram
@@ -128,6 +128,59 @@ test "a preview of moving off a shared evening has no flag" with scenarios {
     move_to(it.gia, it.tower, dates(12, 10, 14))
     expect flagged(it.gia) == ["Wren in Tower", "Wren in Crypt"]
     expect it.gia.send(Server.flags.preview(it.tower, first_slot)).is_empty()
+  })
+}
+
+test "a preview flags a player's other character, whose evening the session moves to"
+    with scenarios {
+  play(() => {
+    it = campaign()
+    sign_up(it.ann, new_session(it.hal, "Fen", dates(11, 1, 2)), new_character(it.ann, "Pell"))
+    var slot = booking(it.gia, it.tower).value.slot
+    slot.evening.day = 11
+    foreseen = it.gia.send(Server.flags.preview(it.tower, slot))
+    expect flagged(it.gia).is_empty()
+    move_to(it.gia, it.tower, dates(11, 10, 14))
+    expect flagged(it.gia) == ["Wren in Tower", "Pell in Fen"]
+    expect it.gia.send(Server.flags.all()) == foreseen
+  })
+}
+
+test "a third table on a player's evening is flagged by both of the others, and flags both"
+    with scenarios {
+  play(() => {
+    (it, ida) = (campaign(), new_game_master("ida"))
+    (fen, mine) =
+      (new_session(it.hal, "Fen", dates(11, 1, 2)), new_session(ida, "Mine", dates(12, 1, 2)))
+    sign_up(it.ann, fen, new_character(it.ann, "Pell"))
+    sign_up(it.ann, mine, new_character(it.ann, "Bram"))
+    move_to(it.hal, fen, dates(10, 1, 2))
+
+    var slot = booking(ida, mine).value.slot
+    slot.evening.day = 10
+    expect ida.send(Server.flags.preview(mine, slot)).map(flag => flag.reason) == [
+      "Wren's player, ann, is already at “Mine” on Wed, Mar 10.",
+      "Pell's player, ann, is already at “Mine” on Wed, Mar 10.",
+      "Bram's player, ann, is already at “Tower” on Wed, Mar 10.",
+      "Bram's player, ann, is already at “Fen” on Wed, Mar 10.",
+    ]
+    move_to(ida, mine, dates(10, 1, 2))
+    expect flagged(ida).size == 6
+  })
+}
+
+test "a preview flags both of two sessions that would share an evening and a story day"
+    with scenarios {
+  play(() => {
+    it = campaign()
+    _ = add_sequels(it)
+    var slot = booking(it.gia, it.tower).value.slot
+    slot.evening.day = 12
+    slot.span.days = 7
+    foreseen = it.gia.send(Server.flags.preview(it.tower, slot))
+    move_to(it.gia, it.tower, dates(12, 10, 16))
+    expect flagged(it.gia) == ["Wren in Tower", "Wren in Tower", "Wren in Crypt", "Wren in Crypt"]
+    expect it.gia.send(Server.flags.all()) == foreseen
   })
 }
 

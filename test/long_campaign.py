@@ -62,16 +62,21 @@ def play():
     bookings = [post(admin, week) for week in range(SESSIONS)]
     for week, booking in enumerate(bookings):
         call(ann, "sign_ups/join", seen=booking, character_id=heroes[week % CHARACTERS])
+
+    longest = bookings[0] | {"slot": bookings[0]["slot"] | {"span": {"first": 0, "days": 9_999}}}
+    foreseen = call(admin, "flags/preview", **longest)
     assert call(ann, "flags/all") == []
 
     # The first session then covers 9,999 days, and so reaches week 333, which starts on day 9,990.
     call(admin, "sessions/extend", seen=bookings[0], extra_days=9_996)
     flagged = [flag["session"]["title"] for flag in call(ann, "flags/all")]
     assert flagged == [f"Week {week}" for week in range(CHARACTERS, 334, CHARACTERS)], flagged
+    assert call(admin, "flags/all") == foreseen
 
-    for query in ["flags/all", "board/upcoming", "characters/list", "timelines/of_world"]:
+    queries = ["flags/all", "flags/preview", "board/upcoming", "characters/list", "timelines/of_world"]
+    for query in queries:
         start = time.monotonic()
-        call(ann, query)
+        call(ann, query, **(longest if query == "flags/preview" else {}))
         seconds = time.monotonic() - start
         print(f"{query}: {seconds * 1000:.0f} ms")
         assert seconds < 3, f"{query} is too slow"

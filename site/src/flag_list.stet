@@ -57,7 +57,7 @@ pub view Preview(session_id: Text, slot: Slot) {
       if found.is_empty() {
         <p class="success"><Icon name={icons.check}/>" Everyone in the party still fits."</p>
       } else {
-        <Trouble title="You can save this, but it will flag:"><FlagList flags={found}/></Trouble>
+        <Trouble title="These dates will flag:"><FlagList flags={found}/></Trouble>
       }
     }
   </div>
