@@ -1,127 +1,321 @@
-// Plays generated campaigns against the server, and against a slow model that goes day by day.
-import server/scenarios { TestClient }
+// Plays generated campaigns against the server, and against a slow model that goes day by day. The
+// model is written from NOTES.md, and shares no code with the server.
+import calls { CallError }
+import server/scenarios { TestClient, wait }
+import ../share/calendar { StoryDate }
+import ../share/schedule { Slot, Span }
 import ./account { joined }
+import ./board
 import ./characters { new_character }
-import ./flags
+import ./flags { Flag }
 import ./main { play }
-import ./sessions { call_off, dates, extend_by, move_to, new_game_master, new_session }
+import ./sessions {
+  Dates, call_off, dates, extend_by, march, move_to, new_game_master, new_session, set_seats,
+}
 import ./sign_ups
 import ./sign_ups { sign_up }
 
-// The ranges are small, so that clashes are common. Ann plays the characters 0 and 1, and Bo
-// plays 2.
-type Who = Int where 0 <= it <= 2
-type Which = Int where 0 <= it <= 3
+// ## What happens
+
+// The people 0 to 3 are game masters, and the first two of them play as well. Ann is 4, and has two
+// characters. Bo is 5.
+const player_of: List<Int> = [4, 4, 5, 0, 1]
+
+// The ranges are small, so that clashes are common.
+type Host = Int where 0 <= it <= 3
+type Who = Int where 0 <= it <= 4
+type Which = Int where 0 <= it <= 5
 type Small = Int where 1 <= it <= 4
 type First = Int where 1 <= it <= 12
 
-data Plan { evening: Small, first: First, days: Small }
+// `nights` is how far off the evening is.
+type Nights = Int where 0 <= it <= 3
+data Plan { nights: Nights, first: First, days: Small }
 
 type Step =
+  | post(Host, Plan)
   | join(Who, Which)
   | leave(Who, Which)
+  | take_out(Who, Which)
   | extend(Which, Small)
   | move(Which, Plan)
+  | move_evening(Which, Nights)
+  | move_to_yesterday(Which)
+  | start_as_suggested(Which)
+  | set_seats(Which, Small)
   | cancel(Which)
+  | retire_or_return(Who)
+  | next_day
 
+// ## The model
+
+// An evening is a day of March, and story days count from 1 Thaw 412.
 data Game {
   id: Text,
+  host: Int,
   evening: Int,
   story_days: List<Int>,
+  seats: Int = 5,
   party: List<Int> = [],
   is_on: Bool = true,
 }
 
-fn player_of(character: Int) -> Int { character / 2 }
-fn days_of(plan: Plan) -> List<Int> { List.filled_by(plan.days, i => plan.first + i) }
-fn Game.seats(self, player: Int) -> Bool { @party.any(other => player_of(other) == player) }
+data Model { today: Int, games: List<Game> = [], retired: List<Int> = [] }
 
-// Whether playing `earlier` first, or on the same evening, rules the character out of `game`.
-fn rules_out(earlier: Game, game: Game, character: Int) -> Bool {
-  if earlier.evening == game.evening { return earlier.seats(player_of(character)) }
-  earlier.evening < game.evening
-    and earlier.party.has(character)
-    and earlier.story_days.any(played => game.story_days.any(day => day <= played))
+fn days_from(first: Int, count: Int) -> List<Int> { List.filled_by(count, i => first + i) }
+
+fn Game.has_person(self, person: Int) -> Bool {
+  @is_on and (@host == person or @party.any(who => player_of[who] == person))
 }
 
-fn is_flagged(games: [Game], game: Game, character: Int) -> Bool {
-  game.is_on and games.any(it => it.id != game.id and it.is_on and rules_out(it, game, character))
+fn Model.others(self, game: Game) -> List<Game> {
+  @games.filter(other => other.id != game.id and other.is_on)
 }
 
-fn may_join(games: [Game], game: Game, character: Int) -> Bool {
-  if not game.is_on or game.seats(player_of(character)) { return false }
-  joined_game = Game { ..game, party: [character] }
-  not is_flagged(games, game, character)
-    and not games.any(
-      it => it.is_on and it.party.has(character) and rules_out(joined_game, it, character)
-    )
+fn Model.is_busy(self, person: Int, game: Game) -> Bool {
+  @others(game).any(other => other.evening == game.evening and other.has_person(person))
 }
 
-fn expected_flags(games: [Game], heroes: [Text]) -> List<(Text, Text)> {
-  games
-    .flat_map(game => {
-      game.party.filter(who => is_flagged(games, game, who)).map(who => (game.id, heroes[who]))
+// Returns the words of the flag that a character who is in both has in `game`, if they have one.
+fn story_trouble(other: Game, game: Game) -> Text? {
+  if game.evening < other.evening { return none }
+  if other.story_days.any(day => game.story_days.has(day)) { return "two places" }
+  is_backward = other.story_days.any(played => game.story_days.any(day => day < played))
+  if is_backward and other.evening < game.evening { "backward" } else { none }
+}
+
+fn Model.may_join(self, who: Int, game: Game) -> Bool {
+  game.is_on
+    and @today <= game.evening
+    and not @retired.has(who)
+    and game.party.size < game.seats
+    and not game.has_person(player_of[who])
+    and not @is_busy(player_of[who], game)
+    and @others(game).filter(other => other.party.has(who)).all(other => {
+      story_trouble(other, game) is none and story_trouble(game, other) is none
     })
-    .sorted()
 }
 
-fn actual_flags(viewer: TestClient) -> List<(Text, Text)> {
-  pairs = viewer.send(Server.flags.all()).map(flag => (flag.session.session_id, flag.character_id))
-  Set.of(pairs).into_list().sorted()
+fn Model.may_put(self, game: Game) -> Bool {
+  @today <= game.evening and not @is_busy(game.host, game)
 }
 
-test "sign-ups and flags agree with a day-by-day model" (plans: [Plan; 4], steps: List<Step>)
-    with scenarios {
-  set_time_limit(5m)
-  play(() => {
-    players = [joined("ann"), joined("bo")]
-    heroes = List.filled_by(3, who => new_character(players[player_of(who)], "Hero {who}"))
-    hosts = ["gia", "hal", "ida", "jo"].map(name => new_game_master(name))
-    var games = List.filled_by(4, i => {
-      plan = plans[i]
-      id = new_session(
-        hosts[i],
-        "Game",
-        dates(plan.evening, plan.first, plan.first + plan.days - 1),
-      )
-      Game { id, evening: plan.evening, story_days: days_of(plan) }
-    })
+// Tries each later day in turn, until nobody in the party has already played it or a later one.
+fn Model.suggestion(self, game: Game) -> Int? {
+  played = @others(game)
+    .filter(other => other.evening < game.evening and other.party.any(who => game.party.has(who)))
+    .flat_map(other => copy other.story_days)
+  var first = game.story_days[0]
+  while played.any(day => day >= first) { first += 1 }
+  if first == game.story_days[0] { none } else { first }
+}
 
-    // Everyone first tries for everything, so that the steps have parties to disturb.
-    opening = List.filled_by(12, i => Step.join(i % 3, i / 3))
-    for step in opening + steps[..min(steps.size, 20)] {
-      match step {
-        :join(who, i) => {
-          is_refused = sign_up(players[player_of(who)], games[i].id, heroes[who]) fails _
-          expect is_refused != may_join(games, games[i], who)
-          if not is_refused { games[i].party.push(who) }
+// A flag's session, its character, its cause, its words, and whether it's the viewer's to mend.
+type Mark = (Text, Int, Text, Text, Bool)
+
+fn Model.marks(self, viewer: Int) -> List<Mark> {
+  var marks = List<Mark>()
+  for game in @games.filter(game => game.is_on) {
+    for who in game.party {
+      is_mine = viewer == game.host or (viewer == player_of[who] and @today <= game.evening)
+      for other in @others(game) {
+        if other.party.has(who) and story_trouble(other, game) is some(words) {
+          marks.push((game.id, who, other.id, words, is_mine))
         }
-        :leave(who, i) => {
-          players[player_of(who)].send(Server.sign_ups.leave(games[i].id, heroes[who]))
-          games[i].party.retain(other => other != who)
+
+        if other.evening == game.evening and other.has_person(player_of[who]) {
+          marks.push((game.id, who, other.id, "already at", is_mine))
         }
-        :extend(i, days) if games[i].is_on => {
-          extend_by(hosts[i], games[i].id, days)
-          for _ in 0..days {
-            games[i].story_days.push((games[i].story_days.max() else never) + 1)
-          }
-        }
-        :move(i, plan) if games[i].is_on => {
-          move_to(
-            hosts[i],
-            games[i].id,
-            dates(plan.evening, plan.first, plan.first + plan.days - 1),
-          )
-          games[i] = Game { ..games[i], evening: plan.evening, story_days: days_of(plan) }
-        }
-        :cancel(i) => {
-          call_off(hosts[i], games[i].id)
-          games[i].is_on = false
-        }
-        else => {}
       }
+    }
+  }
 
-      expect actual_flags(players[0]) == expected_flags(games, heroes)
+  marks.sorted()
+}
+
+// ## Playing a step on both
+
+data Group { people: List<TestClient>, heroes: List<Text> }
+
+const day_before_thaw = 412 * 360 + 29
+
+fn Game.dates(self) -> Dates {
+  before = @story_days[0] - 1
+  first_day = StoryDate { year: 412, month: 2 + before / 30, day: 1 + before % 30 }
+  Dates { ..dates(@evening, 1, @story_days.size), first_day }
+}
+
+fn Game.slot(self) -> Slot {
+  span = Span { first: day_before_thaw + @story_days[0], days: @story_days.size }
+  Slot { evening: march(@evening), span }
+}
+
+fn Group.marks(self, sent: [Flag]) -> List<Mark> {
+  marks: List<Mark> = sent.map(flag => {
+    words = ["two places", "backward", "already at"].first_where(it => flag.reason.contains(it))
+    who = @heroes.find(flag.character_id) else panic("it's one of the group's characters")
+    (flag.session.session_id, who, flag.cause_id, Text(words else ""), flag.is_mine)
+  })
+
+  marks.sorted()
+}
+
+fn Group.take_step(self, edit model: Model, step: Step) {
+  match step {
+    :post(host, plan) => {
+      story_days = days_from(plan.first, plan.days)
+      game = Game { id: "", host, evening: model.today + plan.nights, story_days }
+      id = new_session(@people[host], "Game", game.dates()) catch _ { "" }
+      expect (id != "") == model.may_put(game)
+      if id != "" { model.games.push(Game { ..game, id }) }
+    }
+    :retire_or_return(who) => {
+      is_retiring = not model.retired.has(who)
+      has_plans =
+        model.games.any(it => it.is_on and it.party.has(who) and model.today <= it.evening)
+      call = Server.characters.set_retired(@heroes[who], is_retiring)
+      is_refused = @people[player_of[who]].send(call) fails _
+      expect is_refused == (is_retiring and has_plans)
+      model.retired.retain(other => other != who)
+      if is_retiring and not is_refused { model.retired.push(who) }
+    }
+    :next_day => {
+      wait(24h)
+      model.today += 1
+    }
+    :join(_, which)
+        | :leave(_, which)
+        | :take_out(_, which)
+        | :extend(which, _)
+        | :move(which, _)
+        | :move_evening(which, _)
+        | :move_to_yesterday(which)
+        | :start_as_suggested(which)
+        | :set_seats(which, _)
+        | :cancel(which) => {
+      at = which % model.games.size
+      model.games[at] = @change(model, model.games[at], step)
+    }
+  }
+}
+
+// Returns what the step makes of one game.
+fn Group.change(self, model: Model, game: Game, step: Step) -> Game {
+  (host, first, days) = (@people[game.host], game.story_days[0], game.story_days.size)
+  match step {
+    :join(who, _) => {
+      is_refused = sign_up(@people[player_of[who]], game.id, @heroes[who]) fails _
+      expect is_refused != model.may_join(who, game)
+      Game { ..game, party: if is_refused { game.party } else { game.party + [who] } }
+    }
+    :leave(who, _) => {
+      call = Server.sign_ups.leave(game.id, @heroes[who])
+      is_refused = @people[player_of[who]].send(call) fails _
+      expect is_refused == (game.evening < model.today and game.host != player_of[who])
+      Game { ..game, party: game.party.filter(other => is_refused or other != who) }
+    }
+    :take_out(who, _) => {
+      host.send(Server.sign_ups.leave(game.id, @heroes[who]))
+      Game { ..game, party: game.party.filter(other => other != who) }
+    }
+    :extend(_, extra) => {
+      longer = Game { ..game, story_days: days_from(first, days + extra) }
+      @redate(model, game, longer, () => extend_by(host, game.id, extra))
+    }
+    :move(_, plan) => {
+      @move(model, game, model.today + plan.nights, days_from(plan.first, plan.days))
+    }
+    :move_evening(_, nights) => @move(model, game, model.today + nights, game.story_days)
+    :move_to_yesterday(_) => @move(model, game, model.today - 1, game.story_days)
+    :start_as_suggested(_) => {
+      @move(model, game, game.evening, days_from(model.suggestion(game) else first, days))
+    }
+    :set_seats(_, seats) => {
+      is_refused = set_seats(host, game.id, seats) fails _
+      expect is_refused == (not game.is_on or seats < game.party.size)
+      Game { ..game, seats: if is_refused { game.seats } else { seats } }
+    }
+    :cancel(_) => {
+      call_off(host, game.id)
+      Game { ..game, is_on: false }
+    }
+    :post(_, _) | :retire_or_return(_) | :next_day => panic("it isn't about one game")
+  }
+}
+
+fn Group.move(self, model: Model, game: Game, evening: Int, story_days: List<Int>) -> Game {
+  moved = Game { ..game, evening, story_days }
+  @redate(model, game, moved, () => move_to(@people[game.host], game.id, moved.dates()))
+}
+
+// Previews new dates, saves them, and compares the preview with what then happens.
+fn Group.redate(self, model: Model, game: Game, wanted: Game, save: fn() fails CallError) -> Game {
+  host = @people[game.host]
+  before = host.send(Server.flags.all())
+  foreseen = host.send(Server.flags.preview(game.id, wanted.slot()))
+  is_refused = save() fails _
+  expect is_refused != (game.is_on and (wanted.evening == game.evening or model.may_put(wanted)))
+  if is_refused { return game }
+
+  after = host.send(Server.flags.all())
+  expect foreseen == after.filter(it => it.session.session_id == game.id or it.cause_id == game.id)
+  expect after.all(flag => before.has(flag) or foreseen.has(flag))
+  wanted
+}
+
+// Compares what one person is sent with the model.
+fn Group.compare(self, model: Model, viewer: Int) {
+  client = @people[viewer]
+  sent = client.send(Server.flags.all())
+  expect @marks(sent) == model.marks(viewer)
+  evenings = sent.map(flag => flag.session.slot.evening)
+  expect evenings == evenings.sorted()
+
+  for game in model.games {
+    details = client.send(Server.board.session(game.id))
+    expect details.booking.slot == game.slot() and details.dates == game.dates()
+    expect details.earliest_start == model.suggestion(game).map(day => day_before_thaw + day)
+    expect details.listing.party.map(it => copy it.character_id)
+      == game.party.sorted().map(who => copy @heroes[who])
+
+    may_go = [0, 1, 2, 3, 4].filter(who => player_of[who] == viewer and model.may_join(who, game))
+    offered = details.listing.offers.filter(offer => offer.refusal is none)
+    expect offered.map(it => copy it.character_id) == may_go.map(who => copy @heroes[who])
+  }
+}
+
+fn play_campaign(openers: [Plan], steps: [Step]) {
+  play(() => {
+    hosts = ["gia", "hal", "ida", "jo"].map(name => new_game_master(name))
+    people = hosts + [joined("ann"), joined("bo")]
+    heroes = List.filled_by(5, who => new_character(people[player_of[who]], "Hero {who}"))
+    group = Group { people, heroes }
+    var model = Model { today: 1 }
+
+    // A day passes, so that yesterday is in March. Then everyone tries for every session, so that
+    // the steps have parties to disturb.
+    group.take_step(edit model, :next_day)
+    for i, plan in openers { group.take_step(edit model, :post(i % 4, plan)) }
+    for i in 0..model.games.size * 5 { group.take_step(edit model, :join(i % 5, i / 5)) }
+    group.compare(model, 4)
+
+    for turn, step in steps {
+      group.take_step(edit model, step)
+      group.compare(model, turn % people.size)
     }
   })
+}
+
+test "generated campaigns agree with a day-by-day model" (openers: [Plan; 6], steps: [Step; 24])
+    with scenarios {
+  set_time_limit(5m)
+  play_campaign(openers, steps)
+}
+
+// Few of those have big parties, or three tables on one evening. Here everyone starts out in a
+// story that fits, and then the evenings are shuffled.
+test "so do crowded ones" (moves: [(Which, Nights); 6], steps: [Step; 8]) with scenarios {
+  set_time_limit(5m)
+  openers = List.filled_by(6, i => Plan { nights: min(i, 3), first: 2 * i + 1, days: 2 })
+  play_campaign(openers, moves.map(((which, nights)) => Step.move_evening(which, nights)) + steps)
 }
