@@ -183,7 +183,46 @@ pub State is saved_state.Stored {
     )
     proved require kept_seats
   }
+
+  // These are also tested of every row when a new release starts.
+  fn invariants(before: State, after: State, edit checks: saved_state.Checks) {
+    are_linked = after.sign_ups.all_changes(before.sign_ups, ((id, player_id), _, now) => {
+      sign_up = now else return true
+      after.sessions.has(id) and after.characters.get(sign_up.character_id)?.player_id == player_id
+    })
+
+    kept_links = checks.keeps_rule(
+      "a sign-up is for a session that exists, and is kept under its character's player",
+      are_linked,
+    )
+    proved require kept_links
+
+    stay_linked = after.sessions.all_changes(before.sessions, (_, _, now) => now is not none)
+      and after.characters.all_changes(before.characters, (_, was, now) => {
+        was is none or was?.player_id == now?.player_id
+      })
+
+    kept_targets =
+      checks.keeps_rule("no session goes, and a character keeps their player", stay_linked)
+    proved require kept_targets
+
+    // The prover doesn't get the two rules from `have_passed`, so this names them too.
+    proved require if before.is_valid() and checks.have_passed() and are_linked and stay_linked {
+      after.is_valid()
+    }
+  }
 }
+
+// Other proofs can rely on this, since every change keeps it true.
+pub spec fn State.is_valid(self) -> Bool {
+  every key: (Text, Text) {
+    if @sign_ups.row(key) is some(sign_up) {
+      @sessions.row(key.0) is not none and @characters.row(sign_up.character_id)?.player_id == key.1
+    }
+  }
+}
+
+pub proof fn new_state_is_valid() { claim State {}.is_valid() }
 
 fn State.seats_party(self, session_id: Str) -> Bool {
   @sessions.get(session_id) is some(session)
