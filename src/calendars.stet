@@ -19,6 +19,13 @@ pub fn State.other_table(self, person_id: Str, evening: time.Date, session_id: S
 
 // Returns all such sessions.
 pub fn State.other_tables(self, person_id: Str, evening: time.Date, session_id: Str) -> List<Text> {
+  claim every id: Text {
+    result.has(id)
+      == (id != session_id
+        and @sessions.row(id)?.slot.evening == evening
+        and @is_at_table(person_id, id))
+  }
+
   var found = List<Text>()
   for id in @sessions.all_with_key(it => it.evening, evening).keys() {
     if id != session_id and @is_at_table(person_id, id) { found.push(id) }

@@ -1,10 +1,13 @@
 // Whatever no longer fits since a session's dates changed. Flags aren't saved, but are worked out
 // from the sign-ups each time, so one goes as soon as its cause does.
+part flag_claims
+
+import time
 import server/backend { Now, User }
 import ../share/schedule { Slot }
 import ./access
 import ./account
-import ./itineraries { Stop, in_the_way, itinerary }
+import ./itineraries { Stop, in_the_way, is_stop_of, itinerary, misses_none }
 import ./reasons
 import ./state { Character, Session, State }
 
@@ -19,13 +22,28 @@ pub data Flag {
   is_mine: Bool,
 }
 
+// What a flag says: that one session keeps a character out of another.
+pub data Clash { character_id: Text, session_id: Text, cause_id: Text }
+
 // A flag before it's put into words.
-data Misfit { character_id: Text, stop: Stop, cause_id: Text, kind: Kind }
+data Misfit { clash: Clash, kind: Kind }
 type Kind = story | evening
 
 export query all(user: User, db: State, now: Now) -> List<Flag> {
+  // Every clash is in the list, and nothing else is.
+  claim succeeds
+    and if db.is_valid() {
+      every clash: Clash { lists(result, clash) == is_due(db, clash) }
+    }
+
+  claim succeeds and every flag in result { is_told_truly(db, user.id, db.world.today(now), flag) }
+
   var misfits = List<Misfit>()
-  for (character_id, _) in access.characters(db, user) {
+  characters = access.characters(db, user)
+  for done, (character_id, _) in characters {
+    invariant are_all_due(db, misfits)
+    invariant every i in 0..done { miss_none_of(db, characters[i].0, misfits) }
+
     misfits.append(misfits_of(db, character_id))
   }
 
@@ -43,7 +61,7 @@ export query preview(user: User, db: State, now: Now, session_id: Text, slot: Sl
     misfits.append(misfits_of(moved, character_id))
   }
 
-  misfits.retain(misfit => misfit.stop.session_id == session_id or misfit.cause_id == session_id)
+  misfits.retain(it => it.clash.session_id == session_id or it.clash.cause_id == session_id)
   as_flags(moved, user, now, misfits)
 }
 
@@ -54,30 +72,54 @@ fn with_session(db: State, id: Str, session: Session) -> State {
 }
 
 fn misfits_of(db: State, character_id: Str) -> List<Misfit> {
-  (player_id, stops) = (db.character(character_id).player_id, itinerary(db, character_id))
-  var misfits = List<Misfit>()
-  for stop in stops {
-    for cause in in_the_way(stops, stop) {
-      misfits.push(Misfit { character_id, stop, cause_id: cause.session_id, kind: :story })
-    }
+  claim are_all_due(db, result) and miss_none_of(db, character_id, result)
 
-    for cause_id in db.other_tables(player_id, stop.slot.evening, stop.session_id) {
-      misfits.push(Misfit { character_id, stop, cause_id, kind: :evening })
+  stops = itinerary(db, character_id)
+  stops.flat_map(stop => misfits_at(db, character_id, stop, stops))
+}
+
+fn misfits_at(db: State, character_id: Str, stop: Stop, stops: [Stop]) -> List<Misfit> {
+  spec is_sound = db.is_valid()
+    and misses_none(db, character_id, stops)
+    and stops.has(stop)
+    and every it in stops { is_stop_of(db, character_id, it) }
+  claim if is_sound {
+    every it in result { is_due(db, it.clash) }
+  }
+
+  claim if is_sound {
+    every clash: Clash {
+      if clash.character_id == character_id
+          and clash.session_id == stop.session_id
+          and is_due(db, clash) {
+        has_misfit(result, clash)
+      }
     }
   }
 
-  misfits
+  (session_id, player_id) = (stop.session_id, db.character(character_id).player_id)
+  in_story = in_the_way(stops, stop).map(cause => Misfit {
+    clash: Clash { character_id, session_id, cause_id: cause.session_id },
+    kind: :story,
+  })
+
+  at_table = db.other_tables(player_id, stop.slot.evening, session_id)
+    .map(cause_id => Misfit { clash: Clash { character_id, session_id, cause_id }, kind: :evening })
+  in_story + at_table
 }
 
 // They're in the order of their evenings.
 fn as_flags(db: State, user: User, now: Moment, misfits: [Misfit]) -> List<Flag> {
+  claim every clash: Clash { lists(result, clash) == has_misfit(misfits, clash) }
+  claim every flag in result { is_told_truly(db, user.id, db.world.today(now), flag) }
+
   today = db.world.today(now)
   flags = misfits.map(misfit => {
-    Misfit { character_id, stop, cause_id, .. } = misfit
-    (character, session) = (db.character(character_id), db.session(stop.session_id))
+    Clash { character_id, session_id, cause_id } = misfit.clash
+    (character, session) = (db.character(character_id), db.session(session_id))
     is_mine = access.leaving_refusal(user.id, session, character.player_id, today) is none
     Flag {
-      session: stop,
+      session: Stop { session_id, title: session.posting.title, slot: session.slot },
       cause_id,
       character_id,
       character: character.profile.name,
@@ -93,12 +135,17 @@ fn reason(db: State, misfit: Misfit, character: Character) -> Text {
   name = character.profile.name
   match misfit.kind {
     :story => {
-      cause = itineraries.stop(db, misfit.cause_id)
-      reasons.story_reason(db.world.calendar, name, misfit.stop, cause)
+      cause = itineraries.stop(db, misfit.clash.cause_id)
+      reasons.story_reason(
+        db.world.calendar,
+        name,
+        itineraries.stop(db, misfit.clash.session_id),
+        cause,
+      )
     }
     :evening => {
       subject = "{name}'s player, {account.name_of(db, character.player_id)}, is"
-      reasons.evening_reason(subject, db.session(misfit.cause_id))
+      reasons.evening_reason(subject, db.session(misfit.clash.cause_id))
     }
   }
 }

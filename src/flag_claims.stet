@@ -1,0 +1,64 @@
+// What the claims in flags.stet mean. Only proofs use this file.
+part of flags
+
+// When a flag is due, as NOTES.md has it. This shares no code with the search.
+pub spec fn is_due(db: State, clash: Clash) -> Bool {
+  Clash { character_id, session_id, cause_id } = clash
+  character = db.characters.row(character_id) else return false
+  session = db.sessions.row(session_id) else return false
+  cause = db.sessions.row(cause_id) else return false
+  if session_id == cause_id or session.is_canceled or cause.is_canceled { return false }
+  if db.sign_ups.row((session_id, character.player_id))?.character_id != character_id {
+    return false
+  }
+
+  other_seat = db.sign_ups.row((cause_id, character.player_id))
+  if cause.slot.evening == session.slot.evening {
+    other_seat is not none or cause.game_master_id == character.player_id
+  } else {
+    cause.slot.evening < session.slot.evening
+      and other_seat?.character_id == character_id
+      and session.slot.span.first < cause.slot.span.first + cause.slot.span.days
+  }
+}
+
+pub spec fn lists(flags: [Flag], clash: Clash) -> Bool {
+  any flag in flags {
+    flag.character_id == clash.character_id
+      and flag.session.session_id == clash.session_id
+      and flag.cause_id == clash.cause_id
+  }
+}
+
+// The flag has its session's own dates, and counts as the user's just when NOTES.md says so.
+pub spec fn is_told_truly(db: State, user_id: Str, today: time.Date, flag: Flag) -> Bool {
+  session = db.sessions.row(flag.session.session_id) else return false
+  character = db.characters.row(flag.character_id) else return false
+  can_withdraw = character.player_id == user_id and today <= session.slot.evening
+  flag.session.slot == session.slot
+    and flag.session.title == session.posting.title
+    and flag.character == character.profile.name
+    and flag.is_mine == (session.game_master_id == user_id or can_withdraw)
+}
+
+// ## For the steps of the search
+
+spec fn has_misfit(misfits: [Misfit], clash: Clash) -> Bool {
+  any misfit in misfits { misfit.clash == clash }
+}
+
+spec fn are_all_due(db: State, misfits: [Misfit]) -> Bool {
+  if db.is_valid() {
+    every misfit in misfits { is_due(db, misfit.clash) }
+  } else {
+    true
+  }
+}
+
+spec fn miss_none_of(db: State, character_id: Str, misfits: [Misfit]) -> Bool {
+  every clash: Clash {
+    if db.is_valid() and clash.character_id == character_id and is_due(db, clash) {
+      has_misfit(misfits, clash)
+    }
+  }
+}
