@@ -41,6 +41,47 @@ pub spec fn is_told_truly(db: State, user_id: Str, today: time.Date, flag: Flag)
     and flag.is_mine == (session.game_master_id == user_id or can_withdraw)
 }
 
+// ## The preview
+
+pub type Redating = extend(Seen<Booking>, DayCount) | reschedule(Text, Edit<Dates>)
+
+// The harm is a game master who is surprised by a flag, or warned of one that never comes. Nothing
+// calls this. It saves new dates by the real mutation, and compares the flags before and after with
+// the preview of those dates.
+pub fn preview_comes_true(
+  user: User,
+  edit db: State,
+  edit tx: Tx,
+  now: Now,
+  redating: Redating,
+) -> ProofOnly<Bool> {
+  claim if succeeds and (old db).is_valid() { result }
+
+  earlier = copy db
+  id = match redating {
+    :extend(seen, days) => {
+      sessions.extend(edit db, edit tx, seen, days)
+      copy seen.value.session_id
+    }
+    :reschedule(session_id, change) => {
+      _ = sessions.reschedule(edit db, edit tx, session_id, change)
+      copy session_id
+    }
+  }
+
+  foreseen = preview(user, earlier, now, id, db.session(id).slot)
+  (before, after) = (all(user, earlier, now), all(user, db, now))
+  proof_only(
+    every clash: Clash {
+      if clash.session_id == id or clash.cause_id == id {
+        lists(after, clash) == lists(foreseen, clash)
+      } else {
+        lists(after, clash) == lists(before, clash) and not lists(foreseen, clash)
+      }
+    }
+  )
+}
+
 // ## For the steps of the search
 
 spec fn has_misfit(misfits: [Misfit], clash: Clash) -> Bool {

@@ -2,13 +2,16 @@
 // from the sign-ups each time, so one goes as soon as its cause does.
 part flag_claims
 
+import calls { Edit, Seen }
 import time
-import server/backend { Now, User }
-import ../share/schedule { Slot }
+import server/backend { Now, Tx, User }
+import ../share/schedule { DayCount, Slot }
 import ./access
 import ./account
 import ./itineraries { Stop, in_the_way, is_stop_of, itinerary, misses_none }
 import ./reasons
+import ./sessions { Dates }
+import ./sign_ups { Booking }
 import ./state { Character, Session, State }
 
 // A character who doesn't fit in `session`, because of the session whose id is `cause_id`.
@@ -38,8 +41,59 @@ export query all(user: User, db: State, now: Now) -> List<Flag> {
 
   claim succeeds and every flag in result { is_told_truly(db, user.id, db.world.today(now), flag) }
 
+  as_flags(db, user, now, misfits_among(db, access.characters(db, user)))
+}
+
+// The flags that this session would have if it were in that slot, and those that it would cause in
+// others. They're found as the real ones are, in a copy of the campaign that's never saved.
+export query preview(user: User, db: State, now: Now, session_id: Text, slot: Slot) -> List<Flag> {
+  claim succeeds == (db.sessions.row(session_id) is not none)
+  claim if succeeds and db.is_valid() {
+    every clash: Clash {
+      lists(result, clash)
+        == (clash.names(session_id) and is_due(with_slot(db, session_id, slot), clash))
+    }
+  }
+
+  _ = access.session(db, user, session_id)
+  moved = with_slot(db, session_id, slot)
+
+  // A session only gets in the way of the people at its table, but of any character of theirs.
+  affected =
+    access.characters(moved, user).filter(((_, it)) => moved.is_at_table(it.player_id, session_id))
+  misfits = misfits_among(moved, affected)
+  prove every clash: Clash {
+    if db.is_valid() and clash.names(session_id) and is_due(moved, clash) {
+      has_misfit(misfits, clash)
+    }
+  } by {
+    prove moved.is_valid()
+    prove moved.characters.row(clash.character_id) is some(it)
+      and moved.is_at_table(it.player_id, session_id)
+    prove any it in affected { it.0 == clash.character_id }
+  }
+
+  as_flags(moved, user, now, misfits.filter(it => it.clash.names(session_id)))
+}
+
+fn Clash.names(self, session_id: Str) -> Bool {
+  @session_id == session_id or @cause_id == session_id
+}
+
+fn with_slot(db: State, session_id: Str, slot: Slot) -> State {
+  var moved = copy db
+  if db.sessions.get(session_id) is some(saved) {
+    moved.sessions.put(session_id, Session { ..saved, slot })
+  }
+
+  moved
+}
+
+fn misfits_among(db: State, characters: [(Text, Character)]) -> List<Misfit> {
+  claim are_all_due(db, result)
+  claim every character in characters { miss_none_of(db, character.0, result) }
+
   var misfits = List<Misfit>()
-  characters = access.characters(db, user)
   for done, (character_id, _) in characters {
     invariant are_all_due(db, misfits)
     invariant every i in 0..done { miss_none_of(db, characters[i].0, misfits) }
@@ -47,28 +101,7 @@ export query all(user: User, db: State, now: Now) -> List<Flag> {
     misfits.append(misfits_of(db, character_id))
   }
 
-  as_flags(db, user, now, misfits)
-}
-
-// The flags that this session would have if it were in that slot, and those that it would cause in
-// others. They're found as the real ones are, in a copy of the campaign that's never saved.
-export query preview(user: User, db: State, now: Now, session_id: Text, slot: Slot) -> List<Flag> {
-  moved = with_session(db, session_id, Session { ..access.session(db, user, session_id), slot })
-  var misfits = List<Misfit>()
-  for (character_id, character) in access.characters(moved, user) {
-    // A session only gets in the way of the people at its table, but of any character of theirs.
-    if not moved.is_at_table(character.player_id, session_id) { continue }
-    misfits.append(misfits_of(moved, character_id))
-  }
-
-  misfits.retain(it => it.clash.session_id == session_id or it.clash.cause_id == session_id)
-  as_flags(moved, user, now, misfits)
-}
-
-fn with_session(db: State, id: Str, session: Session) -> State {
-  var changed = copy db
-  changed.sessions.put(id, session)
-  changed
+  misfits
 }
 
 fn misfits_of(db: State, character_id: Str) -> List<Misfit> {
