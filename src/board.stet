@@ -96,6 +96,10 @@ pub data SessionDetails {
 }
 
 export query session(user: User, db: State, now: Now, id: Text) -> SessionDetails {
+  claim if succeeds {
+    db.sessions.row(id) is some(row) and flags.is_earliest_start(db, id, row, result.earliest_start)
+  }
+
   saved = access.session(db, user, id)
   SessionDetails {
     listing: listing(db, user, id, saved, db.world.today(now)),

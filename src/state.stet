@@ -118,7 +118,22 @@ pub fn State.character(self, id: Str) -> Character {
 
 // The ids of the characters who are signed up for a session.
 pub fn State.party(self, session_id: Str) -> List<Text> {
-  @sign_ups.all().under(session_id).map(row => row.value().character_id)
+  claim every player_id: Text {
+    if @sign_ups.row((session_id, player_id)) is some(sign_up) { result.has(sign_up.character_id) }
+  }
+
+  claim every id in result {
+    any key: (Text, Text) {
+      key.0 == session_id and @sign_ups.row(key)?.character_id == id
+    }
+  }
+
+  rows = @sign_ups.all().under(session_id).to_list()
+  prove every row in rows {
+    row.0.0 == session_id and @sign_ups.row(row.0) == some(row.1)
+  }
+
+  rows.map(((_, sign_up)) => sign_up.character_id)
 }
 
 pub const database = saved_state.Database<State>.new()
