@@ -1,5 +1,6 @@
 // The fictional world's calendar. The rules only ever compare story days, which are plain numbers.
 // A calendar gives each of those a date that people can read.
+part calendar_claims
 
 pub const max_months = 40
 pub const max_year = 99_999
@@ -36,6 +37,9 @@ pub fn Calendar.year_length(self) -> Int { @month_lengths().sum() }
 
 // Returns none if the calendar has no such date.
 pub fn Calendar.day_of(self, date: StoryDate) -> Day? {
+  claim (result is not none) == (@has(date) and 0 <= date.year <= max_year)
+  claim if result is some(day) { day == @days_before(date) }
+
   if not (0 <= date.year <= max_year and 1 <= date.month <= @months.size) { return none }
   if not (1 <= date.day <= @months[date.month - 1].days) { return none }
   Day.of(@start_of_month(date.year * @months.size + date.month - 1) + date.day - 1)
@@ -62,9 +66,13 @@ pub fn Calendar.why_not(self, date: StoryDate) -> Text {
 }
 
 pub fn Calendar.date_of(self, day: Int) -> StoryDate {
+  claim @has(result) and @days_before(result) == day
+
   year = day.floor_div(@year_length())
   var rest = day.floor_mod(@year_length())
   for index, month in @months {
+    invariant 0 <= rest and rest + @month_lengths()[..index].sum() == day.floor_mod(@year_length())
+
     if rest < month.days { return StoryDate { year, month: index + 1, day: rest + 1 } }
     rest -= month.days
   }
