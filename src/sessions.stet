@@ -23,6 +23,15 @@ pub data NewSession { posting: Posting, dates: Dates }
 
 // Returns the new session's id.
 export mutation post(_staff: Staff, edit db: State, edit tx: Tx, new: NewSession) -> Text {
+  claim if succeeds {
+    db.sessions.row(result) is some(saved) and has_dates(db, saved, new.dates)
+  }
+
+  claim if (old db).world.calendar.day_of(new.dates.first_day) is not none
+      and is_open(old db, old tx, new.dates.evening) {
+    succeeds
+  }
+
   NewSession { posting, dates } = new
   (id, slot) = (tx.new_id(), dates.slot(db.world.calendar))
   check_evening(db, tx, id, slot.evening)
@@ -39,6 +48,29 @@ export mutation post(_staff: Staff, edit db: State, edit tx: Tx, new: NewSession
 
 // Adds days to the end of a session. `seen` keeps two tabs from both adding them.
 export mutation extend(edit db: State, edit tx: Tx, seen: Seen<Booking>, extra_days: DayCount) {
+  // Its game master is never refused for the players' sake, and only its length changes.
+  claim if (old db).sessions.row(seen.value.session_id) is some(was) {
+    succeeds
+      == (was.game_master_id == tx.user_id
+        and not was.is_canceled
+        and seen.check_unchanged(Booking {
+          session_id: seen.value.session_id,
+          slot: was.slot,
+        }) succeeds
+        and was.slot.span.days + extra_days <= max_days)
+  }
+
+  claim if succeeds {
+    (old db).sessions.row(seen.value.session_id) is some(was)
+      and db.sessions.row(seen.value.session_id) is some(saved)
+      and saved.slot.evening == was.slot.evening
+      and saved.slot.span.first == was.slot.span.first
+      and saved.slot.span.days == was.slot.span.days + extra_days
+  }
+
+  claim identical(db.sign_ups, (old db).sign_ups)
+    and db.sessions.differs_only_at((old db).sessions, seen.value.session_id)
+
   id = seen.value.session_id
   var session = access.session_to_change(db, tx, id)
   seen.check_unchanged(Booking { session_id: id, slot: session.slot })
@@ -48,6 +80,21 @@ export mutation extend(edit db: State, edit tx: Tx, seen: Seen<Booking>, extra_d
 }
 
 export mutation reschedule(edit db: State, edit tx: Tx, id: Text, change: Edit<Dates>) -> Dates {
+  claim if (old db).sessions.row(id) is some(was)
+      and change.over(Dates(was, (old db).world.calendar)) returns typed {
+    if succeeds {
+      db.sessions.row(id) is some(saved) and has_dates(db, saved, typed)
+    } else {
+      was.game_master_id != tx.user_id
+        or was.is_canceled
+        or (old db).world.calendar.day_of(typed.first_day) is none
+        or (typed.evening != was.slot.evening and not is_open(old db, old tx, typed.evening))
+    }
+  }
+
+  claim identical(db.sign_ups, (old db).sign_ups)
+    and db.sessions.differs_only_at((old db).sessions, id)
+
   saved = access.session_to_change(db, tx, id)
   dates = change.over(Dates(saved, db.world.calendar))
   slot = dates.slot(db.world.calendar)
@@ -100,5 +147,20 @@ fn check_evening(db: State, tx: Tx, session_id: Str, evening: time.Date) {
   if evening < db.world.today(tx.now) { fail calls.invalid("That evening has already passed.") }
   if db.other_table(tx.user_id, evening, session_id) is some(other_id) {
     fail calls.invalid(reasons.evening_reason("You're", db.session(other_id)))
+  }
+}
+
+// Whether the session is saved with just those dates.
+spec fn has_dates(db: State, saved: Session, typed: Dates) -> Bool {
+  saved.slot.evening == typed.evening
+    and saved.starts_at == typed.starts_at
+    and db.world.calendar.day_of(typed.first_day) == some(saved.slot.span.first)
+    and saved.slot.span.days == typed.days
+}
+
+// Whether the evening is still to come, and the caller is at no table on it.
+spec fn is_open(db: State, tx: Tx, evening: time.Date) -> Bool {
+  db.world.today(tx.now) <= evening and every id: Text {
+    db.sessions.row(id)?.slot.evening != evening or not db.is_at_table(tx.user_id, id)
   }
 }

@@ -64,6 +64,29 @@ export mutation join(
   seen: Seen<Booking>,
   character_id: Text,
 ) {
+  // A sign-up that nothing stands in the way of is accepted, and saved.
+  claim if (old db).characters.row(character_id) is some(hero)
+      and (old db).sessions.row(seen.value.session_id) is some(wanted) {
+    succeeds
+      == (hero.player_id == tx.user_id
+        and not hero.is_retired
+        and seen.check_unchanged(Booking {
+          session_id: seen.value.session_id,
+          slot: wanted.slot,
+        }) succeeds
+        and obstacle(
+          old db,
+          seen.value.session_id,
+          tx.user_id,
+          character_id,
+          (old db).world.today(tx.now),
+        ) is none)
+  }
+
+  claim if succeeds {
+    db.sign_ups.row((seen.value.session_id, tx.user_id))?.character_id == character_id
+  }
+
   session_id = seen.value.session_id
   character = access.own_character(db, tx, character_id)
   if character.is_retired { fail calls.invalid("{character.profile.name} has retired.") }
