@@ -56,24 +56,32 @@ export query preview(user: User, db: State, now: Now, session_id: Text, slot: Sl
   }
 
   _ = access.session(db, user, session_id)
-  moved = with_slot(db, session_id, slot)
+  flags_naming(with_slot(db, session_id, slot), user, now, session_id)
+}
+
+// The flags that are on this session, or that it causes.
+fn flags_naming(db: State, user: User, now: Moment, session_id: Str) -> List<Flag> {
+  claim if db.is_valid() {
+    every clash: Clash {
+      lists(result, clash) == (clash.names(session_id) and is_due(db, clash))
+    }
+  }
 
   // A session only gets in the way of the people at its table, but of any character of theirs.
   affected =
-    access.characters(moved, user).filter(((_, it)) => moved.is_at_table(it.player_id, session_id))
-  misfits = misfits_among(moved, affected)
+    access.characters(db, user).filter(((_, it)) => db.is_at_table(it.player_id, session_id))
+  misfits = misfits_among(db, affected)
   prove every clash: Clash {
-    if db.is_valid() and clash.names(session_id) and is_due(moved, clash) {
+    if db.is_valid() and clash.names(session_id) and is_due(db, clash) {
       has_misfit(misfits, clash)
     }
   } by {
-    prove moved.is_valid()
-    prove moved.characters.row(clash.character_id) is some(it)
-      and moved.is_at_table(it.player_id, session_id)
+    prove db.characters.row(clash.character_id) is some(it)
+      and db.is_at_table(it.player_id, session_id)
     prove any it in affected { it.0 == clash.character_id }
   }
 
-  as_flags(moved, user, now, misfits.filter(it => it.clash.names(session_id)))
+  as_flags(db, user, now, misfits.filter(it => it.clash.names(session_id)))
 }
 
 fn Clash.names(self, session_id: Str) -> Bool {

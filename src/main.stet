@@ -13,12 +13,16 @@ import server/http
 import server/private_rows
 import server/saved_state
 import ./access
+import ./notes
 import ./people
+import ./privacy
 import ./routes
 import ./state { database }
 
-// Only access.notes can look inside a game master's saved notes.
+// Only access.notes can look inside a game master's saved notes. It takes any user's id, so only
+// the two exports that privacy.stet checks may call it.
 claim never uses private_rows.read_as except [access.notes]
+claim never uses access.notes except [notes.text_of, notes.save]
 
 fn main() {
   system.private_file_modes()  // so that this machine's other users can't read what it saves

@@ -11,6 +11,9 @@ export query text_of(user: User, db: State, session_id: Text) -> Prose {
 }
 
 export mutation save(edit db: State, edit tx: Tx, session_id: Text, change: Edit<Prose>) -> Prose {
+  // The text isn't copied to any other table.
+  claim identical(db, State { ..old db, notes: db.notes })
+
   text = change.over(access.notes(db, tx.user_id, session_id))
   db.notes.put(session_id, Private(tx.user_id, text))
   text
