@@ -3,14 +3,18 @@ import server/access_test { Customer }
 import server/scenarios { TestClient, anonymous }
 import server/two_worlds
 import ./account { joined, signed_in }
+import ./board
 import ./characters { new_character }
 import ./chronicle { first_recap }
 import ./main { play }
 import ./notes
 import ./people { invited }
-import ./sessions { call_off, dates, extend_by, move_to, new_session, set_seats }
+import ./sessions {
+  NewSession, Posting, call_off, dates, extend_by, move_to, new_session, set_seats,
+}
 import ./sign_ups
-import ./sign_ups { sign_up }
+import ./sign_ups { booking, sign_up }
+import ./world { change_world }
 
 // This fails if a user can see or change what's another's, or use what's only for staff. It finds
 // each export by itself. Those that are listed are meant for everyone in the campaign.
@@ -35,15 +39,46 @@ test "each route keeps users apart" with scenarios {
 test "only staff can tell what a member's email address is" with scenarios {
   set_time_limit(5m)
   two_worlds.run(play, worlds => {
-    (admin, (bo, _)) = (signed_in("admin"), invited("bo"))
+    // Bo is no longer staff, but still runs a session. So he has some use for nearly every write.
+    (admin, (bo, bo_id)) = (signed_in("admin"), invited("bo", :game_master))
+    (tower, fen) =
+      (new_session(admin, "Tower", dates(10, 1, 2)), new_session(bo, "Fen", dates(11, 1, 2)))
+    bram = new_character(bo, "Bram")
+    admin.send(Server.people.set_role(bo_id, :player))
     _ = worlds.secretly_either(
       owner: admin,
       outsiders: [bo, anonymous()],
       () => admin.post_call(Server.people.invite("Ann", "ann@example.com", :player)),
       () => admin.post_call(Server.people.invite("Ann", "amy@example.com", :player)),
     )
+
+    // The test can't make up these writes. Their replies are compared too.
+    guess = Posting { title: "ann@example.com", destination: "ann@example.com" }
+    fen_now = bo.send(Server.board.session(fen))
+    for (outsider, statuses) in [
+      (anonymous(), [401, 401, 401, 401, 401]),
+      (copy bo, [403, 200, 200, 200, 200]),
+    ] {
+      replies = [
+        outsider.post_call(Server.sessions.post(NewSession {
+          posting: guess,
+          dates: dates(12, 1, 2),
+        })),
+        outsider.post_call(
+          Server.sessions.reschedule(fen, Edit.of(fen_now.dates, dates(13, 1, 2)))
+        ),
+        outsider.post_call(Server.sessions.describe(fen, Edit.of(fen_now.posting, guess))),
+        outsider.post_call(Server.sign_ups.join(booking(bo, tower), bram)),
+        outsider.post_call(Server.notes.save(fen, Edit.of("", "ann@example.com"))),
+      ]
+      expect replies.map(reply => reply.status()) == statuses
+    }
   })
 }
+
+// A `:shared` route may let visitors in too, so this refuses them all but the ways to sign in.
+const not_for_visitors =
+  "/_calls/* except /_calls/account/join /_calls/account/sign_in /_calls/reset/* /_calls/sign_out"
 
 // List what a lower role may use after `except`, so that a route that's added later is refused too.
 const only_for_admins = """
@@ -64,6 +99,7 @@ fn set_up_users(name: Str) -> Customer {
   sign_up(user, session_id, character_id)
   user.send(Server.sign_ups.leave(session_id, character_id))
   sign_up(user, session_id, character_id)
+  change_world(admin, world => { world.calendar.months[0].name = "{name}'s month" })
 
   Customer {
     people: [former_game_master(name, admin), user],
@@ -72,7 +108,11 @@ fn set_up_users(name: Str) -> Customer {
       "/_calls/sessions/post", "/_calls/people/*", "/_calls/world/update",
       "/_calls/world/time_zones",
     ],
-    refused: [(signed_out, "/_calls/account/my_name"), (clerk, only_for_admins)],
+    refused: [
+      (signed_out, not_for_visitors),
+      (anonymous(), not_for_visitors),
+      (clerk, only_for_admins),
+    ],
     leavers: [(leaver, admin.new_call(Server.people.set_disabled(leaver_id, true)))],
   }
 }
