@@ -1,5 +1,7 @@
 import test_tabs { css }
 import server/scenarios { TestClient, becomes_true, wait }
+import ../share/calendar { StoryDate }
+import ../share/schedule { Span }
 import ./account { joined }
 import ./characters { new_character }
 import ./main { play }
@@ -184,6 +186,40 @@ test "a preview flags both of two sessions that would share an evening and a sto
   })
 }
 
+test "the last evening and the last story date can be flagged, previewed and mended"
+    with scenarios {
+  play(() => {
+    it = campaign()
+    last_day = StoryDate { year: 99_999, month: 12, day: 30 }
+    last_evening = time.Date { year: 9999, month: 12, day: 31 }
+    end = new_session(it.hal, "End", Dates {
+      ..dates(1, 1, 1),
+      evening: last_evening,
+      first_day: last_day,
+    })
+
+    sign_up(it.ann, end, it.wren)
+    move_to(it.gia, it.tower, Dates { ..dates(10, 1, 9_999), first_day: last_day })
+    expect it.ann.send(Server.flags.all()).map(flag => flag.reason)
+      == ["Wren would be in two places on 30 Longnight 99999, which “Tower” also covers."]
+
+    // A caller can preview any slot that fits its type.
+    slot = Slot {
+      evening: time.Date { year: 0, month: 1, day: 1 },
+      span: Span { first: 4_000_000_000, days: 9_999 },
+    }
+
+    expect it.ann.send(Server.flags.preview(it.tower, slot)).map(flag => flag.session.title)
+      == ["End"]
+
+    move_to(it.gia, it.tower, Dates { ..dates(10, 10, 14), evening: last_evening })
+    expect it.ann.send(Server.flags.all())[0].reason
+      == "Wren's player, ann, is already at “End” on Fri, Dec 31."
+    move_to(it.gia, it.tower, dates(10, 10, 14))
+    expect flagged(it.ann).is_empty()
+  })
+}
+
 // ## Through the page
 
 test "a game master sees whom an extension will flag, and the players see it happen"
@@ -203,6 +239,21 @@ test "a game master sees whom an extension will flag, and the players see it hap
     expect tab.texts(css(".trouble h3 a")) == ["Crypt", "Fen"] and tab.count(css(".nav-count")) == 0
     expect becomes_true(15s, () => board.texts(css(".flagged h2")) == ["Crypt", "Fen"])
     expect board.is_visible("2 sessions no longer fit") and board.texts(css(".nav-count")) == ["2"]
+  })
+}
+
+test "a game master sees whom a new evening will flag at another table" with scenarios, test_tabs {
+  play(() => {
+    it = campaign()
+    sign_up(it.ann, new_session(it.hal, "Fen", dates(11, 1, 2)), new_character(it.ann, "Pell"))
+    tab = it.gia.open_tab("/sessions/{it.tower}")
+    tab.click("Change dates")
+    tab.type("Evening", "2027-03-11")
+    expect tab.texts(css(".preview h2, .preview h3 a"))
+      == ["These dates will flag:", "Tower", "Fen"]
+    tab.click("Save")
+    expect tab.texts(css(".trouble h2, .trouble h3 a"))
+      == ["This session no longer fits", "It gets in the way of", "Fen"]
   })
 }
 

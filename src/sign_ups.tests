@@ -1,8 +1,9 @@
 import calls { ExportCall }
 import tasks
 import server/scenarios { TestClient, anonymous, kill, start, wait }
-import ./account { joined }
+import ./account { joined, signed_in }
 import ./characters { new_character }
+import ./flags
 import ./main { play }
 import ./sessions { dates, new_game_master, new_session }
 import ./board
@@ -170,6 +171,45 @@ test "of two sign-ups that clash and are sent at once, one is saved" with scenar
     simulate(only: [], () => {
       replies = tasks.map_index(2, i => it.ann.post_call(requests[i]))
       expect replies.count(reply => reply.status() == 200) == 1
+    })
+  })
+}
+
+// Sends the calls at once, and returns which of them were saved. The scenes that use it are short,
+// so that more orders are tried.
+fn race(calls: [(TestClient, ExportCall<()>)]) -> List<Bool> {
+  replies = tasks.map_index(calls.size, i => calls[i].0.post_call(calls[i].1))
+  expect replies.all(reply => reply.status() is 200 | 400 | 409)
+  replies.map(reply => reply.status() == 200)
+}
+
+test "a character who retires and signs up at once does just one" with scenarios {
+  play(() => {
+    (admin, ann) = (signed_in("admin"), joined("ann"))
+    (tower, wren) = (new_session(admin, "Tower", dates(10, 10, 14)), new_character(ann, "Wren"))
+    rivals = [(ann, joining(ann, tower, wren)), (ann, Server.characters.set_retired(wren, true))]
+    simulate(only: [], () => {
+      saved = race(rivals)
+      hero = ann.send(Server.characters.list())[0]
+      expect saved[0] != saved[1] and saved == [hero.session_count == 1, hero.is_retired]
+    })
+  })
+}
+
+test "a sign-up that races with an extension into its days is refused, or else flagged"
+    with scenarios {
+  play(() => {
+    (admin, ann) = (signed_in("admin"), joined("ann"))
+    (tower, wren) = (new_session(admin, "Tower", dates(10, 10, 14)), new_character(ann, "Wren"))
+    crypt = new_session(admin, "Crypt", dates(11, 15, 16))
+    sign_up(ann, tower, wren)
+    rivals = [
+      (ann, joining(ann, crypt, wren)),
+      (admin, Server.sessions.extend(booking(admin, tower), 1)),
+    ]
+    simulate(only: [], () => {
+      saved = race(rivals)
+      expect saved[1] and ann.send(Server.flags.all()).size == if saved[0] { 1 } else { 0 }
     })
   })
 }
