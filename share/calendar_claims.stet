@@ -37,29 +37,14 @@ spec fn Calendar.follows(self, date: StoryDate, next: StoryDate) -> Bool {
   }
 }
 
-proof fn later_month_starts_later(calendar: Calendar, a: Int, b: Int) {
-  require 0 <= a < b <= calendar.months.size
-  claim 0 <= calendar.days_in_months(a)
-  claim calendar.days_in_months(a) + calendar.months[a].days <= calendar.days_in_months(b)
-}
-
 proof fn earlier_date_has_fewer_days(calendar: Calendar, a: StoryDate, b: StoryDate) {
   require calendar.has(a) and calendar.has(b)
   claim if is_before(a, b) { calendar.days_before(a) < calendar.days_before(b) }
-
-  later_month_starts_later(calendar, a.month - 1, calendar.months.size)
-  later_month_starts_later(calendar, b.month - 1, calendar.months.size)
-  if a.month < b.month { later_month_starts_later(calendar, a.month - 1, b.month - 1) }
 }
 
 pub proof fn typed_dates_keep_their_order(calendar: Calendar, a: StoryDate, b: StoryDate) {
   claim if calendar.day_of(a) is some(first) and calendar.day_of(b) is some(second) {
     (first < second) == is_before(a, b) and (first == second) == (a == b)
-  }
-
-  if calendar.has(a) and calendar.has(b) {
-    earlier_date_has_fewer_days(calendar, a, b)
-    earlier_date_has_fewer_days(calendar, b, a)
   }
 }
 
@@ -68,7 +53,6 @@ pub proof fn typed_date_reads_back(calendar: Calendar, date: StoryDate) {
 
   if calendar.day_of(date) is some(day) {
     earlier_date_has_fewer_days(calendar, date, calendar.date_of(day))
-    earlier_date_has_fewer_days(calendar, calendar.date_of(day), date)
   }
 }
 
@@ -87,11 +71,6 @@ pub proof fn next_day_has_next_date(calendar: Calendar, day: Int) {
 pub proof fn renaming_shifts_no_date(a: Calendar, b: Calendar, day: Int) {
   require a.month_lengths() == b.month_lengths()
   claim a.date_of(day) == b.date_of(day)
-
-  prove a.months.size == b.months.size
-  prove every i in 0..a.months.size { a.months[i].days == b.months[i].days }
-  prove every count in 0..=a.months.size { a.days_in_months(count) == b.days_in_months(count) }
-  prove a.has(b.date_of(day)) and a.days_before(b.date_of(day)) == day
 
   earlier_date_has_fewer_days(a, a.date_of(day), b.date_of(day))
   earlier_date_has_fewer_days(a, b.date_of(day), a.date_of(day))

@@ -71,6 +71,8 @@ fn flags_naming(db: State, user: User, now: Moment, session_id: Str) -> List<Fla
   affected =
     access.characters(db, user).filter(((_, it)) => db.is_at_table(it.player_id, session_id))
   misfits = misfits_among(db, affected)
+
+  // So leaving out the other characters loses no flag.
   prove every clash: Clash {
     if db.is_valid() and clash.names(session_id) and is_due(db, clash) {
       has_misfit(misfits, clash)
@@ -78,7 +80,6 @@ fn flags_naming(db: State, user: User, now: Moment, session_id: Str) -> List<Fla
   } by {
     prove db.characters.row(clash.character_id) is some(it)
       and db.is_at_table(it.player_id, session_id)
-    prove any it in affected { it.0 == clash.character_id }
   }
 
   as_flags(db, user, now, misfits.filter(it => it.clash.names(session_id)))
@@ -102,12 +103,7 @@ fn misfits_among(db: State, characters: [(Text, Character)]) -> List<Misfit> {
   claim every character in characters { miss_none_of(db, character.0, result) }
 
   var misfits = List<Misfit>()
-  for done, (character_id, _) in characters {
-    invariant are_all_due(db, misfits)
-    invariant every i in 0..done { miss_none_of(db, characters[i].0, misfits) }
-
-    misfits.append(misfits_of(db, character_id))
-  }
+  for (character_id, _) in characters { misfits.append(misfits_of(db, character_id)) }
 
   misfits
 }
@@ -214,6 +210,17 @@ fn last_days_away(db: State, session_id: Str, session: Session) -> List<Int> {
 
   party = db.party(session_id)
   stops = party.flat_map(id => itinerary(db, id))
+
+  // Each of those sessions is a stop of someone in the party.
+  prove every key: (Text, Text) {
+    if last_day_away(db, session_id, session, key) is not none {
+      db.sessions.row(key.0) is some(other) and any stop in stops { stop.slot == other.slot }
+    }
+  } by {
+    prove db.sign_ups.row(key) is some(sign_up) and party.has(sign_up.character_id)
+  }
+
+  // And each earlier stop is one of those sessions.
   prove every stop in stops {
     any id in party { is_stop_of(db, id, stop) }
   }
@@ -223,12 +230,6 @@ fn last_days_away(db: State, session_id: Str, session: Session) -> List<Int> {
       any key: (Text, Text) {
         last_day_away(db, session_id, session, key) == some(stop.slot.span.last())
       }
-    }
-  } by {
-    if party.first_where(id => is_stop_of(db, id, stop)) is some(id)
-        and db.characters.row(id) is some(character) {
-      prove last_day_away(db, session_id, session, (stop.session_id, character.player_id))
-        == some(stop.slot.span.last())
     }
   }
 
