@@ -1,5 +1,5 @@
 // The rules that every change has to follow, whichever mutation made it. If one is broken, nothing
-// is saved. `stet prove` shows that no mutation can break one that has a `proved require`.
+// is saved. `stet prove` shows that no mutation can break one.
 part of state
 
 pub State is saved_state.Stored {
@@ -27,7 +27,9 @@ pub State is saved_state.Stored {
     proved require kept_months
 
     only_own_name = names.all_changes(before.names, (member_id, _, _) => member_id == tx.user_id)
-    tx.guard_rule("only staff can set someone else's name", only_own_name or is_game_master)
+    kept_names =
+      tx.keeps_rule("only staff can set someone else's name", only_own_name or is_game_master)
+    proved require kept_names
 
     kept_characters = tx.keeps_rule(
       "only its player makes or changes a character, and nobody deletes one",
