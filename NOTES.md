@@ -3,6 +3,7 @@
 ## Open questions
 - **Is the same destination the same place?** Here every session counts as a place of its own. So two sessions can't share a story day for one character, even if both go to the same town. A sequel starts on the next day.
 - **Should a change of dates ever be refused for the players' sake?** The brief says that an extension is flagged. Moving a session is treated in the same way: it's saved, and whatever no longer fits is flagged. Nobody is dropped from a party, and no other session moves by itself.
+- **What if a retired character's session is played after all?** A session whose evening has passed can be moved to a new one, with its party. A character who has retired in between stays in that party, and isn't flagged. Their player can withdraw them.
 - **Can anyone join?** Yes, as a player, and they can then read the whole board. For a closed group, set `anyone_may_join` to false in share/joining.stet.
 
 ## Rules that always hold
@@ -28,6 +29,9 @@ Whose things are whose:
 The rest:
 - No party is larger than its session has seats.
 - Nobody signs up for a session that's canceled, or whose evening has passed.
+- A retired character can't be signed up, and a character can't retire with a session to come.
+- A session can't be posted for, or moved to, an evening that has passed.
+- Once an evening has passed, a player can't withdraw from it.
 - A canceled session stays canceled.
 - Once a session has been posted, the months keep their number and their lengths, so no story date shifts.
 
@@ -36,14 +40,14 @@ The rest:
 - A session's first and last story days both count.
 - Travel takes no time. Game masters include it in a session's days.
 - A player brings one character to a session, and a game master brings none to their own.
-- A session can't be posted for, or moved to, an evening that has passed. Its story days can be changed at any time, even after it's played. One that didn't take place can be moved to a new evening, with its party.
+- A session's story days can be changed at any time, even after it's played. One that didn't take place can be moved to a new evening, with its party.
 - When two sessions clash in the story, the one on the later evening is flagged. If they're on the same evening, both are.
 - A character has a flag for each session that's in their way, so three tables on one evening each name the other two.
 - A preview of new dates lists the flags that the session would then have or cause, whether or not they're there already. It doesn't say whether the dates will be refused.
 - A flag counts as someone's own if they run the flagged session, or play the character and can still withdraw. Flags show in the app, and aren't mailed.
 - A character who is flagged can still sign up for any session that fits with all of their others.
-- Once an evening has passed, a player can't withdraw from it, but its game master can take out someone who didn't come.
+- Once an evening has passed, its game master can still take out someone who didn't come.
 - A canceled session holds no evening and no story day. An admin can cancel anyone's, in case its game master has left.
 - A game master can publish a recap from the session's evening on. Everyone can read it.
 - A game master who is made a player again keeps the sessions that they've posted.
-- A character is never deleted. Their player can retire them once they have no session to come, and bring them back. A retired character can't be signed up.
+- A character is never deleted. Their player can retire them, and bring them back.
