@@ -1,4 +1,4 @@
-import test_tabs { css, open_tab }
+import test_tabs { BrowserTab, css, open_tab }
 import server/scenarios { TestClient, wait }
 import ./account { join_by_form, joined }
 import ./flags { add_sequels }
@@ -81,5 +81,29 @@ test "nobody else edits or retires a character" with scenarios, test_tabs {
     expect it.gia.send(renaming) fails e and e.message == "That isn't your character."
     expect it.gia.send(Server.characters.set_retired(it.wren, true)) fails e
       and e.kind is :forbidden
+  })
+}
+
+pub fn click_beside_dialog(tab: BrowserTab) {
+  tab.point_at(css("dialog[open]"), -20.0, -20.0)
+  tab.pointer_down()
+  tab.pointer_up()
+}
+
+test "a click beside the dialog doesn't lose a character's story" with scenarios, test_tabs {
+  set_time_limit(2m)
+  play(() => {
+    ann = joined("ann")
+    tab = ann.open_tab("/characters")
+    for button in ["New character", "Edit"] {
+      if button == "Edit" { tab.visit("/characters/{new_character(ann, "Wren")}") }
+      tab.click(button)
+      tab.type("About them", "Owes money in three towns.")
+      click_beside_dialog(tab)
+      expect tab.count(css("dialog[open]")) == 1
+      expect tab.value("About them") == "Owes money in three towns."
+      tab.press("escape")
+      expect tab.count(css("dialog[open]")) == 0
+    }
   })
 }

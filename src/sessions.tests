@@ -2,7 +2,7 @@ import test_tabs { css }
 import server/scenarios { TestClient, wait }
 import ./account { joined, signed_in }
 import ./board
-import ./characters { new_character }
+import ./characters { click_beside_dialog, new_character }
 import ./main { play }
 import ./people { invited }
 import ./sign_ups { booking, campaign, sign_up }
@@ -139,6 +139,27 @@ test "a game master extends, moves, describes and cancels their session" with sc
     tab.click("Cancel the session")
     expect tab.is_visible("Canceled") and not tab.is_visible("Extend")
     expect it.ann.open_tab("/").texts(css(".my-part")) == ["Canceled"]
+  })
+}
+
+test "a click beside a dialog doesn't lose a session's description or dates"
+    with scenarios, test_tabs {
+  set_time_limit(2m)
+  play(() => {
+    admin = signed_in("admin")
+    tab = admin.open_tab("/sessions/{new_session(admin, "Tower", dates(10, 10, 14))}")
+    tab.click("More")
+    for (button, field) in [
+      ("Edit the description", "What the players know"),
+      ("Change dates", "Days it lasts"),
+      ("Extend", "Extra days"),
+    ] {
+      tab.click(button)
+      tab.type(field, "12")
+      click_beside_dialog(tab)
+      expect tab.count(css("dialog[open]")) == 1 and tab.value(field) == "12"
+      tab.click("Cancel")
+    }
   })
 }
 
