@@ -7,7 +7,7 @@ import ./layout { Field, FormFooter, LongField }
 pub view NewCharacterDialog(on.close) {
   var draft = Draft<Profile>.blank()
 
-  <dialog.Dialog aria-label="A new character" on.close={on.close()}>
+  <dialog.AlertDialog aria-label="A new character" on.close={on.close()}>
     <form
       edits={edit @draft}
       key={1}
@@ -20,13 +20,13 @@ pub view NewCharacterDialog(on.close) {
       <ProfileFields profile={edit @draft}/>
       <FormFooter accept="Create" on.cancel={on.close()}/>
     </form>
-  </dialog.Dialog>
+  </dialog.AlertDialog>
 }
 
 pub view ProfileDialog(id: Text, profile: Profile, on.close) {
   var draft = Draft.of(profile)
 
-  <dialog.Dialog aria-label="Edit your character" on.close={on.close()}>
+  <dialog.AlertDialog aria-label="Edit your character" on.close={on.close()}>
     <form
       edits={edit @draft}
       key={id}
@@ -39,7 +39,7 @@ pub view ProfileDialog(id: Text, profile: Profile, on.close) {
       <ProfileFields profile={edit @draft}/>
       <FormFooter accept="Save" on.cancel={on.close()}/>
     </form>
-  </dialog.Dialog>
+  </dialog.AlertDialog>
 }
 
 view ProfileFields(edit profile: Draft<Profile>) {

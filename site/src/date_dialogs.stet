@@ -21,7 +21,7 @@ pub view ExtendDialog(details: SessionDetails, calendar: Calendar, on.close) {
     await on.close()
   }
 
-  <dialog.Dialog class="roomy" aria-label="Did it run long?" on.close={on.close()}>
+  <dialog.AlertDialog class="roomy" aria-label="Did it run long?" on.close={on.close()}>
     <form on.submit={await save()}>
       <h2>"Did it run long?"</h2>
       <div class="calendar-panel story">
@@ -36,7 +36,7 @@ pub view ExtendDialog(details: SessionDetails, calendar: Calendar, on.close) {
       }
       <FormFooter accept="Extend it" on.cancel={on.close()}/>
     </form>
-  </dialog.Dialog>
+  </dialog.AlertDialog>
 }
 
 fn extended(slot: Slot, extra: Int?) -> Slot? {
@@ -55,7 +55,7 @@ pub view DatesDialog(
     if suggested is some(day) { new.first_day.set(calendar.date_of(day)) }
   })
 
-  <dialog.Dialog class="roomy" aria-label="New dates" on.close={on.close()}>
+  <dialog.AlertDialog class="roomy" aria-label="New dates" on.close={on.close()}>
     <form
       edits={edit @draft}
       key={@id}
@@ -69,7 +69,7 @@ pub view DatesDialog(
       if slot_of(@draft.value(), calendar) is some(slot) { <Preview session_id={@id} slot={slot}/> }
       <FormFooter accept="Save" on.cancel={on.close()}/>
     </form>
-  </dialog.Dialog>
+  </dialog.AlertDialog>
 }
 
 fn slot_of(typed: Dates?, calendar: Calendar) -> Slot? {

@@ -62,7 +62,7 @@ view DescriptionDialog(details: SessionDetails, on.close) {
   live id = details.booking.session_id
   var draft = Draft.of(details.posting)
 
-  <dialog.Dialog class="roomy" aria-label="Description" on.close={on.close()}>
+  <dialog.AlertDialog class="roomy" aria-label="Description" on.close={on.close()}>
     <form
       edits={edit @draft}
       key={@id}
@@ -75,5 +75,5 @@ view DescriptionDialog(details: SessionDetails, on.close) {
       <PostingFields posting={edit @draft}/>
       <FormFooter accept="Save" on.cancel={on.close()}/>
     </form>
-  </dialog.Dialog>
+  </dialog.AlertDialog>
 }
