@@ -1,7 +1,7 @@
 #!/usr/bin/env python3
 # Fills the built server with ten years of weekly sessions, and then extends the first over all of
-# the rest. That's about as much work as the flags can be, and every screen asks for them.
-import datetime, json, os, subprocess, time, urllib.request, uuid
+# the rest. Every screen asks for the flags that this brings. Last, a player tries to swamp it.
+import datetime, json, os, subprocess, time, urllib.error, urllib.request, uuid
 
 SESSIONS, CHARACTERS = 520, 4
 URL, PASSWORD = os.environ["URL"], "a-long-password"
@@ -51,6 +51,16 @@ def post(game_master, week):
     return {"session_id": session_id, "slot": {"evening": str(evening), "span": span}}
 
 
+# Creates the largest characters until one is refused, and returns that reply's status.
+def flood(player):
+    profile = {"name": "🎲" * 80, "calling": "🎲" * 80, "about": "🎲" * 5_000}
+    for _ in range(15_000):
+        try:
+            call(player, "characters/create", profile=profile)
+        except urllib.error.HTTPError as refusal:
+            return refusal.code
+
+
 def play():
     wait_for(lambda: urllib.request.urlopen(f"{URL}/healthz"))
     admin = cookie_of(send("", "account/sign_in", email="admin@example.com", password=PASSWORD))
@@ -72,6 +82,10 @@ def play():
     flagged = [flag["session"]["title"] for flag in call(ann, "flags/all")]
     assert flagged == [f"Week {week}" for week in range(CHARACTERS, 334, CHARACTERS)], flagged
     assert call(admin, "flags/all") == foreseen
+
+    refusal = flood(ann)
+    assert call(admin, "flags/all") == foreseen
+    assert refusal == 400, refusal
 
     queries = ["flags/all", "flags/preview", "board/upcoming", "characters/list", "timelines/of_world"]
     for query in queries:
