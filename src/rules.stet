@@ -39,6 +39,17 @@ pub State is saved_state.Stored {
     )
     proved require kept_characters
 
+    // Their other rows are a name, and at most one sign-up for each session.
+    kept_count = tx.keeps_rule(
+      "no player adds characters without end",
+      characters.all_new_values(
+        before.characters,
+        character => character.player_id,
+        player_id => characters.count_by(it => it.player, player_id) <= max_characters,
+      ),
+    )
+    proved require kept_count
+
     kept_retiring = tx.keeps_rule(
       "a character only retires once they have no session to come",
       characters.all_changes(before.characters, (id, was, now) => {

@@ -42,6 +42,9 @@ pub fn World.today(self, now: Moment) -> time.Date {
 
 // ## Characters
 
+// For each player, counting the retired. Anyone may join, and no character is ever deleted.
+pub const max_characters = 200
+
 // What a player writes about a character. A calling is something like "Half-elf ranger".
 pub data Profile { name: Name, calling: Phrase = "", about: Prose = "" }
 

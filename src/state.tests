@@ -71,6 +71,21 @@ test "only its player makes or changes a character, and nobody deletes one" {
   expect not is_allowed(each("ann", "bo"), db => db.characters.remove("wren"))
 }
 
+test "no player adds characters without end" {
+  var before = sample()
+  count = each(199, 200, 201)
+  for i in 0..count {
+    before.characters.put("{i}", Character { ..played_by("bo"), is_retired: true })
+  }
+
+  expect allows(before, "bo", :admin, db => db.characters.put("new", played_by("bo")))
+    == (count == 199)
+
+  // It doesn't stop them from changing one that they have, or anyone else from adding one.
+  expect allows(before, "bo", :player, db => db.characters.put("0", played_by("bo")))
+  expect allows(before, "ann", :player, db => db.characters.put("new", played_by("ann")))
+}
+
 fn retire_wren(edit db: State) {
   db.characters.put("wren", Character { ..played_by("ann"), is_retired: true })
 }
