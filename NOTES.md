@@ -28,6 +28,7 @@ Whose things are whose:
 
 The rest:
 - No party is larger than its session has seats.
+- A player can't create more than 200 characters, counting the retired.
 - Nobody signs up for a session that's canceled, or whose evening has passed.
 - A retired character can't be signed up, and a character can't retire with a session to come.
 - A session can't be posted for, or moved to, an evening that has passed.

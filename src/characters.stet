@@ -5,7 +5,7 @@ import server/backend { Tx, User }
 import ./access
 import ./account
 import ./itineraries { itinerary }
-import ./state { Character, State }
+import ./state { Character, State, max_characters }
 
 pub type Profile = state.Profile
 
@@ -53,6 +53,12 @@ export query sheet(user: User, db: State, id: Text) -> Sheet {
 
 // Returns the new character's id.
 export mutation create(edit db: State, edit tx: Tx, profile: Profile) -> Text {
+  if db.characters.count_by(it => it.player, tx.user_id) >= max_characters {
+    fail calls.invalid(
+      "You have {max_characters} characters, which is the most. Edit one that you don't play."
+    )
+  }
+
   id = tx.new_id()
   db.characters.insert(id, Character { player_id: tx.user_id, profile })
   id

@@ -33,6 +33,16 @@ test "a newcomer creates a character, who is listed with everyone else's"
   })
 }
 
+test "a player can have 200 characters, and is then told why they can't have more" with scenarios {
+  play(() => {
+    ann = joined("ann")
+    for n in 0..200 { _ = new_character(ann, "Hero {n}") }
+    expect new_character(ann, "Wren") fails e
+      and e.message == "You have 200 characters, which is the most. Edit one that you don't play."
+    _ = new_character(joined("bo"), "Bram")
+  })
+}
+
 test "the roster counts each character's sessions, and says when they're free"
     with scenarios, test_tabs {
   play(() => {
