@@ -12,8 +12,11 @@ import ./state { Character, Prose, Session, State }
 
 pub fn plays(user: User, character: Character) -> Bool { character.player_id == user.id }
 
-pub fn characters(db: State, _user: User) -> List<(Text, Character)> {
-  db.characters.all().to_list()
+// Only the ids, since everyone's stories at once could take more memory than a request may have.
+pub fn character_ids(db: State, _user: User) -> List<Text> {
+  claim every id: Text { result.has(id) == (db.characters.row(id) is not none) }
+
+  db.characters.all().keys()
 }
 
 pub fn own_characters(db: State, user: User) -> List<(Text, Character)> {

@@ -24,8 +24,8 @@ pub data ListedCharacter {
 pub ListedCharacter is fields.Fields
 
 export query list(user: User, db: State) -> List<ListedCharacter> {
-  access.characters(db, user).map(((id, character)) => {
-    stops = itinerary(db, id)
+  access.character_ids(db, user).map(id => {
+    (character, stops) = (db.character(id), itinerary(db, id))
     ListedCharacter {
       id,
       name: character.profile.name,

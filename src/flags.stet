@@ -41,7 +41,7 @@ export query all(user: User, db: State, now: Now) -> List<Flag> {
 
   claim succeeds and every flag in result { is_told_truly(db, user.id, db.world.today(now), flag) }
 
-  as_flags(db, user, now, misfits_among(db, access.characters(db, user)))
+  as_flags(db, user, now, misfits_among(db, access.character_ids(db, user)))
 }
 
 // The flags that this session would have if it were in that slot, and those that it would cause in
@@ -68,8 +68,8 @@ fn flags_naming(db: State, user: User, now: Moment, session_id: Str) -> List<Fla
   }
 
   // A session only gets in the way of the people at its table, but of any character of theirs.
-  affected =
-    access.characters(db, user).filter(((_, it)) => db.is_at_table(it.player_id, session_id))
+  affected = access.character_ids(db, user)
+    .filter(id => db.characters.get(id) is some(it) and db.is_at_table(it.player_id, session_id))
   misfits = misfits_among(db, affected)
 
   // So leaving out the other characters loses no flag.
@@ -98,12 +98,12 @@ fn with_slot(db: State, session_id: Str, slot: Slot) -> State {
   moved
 }
 
-fn misfits_among(db: State, characters: [(Text, Character)]) -> List<Misfit> {
+fn misfits_among(db: State, character_ids: [Text]) -> List<Misfit> {
   claim are_all_due(db, result)
-  claim every character in characters { miss_none_of(db, character.0, result) }
+  claim every id in character_ids { miss_none_of(db, id, result) }
 
   var misfits = List<Misfit>()
-  for (character_id, _) in characters { misfits.append(misfits_of(db, character_id)) }
+  for id in character_ids { misfits.append(misfits_of(db, id)) }
 
   misfits
 }
