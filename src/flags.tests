@@ -107,6 +107,33 @@ test "a flagged character can still join a session that fits with all of their o
   })
 }
 
+test "a character who has since retired is flagged when their session gets a new evening"
+    with scenarios, test_tabs {
+  play(() => {
+    it = campaign()
+    wait(24h * 11)
+    it.ann.send(Server.characters.set_retired(it.wren, true))
+    expect flagged(it.ann).is_empty()
+
+    tab = it.gia.open_tab("/sessions/{it.tower}")
+    tab.click("Change dates")
+    tab.type("Evening", "2027-03-20")
+    expect tab.texts(css(".preview li")) == ["Wren has retired."]
+    tab.click("Save")
+    expect tab.texts(css(".trouble h2, .trouble li"))
+      == ["This session no longer fits", "Wren has retired."]
+    expect it.ann.open_tab("/flags").texts(css("main h2, .reasons li"))
+      == ["Yours to mend", "Wren has retired."]
+
+    match each(0..2) {
+      0 => it.ann.send(Server.characters.set_retired(it.wren, false))
+      else => it.ann.send(Server.sign_ups.leave(it.tower, it.wren))
+    }
+
+    expect flagged(it.ann).is_empty()
+  })
+}
+
 test "a preview has the flags that the change then brings" with scenarios {
   play(() => {
     it = campaign()
