@@ -41,6 +41,48 @@ pub spec fn is_told_truly(db: State, user_id: Str, today: time.Date, flag: Flag)
     and flag.is_mine == (session.game_master_id == user_id or can_withdraw)
 }
 
+// The harm is a seat that a character can't take, with nobody told. This doesn't go by `is_due`,
+// but by what the rules ask of a character and their player when they sign up.
+pub spec fn fits_or_is_flagged(
+  db: State,
+  today: time.Date,
+  key: (Text, Text),
+  flags: [Flag],
+) -> Bool {
+  (session_id, player_id) = key
+  sign_up = db.sign_ups.row(key) else return true
+  session = db.sessions.row(session_id) else return true
+  is_flagged = any flag in flags { flag.character_id == sign_up.character_id }
+  fits = db.is_free(player_id, session.slot.evening, session_id)
+    and db.fits_story(sign_up.character_id, session.slot, session_id)
+    and (session.slot.evening < today
+      or db.characters.row(sign_up.character_id)?.is_retired == false)
+  session.is_canceled or fits or is_flagged
+}
+
+proof fn unflagged_seat_fits(db: State, today: time.Date, key: (Text, Text), flags: [Flag]) {
+  require db.is_valid()
+  require every clash: Clash { lists(flags, clash) == is_due(db, clash) }
+  claim fits_or_is_flagged(db, today, key, flags)
+
+  if db.sign_ups.row(key) is some(sign_up)
+      and db.sessions.row(key.0) is some(session)
+      and not session.is_canceled
+      and not any flag in flags { flag.character_id == sign_up.character_id } {
+    (character_id, session_id) = (sign_up.character_id, key.0)
+    prove every id: Text {
+      not is_due(db, Clash { character_id, session_id, cause_id: id })
+    }
+
+    prove every id: Text {
+      not is_due(db, Clash { character_id, session_id: id, cause_id: session_id })
+    }
+
+    prove db.is_free(key.1, session.slot.evening, session_id)
+    prove db.fits_story(character_id, session.slot, session_id)
+  }
+}
+
 // ## The preview
 
 pub type Redating = extend(Seen<Booking>, DayCount) | reschedule(Text, Edit<Dates>)

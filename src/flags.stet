@@ -41,7 +41,19 @@ export query all(user: User, db: State, now: Now) -> List<Flag> {
 
   claim succeeds and every flag in result { is_told_truly(db, user.id, db.world.today(now), flag) }
 
-  as_flags(db, user, now, misfits_among(db, access.character_ids(db, user)))
+  claim succeeds
+    and if db.is_valid() {
+      every key: (Text, Text) { fits_or_is_flagged(db, db.world.today(now), key, result) }
+    }
+
+  flags = as_flags(db, user, now, misfits_among(db, access.character_ids(db, user)))
+  prove every key: (Text, Text) {
+    if db.is_valid() { fits_or_is_flagged(db, db.world.today(now), key, flags) }
+  } by {
+    if db.is_valid() { unflagged_seat_fits(db, db.world.today(now), key, flags) }
+  }
+
+  flags
 }
 
 // The flags that this session would have if it were in that slot, and those that it would cause in
