@@ -3,7 +3,6 @@
 ## Open questions
 - **Is the same destination the same place?** Here every session counts as a place of its own. So two sessions can't share a story day for one character, even if both go to the same town. A sequel starts on the next day.
 - **Should a change of dates ever be refused for the players' sake?** The brief says that an extension is flagged. Moving a session is treated in the same way: it's saved, and whatever no longer fits is flagged. Nobody is dropped from a party, and no other session moves by itself.
-- **What if a retired character's session is played after all?** A session whose evening has passed can be moved to a new one, with its party. A character who has retired in between stays in that party, and isn't flagged. Their player can withdraw them.
 - **Can anyone join?** Yes, as a player, and they can then read the whole board. For a closed group, set `anyone_may_join` to false in share/joining.stet.
 
 ## Rules that always hold
@@ -44,6 +43,7 @@ The rest:
 - A session's story days can be changed at any time, even after it's played. One that didn't take place can be moved to a new evening, with its party.
 - When two sessions clash in the story, the one on the later evening is flagged. If they're on the same evening, both are.
 - A character has a flag for each session that's in their way, so three tables on one evening each name the other two.
+- If a past session gets a new evening, a character who has retired in between keeps their seat and is flagged. That lasts until they're brought back or taken out, or the new evening has passed.
 - A preview of new dates lists the flags that the session would then have or cause, whether or not they're there already. It doesn't say whether the dates will be refused.
 - A flag counts as someone's own if they run the flagged session, or play the character and can still withdraw. Flags show in the app, and aren't mailed.
 - A character who is flagged can still sign up for any session that fits with all of their others.

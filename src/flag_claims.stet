@@ -2,16 +2,16 @@
 part of flags
 
 // When a flag is due, as NOTES.md has it. This shares no code with the search.
-pub spec fn is_due(db: State, clash: Clash) -> Bool {
-  Clash { character_id, session_id, cause_id } = clash
+pub spec fn is_due(db: State, today: time.Date, clash: Clash) -> Bool {
+  (character_id, session_id) = (clash.character_id, clash.session_id)
   character = db.characters.row(character_id) else return false
   session = db.sessions.row(session_id) else return false
-  cause = db.sessions.row(cause_id) else return false
-  if session_id == cause_id or session.is_canceled or cause.is_canceled { return false }
-  if db.sign_ups.row((session_id, character.player_id))?.character_id != character_id {
-    return false
-  }
+  seat = db.sign_ups.row((session_id, character.player_id))
+  if session.is_canceled or seat?.character_id != character_id { return false }
 
+  cause_id = clash.cause_id else return character.is_retired and today <= session.slot.evening
+  cause = db.sessions.row(cause_id) else return false
+  if session_id == cause_id or cause.is_canceled { return false }
   other_seat = db.sign_ups.row((cause_id, character.player_id))
   if cause.slot.evening == session.slot.evening {
     other_seat is not none or cause.game_master_id == character.player_id
@@ -62,7 +62,7 @@ pub spec fn fits_or_is_flagged(
 
 proof fn unflagged_seat_fits(db: State, today: time.Date, key: (Text, Text), flags: [Flag]) {
   require db.is_valid()
-  require every clash: Clash { lists(flags, clash) == is_due(db, clash) }
+  require every clash: Clash { lists(flags, clash) == is_due(db, today, clash) }
   claim fits_or_is_flagged(db, today, key, flags)
 
   if db.sign_ups.row(key) is some(sign_up)
@@ -71,13 +71,14 @@ proof fn unflagged_seat_fits(db: State, today: time.Date, key: (Text, Text), fla
       and not any flag in flags { flag.character_id == sign_up.character_id } {
     (character_id, session_id) = (sign_up.character_id, key.0)
     prove every id: Text {
-      not is_due(db, Clash { character_id, session_id, cause_id: id })
+      not is_due(db, today, Clash { character_id, session_id, cause_id: id })
     }
 
     prove every id: Text {
-      not is_due(db, Clash { character_id, session_id: id, cause_id: session_id })
+      not is_due(db, today, Clash { character_id, session_id: id, cause_id: session_id })
     }
 
+    prove not is_due(db, today, Clash { character_id, session_id, cause_id: none })
     prove db.is_free(key.1, session.slot.evening, session_id)
     prove db.fits_story(character_id, session.slot, session_id)
   }
@@ -168,17 +169,17 @@ spec fn has_misfit(misfits: [Misfit], clash: Clash) -> Bool {
   any misfit in misfits { misfit.clash == clash }
 }
 
-spec fn are_all_due(db: State, misfits: [Misfit]) -> Bool {
+spec fn are_all_due(db: State, today: time.Date, misfits: [Misfit]) -> Bool {
   if db.is_valid() {
-    every misfit in misfits { is_due(db, misfit.clash) }
+    every misfit in misfits { is_due(db, today, misfit.clash) }
   } else {
     true
   }
 }
 
-spec fn miss_none_of(db: State, character_id: Str, misfits: [Misfit]) -> Bool {
+spec fn miss_none_of(db: State, today: time.Date, character_id: Str, misfits: [Misfit]) -> Bool {
   every clash: Clash {
-    if db.is_valid() and clash.character_id == character_id and is_due(db, clash) {
+    if db.is_valid() and clash.character_id == character_id and is_due(db, today, clash) {
       has_misfit(misfits, clash)
     }
   }

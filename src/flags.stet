@@ -14,43 +14,46 @@ import ./sessions { Dates }
 import ./sign_ups { Booking }
 import ./state { Character, Session, State }
 
-// A character who doesn't fit in `session`, because of the session whose id is `cause_id`.
-// `is_mine` says that the user can mend it, if only by taking the character out.
+// A character who doesn't fit in `session`, because of the session whose id is `cause_id`. If
+// that's none, it's because they've retired. `is_mine` says that the user can mend it, if only by
+// taking the character out.
 pub data Flag {
   session: Stop,
-  cause_id: Text,
+  cause_id: Text?,
   character_id: Text,
   character: Text,
   reason: Text,
   is_mine: Bool,
 }
 
-// What a flag says: that one session keeps a character out of another.
-pub data Clash { character_id: Text, session_id: Text, cause_id: Text }
+// What a flag says: that a character is kept out of a session, by another or by having retired.
+pub data Clash { character_id: Text, session_id: Text, cause_id: Text? }
 
 // A flag before it's put into words.
-data Misfit { clash: Clash, kind: Kind }
-type Kind = story | evening
+data Misfit { clash: Clash, is_in_story: Bool = false }
 
 export query all(user: User, db: State, now: Now) -> List<Flag> {
+  spec today = db.world.today(now)
+
   // Every clash is in the list, and nothing else is.
   claim succeeds
     and if db.is_valid() {
-      every clash: Clash { lists(result, clash) == is_due(db, clash) }
+      every clash: Clash { lists(result, clash) == is_due(db, today, clash) }
     }
 
-  claim succeeds and every flag in result { is_told_truly(db, user.id, db.world.today(now), flag) }
+  claim succeeds and every flag in result { is_told_truly(db, user.id, today, flag) }
 
   claim succeeds
     and if db.is_valid() {
-      every key: (Text, Text) { fits_or_is_flagged(db, db.world.today(now), key, result) }
+      every key: (Text, Text) { fits_or_is_flagged(db, today, key, result) }
     }
 
-  flags = as_flags(db, user, now, misfits_among(db, access.character_ids(db, user)))
+  flags =
+    as_flags(db, user, now, misfits_among(db, db.world.today(now), access.character_ids(db, user)))
   prove every key: (Text, Text) {
-    if db.is_valid() { fits_or_is_flagged(db, db.world.today(now), key, flags) }
+    if db.is_valid() { fits_or_is_flagged(db, today, key, flags) }
   } by {
-    if db.is_valid() { unflagged_seat_fits(db, db.world.today(now), key, flags) }
+    if db.is_valid() { unflagged_seat_fits(db, today, key, flags) }
   }
 
   flags
@@ -63,7 +66,8 @@ export query preview(user: User, db: State, now: Now, session_id: Text, slot: Sl
   claim if succeeds and db.is_valid() {
     every clash: Clash {
       lists(result, clash)
-        == (clash.names(session_id) and is_due(with_slot(db, session_id, slot), clash))
+        == (clash.names(session_id)
+          and is_due(with_slot(db, session_id, slot), db.world.today(now), clash))
     }
   }
 
@@ -75,18 +79,19 @@ export query preview(user: User, db: State, now: Now, session_id: Text, slot: Sl
 fn flags_naming(db: State, user: User, now: Moment, session_id: Str) -> List<Flag> {
   claim if db.is_valid() {
     every clash: Clash {
-      lists(result, clash) == (clash.names(session_id) and is_due(db, clash))
+      lists(result, clash) == (clash.names(session_id) and is_due(db, db.world.today(now), clash))
     }
   }
 
   // A session only gets in the way of the people at its table, but of any character of theirs.
   affected = access.character_ids(db, user)
     .filter(id => db.characters.get(id) is some(it) and db.is_at_table(it.player_id, session_id))
-  misfits = misfits_among(db, affected)
+  today = db.world.today(now)
+  misfits = misfits_among(db, today, affected)
 
   // So leaving out the other characters loses no flag.
   prove every clash: Clash {
-    if db.is_valid() and clash.names(session_id) and is_due(db, clash) {
+    if db.is_valid() and clash.names(session_id) and is_due(db, today, clash) {
       has_misfit(misfits, clash)
     }
   } by {
@@ -110,51 +115,64 @@ fn with_slot(db: State, session_id: Str, slot: Slot) -> State {
   moved
 }
 
-fn misfits_among(db: State, character_ids: [Text]) -> List<Misfit> {
-  claim are_all_due(db, result)
-  claim every id in character_ids { miss_none_of(db, id, result) }
+fn misfits_among(db: State, today: time.Date, character_ids: [Text]) -> List<Misfit> {
+  claim are_all_due(db, today, result)
+  claim every id in character_ids { miss_none_of(db, today, id, result) }
 
   var misfits = List<Misfit>()
-  for id in character_ids { misfits.append(misfits_of(db, id)) }
+  for id in character_ids { misfits.append(misfits_of(db, today, id)) }
 
   misfits
 }
 
-fn misfits_of(db: State, character_id: Str) -> List<Misfit> {
-  claim are_all_due(db, result) and miss_none_of(db, character_id, result)
+fn misfits_of(db: State, today: time.Date, character_id: Str) -> List<Misfit> {
+  claim are_all_due(db, today, result) and miss_none_of(db, today, character_id, result)
 
   stops = itinerary(db, character_id)
-  stops.flat_map(stop => misfits_at(db, character_id, stop, stops))
+  stops.flat_map(stop => misfits_at(db, today, character_id, stop, stops))
 }
 
-fn misfits_at(db: State, character_id: Str, stop: Stop, stops: [Stop]) -> List<Misfit> {
+fn misfits_at(
+  db: State,
+  today: time.Date,
+  character_id: Str,
+  stop: Stop,
+  stops: [Stop],
+) -> List<Misfit> {
   spec is_sound = db.is_valid()
     and misses_none(db, character_id, stops)
     and stops.has(stop)
     and every it in stops { is_stop_of(db, character_id, it) }
   claim if is_sound {
-    every it in result { is_due(db, it.clash) }
+    every it in result { is_due(db, today, it.clash) }
   }
 
   claim if is_sound {
     every clash: Clash {
       if clash.character_id == character_id
           and clash.session_id == stop.session_id
-          and is_due(db, clash) {
+          and is_due(db, today, clash) {
         has_misfit(result, clash)
       }
     }
   }
 
-  (session_id, player_id) = (stop.session_id, db.character(character_id).player_id)
+  (session_id, character) = (stop.session_id, db.character(character_id))
   in_story = in_the_way(stops, stop).map(cause => Misfit {
     clash: Clash { character_id, session_id, cause_id: cause.session_id },
-    kind: :story,
+    is_in_story: true,
   })
 
-  at_table = db.other_tables(player_id, stop.slot.evening, session_id)
-    .map(cause_id => Misfit { clash: Clash { character_id, session_id, cause_id }, kind: :evening })
-  in_story + at_table
+  at_table = db.other_tables(character.player_id, stop.slot.evening, session_id)
+    .map(cause_id => Misfit { clash: Clash { character_id, session_id, cause_id } })
+  var misfits = in_story + at_table
+
+  // They can retire once an evening has passed, and the session may then be given a new one.
+  if character.is_retired and today <= stop.slot.evening {
+    misfits.push(Misfit { clash: Clash { character_id, session_id, cause_id: none } })
+  }
+
+  misfits
 }
 
 // They're in the order of their evenings.
@@ -182,21 +200,14 @@ fn as_flags(db: State, user: User, now: Moment, misfits: [Misfit]) -> List<Flag>
 
 fn reason(db: State, misfit: Misfit, character: Character) -> Text {
   name = character.profile.name
-  match misfit.kind {
-    :story => {
-      cause = itineraries.stop(db, misfit.clash.cause_id)
-      reasons.story_reason(
-        db.world.calendar,
-        name,
-        itineraries.stop(db, misfit.clash.session_id),
-        cause,
-      )
-    }
-    :evening => {
-      subject = "{name}'s player, {account.name_of(db, character.player_id)}, is"
-      reasons.evening_reason(subject, db.session(misfit.clash.cause_id))
-    }
+  cause_id = misfit.clash.cause_id else return "{name} has retired."
+  if misfit.is_in_story {
+    (stop, cause) = (itineraries.stop(db, misfit.clash.session_id), itineraries.stop(db, cause_id))
+    return reasons.story_reason(db.world.calendar, name, stop, cause)
   }
+
+  subject = "{name}'s player, {account.name_of(db, character.player_id)}, is"
+  reasons.evening_reason(subject, db.session(cause_id))
 }
 
 // If the session starts too early in the story for some of its party, this gives the first day on

@@ -110,7 +110,8 @@ fn Model.suggestion(self, game: Game) -> Int? {
   if first == game.story_days[0] { none } else { first }
 }
 
-// A flag's session, its character, its cause, its words, and whether it's the viewer's to mend.
+// A flag's session, its character, its cause or "", its words, and whether it's the viewer's to
+// mend.
 type Mark = (Text, Int, Text, Text, Bool)
 
 fn Model.marks(self, viewer: Int) -> List<Mark> {
@@ -118,6 +119,10 @@ fn Model.marks(self, viewer: Int) -> List<Mark> {
   for game in @games.filter(game => game.is_on) {
     for who in game.party {
       is_mine = viewer == game.host or (viewer == player_of[who] and @today <= game.evening)
+      if @retired.has(who) and @today <= game.evening {
+        marks.push((game.id, who, "", "retired", is_mine))
+      }
+
       for other in @others(game) {
         if other.party.has(who) and story_trouble(other, game) is some(words) {
           marks.push((game.id, who, other.id, words, is_mine))
@@ -152,9 +157,11 @@ fn Game.slot(self) -> Slot {
 
 fn Group.marks(self, sent: [Flag]) -> List<Mark> {
   marks: List<Mark> = sent.map(flag => {
-    words = ["two places", "backward", "already at"].first_where(it => flag.reason.contains(it))
+    words = ["two places", "backward", "already at", "retired"].first_where(
+      it => flag.reason.contains(it)
+    )
     who = @heroes.find(flag.character_id) else panic("it's one of the group's characters")
-    (flag.session.session_id, who, flag.cause_id, Text(words else ""), flag.is_mine)
+    (flag.session.session_id, who, Text(flag.cause_id else ""), Text(words else ""), flag.is_mine)
   })
 
   marks.sorted()
@@ -318,4 +325,18 @@ test "so do crowded ones" (moves: [(Which, Nights); 6], steps: [Step; 8]) with s
   set_time_limit(5m)
   openers = List.filled_by(6, i => Plan { nights: min(i, 3), first: 2 * i + 1, days: 2 })
   play_campaign(openers, moves.map(((which, nights)) => Step.move_evening(which, nights)) + steps)
+}
+
+// Nor do many last long enough for anyone to retire. Here every evening passes, and three do.
+test "so do ones whose sessions are put off" (moves: [(Which, Nights); 3], steps: [Step; 6])
+    with scenarios {
+  set_time_limit(5m)
+  openers = List.filled_by(3, i => Plan { nights: min(i, 1), first: 2 * i + 1, days: 2 })
+  pause: List<Step> = [
+    :next_day, :next_day, :retire_or_return(0), :retire_or_return(2), :retire_or_return(3),
+  ]
+  play_campaign(
+    openers,
+    pause + moves.map(((which, nights)) => Step.move_evening(which, nights)) + steps,
+  )
 }

@@ -12,7 +12,7 @@ view FlagsScreen() at "/flags" in Shell {
   <hgroup>
     <h1>"Flags"</h1>
     <p>
-      "When a session's dates change, someone may no longer fit. A flag goes once a game master moves a session, or the character leaves one."
+      "When a session's dates change, someone may no longer fit. A flag goes once a game master moves a session, or the character leaves one or comes out of retirement."
     </p>
   </hgroup>
   if @all.is_empty() { <p class="empty">"Everyone fits on both calendars."</p> }
