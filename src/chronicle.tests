@@ -1,8 +1,9 @@
 import test_tabs { css }
 import server/scenarios { TestClient, wait }
+import ./board
 import ./flags { add_sequels }
 import ./main { play }
-import ./sessions { call_off, dates, new_session }
+import ./sessions { call_off, dates, move_to, new_session }
 import ./sign_ups { campaign }
 
 pub fn first_recap(someone: TestClient, session_id: Str, recap: Str) {
@@ -56,5 +57,21 @@ test "only its game master writes a recap, and not before the evening" with scen
     wait(24h * 9)
     expect first_recap(it.hal, it.tower, "Lies") fails e and e.kind is :forbidden
     first_recap(it.gia, it.tower, "It went well.")
+  })
+}
+
+test "a session isn't put off while it has a recap, which nobody could then change" with scenarios {
+  play(() => {
+    it = campaign()
+    wait(24h * each(9, 11))
+    first_recap(it.gia, it.tower, "Nobody came.")
+    expect move_to(it.gia, it.tower, dates(20, 10, 14)) fails e
+      and e.message == "This session has a recap. If it's still to be played, erase that first."
+
+    // Its story days can still change.
+    move_to(it.gia, it.tower, dates(10, 11, 15))
+    _ = it.gia.send(Server.chronicle.write_recap(it.tower, Edit.of("Nobody came.", "")))
+    move_to(it.gia, it.tower, dates(20, 10, 14))
+    expect it.ann.send(Server.board.session(it.tower)).listing.summary.status is :upcoming
   })
 }
