@@ -99,7 +99,11 @@ pub State is saved_state.Stored {
       "a recap waits for its session's evening",
       sessions.all_changes(before.sessions, (_, was, now) => {
         session = now else return true
-        session.recap == (was?.recap else "") or session.slot.evening <= today
+        if session.slot.evening <= today { return true }
+        saved = was else return session.recap == ""
+
+        // One that an earlier release saved ahead of its evening doesn't hold up its session.
+        session.recap == saved.recap and (saved.recap.is_blank() or today < saved.slot.evening)
       }),
     )
     proved require kept_recaps

@@ -174,6 +174,22 @@ test "a recap waits for its session's evening" {
   expect not is_allowed("gia", :admin, db => db.sessions.put("new", foretold))
 }
 
+test "nor does a recap get ahead of its evening by a move" {
+  var before = sample()
+  before.sessions.put("tower", Session { ..run_by("gia", 5, 10), recap: "They won." })
+  moved = Session { ..run_by("gia", 9, 10), recap: "They won." }
+  expect not allows_at(tower_begins, before, "gia", :admin, db => db.sessions.put("tower", moved))
+
+  // One that's already ahead can still be moved.
+  expect allows_at(
+    tower_begins - 1ms,
+    before,
+    "gia",
+    :player,
+    db => db.sessions.put("tower", moved),
+  )
+}
+
 // Returns whether the rules let `user_id` sign Ann's Wren up for this session too.
 fn may_also_join(session: Session, user_id: Str = "ann", player_id: Str = "ann") -> Bool {
   var before = sample()
