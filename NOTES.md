@@ -40,7 +40,7 @@ The rest:
 - A session's first and last story days both count.
 - Travel takes no time. Game masters include it in a session's days.
 - A player brings one character to a session, and a game master brings none to their own.
-- A session's story days can be changed at any time, even after it's played. One that didn't take place can be moved to a new evening, with its party.
+- A session's story days can be changed at any time, even after it's played. One that didn't take place can be moved to a new evening, with its party. If it has a recap, that has to be erased before it can be moved past today.
 - When two sessions clash in the story, the one on the later evening is flagged. If they're on the same evening, both are.
 - A character has a flag for each session that's in their way, so three tables on one evening each name the other two.
 - If a past session gets a new evening, a character who has retired in between keeps their seat and is flagged. That lasts until they're brought back or taken out, or the new evening has passed.

@@ -89,6 +89,8 @@ export mutation reschedule(edit db: State, edit tx: Tx, id: Text, change: Edit<D
         or was.is_canceled
         or (old db).world.calendar.day_of(typed.first_day) is none
         or (typed.evening != was.slot.evening and not is_open(old db, old tx, typed.evening))
+        or (not was.recap.is_blank()
+          and was.slot.evening <= (old db).world.today(tx.now) < typed.evening)
     }
   }
 
@@ -99,6 +101,10 @@ export mutation reschedule(edit db: State, edit tx: Tx, id: Text, change: Edit<D
   dates = change.over(Dates(saved, db.world.calendar))
   slot = dates.slot(db.world.calendar)
   if slot.evening != saved.slot.evening { check_evening(db, tx, id, slot.evening) }
+  if not saved.recap.is_blank() and saved.slot.evening <= db.world.today(tx.now) < slot.evening {
+    fail calls.invalid("This session has a recap. If it's still to be played, erase that first.")
+  }
+
   db.sessions.put(id, Session { ..saved, slot, starts_at: dates.starts_at })
   dates
 }
