@@ -305,6 +305,22 @@ test "the later game master moves their session to the day that's suggested"
   })
 }
 
+test "the suggested start doesn't promise that the party is free of later sessions"
+    with scenarios, test_tabs {
+  play(() => {
+    it = campaign()
+    (crypt, _) = add_sequels(it)
+    extend_by(it.gia, it.tower, 5)
+
+    // Wren is in "Fen" on that day.
+    tab = it.hal.open_tab("/sessions/{crypt}")
+    expect tab.texts(css(".remedy p"))
+      == ["The whole party is back from earlier sessions on 20 Thaw 412."]
+    tab.click("Start it then…")
+    expect tab.texts(css(".preview h3 a")) == ["Fen"]
+  })
+}
+
 test "the flags screen tells the user's own from other people's" with scenarios, test_tabs {
   play(() => {
     it = campaign()
