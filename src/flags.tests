@@ -321,6 +321,31 @@ test "the suggested start doesn't promise that the party is free of later sessio
   })
 }
 
+type Overrun = Int where 1 <= it <= 12
+
+test "no screen calls anyone free before the last of their sessions" (extra: Overrun)
+    with scenarios, test_tabs {
+  set_time_limit(3m)
+  play(() => {
+    it = campaign()
+    (crypt, fen) = add_sequels(it)
+    extend_by(it.gia, it.tower, extra)
+    tab = it.ann.open_tab("/")
+    expect tab.is_visible("Free from {max(21, 14 + extra) + 1} Thaw 412")
+
+    // Wren is in every party. A session's own days don't count against it.
+    for (address, last_day_away) in [
+      (Text("/characters"), max(21, 14 + extra)),
+      ("/sessions/{crypt}", max(21, 14 + extra)),
+      ("/sessions/{fen}", max(17, 14 + extra)),
+    ] {
+      tab.visit(address)
+      words = tab.screen().lower_ascii()
+      for day in 1..=last_day_away { expect not words.contains("free from {day} thaw") }
+    }
+  })
+}
+
 test "the flags screen tells the user's own from other people's" with scenarios, test_tabs {
   play(() => {
     it = campaign()
