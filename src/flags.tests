@@ -294,7 +294,7 @@ test "the later game master moves their session to the day that's suggested"
 
     tab = it.hal.open_tab("/sessions/{crypt}")
     expect tab.texts(css(".party li:has(.badge) b")) == ["Wren"]
-    expect tab.is_visible("The whole party is free from 18 Thaw 412.")
+    expect tab.is_visible("The whole party is back from earlier sessions on 18 Thaw 412.")
     tab.click("Start it then…")
     expect tab.is_visible("Covers 18–19 Thaw 412")
     expect tab.has_text(css(".preview"), "Everyone in the party still fits.")
@@ -370,6 +370,6 @@ test "two characters who overlap by a day make one flagged session, with a start
     expect tab.count(css(".reasons li")) == 2
     expect tab.is_visible("1 session no longer fits") and tab.texts(css(".nav-count")) == ["1"]
     tab.click("Crypt")
-    expect tab.is_visible("The whole party is free from 17 Thaw 412.")
+    expect tab.is_visible("The whole party is back from earlier sessions on 17 Thaw 412.")
   })
 }

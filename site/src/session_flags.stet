@@ -16,7 +16,7 @@ pub view SessionFlags(details: SessionDetails, flags: List<Flag>, calendar: Cale
       <Reasons flags={@own}/>
       if details.earliest_start is some(first) {
         <div class="row remedy">
-          <p>"The whole party is free from {calendar.day_text(first)}."</p>
+          <p>"The whole party is back from earlier sessions on {calendar.day_text(first)}."</p>
           if details.may_change {
             <button class="small" on.click={@moving_to = first}>"Start it then…"</button>
           }
