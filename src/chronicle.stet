@@ -5,6 +5,7 @@ import time
 import server/backend { Now, Tx, User }
 import ./access
 import ./account
+import ./sessions { keeps_the_rest }
 import ./state { Session, State }
 
 pub type Prose = state.Prose
@@ -40,6 +41,13 @@ export query entries(user: User, db: State, now: Now) -> List<Entry> {
 }
 
 export mutation write_recap(edit db: State, edit tx: Tx, id: Text, change: Edit<Prose>) -> Prose {
+  claim if succeeds {
+    (old db).sessions.row(id) is some(was)
+      and db.sessions.row(id) == some(Session { ..was, recap: result })
+  }
+
+  claim keeps_the_rest(old db, db, id)
+
   saved = access.session_to_change(db, tx, id)
   if db.world.today(tx.now) < saved.slot.evening {
     fail calls.invalid("A recap has to wait for the session's evening.")

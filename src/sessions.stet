@@ -24,7 +24,11 @@ pub data NewSession { posting: Posting, dates: Dates }
 // Returns the new session's id.
 export mutation post(_staff: Staff, edit db: State, edit tx: Tx, new: NewSession) -> Text {
   claim if succeeds {
-    db.sessions.row(result) is some(saved) and has_dates(db, saved, new.dates)
+    db.sessions.row(result) is some(saved)
+      and has_dates(db, saved, new.dates)
+      and saved.posting == new.posting
+      and not saved.is_canceled
+      and keeps_the_rest(old db, db, result)
   }
 
   claim if (old db).world.calendar.day_of(new.dates.first_day) is not none
@@ -63,13 +67,13 @@ export mutation extend(edit db: State, edit tx: Tx, seen: Seen<Booking>, extra_d
   claim if succeeds {
     (old db).sessions.row(seen.value.session_id) is some(was)
       and db.sessions.row(seen.value.session_id) is some(saved)
+      and saved == Session { ..was, slot: saved.slot }
       and saved.slot.evening == was.slot.evening
       and saved.slot.span.first == was.slot.span.first
       and saved.slot.span.days == was.slot.span.days + extra_days
   }
 
-  claim identical(db.sign_ups, (old db).sign_ups)
-    and db.sessions.differs_only_at((old db).sessions, seen.value.session_id)
+  claim keeps_the_rest(old db, db, seen.value.session_id)
 
   id = seen.value.session_id
   var session = access.session_to_change(db, tx, id)
@@ -83,7 +87,9 @@ export mutation reschedule(edit db: State, edit tx: Tx, id: Text, change: Edit<D
   claim if (old db).sessions.row(id) is some(was)
       and change.over(Dates(was, (old db).world.calendar)) returns typed {
     if succeeds {
-      db.sessions.row(id) is some(saved) and has_dates(db, saved, typed)
+      db.sessions.row(id) is some(saved)
+        and has_dates(db, saved, typed)
+        and saved == Session { ..was, slot: saved.slot, starts_at: saved.starts_at }
     } else {
       was.game_master_id != tx.user_id
         or was.is_canceled
@@ -94,8 +100,7 @@ export mutation reschedule(edit db: State, edit tx: Tx, id: Text, change: Edit<D
     }
   }
 
-  claim identical(db.sign_ups, (old db).sign_ups)
-    and db.sessions.differs_only_at((old db).sessions, id)
+  claim keeps_the_rest(old db, db, id)
 
   saved = access.session_to_change(db, tx, id)
   dates = change.over(Dates(saved, db.world.calendar))
@@ -110,6 +115,13 @@ export mutation reschedule(edit db: State, edit tx: Tx, id: Text, change: Edit<D
 }
 
 export mutation describe(edit db: State, edit tx: Tx, id: Text, change: Edit<Posting>) -> Posting {
+  claim if succeeds {
+    (old db).sessions.row(id) is some(was)
+      and db.sessions.row(id) == some(Session { ..was, posting: result })
+  }
+
+  claim keeps_the_rest(old db, db, id)
+
   saved = access.session_to_change(db, tx, id)
   posting = change.over(saved.posting)
   party_size = db.sign_ups.count_under(id)
@@ -123,6 +135,13 @@ export mutation describe(edit db: State, edit tx: Tx, id: Text, change: Edit<Pos
 
 // Its sign-ups stay, so that its players can see what became of it.
 export mutation cancel(user: User, edit db: State, edit tx: Tx, seen: Seen<Booking>) {
+  claim if succeeds {
+    (old db).sessions.row(seen.value.session_id) is some(was)
+      and db.sessions.row(seen.value.session_id) == some(Session { ..was, is_canceled: true })
+  }
+
+  claim keeps_the_rest(old db, db, seen.value.session_id)
+
   id = seen.value.session_id
   saved = access.session(db, user, id)
   if not access.may_cancel(tx.user_id, tx.role, saved) {
@@ -154,6 +173,13 @@ fn check_evening(db: State, tx: Tx, session_id: Str, evening: time.Date) {
   if db.other_table(tx.user_id, evening, session_id) is some(other_id) {
     fail calls.invalid(reasons.evening_reason("You're", db.session(other_id)))
   }
+}
+
+// Whether nothing has changed but that one session. The rules would let its game master's call drop
+// its party, or change another session of theirs.
+pub spec fn keeps_the_rest(before: State, after: State, session_id: Text) -> Bool {
+  identical(after, State { ..before, sessions: after.sessions })
+    and after.sessions.differs_only_at(before.sessions, session_id)
 }
 
 // Whether the session is saved with just those dates.

@@ -87,6 +87,8 @@ export mutation join(
     db.sign_ups.row((seen.value.session_id, tx.user_id))?.character_id == character_id
   }
 
+  claim keeps_other_seats(old db, db, (seen.value.session_id, tx.user_id))
+
   session_id = seen.value.session_id
   character = access.own_character(db, tx, character_id)
   if character.is_retired { fail calls.invalid("{character.profile.name} has retired.") }
@@ -106,6 +108,14 @@ export mutation leave(
   session_id: Text,
   character_id: Text,
 ) {
+  // That character goes, and nobody else does.
+  claim if succeeds and (old db).characters.row(character_id) is some(hero) {
+    key = (session_id, hero.player_id)
+    (was, now) = ((old db).sign_ups.row(key), db.sign_ups.row(key))
+    keeps_other_seats(old db, db, key)
+      and if was?.character_id == character_id { now is none } else { now == was }
+  }
+
   session = access.session(db, user, session_id)
   player_id = access.character(db, user, character_id).player_id
   today = db.world.today(tx.now)
@@ -116,4 +126,10 @@ export mutation leave(
   if db.sign_ups.get((session_id, player_id))?.character_id == character_id {
     db.sign_ups.remove((session_id, player_id))
   }
+}
+
+// Whether nothing has changed but that player's seat at that session.
+spec fn keeps_other_seats(before: State, after: State, key: (Text, Text)) -> Bool {
+  identical(after, State { ..before, sign_ups: after.sign_ups })
+    and after.sign_ups.differs_only_at(before.sign_ups, key)
 }
