@@ -69,6 +69,7 @@ proof fn unflagged_seat_fits(db: State, today: time.Date, key: (Text, Text), fla
       and db.sessions.row(key.0) is some(session)
       and not session.is_canceled
       and not any flag in flags { flag.character_id == sign_up.character_id } {
+    // No flag is due on this session or because of it, and none for having retired.
     (character_id, session_id) = (sign_up.character_id, key.0)
     prove every id: Text {
       not is_due(db, today, Clash { character_id, session_id, cause_id: id })
@@ -79,8 +80,6 @@ proof fn unflagged_seat_fits(db: State, today: time.Date, key: (Text, Text), fla
     }
 
     prove not is_due(db, today, Clash { character_id, session_id, cause_id: none })
-    prove db.is_free(key.1, session.slot.evening, session_id)
-    prove db.fits_story(character_id, session.slot, session_id)
   }
 }
 

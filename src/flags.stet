@@ -43,6 +43,7 @@ export query all(user: User, db: State, now: Now) -> List<Flag> {
 
   claim succeeds and every flag in result { is_told_truly(db, user.id, today, flag) }
 
+  // A character with no flag can be at each of their sessions.
   claim succeeds
     and if db.is_valid() {
       every key: (Text, Text) { fits_or_is_flagged(db, today, key, result) }
