@@ -1,9 +1,14 @@
 # Notes
 
 ## Open questions
+The first three each let someone do harm today.
+- **When is a session's history fixed?** A player can withdraw until midnight, even after playing and after the recap is up, and can then sign that character up for the same story days elsewhere. Its game master or an admin can cancel a played session for good, which takes it out of the chronicle and frees its story days. And one with no recap that's moved to a new evening can't be moved back. The alternative is to close withdrawals at the hour that it starts, and to refuse to cancel a session that has a recap.
+- **Should a demoted game master keep their sessions?** They do, since only they can change the dates. So they can give an old one a new evening and a new title, which is as good as posting. An admin can disable them. The alternative is to let them change only story days.
+- **Are game masters trusted with the server?** Nothing limits their sessions, and each pair that clashes is flagged. With five characters in all of 520 sessions, extending 100 of those to 9,999 days makes 60 MB of flags. By 200 the flags don't fit in a request's memory, and no screen opens until the dates are mended by direct calls. The alternative is to list only a few causes for each character in a session.
+- **Is 200 characters enough for a player?** The brief gives no limit, but without one a stranger could fill the server. It's `max_characters` in src/state.stet.
 - **Is the same destination the same place?** Here every session counts as a place of its own. So two sessions can't share a story day for one character, even if both go to the same town. A sequel starts on the next day.
 - **Should a change of dates ever be refused for the players' sake?** The brief says that an extension is flagged. Moving a session is treated in the same way: it's saved, and whatever no longer fits is flagged. Nobody is dropped from a party, and no other session moves by itself.
-- **Can anyone join?** Yes, as a player, and they can then read the whole board. For a closed group, set `anyone_may_join` to false in share/joining.stet.
+- **Can anyone join?** Yes, as a player, and they can then read the whole board. Disabling someone leaves their characters in view, and nobody else can edit or remove those. For a closed group, set `anyone_may_join` to false in share/joining.stet.
 
 ## Rules that always hold
 Who may do what:
@@ -38,6 +43,7 @@ The rest:
 ## Other rules
 - An evening is a date in the world's time zone, which is UTC until an admin sets it. It has passed at midnight there. Two sessions on one date are on the same evening, whatever their hours.
 - A session's first and last story days both count.
+- A session is shown as extended by the days that it has beyond its length when it was posted, however it got them.
 - Travel takes no time. Game masters include it in a session's days.
 - A player brings one character to a session, and a game master brings none to their own.
 - A session's story days can be changed at any time, even after it's played. One that didn't take place can be moved to a new evening, with its party. If it has a recap, that has to be erased before it can be moved past today.
