@@ -1,0 +1,126 @@
+// What has been played stays in the story.
+import calls { CallError }
+import test_tabs { css }
+import time
+import server/scenarios { TestClient, wait }
+import ./account { joined, signed_in }
+import ./characters { new_character }
+import ./flags
+import ./main { play }
+import ./sessions { Dates, dates, extend_by, march, move_to, new_game_master, new_session }
+import ./sign_ups { sign_up }
+import ./world { change_world }
+
+// The group plays in New York. Ann's Wren is signed up for Gia's "The Barrow", on March 5 at 19:00,
+// which covers 10 to 14 Thaw. Hal's "The Ferry" is on March 12, and covers 12 and 13 Thaw.
+pub data NewYork {
+  gia: TestClient,
+  hal: TestClient,
+  ann: TestClient,
+  bo: TestClient,
+  wren: Text,
+  barrow: Text,
+  ferry: Text,
+}
+
+pub fn new_york() -> NewYork {
+  change_world(signed_in("admin"), world => { world.time_zone = "America/New_York" })
+  (gia, hal, ann, bo) =
+    (new_game_master("gia"), new_game_master("hal"), joined("ann"), joined("bo"))
+  barrow = new_session(gia, "The Barrow", dates(5, 10, 14))
+  ferry = new_session(hal, "The Ferry", dates(12, 12, 13))
+  wren = new_character(ann, "Wren")
+  sign_up(ann, barrow, wren)
+  NewYork { gia, hal, ann, bo, wren, barrow, ferry }
+}
+
+// Waits for that time in New York, on that day of March. Its clocks go forward on the 14th.
+pub fn wait_until(day: Int, hour: Int, minute: Int = 0) {
+  behind_utc = if day < 14 { 5h } else { 4h }
+  wait(march(day).start_of_day() + 1h * hour + 1m * minute + behind_utc - Clock.now())
+}
+
+// ## Withdrawing
+
+fn take_out_wren(it: NewYork, someone: TestClient) fails CallError {
+  someone.send(Server.sign_ups.leave(it.barrow, it.wren))
+}
+
+test "a player can withdraw until the session starts" with scenarios {
+  play(() => {
+    it = new_york()
+    wait_until(5, 18, minute: 59)
+    take_out_wren(it, it.ann)
+    sign_up(it.ann, it.ferry, it.wren)
+  })
+}
+
+test "from its starting time, only its game master takes a character out"
+    with scenarios, test_tabs {
+  play(() => {
+    it = new_york()
+    wait_until(5, 18, minute: 59)
+    tab = it.ann.open_tab("/sessions/{it.barrow}")
+    tab.click("Withdraw Wren")
+    wait_until(5, 19)
+    tab.click("Withdraw")
+    expect tab.has_text(css("#notices"), "This session has started, so ask its game master.")
+    expect tab.texts(css(".party li b")) == ["Wren"] and not tab.is_visible("Withdraw Wren")
+    expect sign_up(it.ann, it.ferry, it.wren) fails e and e.message.contains("two places")
+    tab.close()
+
+    // A latecomer still gets a seat.
+    wait_until(5, 19, minute: 30)
+    sign_up(it.bo, it.barrow, new_character(it.bo, "Pell"))
+    table = it.gia.open_tab("/sessions/{it.barrow}")
+    table.click("Take out Wren")
+    table.click("Take out")
+    expect table.texts(css(".party li b")) == ["Pell"]
+    sign_up(it.ann, it.ferry, it.wren)
+  })
+}
+
+test "a withdrawal goes by the starting time that the session has now" with scenarios {
+  play(() => {
+    it = new_york()
+    wait_until(5, 19, minute: 5)
+    expect take_out_wren(it, it.ann) fails e and e.kind is :forbidden
+    at_eight = time.TimeOfDay { hour: 20, minute: 0, second: 0, ms: 0 }
+    move_to(it.gia, it.barrow, Dates { ..dates(5, 10, 14), starts_at: at_eight })
+    wait_until(5, 19, minute: 10)
+    take_out_wren(it, it.ann)
+  })
+}
+
+test "a session's flags stop being the player's when it starts" with scenarios, test_tabs {
+  play(() => {
+    it = new_york()
+    fen = new_session(it.hal, "Fen", dates(3, 8, 9))
+    sign_up(it.ann, fen, it.wren)
+    extend_by(it.hal, fen, 1)
+    wait_until(5, 18, minute: 59)
+    tab = it.ann.open_tab("/flags")
+    expect tab.texts(css(".nav-count, main h2")) == ["1", "Yours to mend"]
+    wait_until(5, 19)
+    tab.reload()
+    expect tab.texts(css(".nav-count, main h2")) == ["Waiting on others"]
+    expect it.gia.send(Server.flags.all()).map(flag => flag.is_mine) == [true]
+  })
+}
+
+test "retiring waits for midnight, and nobody is told to withdraw who can't" with scenarios {
+  play(() => {
+    it = new_york()
+    retiring = Server.characters.set_retired(it.wren, true)
+    wait_until(5, 18, minute: 59)
+    expect it.ann.send(retiring) fails e and e.message == "Withdraw Wren from “The Barrow” first."
+    for (hour, minute) in [(19, 0), (23, 59)] {
+      wait_until(5, hour, minute: minute)
+      expect it.ann.send(retiring) fails e
+        and e.message == "Wren can't retire until the evening of “The Barrow” has passed."
+    }
+
+    wait_until(6, 0)
+    it.ann.send(retiring)
+  })
+}
