@@ -1,6 +1,7 @@
 // Plays generated campaigns against the server, and against a slow model that goes day by day. The
 // model is written from NOTES.md, and shares no code with the server.
 import calls { CallError }
+import time
 import server/scenarios { TestClient, wait }
 import ../share/calendar { StoryDate }
 import ../share/schedule { Slot, Span }
@@ -27,6 +28,7 @@ type Who = Int where 0 <= it <= 4
 type Which = Int where 0 <= it <= 5
 type Small = Int where 1 <= it <= 4
 type First = Int where 1 <= it <= 12
+type Hour = Int where 18 <= it <= 20
 
 // `nights` is how far off the evening is.
 type Nights = Int where 0 <= it <= 3
@@ -42,9 +44,11 @@ type Step =
   | move_evening(Which, Nights)
   | move_to_yesterday(Which)
   | start_as_suggested(Which)
+  | set_hour(Which, Hour)
   | set_seats(Which, Small)
   | cancel(Which)
   | retire_or_return(Who)
+  | wait_for_seven
   | next_day
 
 // ## The model
@@ -54,18 +58,24 @@ data Game {
   id: Text,
   host: Int,
   evening: Int,
+  hour: Int = 19,
   story_days: List<Int>,
   seats: Int = 5,
   party: List<Int> = [],
   is_on: Bool = true,
 }
 
-data Model { today: Int, games: List<Game> = [], retired: List<Int> = [] }
+data Model { today: Int, hour: Int = 9, games: List<Game> = [], retired: List<Int> = [] }
 
 fn days_from(first: Int, count: Int) -> List<Int> { List.filled_by(count, i => first + i) }
 
 fn Game.has_person(self, person: Int) -> Bool {
   @is_on and (@host == person or @party.any(who => player_of[who] == person))
+}
+
+fn Model.may_take_out(self, person: Int, who: Int, game: Game) -> Bool {
+  has_started = game.evening * 24 + game.hour <= @today * 24 + @hour
+  person == game.host or (person == player_of[who] and not has_started)
 }
 
 fn Model.others(self, game: Game) -> List<Game> {
@@ -118,7 +128,7 @@ fn Model.marks(self, viewer: Int) -> List<Mark> {
   var marks = List<Mark>()
   for game in @games.filter(game => game.is_on) {
     for who in game.party {
-      is_mine = viewer == game.host or (viewer == player_of[who] and @today <= game.evening)
+      is_mine = @may_take_out(viewer, who, game)
       if @retired.has(who) and @today <= game.evening {
         marks.push((game.id, who, "", "retired", is_mine))
       }
@@ -147,7 +157,8 @@ const day_before_thaw = 412 * 360 + 29
 fn Game.dates(self) -> Dates {
   before = @story_days[0] - 1
   first_day = StoryDate { year: 412, month: 2 + before / 30, day: 1 + before % 30 }
-  Dates { ..dates(@evening, 1, @story_days.size), first_day }
+  starts_at = time.TimeOfDay { hour: @hour, minute: 0, second: 0, ms: 0 }
+  Dates { ..dates(@evening, 1, @story_days.size), starts_at, first_day }
 }
 
 fn Game.slot(self) -> Slot {
@@ -186,9 +197,14 @@ fn Group.take_step(self, edit model: Model, step: Step) {
       model.retired.retain(other => other != who)
       if is_retiring and not is_refused { model.retired.push(who) }
     }
+    :wait_for_seven => {
+      wait(1h * (19 - model.hour))
+      model.hour = 19
+    }
     :next_day => {
-      wait(24h)
+      wait(1h * (24 + 9 - model.hour))
       model.today += 1
+      model.hour = 9
     }
     :join(_, which)
         | :leave(_, which)
@@ -198,6 +214,7 @@ fn Group.take_step(self, edit model: Model, step: Step) {
         | :move_evening(which, _)
         | :move_to_yesterday(which)
         | :start_as_suggested(which)
+        | :set_hour(which, _)
         | :set_seats(which, _)
         | :cancel(which) => {
       at = which % model.games.size
@@ -218,7 +235,7 @@ fn Group.change(self, model: Model, game: Game, step: Step) -> Game {
     :leave(who, _) => {
       call = Server.sign_ups.leave(game.id, @heroes[who])
       is_refused = @people[player_of[who]].send(call) fails _
-      expect is_refused == (game.evening < model.today and game.host != player_of[who])
+      expect is_refused != model.may_take_out(player_of[who], who, game)
       Game { ..game, party: game.party.filter(other => is_refused or other != who) }
     }
     :take_out(who, _) => {
@@ -237,6 +254,10 @@ fn Group.change(self, model: Model, game: Game, step: Step) -> Game {
     :start_as_suggested(_) => {
       @move(model, game, game.evening, days_from(model.suggestion(game) else first, days))
     }
+    :set_hour(_, hour) => {
+      moved = Game { ..game, hour }
+      @redate(model, game, moved, () => move_to(host, game.id, moved.dates()))
+    }
     :set_seats(_, seats) => {
       is_refused = set_seats(host, game.id, seats) fails _
       expect is_refused == (not game.is_on or seats < game.party.size)
@@ -246,7 +267,8 @@ fn Group.change(self, model: Model, game: Game, step: Step) -> Game {
       call_off(host, game.id)
       Game { ..game, is_on: false }
     }
-    :post(_, _) | :retire_or_return(_) | :next_day => panic("it isn't about one game")
+    :post(_, _) | :retire_or_return(_) | :wait_for_seven | :next_day =>
+      panic("it isn't about one game")
   }
 }
 
@@ -284,6 +306,8 @@ fn Group.compare(self, model: Model, viewer: Int) {
     expect details.earliest_start == model.suggestion(game).map(day => day_before_thaw + day)
     expect details.listing.party.map(it => copy it.character_id)
       == game.party.sorted().map(who => copy @heroes[who])
+    expect details.listing.party.map(it => it.may_take_out)
+      == game.party.sorted().map(who => model.may_take_out(viewer, who, game))
 
     may_go = [0, 1, 2, 3, 4].filter(who => player_of[who] == viewer and model.may_join(who, game))
     offered = details.listing.offers.filter(offer => offer.refusal is none)
@@ -339,4 +363,13 @@ test "so do ones whose sessions are put off" (moves: [(Which, Nights); 3], steps
     openers,
     pause + moves.map(((which, nights)) => Step.move_evening(which, nights)) + steps,
   )
+}
+
+// And few reach a starting time. Here it's 19:00, and tonight's sessions start at about that.
+test "so do ones that are being played" (hours: [Hour; 2], leavers: [Who; 4], steps: [Step; 6])
+    with scenarios {
+  set_time_limit(5m)
+  openers = List.filled_by(3, i => Plan { nights: i / 2, first: 2 * i + 1, days: 2 })
+  start: List<Step> = [:set_hour(0, hours[0]), :set_hour(1, hours[1]), :wait_for_seven]
+  play_campaign(openers, start + leavers.map(who => Step.leave(who, 0)) + steps)
 }

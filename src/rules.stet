@@ -178,11 +178,11 @@ pub State is saved_state.Stored {
     proved require kept_leaving
 
     kept_played = tx.keeps_rule(
-      "once an evening has passed, only its game master takes a character out",
-      sign_ups.all_changes(before.sign_ups, ((id, _), _, now) => {
-        if now is not none { return true }
+      "once a session has started, only its game master takes a character out",
+      sign_ups.all_changes(before.sign_ups, ((id, _), was, now) => {
+        if was is none or was == now { return true }
         before.sessions.get(id) is some(session)
-          and (session.game_master_id == tx.user_id or today <= session.slot.evening)
+          and (session.game_master_id == tx.user_id or not session.has_started(world.clock(tx.now)))
       }),
     )
     proved require kept_played

@@ -6,6 +6,7 @@ part rules
 import json { Json }
 import time
 import tzdata
+import zone { LocalTime }
 import server/members
 import server/private_rows { Private }
 import server/saved_state
@@ -40,6 +41,18 @@ pub fn World.today(self, now: Moment) -> time.Date {
   tzdata.load(@time_zone)?.to_local(now).date else time.date(now)
 }
 
+// The latest time that the group's clocks have shown. It stands still while they repeat an hour, so
+// that a session which has started stays started.
+pub fn World.clock(self, now: Moment) -> LocalTime {
+  claim @today(now) <= result.date
+
+  local = tzdata.load(@time_zone) else zone.Zone.new_utc()
+  shown = LocalTime { date: @today(now), time: local.to_local(now).time }
+  change = local.previous_change(now + 1ms) else return shown
+  reached = local.to_local(change - 1ms)
+  if (shown.date, shown.time) < (reached.date, reached.time) { reached } else { shown }
+}
+
 // ## Characters
 
 // For each player, counting the retired. Anyone may join, and no character is ever deleted.
@@ -71,6 +84,11 @@ pub data Session {
   planned_days: DayCount,
   is_canceled: Bool = false,
   recap: Prose = "",
+}
+
+// `clock` is from `World.clock`.
+pub fn Session.has_started(self, clock: LocalTime) -> Bool {
+  (@slot.evening, @starts_at) <= (clock.date, clock.time)
 }
 
 pub data SessionIndexes { evening: store.Index<time.Date> }

@@ -2,7 +2,7 @@
 // rule were weakened or removed.
 import ../share/schedule { Span }
 
-// Ann plays Wren. Gia runs "tower" on March 5, which covers the story days from 10 to 14,
+// Ann plays Wren. Gia runs "tower" on March 5 at 19:00, which covers the story days from 10 to 14,
 // and Wren is in its party.
 fn sample() -> State {
   var db = State {}
@@ -21,7 +21,7 @@ fn run_by(game_master_id: Str, evening: Int, first: Int) -> Session {
       evening: time.Date { year: 2027, month: 3, day: evening },
       span: Span { first, days: 5 },
     },
-    starts_at: time.TimeOfDay.from_ms_since_midnight(0),
+    starts_at: time.TimeOfDay { hour: 19, minute: 0, second: 0, ms: 0 },
     planned_days: 5,
   }
 }
@@ -244,10 +244,41 @@ test "only its player or the game master takes a character out of a party" {
 
 fn take_out_wren(edit db: State) { db.sign_ups.remove(("tower", "ann")) }
 
-test "once an evening has passed, only its game master takes a character out" {
-  expect allows_at(tower_ends - 1ms, sample(), "ann", :player, take_out_wren)
-  expect not allows_at(tower_ends, sample(), "ann", :admin, take_out_wren)
-  expect allows_at(tower_ends, sample(), "gia", :player, take_out_wren)
+test "once a session has started, only its game master takes a character out" {
+  var before = sample()
+  (time_zone, offset) = each(("UTC", 0h), ("America/New_York", -5h), ("Pacific/Kiritimati", 14h))
+  before.world.time_zone = time_zone
+  start = tower_begins + 19h - offset
+  expect allows_at(start - 1ms, before, "ann", :player, take_out_wren)
+
+  later = start + each(0h, 5h - 1ms, 5h, 20h)
+  expect not allows_at(later, before, "ann", :admin, take_out_wren)
+  expect allows_at(later, before, "gia", :player, take_out_wren)
+}
+
+test "nor does a player then give the seat to another of their characters" {
+  var before = sample()
+  before.characters.put("pell", played_by("ann"))
+  (is_late, pell) = (each(false, true), SignUp { character_id: "pell" })
+  at = tower_begins + if is_late { 19h } else { 18h }
+  expect allows_at(at, before, "ann", :player, db => db.sign_ups.put(("tower", "ann"), pell))
+    != is_late
+}
+
+test "a session starts when the clocks first reach its time, even on a night when they change" {
+  // New York skips from 02:00 to 03:00 on March 14, and goes back from 02:00 to 01:00 on
+  // November 7.
+  (month, day, hour, starts_in_utc) =
+    each((3, 14, 1, 390m), (3, 14, 2, 7h), (3, 14, 3, 450m), (11, 7, 1, 330m), (11, 7, 2, 450m))
+  var session = run_by("gia", 5, 10)
+  session.slot.evening = time.Date { year: 2027, month, day }
+  session.starts_at = time.TimeOfDay { hour, minute: 30, second: 0, ms: 0 }
+  world = World { time_zone: "America/New_York" }
+  start = session.slot.evening.start_of_day() + starts_in_utc
+  for minutes in 0..180 {
+    expect not session.has_started(world.clock(start - 1ms - 1m * minutes))
+    expect session.has_started(world.clock(start + 1m * minutes))
+  }
 }
 
 test "no party is larger than its session has seats" {
