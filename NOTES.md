@@ -36,12 +36,14 @@ The rest:
 - Nobody signs up for a session that's canceled, or whose evening has passed.
 - A retired character can't be signed up, and a character can't retire with a session to come.
 - A session can't be posted for, or moved to, an evening that has passed.
-- Once an evening has passed, a player can't withdraw from it.
+- Once a session has started, nobody but its game master takes a character out of it.
 - A canceled session stays canceled.
 - Once a session has been posted, the months keep their number and their lengths, so no story date shifts.
 
 ## Other rules
 - An evening is a date in the world's time zone, which is UTC until an admin sets it. It has passed at midnight there. Two sessions on one date are on the same evening, whatever their hours.
+- A session has started from the starting time that it has now, by the clock in that zone. If the clocks skip that time it starts as they jump, and if they repeat it, the first time round.
+- A latecomer can sign up until midnight, and then can't withdraw. Retiring waits for the evening to pass.
 - A session's first and last story days both count.
 - A session is shown as extended by the days that it has beyond its length when it was posted, however it got them.
 - Travel takes no time. Game masters include it in a session's days.
@@ -53,7 +55,7 @@ The rest:
 - A preview of new dates lists the flags that the session would then have or cause, whether or not they're there already. It doesn't say whether the dates will be refused.
 - A flag counts as someone's own if they run the flagged session, or play the character and can still withdraw. Flags show in the app, and aren't mailed.
 - A character who is flagged can still sign up for any session that fits with all of their others.
-- Once an evening has passed, its game master can still take out someone who didn't come.
+- A session's game master can take a character out at any time, even after it's played.
 - A canceled session holds no evening and no story day. An admin can cancel anyone's, in case its game master has left.
 - A game master can publish a recap from the session's evening on. Everyone can read it.
 - A game master who is made a player again keeps the sessions that they've posted.

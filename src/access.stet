@@ -3,6 +3,7 @@
 // master's notes.
 import calls
 import time
+import zone { LocalTime }
 import server/backend { Tx, User }
 import server/private_rows
 import ./roles { Role }
@@ -72,16 +73,17 @@ pub fn may_cancel(user_id: Str, rank: Int, saved: Session) -> Bool {
 // ## Sign-ups
 
 // Returns why the user may not take that player's character out of the party, or none if they may.
-pub fn leaving_refusal(user_id: Str, saved: Session, player_id: Str, today: time.Date) -> Str? {
+pub fn leaving_refusal(user_id: Str, saved: Session, player_id: Str, clock: LocalTime) -> Str? {
   if saved.game_master_id == user_id { return none }
   if player_id != user_id {
     return "Only their player or the game master can take a character out."
   }
 
-  if saved.slot.evening < today {
+  if saved.slot.evening < clock.date {
     return "This session has been played, so ask its game master."
   }
 
+  if saved.has_started(clock) { return "This session has started, so ask its game master." }
   none
 }
 

@@ -1,5 +1,6 @@
 // What the board and a session's own screen show.
 import time
+import zone { LocalTime }
 import server/backend { Now, User }
 import ../share/schedule { Slot }
 import ./access
@@ -55,9 +56,16 @@ pub data Listing {
   offers: List<Offer>,
 }
 
-fn listing(db: State, user: User, id: Str, saved: Session, today: time.Date) -> Listing {
+fn listing(
+  db: State,
+  user: User,
+  id: Str,
+  saved: Session,
+  today: time.Date,
+  clock: LocalTime,
+) -> Listing {
   about = summary(db, id, saved, today)
-  party = parties.members(db, user, id, saved, today)
+  party = parties.members(db, user, id, saved, clock)
   is_run_by_me = access.runs(user, saved)
   is_open_to_me = about.status is :upcoming and not is_run_by_me and not party.any(it => it.is_mine)
   offers: List<Offer> = if is_open_to_me { parties.offers(db, user, id, today) } else { [] }
@@ -66,9 +74,9 @@ fn listing(db: State, user: User, id: Str, saved: Session, today: time.Date) -> 
 
 // The sessions from tonight on, soonest first.
 export query upcoming(user: User, db: State, now: Now) -> List<Listing> {
-  today = db.world.today(now)
+  (today, clock) = (db.world.today(now), db.world.clock(now))
   access.sessions_from(db, user, today)
-    .map(((id, saved)) => listing(db, user, id, saved, today))
+    .map(((id, saved)) => listing(db, user, id, saved, today, clock))
     .sorted_by(it => (it.summary.slot.evening, it.summary.starts_at))
 }
 
@@ -102,7 +110,7 @@ export query session(user: User, db: State, now: Now, id: Text) -> SessionDetail
 
   saved = access.session(db, user, id)
   SessionDetails {
-    listing: listing(db, user, id, saved, db.world.today(now)),
+    listing: listing(db, user, id, saved, db.world.today(now), db.world.clock(now)),
     booking: Booking { session_id: id, slot: saved.slot },
     posting: saved.posting,
     dates: Dates(saved, db.world.calendar),

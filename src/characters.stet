@@ -74,8 +74,13 @@ export mutation update(edit db: State, edit tx: Tx, id: Text, change: Edit<Profi
 export mutation set_retired(edit db: State, edit tx: Tx, id: Text, is_retired: Bool) {
   saved = access.own_character(db, tx, id)
   if is_retired and db.session_from(id, db.world.today(tx.now)) is some(session_id) {
-    title = db.session(session_id).posting.title
-    fail calls.invalid("Withdraw {saved.profile.name} from “{title}” first.")
+    session = db.session(session_id)
+    (name, title) = (saved.profile.name, session.posting.title)
+    if session.has_started(db.world.clock(tx.now)) {
+      fail calls.invalid("{name} can't retire until the evening of “{title}” has passed.")
+    }
+
+    fail calls.invalid("Withdraw {name} from “{title}” first.")
   }
 
   db.characters.put(id, Character { ..saved, is_retired })

@@ -31,10 +31,12 @@ pub spec fn lists(flags: [Flag], clash: Clash) -> Bool {
 }
 
 // The flag has its session's own dates, and counts as the user's just when NOTES.md says so.
-pub spec fn is_told_truly(db: State, user_id: Str, today: time.Date, flag: Flag) -> Bool {
+pub spec fn is_told_truly(db: State, user_id: Str, clock: LocalTime, flag: Flag) -> Bool {
   session = db.sessions.row(flag.session.session_id) else return false
   character = db.characters.row(flag.character_id) else return false
-  can_withdraw = character.player_id == user_id and today <= session.slot.evening
+  is_still_to_start = clock.date < session.slot.evening
+    or (clock.date == session.slot.evening and clock.time < session.starts_at)
+  can_withdraw = character.player_id == user_id and is_still_to_start
   flag.session.slot == session.slot
     and flag.session.title == session.posting.title
     and flag.character == character.profile.name

@@ -4,6 +4,7 @@ part flag_claims
 
 import calls { Edit, Seen }
 import time
+import zone { LocalTime }
 import server/backend { Now, Tx, User }
 import ../share/schedule { DayCount, Slot }
 import ./access
@@ -41,7 +42,7 @@ export query all(user: User, db: State, now: Now) -> List<Flag> {
       every clash: Clash { lists(result, clash) == is_due(db, today, clash) }
     }
 
-  claim succeeds and every flag in result { is_told_truly(db, user.id, today, flag) }
+  claim succeeds and every flag in result { is_told_truly(db, user.id, db.world.clock(now), flag) }
 
   // A character with no flag can be at each of their sessions.
   claim succeeds
@@ -179,13 +180,13 @@ fn misfits_at(
 // They're in the order of their evenings.
 fn as_flags(db: State, user: User, now: Moment, misfits: [Misfit]) -> List<Flag> {
   claim every clash: Clash { lists(result, clash) == has_misfit(misfits, clash) }
-  claim every flag in result { is_told_truly(db, user.id, db.world.today(now), flag) }
+  claim every flag in result { is_told_truly(db, user.id, db.world.clock(now), flag) }
 
-  today = db.world.today(now)
+  clock = db.world.clock(now)
   flags = misfits.map(misfit => {
     Clash { character_id, session_id, cause_id } = misfit.clash
     (character, session) = (db.character(character_id), db.session(session_id))
-    is_mine = access.leaving_refusal(user.id, session, character.player_id, today) is none
+    is_mine = access.leaving_refusal(user.id, session, character.player_id, clock) is none
     Flag {
       session: Stop { session_id, title: session.posting.title, slot: session.slot },
       cause_id,

@@ -1,5 +1,6 @@
 // Who is in a session's party, and whom the user could add to it.
 import time
+import zone { LocalTime }
 import server/backend { User }
 import ./access
 import ./account
@@ -21,7 +22,7 @@ pub fn members(
   user: User,
   session_id: Str,
   session: Session,
-  today: time.Date,
+  clock: LocalTime,
 ) -> List<Member> {
   party = db.party(session_id).map(character_id => {
     character = db.character(character_id)
@@ -31,7 +32,7 @@ pub fn members(
       calling: character.profile.calling,
       player: account.name_of(db, character.player_id),
       is_mine: access.plays(user, character),
-      may_take_out: access.leaving_refusal(user.id, session, character.player_id, today) is none,
+      may_take_out: access.leaving_refusal(user.id, session, character.player_id, clock) is none,
     }
   })
 

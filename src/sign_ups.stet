@@ -108,6 +108,14 @@ export mutation leave(
   session_id: Text,
   character_id: Text,
 ) {
+  // Its game master is never refused, and nor is the character's player until it starts.
+  claim if (old db).sessions.row(session_id) is some(saved)
+      and (old db).characters.row(character_id) is some(hero) {
+    succeeds
+      == (saved.game_master_id == tx.user_id
+        or (hero.player_id == tx.user_id and not saved.has_started((old db).world.clock(tx.now))))
+  }
+
   // That character goes, and nobody else does.
   claim if succeeds and (old db).characters.row(character_id) is some(hero) {
     key = (session_id, hero.player_id)
@@ -118,8 +126,8 @@ export mutation leave(
 
   session = access.session(db, user, session_id)
   player_id = access.character(db, user, character_id).player_id
-  today = db.world.today(tx.now)
-  if access.leaving_refusal(tx.user_id, session, player_id, today) is some(reason) {
+  clock = db.world.clock(tx.now)
+  if access.leaving_refusal(tx.user_id, session, player_id, clock) is some(reason) {
     fail calls.forbidden(reason)
   }
 
