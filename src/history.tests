@@ -5,9 +5,12 @@ import time
 import server/scenarios { TestClient, wait }
 import ./account { joined, signed_in }
 import ./characters { new_character }
+import ./chronicle { first_recap }
 import ./flags
 import ./main { play }
-import ./sessions { Dates, dates, extend_by, march, move_to, new_game_master, new_session }
+import ./sessions {
+  Dates, call_off, dates, extend_by, march, move_to, new_game_master, new_session,
+}
 import ./sign_ups { sign_up }
 import ./world { change_world }
 
@@ -122,5 +125,62 @@ test "retiring waits for midnight, and nobody is told to withdraw who can't" wit
 
     wait_until(6, 0)
     it.ann.send(retiring)
+  })
+}
+
+// ## Recaps
+
+test "a session with a recap isn't canceled or given another evening" with scenarios {
+  play(() => {
+    it = new_york()
+
+    // Its evening has come by noon on the 5th, though it hasn't started.
+    wait_until(each(5, 6), 12)
+    first_recap(it.gia, it.barrow, "They won.")
+    for someone in [copy it.gia, signed_in("admin")] {
+      expect call_off(someone, it.barrow) fails e
+        and e.message
+          == "This session has a recap. To cancel it, its game master has to erase the recap first."
+    }
+
+    for evening in [4, 6, 20] {
+      expect move_to(it.gia, it.barrow, dates(evening, 10, 14)) fails e
+        and e.message == "This session has a recap. If it's still to be played, erase that first."
+    }
+  })
+}
+
+test "all else about it can change, and it can be canceled once its recap is erased"
+    with scenarios, test_tabs {
+  play(() => {
+    it = new_york()
+    wait_until(6, 12)
+    first_recap(it.gia, it.barrow, "They won.")
+    extend_by(it.gia, it.barrow, 2)
+    chronicle = it.ann.open_tab("/chronicle")
+    expect chronicle.texts(css("tbody .story-days")) == ["10–16 Thaw 412"]
+
+    tab = it.gia.open_tab("/sessions/{it.barrow}")
+    for button in ["More", "Cancel this session", "Cancel the session"] { tab.click(button) }
+    expect tab.has_text(css("#notices"), "erase the recap first")
+
+    tab.click("Change dates")
+    tab.type("Starts at", "20:00")
+    tab.type("First day", "11")
+    for button in ["Save", "More", "Edit the description"] { tab.click(button) }
+    tab.type("Title", "The Mound")
+    for button in ["Save", "Take out Wren", "Take out"] { tab.click(button) }
+    expect tab.is_visible("8:00 PM · yesterday")
+    chronicle.reload()
+    expect chronicle.texts(css("tbody tr"))
+      == ["The Mound The The Barrow They won. Mar 5, 2027 11–17 Thaw 412 gia"]
+
+    tab.click("Edit the recap")
+    tab.type("Recap", "")
+    for button in ["Publish", "More", "Cancel this session", "Cancel the session"] {
+      tab.click(button)
+    }
+
+    expect tab.is_visible("Canceled")
   })
 }
