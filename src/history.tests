@@ -1,5 +1,6 @@
 // What has been played stays in the story.
-import calls { CallError }
+import calls { CallError, Edit }
+import tasks
 import test_tabs { css }
 import time
 import server/scenarios { TestClient, wait }
@@ -11,8 +12,9 @@ import ./main { play }
 import ./sessions {
   Dates, call_off, dates, extend_by, march, move_to, new_game_master, new_session,
 }
-import ./sign_ups { sign_up }
+import ./sign_ups { booking, sign_up }
 import ./world { change_world }
+import ./board
 
 // The group plays in New York. Ann's Wren is signed up for Gia's "The Barrow", on March 5 at 19:00,
 // which covers 10 to 14 Thaw. Hal's "The Ferry" is on March 12, and covers 12 and 13 Thaw.
@@ -182,5 +184,26 @@ test "all else about it can change, and it can be canceled once its recap is era
     }
 
     expect tab.is_visible("Canceled")
+  })
+}
+
+test "of a recap and a cancellation that are sent at once, just one is saved" with scenarios {
+  play(() => {
+    (admin, gia) = (signed_in("admin"), new_game_master("gia"))
+    tower = new_session(gia, "Tower", dates(1, 10, 14))
+    canceling = Server.sessions.cancel(booking(admin, tower))
+    writing = Server.chronicle.write_recap(tower, Edit.of("", "They won."))
+    simulate(only: [], () => {
+      replies = tasks.map_index(2, i => if i == 0 {
+        admin.post_call(canceling)
+      } else {
+        gia.post_call(writing)
+      })
+
+      details = gia.send(Server.board.session(tower))
+      outcome = (replies.map(it => it.status()), details.listing.summary.status, details.recap)
+      expect outcome == ([200, 403], :canceled, "")
+        or outcome == ([400, 200], :upcoming, "They won.")
+    })
   })
 }

@@ -1,6 +1,6 @@
 // Plays generated campaigns against the server, and against a slow model that goes day by day. The
 // model is written from NOTES.md, and shares no code with the server.
-import calls { CallError }
+import calls { CallError, Edit }
 import time
 import server/scenarios { TestClient, wait }
 import ../share/calendar { StoryDate }
@@ -8,6 +8,7 @@ import ../share/schedule { Slot, Span }
 import ./account { joined }
 import ./board
 import ./characters { new_character }
+import ./chronicle
 import ./flags { Flag }
 import ./main { play }
 import ./sessions {
@@ -46,6 +47,7 @@ type Step =
   | start_as_suggested(Which)
   | set_hour(Which, Hour)
   | set_seats(Which, Small)
+  | write_or_erase_recap(Which)
   | cancel(Which)
   | retire_or_return(Who)
   | wait_for_seven
@@ -62,6 +64,7 @@ data Game {
   story_days: List<Int>,
   seats: Int = 5,
   party: List<Int> = [],
+  recap: Text = "",
   is_on: Bool = true,
 }
 
@@ -108,6 +111,11 @@ fn Model.may_join(self, who: Int, game: Game) -> Bool {
 
 fn Model.may_put(self, game: Game) -> Bool {
   @today <= game.evening and not @is_busy(game.host, game)
+}
+
+fn Model.may_redate(self, game: Game, wanted: Game) -> Bool {
+  if wanted.evening == game.evening { return game.is_on }
+  game.is_on and game.recap == "" and @may_put(wanted)
 }
 
 // Tries each later day in turn, until nobody in the party has already played it or a later one.
@@ -166,6 +174,16 @@ fn Game.slot(self) -> Slot {
   Slot { evening: march(@evening), span }
 }
 
+// A call that breaks one of the store's rules fails too, but doesn't tell the person why.
+fn refuses(call: fn() fails CallError) -> Bool {
+  call() catch refusal {
+    expect refusal.kind is :invalid | :forbidden
+    return true
+  }
+
+  false
+}
+
 fn Group.marks(self, sent: [Flag]) -> List<Mark> {
   marks: List<Mark> = sent.map(flag => {
     words = ["two places", "backward", "already at", "retired"].first_where(
@@ -192,7 +210,7 @@ fn Group.take_step(self, edit model: Model, step: Step) {
       has_plans =
         model.games.any(it => it.is_on and it.party.has(who) and model.today <= it.evening)
       call = Server.characters.set_retired(@heroes[who], is_retiring)
-      is_refused = @people[player_of[who]].send(call) fails _
+      is_refused = refuses(() => @people[player_of[who]].send(call))
       expect is_refused == (is_retiring and has_plans)
       model.retired.retain(other => other != who)
       if is_retiring and not is_refused { model.retired.push(who) }
@@ -216,6 +234,7 @@ fn Group.take_step(self, edit model: Model, step: Step) {
         | :start_as_suggested(which)
         | :set_hour(which, _)
         | :set_seats(which, _)
+        | :write_or_erase_recap(which)
         | :cancel(which) => {
       at = which % model.games.size
       model.games[at] = @change(model, model.games[at], step)
@@ -228,13 +247,13 @@ fn Group.change(self, model: Model, game: Game, step: Step) -> Game {
   (host, first, days) = (@people[game.host], game.story_days[0], game.story_days.size)
   match step {
     :join(who, _) => {
-      is_refused = sign_up(@people[player_of[who]], game.id, @heroes[who]) fails _
+      is_refused = refuses(() => sign_up(@people[player_of[who]], game.id, @heroes[who]))
       expect is_refused != model.may_join(who, game)
       Game { ..game, party: if is_refused { game.party } else { game.party + [who] } }
     }
     :leave(who, _) => {
       call = Server.sign_ups.leave(game.id, @heroes[who])
-      is_refused = @people[player_of[who]].send(call) fails _
+      is_refused = refuses(() => @people[player_of[who]].send(call))
       expect is_refused != model.may_take_out(player_of[who], who, game)
       Game { ..game, party: game.party.filter(other => is_refused or other != who) }
     }
@@ -259,13 +278,21 @@ fn Group.change(self, model: Model, game: Game, step: Step) -> Game {
       @redate(model, game, moved, () => move_to(host, game.id, moved.dates()))
     }
     :set_seats(_, seats) => {
-      is_refused = set_seats(host, game.id, seats) fails _
+      is_refused = refuses(() => set_seats(host, game.id, seats))
       expect is_refused == (not game.is_on or seats < game.party.size)
       Game { ..game, seats: if is_refused { game.seats } else { seats } }
     }
+    :write_or_erase_recap(_) => {
+      recap: Text = if game.recap == "" { "They won." } else { "" }
+      call = Server.chronicle.write_recap(game.id, Edit.of(game.recap, recap))
+      is_refused = refuses(() => { _ = host.send(call) })
+      expect is_refused == (not game.is_on or model.today < game.evening)
+      Game { ..game, recap: if is_refused { game.recap } else { recap } }
+    }
     :cancel(_) => {
-      call_off(host, game.id)
-      Game { ..game, is_on: false }
+      is_refused = refuses(() => call_off(host, game.id))
+      expect is_refused == (game.recap != "")
+      Game { ..game, is_on: is_refused }
     }
     :post(_, _) | :retire_or_return(_) | :wait_for_seven | :next_day =>
       panic("it isn't about one game")
@@ -282,8 +309,8 @@ fn Group.redate(self, model: Model, game: Game, wanted: Game, save: fn() fails C
   host = @people[game.host]
   before = host.send(Server.flags.all())
   foreseen = host.send(Server.flags.preview(game.id, wanted.slot()))
-  is_refused = save() fails _
-  expect is_refused != (game.is_on and (wanted.evening == game.evening or model.may_put(wanted)))
+  is_refused = refuses(save)
+  expect is_refused != model.may_redate(game, wanted)
   if is_refused { return game }
 
   after = host.send(Server.flags.all())
@@ -372,4 +399,16 @@ test "so do ones that are being played" (hours: [Hour; 2], leavers: [Who; 4], st
   openers = List.filled_by(3, i => Plan { nights: i / 2, first: 2 * i + 1, days: 2 })
   start: List<Step> = [:set_hour(0, hours[0]), :set_hour(1, hours[1]), :wait_for_seven]
   play_campaign(openers, start + leavers.map(who => Step.leave(who, 0)) + steps)
+}
+
+// Or have a recap. Here two do, of three sessions whose evenings have come.
+test "so do ones that have been played" (moves: [(Which, Nights); 2], lost: Which, steps: [Step; 6])
+    with scenarios {
+  set_time_limit(5m)
+  openers = List.filled_by(3, i => Plan { nights: min(i, 1), first: 2 * i + 1, days: 2 })
+  told: List<Step> = [:next_day, :write_or_erase_recap(0), :write_or_erase_recap(1), :cancel(lost)]
+  play_campaign(
+    openers,
+    told + moves.map(((which, nights)) => Step.move_evening(which, nights)) + steps,
+  )
 }

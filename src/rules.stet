@@ -108,6 +108,17 @@ pub State is saved_state.Stored {
     )
     proved require kept_recaps
 
+    kept_history = tx.keeps_rule(
+      "once its evening has come, a session with a recap keeps that evening and isn't canceled",
+      sessions.all_changes(before.sessions, (_, was, now) => {
+        saved = was else return true
+        saved.recap.is_blank()
+          or today < saved.slot.evening
+          or (now?.slot.evening == saved.slot.evening and now?.is_canceled == saved.is_canceled)
+      }),
+    )
+    proved require kept_history
+
     kept_notes = tx.keeps_rule(
       "only its game master writes a session's notes",
       notes.all_changes(before.notes, (id, _, now) => {

@@ -190,6 +190,24 @@ test "nor does a recap get ahead of its evening by a move" {
   )
 }
 
+test "once its evening has come, a session with a recap keeps that evening and isn't canceled" {
+  var before = sample()
+  recap: Prose = each("", " ", "They won.")
+  told = Session { ..run_by("gia", 5, 10), recap }
+  before.sessions.put("tower", told)
+  (at, user_id, lost) = each(
+    (tower_begins, "gia", Session { ..told, is_canceled: true }),
+    (tower_ends, "hal", Session { ..told, is_canceled: true }),
+    (tower_ends, "gia", Session { ..run_by("gia", 6, 10), recap }),
+    (tower_ends, "gia", run_by("gia", 6, 10)),
+  )
+  expect allows_at(at, before, user_id, :admin, db => db.sessions.put("tower", lost))
+    == (recap != "They won.")
+
+  retold = Session { ..run_by("gia", 5, 11), recap }
+  expect allows_at(at, before, "gia", :player, db => db.sessions.put("tower", retold))
+}
+
 // Returns whether the rules let `user_id` sign Ann's Wren up for this session too.
 fn may_also_join(session: Session, user_id: Str = "ann", player_id: Str = "ann") -> Bool {
   var before = sample()
