@@ -37,6 +37,7 @@ The rest:
 - A retired character can't be signed up, and a character can't retire with a session to come.
 - A session can't be posted for, or moved to, an evening that has passed.
 - Once a session has started, nobody but its game master takes a character out of it.
+- Once its evening has come, a session with a recap keeps that evening and isn't canceled, even by an admin.
 - A canceled session stays canceled.
 - Once a session has been posted, the months keep their number and their lengths, so no story date shifts.
 
@@ -48,7 +49,8 @@ The rest:
 - A session is shown as extended by the days that it has beyond its length when it was posted, however it got them.
 - Travel takes no time. Game masters include it in a session's days.
 - A player brings one character to a session, and a game master brings none to their own.
-- A session's story days can be changed at any time, even after it's played. One that didn't take place can be moved to a new evening, with its party. If it has a recap, that has to be erased before it can be moved past today.
+- A session's story days can be changed at any time, even after it's played. One that didn't take place can be moved to a new evening, with its party.
+- A session with a recap can be moved or canceled once its game master has erased that, and the refusal says so. Its story days, starting time and description can change meanwhile. A blank recap counts as none.
 - When two sessions clash in the story, the one on the later evening is flagged. If they're on the same evening, both are.
 - A character has a flag for each session that's in their way, so three tables on one evening each name the other two.
 - If a past session gets a new evening, a character who has retired in between keeps their seat and is flagged. That lasts until they're brought back or taken out, or the new evening has passed.

@@ -6,6 +6,7 @@ import ../share/calendar { Calendar, StoryDate }
 import ../share/schedule { DayCount, Slot, Span, max_days }
 import ./access
 import ./reasons
+import ./roles { Role }
 import ./sign_ups { Booking }
 import ./state { Session, State }
 
@@ -94,9 +95,9 @@ export mutation reschedule(edit db: State, edit tx: Tx, id: Text, change: Edit<D
       was.game_master_id != tx.user_id
         or was.is_canceled
         or (old db).world.calendar.day_of(typed.first_day) is none
-        or (typed.evening != was.slot.evening and not is_open(old db, old tx, typed.evening))
-        or (not was.recap.is_blank()
-          and was.slot.evening <= (old db).world.today(tx.now) < typed.evening)
+        or (typed.evening != was.slot.evening
+          and (not is_open(old db, old tx, typed.evening)
+            or (not was.recap.is_blank() and was.slot.evening <= (old db).world.today(tx.now))))
     }
   }
 
@@ -105,9 +106,12 @@ export mutation reschedule(edit db: State, edit tx: Tx, id: Text, change: Edit<D
   saved = access.session_to_change(db, tx, id)
   dates = change.over(Dates(saved, db.world.calendar))
   slot = dates.slot(db.world.calendar)
-  if slot.evening != saved.slot.evening { check_evening(db, tx, id, slot.evening) }
-  if not saved.recap.is_blank() and saved.slot.evening <= db.world.today(tx.now) < slot.evening {
-    fail calls.invalid("This session has a recap. If it's still to be played, erase that first.")
+  if slot.evening != saved.slot.evening {
+    if is_history(saved, db.world.today(tx.now)) {
+      fail calls.invalid("This session has a recap. If it's still to be played, erase that first.")
+    }
+
+    check_evening(db, tx, id, slot.evening)
   }
 
   db.sessions.put(id, Session { ..saved, slot, starts_at: dates.starts_at })
@@ -135,6 +139,19 @@ export mutation describe(edit db: State, edit tx: Tx, id: Text, change: Edit<Pos
 
 // Its sign-ups stay, so that its players can see what became of it.
 export mutation cancel(user: User, edit db: State, edit tx: Tx, seen: Seen<Booking>) {
+  // Nothing but a recap stops its game master or an admin.
+  claim if (old db).sessions.row(seen.value.session_id) is some(was)
+      and (was.game_master_id == tx.user_id or tx.role >= Role.admin.rank())
+      and seen.check_unchanged(Booking {
+        session_id: seen.value.session_id,
+        slot: was.slot,
+      }) succeeds {
+    fails
+      == (not was.is_canceled
+        and not was.recap.is_blank()
+        and was.slot.evening <= (old db).world.today(tx.now))
+  }
+
   claim if succeeds {
     (old db).sessions.row(seen.value.session_id) is some(was)
       and db.sessions.row(seen.value.session_id) == some(Session { ..was, is_canceled: true })
@@ -149,7 +166,19 @@ export mutation cancel(user: User, edit db: State, edit tx: Tx, seen: Seen<Booki
   }
 
   seen.check_unchanged(Booking { session_id: id, slot: saved.slot })
+  if is_history(saved, db.world.today(tx.now)) {
+    fail calls.invalid(
+      "This session has a recap. To cancel it, its game master has to erase the recap first."
+    )
+  }
+
   db.sessions.put(id, Session { ..saved, is_canceled: true })
+}
+
+// Whether its recap holds it to its evening. An earlier release may have left a recap on a session
+// that's canceled or still to come, where nobody can erase it.
+fn is_history(session: Session, today: time.Date) -> Bool {
+  not session.recap.is_blank() and not session.is_canceled and session.slot.evening <= today
 }
 
 pub fn Dates.new(session: Session, calendar: Calendar) -> Dates {
