@@ -9,6 +9,8 @@ import ./characters { new_character }
 import ./chronicle { first_recap }
 import ./flags
 import ./main { play }
+import ./people { id_of }
+import ./roles { Role }
 import ./sessions {
   Dates, call_off, dates, extend_by, march, move_to, new_game_master, new_session,
 }
@@ -205,5 +207,54 @@ test "of a recap and a cancellation that are sent at once, just one is saved" wi
       expect outcome == ([200, 403], :canceled, "")
         or outcome == ([400, 200], :upcoming, "They won.")
     })
+  })
+}
+
+// ## A demoted game master
+
+fn make_hal(role: Role) {
+  admin = signed_in("admin")
+  admin.send(Server.people.set_role(id_of(admin, "hal"), role))
+}
+
+test "a demoted game master keeps their session, but can't bring it back once it has passed"
+    with scenarios, test_tabs {
+  play(() => {
+    it = new_york()
+    make_hal(:player)
+    wait_until(10, 12)
+    move_to(it.hal, it.ferry, dates(11, 12, 13))
+
+    wait_until(13, 12)
+    tab = it.hal.open_tab("/sessions/{it.ferry}")
+    tab.click("Change dates")
+    tab.type("Evening", "2027-03-20")
+    tab.click("Save")
+    expect tab.is_visible("Only a game master or an admin can give a past session a new evening.")
+    move_to(it.hal, it.ferry, dates(11, 11, 13))
+    extend_by(it.hal, it.ferry, 1)
+
+    match each(Role.player, Role.game_master, Role.admin) {
+      :player => {
+        // He isn't told to erase it, which wouldn't help.
+        first_recap(it.hal, it.ferry, "It sank.")
+        expect move_to(it.hal, it.ferry, dates(20, 11, 14)) fails e and e.kind is :forbidden
+      }
+      role => {
+        make_hal(role)
+        move_to(it.hal, it.ferry, dates(20, 11, 14))
+      }
+    }
+  })
+}
+
+test "they can move it until midnight" with scenarios {
+  play(() => {
+    it = new_york()
+    make_hal(:player)
+    wait_until(12, 23, minute: 59)
+    move_to(it.hal, it.ferry, dates(13, 12, 13))
+    wait_until(13, 24)
+    expect move_to(it.hal, it.ferry, dates(14, 12, 13)) fails e and e.kind is :forbidden
   })
 }
