@@ -5,12 +5,14 @@ import time
 import server/scenarios { TestClient, wait }
 import ../share/calendar { StoryDate }
 import ../share/schedule { Slot, Span }
-import ./account { joined }
+import ./account { joined, signed_in }
 import ./board
 import ./characters { new_character }
 import ./chronicle
 import ./flags { Flag }
 import ./main { play }
+import ./people { id_of }
+import ./roles { Role }
 import ./sessions {
   Dates, call_off, dates, extend_by, march, move_to, new_game_master, new_session, set_seats,
 }
@@ -22,6 +24,7 @@ import ./sign_ups { sign_up }
 // The people 0 to 3 are game masters, and the first two of them play as well. Ann is 4, and has two
 // characters. Bo is 5.
 const player_of: List<Int> = [4, 4, 5, 0, 1]
+const host_names: List<Text> = ["gia", "hal", "ida", "jo"]
 
 // The ranges are small, so that clashes are common.
 type Host = Int where 0 <= it <= 3
@@ -50,6 +53,7 @@ type Step =
   | write_or_erase_recap(Which)
   | cancel(Which)
   | retire_or_return(Who)
+  | demote_or_promote(Host)
   | wait_for_seven
   | next_day
 
@@ -68,7 +72,13 @@ data Game {
   is_on: Bool = true,
 }
 
-data Model { today: Int, hour: Int = 9, games: List<Game> = [], retired: List<Int> = [] }
+data Model {
+  today: Int,
+  hour: Int = 9,
+  games: List<Game> = [],
+  retired: List<Int> = [],
+  demoted: List<Int> = [],
+}
 
 fn days_from(first: Int, count: Int) -> List<Int> { List.filled_by(count, i => first + i) }
 
@@ -115,6 +125,7 @@ fn Model.may_put(self, game: Game) -> Bool {
 
 fn Model.may_redate(self, game: Game, wanted: Game) -> Bool {
   if wanted.evening == game.evening { return game.is_on }
+  if game.evening < @today and @demoted.has(game.host) { return false }
   game.is_on and game.recap == "" and @may_put(wanted)
 }
 
@@ -202,7 +213,7 @@ fn Group.take_step(self, edit model: Model, step: Step) {
       story_days = days_from(plan.first, plan.days)
       game = Game { id: "", host, evening: model.today + plan.nights, story_days }
       id = new_session(@people[host], "Game", game.dates()) catch _ { "" }
-      expect (id != "") == model.may_put(game)
+      expect (id != "") == (model.may_put(game) and not model.demoted.has(host))
       if id != "" { model.games.push(Game { ..game, id }) }
     }
     :retire_or_return(who) => {
@@ -214,6 +225,13 @@ fn Group.take_step(self, edit model: Model, step: Step) {
       expect is_refused == (is_retiring and has_plans)
       model.retired.retain(other => other != who)
       if is_retiring and not is_refused { model.retired.push(who) }
+    }
+    :demote_or_promote(host) => {
+      (admin, was_demoted) = (signed_in("admin"), model.demoted.has(host))
+      role: Role = if was_demoted { :game_master } else { :player }
+      admin.send(Server.people.set_role(id_of(admin, host_names[host]), role))
+      model.demoted.retain(other => other != host)
+      if not was_demoted { model.demoted.push(host) }
     }
     :wait_for_seven => {
       wait(1h * (19 - model.hour))
@@ -294,7 +312,7 @@ fn Group.change(self, model: Model, game: Game, step: Step) -> Game {
       expect is_refused == (game.recap != "")
       Game { ..game, is_on: is_refused }
     }
-    :post(_, _) | :retire_or_return(_) | :wait_for_seven | :next_day =>
+    :post(_, _) | :retire_or_return(_) | :demote_or_promote(_) | :wait_for_seven | :next_day =>
       panic("it isn't about one game")
   }
 }
@@ -344,7 +362,7 @@ fn Group.compare(self, model: Model, viewer: Int) {
 
 fn play_campaign(openers: [Plan], steps: [Step]) {
   play(() => {
-    hosts = ["gia", "hal", "ida", "jo"].map(name => new_game_master(name))
+    hosts = host_names.map(name => new_game_master(name))
     people = hosts + [joined("ann"), joined("bo")]
     heroes = List.filled_by(5, who => new_character(people[player_of[who]], "Hero {who}"))
     group = Group { people, heroes }
@@ -401,12 +419,16 @@ test "so do ones that are being played" (hours: [Hour; 2], leavers: [Who; 4], st
   play_campaign(openers, start + leavers.map(who => Step.leave(who, 0)) + steps)
 }
 
-// Or have a recap. Here two do, of three sessions whose evenings have come.
-test "so do ones that have been played" (moves: [(Which, Nights); 2], lost: Which, steps: [Step; 6])
+// Or have a recap. Here the evenings of four have come. Two have recaps, and the other two are run
+// by people who are now players.
+test "so do ones that have been played" (moves: [(Which, Nights); 4], lost: Which, steps: [Step; 6])
     with scenarios {
   set_time_limit(5m)
-  openers = List.filled_by(3, i => Plan { nights: min(i, 1), first: 2 * i + 1, days: 2 })
-  told: List<Step> = [:next_day, :write_or_erase_recap(0), :write_or_erase_recap(1), :cancel(lost)]
+  openers = List.filled_by(4, i => Plan { nights: i % 2, first: 2 * i + 1, days: 2 })
+  told: List<Step> = [
+    :next_day, :write_or_erase_recap(0), :write_or_erase_recap(1), :demote_or_promote(2),
+    :demote_or_promote(3), :cancel(lost),
+  ]
   play_campaign(
     openers,
     told + moves.map(((which, nights)) => Step.move_evening(which, nights)) + steps,

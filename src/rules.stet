@@ -72,6 +72,15 @@ pub State is saved_state.Stored {
     )
     proved require kept_sessions
 
+    kept_board = tx.keeps_rule(
+      "only a game master or an admin puts a session on the board, or puts one back",
+      is_game_master or sessions.all_changes(before.sessions, (_, was, now) => {
+        session = now else return true
+        session.slot.evening < today or (was is some(saved) and today <= saved.slot.evening)
+      }),
+    )
+    proved require kept_board
+
     kept_canceled = tx.keeps_rule(
       "a canceled session stays as it is",
       sessions.all_old_rows(before.sessions, session => not session.is_canceled),

@@ -130,6 +130,13 @@ test "only its game master posts or changes a session, though an admin may cance
 
 fn canceled(first: Int) -> Session { Session { ..run_by("gia", 5, first), is_canceled: true } }
 
+test "only a game master or an admin puts a past session back on the board" {
+  (role, moved) = (each(Role.player, Role.game_master, Role.admin), run_by("gia", each(6, 20), 10))
+  expect allows_at(tower_ends - 1ms, sample(), "gia", role, db => db.sessions.put("tower", moved))
+  expect allows_at(tower_ends, sample(), "gia", role, db => db.sessions.put("tower", moved))
+    == (role != :player)
+}
+
 test "a canceled session stays as it is" {
   var before = sample()
   before.sessions.put("tower", canceled(10))
