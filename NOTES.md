@@ -26,6 +26,7 @@ The two calendars:
 
 Whose things are whose:
 - Only a session's game master changes its dates or its description. Not even an admin can.
+- Only someone who is now a game master or an admin can give their past session a new evening.
 - Players sign up only their own characters, and only they can change them.
 - Only its player or the session's game master takes a character out of a party.
 - Only a session's game master can read their private notes on it.
@@ -60,5 +61,5 @@ The rest:
 - A session's game master can take a character out at any time, even after it's played.
 - A canceled session holds no evening and no story day. An admin can cancel anyone's, in case its game master has left.
 - A game master can publish a recap from the session's evening on. Everyone can read it.
-- A game master who is made a player again keeps the sessions that they've posted.
+- A game master who is made a player again keeps the sessions that they've posted, and can still move one whose evening hasn't passed.
 - A character is never deleted. Their player can retire them, and bring them back.

@@ -65,6 +65,13 @@ pub fn session_to_change(db: State, tx: Tx, id: Str) -> Session {
   saved
 }
 
+// A new evening puts a past session back on the board, which is as good as posting it.
+pub fn check_may_move(tx: Tx, saved: Session, today: time.Date) {
+  if saved.slot.evening < today and tx.role < Role.game_master.rank() {
+    fail calls.forbidden("Only a game master or an admin can give a past session a new evening.")
+  }
+}
+
 // An admin may, in case the game master has left.
 pub fn may_cancel(user_id: Str, rank: Int, saved: Session) -> Bool {
   saved.game_master_id == user_id or rank >= Role.admin.rank()

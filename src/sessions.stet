@@ -97,7 +97,9 @@ export mutation reschedule(edit db: State, edit tx: Tx, id: Text, change: Edit<D
         or (old db).world.calendar.day_of(typed.first_day) is none
         or (typed.evening != was.slot.evening
           and (not is_open(old db, old tx, typed.evening)
-            or (not was.recap.is_blank() and was.slot.evening <= (old db).world.today(tx.now))))
+            or (not was.recap.is_blank() and was.slot.evening <= (old db).world.today(tx.now))
+            or (tx.role < Role.game_master.rank()
+              and was.slot.evening < (old db).world.today(tx.now))))
     }
   }
 
@@ -107,7 +109,9 @@ export mutation reschedule(edit db: State, edit tx: Tx, id: Text, change: Edit<D
   dates = change.over(Dates(saved, db.world.calendar))
   slot = dates.slot(db.world.calendar)
   if slot.evening != saved.slot.evening {
-    if is_history(saved, db.world.today(tx.now)) {
+    today = db.world.today(tx.now)
+    access.check_may_move(tx, saved, today)
+    if is_history(saved, today) {
       fail calls.invalid("This session has a recap. If it's still to be played, erase that first.")
     }
 
