@@ -82,11 +82,14 @@ export mutation set_role(staff: Staff, edit _db: State, edit tx: Tx, id: Text, r
 // For someone who has left. They're signed out and can't sign in, and their rows stay.
 export mutation set_disabled(
   staff: Staff,
-  edit _db: State,
+  edit db: State,
   edit tx: Tx,
   id: Text,
   is_disabled: Bool,
 ) {
+  // No party or date changes, and so no flag does, since those are worked out from the State alone.
+  claim identical(db, old db)
+
   if is_disabled {
     members.disable(edit tx, id, members.as_staff(staff), database)
   } else {
