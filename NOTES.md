@@ -40,6 +40,7 @@ The rest:
 - Once a session has started, nobody but its game master takes a character out of it.
 - Once its evening has come, a session with a recap keeps that evening and isn't canceled, even by an admin.
 - A canceled session stays canceled.
+- Disabling or enabling a player changes no party, date or flag.
 - Once a session has been posted, the months keep their number and their lengths, so no story date shifts.
 
 ## Other rules
@@ -62,4 +63,5 @@ The rest:
 - A canceled session holds no evening and no story day. An admin can cancel anyone's, in case its game master has left.
 - A game master can publish a recap from the session's evening on. Everyone can read it.
 - A game master who is made a player again keeps the sessions that they've posted, and can still move one whose evening hasn't passed.
+- While a player is disabled, their characters who are in no session are left off the Characters screen and the world's timeline. Canceled sessions don't count. The others are marked "player has left" on the Characters screen, and on the page of each session whose evening hasn't passed and that isn't canceled. They keep their seats until the game master takes them out.
 - A character is never deleted. Their player can retire them, and bring them back.

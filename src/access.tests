@@ -24,6 +24,7 @@ test "each route keeps users apart" with scenarios {
     :shared("/_calls/account/join"),
     :shared("/_calls/reset/*"),
     :shared("/_calls/board/*"),
+    :shared("/_calls/characters/left_behind"),
     :shared("/_calls/characters/list"),
     :shared("/_calls/characters/sheet"),
     :shared("/_calls/chronicle/entries"),

@@ -5,7 +5,7 @@ import server/backend { Tx, User }
 import ./access
 import ./account
 import ./itineraries { itinerary }
-import ./state { Character, State, max_characters }
+import ./state { Character, State, database, max_characters }
 
 pub type Profile = state.Profile
 
@@ -37,6 +37,17 @@ export query list(user: User, db: State) -> List<ListedCharacter> {
       free_from: stops.map(stop => stop.slot.span.last() + 1).max(),
     }
   })
+}
+
+// The ids of the characters whose players are disabled. Only the accounts say who is, and a query
+// that takes the State can't read those, so this one stands apart from the lists that it's for.
+export query left_behind(_user: User) -> List<Text> {
+  disabled = database.members().list().items.filter(member => member.disabled)
+  played_by(database.state(), disabled.map(member => copy member.id))
+}
+
+pub fn played_by(db: State, player_ids: [Text]) -> List<Text> {
+  player_ids.flat_map(id => db.characters.all_with_key(it => it.player, id).keys())
 }
 
 pub data Sheet { profile: Profile, player: Text, is_mine: Bool, is_retired: Bool }

@@ -22,6 +22,7 @@ pub type Query =
   | session(Text)
   | last_story_day
   | characters
+  | left_behind(List<Text>)
   | sheet(Text)
   | chronicle
   | flags
@@ -50,6 +51,7 @@ pub fn no_query_tells(
     :session(id) => agree(db, other, it => board.session(user, it, now, id))
     :last_story_day => agree(db, other, it => board.last_story_day(user, it))
     :characters => agree(db, other, it => characters.list(user, it))
+    :left_behind(disabled) => agree(db, other, it => characters.played_by(it, disabled))
     :sheet(id) => agree(db, other, it => characters.sheet(user, it, id))
     :chronicle => agree(db, other, it => chronicle.entries(user, it, now))
     :flags => agree(db, other, it => flags.all(user, it, now))

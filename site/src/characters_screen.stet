@@ -7,11 +7,14 @@ import ../../src/characters { ListedCharacter }
 import ../../src/world
 import ./board_sidebar { whereabouts }
 import ./character_forms { NewCharacterDialog }
+import ./left_behind { LeftMark, still_listed }
 import ./shell { Shell }
 
 view CharactersScreen() at "/characters" in Shell {
   live everyone = await Server.characters.list()
+  live left_behind = await Server.characters.left_behind()
   live setting = await Server.world.setting()
+  live left = Set.of(@left_behind)
   live mine = @everyone.filter(character => character.is_mine)
   var is_creating = false
 
@@ -34,7 +37,11 @@ view CharactersScreen() at "/characters" in Shell {
   }
   <section>
     <h2>"Everyone in the world"</h2>
-    <Roster everyone={@everyone} calendar={@setting.world.calendar}/>
+    <Roster
+      everyone={still_listed(@everyone, @left)}
+      left={@left}
+      calendar={@setting.world.calendar}
+    />
   </section>
   if @is_creating { <NewCharacterDialog on.close={@is_creating = false}/> }
 }
@@ -50,7 +57,7 @@ view CharacterCard(character: ListedCharacter, calendar: Calendar) {
   </li>
 }
 
-view Roster(everyone: List<ListedCharacter>, calendar: Calendar) {
+view Roster(everyone: List<ListedCharacter>, left: Set<Text>, calendar: Calendar) {
   live columns = [
     data_table.column("name", "Name"),
     data_table.column("calling", "Calling"),
@@ -63,7 +70,10 @@ view Roster(everyone: List<ListedCharacter>, calendar: Calendar) {
   <DataTable table={@table} label="Characters" empty="Nobody has a character yet.">
     view cell(character, field) {
       match field {
-        "name" => <a class="row-link" href="/characters/{character.id}">{character.name}</a>
+        "name" => {
+          <a class="row-link" href="/characters/{character.id}">{character.name}</a>
+          if left.has(character.id) { <LeftMark/> }
+        }
         "free_from" if character.is_retired => <span class="badge">"Retired"</span>
         "free_from" => "{character.free_from.map(day => calendar.day_text(day)) else "Any day"}"
         else => "{@table.cell_text(character, field)}"

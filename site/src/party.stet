@@ -8,8 +8,9 @@ import ../../src/board { Listing, Summary }
 import ../../src/flags { Flag }
 import ../../src/parties { Member, Offer }
 import ../../src/sign_ups { Booking }
+import ./left_behind { LeftMark }
 
-pub view Party(listing: Listing, flags: List<Flag>) {
+pub view Party(listing: Listing, flags: List<Flag>, left: Set<Text>) {
   <div class="card stack party">
     <header class="row">
       <h2>"The party"</h2>
@@ -24,13 +25,14 @@ pub view Party(listing: Listing, flags: List<Flag>) {
           session={listing.summary}
           member={member}
           is_flagged={flags.any(flag => flag.character_id == member.character_id)}
+          has_left={left.has(member.character_id)}
         />
       }
     </ul>
   </div>
 }
 
-view MemberRow(session: Summary, member: Member, is_flagged: Bool) {
+view MemberRow(session: Summary, member: Member, is_flagged: Bool, has_left: Bool) {
   live verb = if member.is_mine { "Withdraw" } else { "Take out" }
   live warning = if session.status is :upcoming {
     "Someone else may then take the seat."
@@ -43,6 +45,7 @@ view MemberRow(session: Summary, member: Member, is_flagged: Bool) {
     <div>
       <b><a class="quiet-link" href="/characters/{member.character_id}">{member.name}</a></b>
       if is_flagged { " " <span class="badge danger">"Doesn't fit"</span> }
+      if has_left and session.status is :upcoming { <LeftMark/> }
       <small>
         if not member.calling.is_blank() { "{member.calling} · " }
         "played by {member.player}"

@@ -5,6 +5,7 @@ import time
 import ../../share/calendar { Calendar }
 import ../../share/wording { countdown_text }
 import ../../src/board { Summary }
+import ../../src/characters
 import ../../src/flags
 import ../../src/world
 import ./dates { Length }
@@ -20,6 +21,7 @@ view SessionScreen(id: Text) at "/sessions/{id}" in Shell {
   live details = await Server.board.session(id)
   live setting = await Server.world.setting()
   live flags = await Server.flags.all()
+  live left_behind = await Server.characters.left_behind()
   live listing = @details.listing
   live session = @listing.summary
 
@@ -57,7 +59,7 @@ view SessionScreen(id: Text) at "/sessions/{id}" in Shell {
       if @listing.is_run_by_me { <PrivateNotes session_id={id}/> }
     </div>
     <aside class="stack">
-      <Party listing={@listing} flags={on_session(@flags, id)}/>
+      <Party listing={@listing} flags={on_session(@flags, id)} left={Set.of(@left_behind)}/>
       if @listing.is_open_to_me { <SignUpPanel listing={@listing}/> }
     </aside>
   </div>

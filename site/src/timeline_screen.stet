@@ -6,6 +6,7 @@ import ../../src/characters
 import ../../src/flags { Flag }
 import ../../src/timelines { Outing }
 import ../../src/world
+import ./left_behind { still_listed }
 import ./ruler { Ruler, lanes }
 import ./shell { Shell }
 import ./timeline_parts { Axis, Bar, Legend, Track }
@@ -20,9 +21,11 @@ table Zoom | label: Str | days: Int {
 view TimelineScreen(edit from: u32? = none, edit zoom: Zoom = :medium) at "/timeline" in Shell {
   live outings = await Server.timelines.of_world()
   live everyone = await Server.characters.list()
+  live left_behind = await Server.characters.left_behind()
   live flags = await Server.flags.all()
   live setting = await Server.world.setting()
   live calendar = @setting.world.calendar
+  live listed = still_listed(@everyone, Set.of(@left_behind))
   live spans = @outings.map(outing => outing.session.slot.span)
   live ruler = Ruler {
     first: @from.map(day => Int(day)) else opening_day(@outings, @zoom.days),
@@ -74,7 +77,7 @@ view TimelineScreen(edit from: u32? = none, edit zoom: Zoom = :medium) at "/time
             calendar={@calendar}
           />
         </div>
-        for character in @everyone.sorted_by(it => (not it.is_mine, it.name[..])) {
+        for character in @listed.sorted_by(it => (not it.is_mine, it.name[..])) {
           theirs = @shown.filter(outing => outing.party.has(character.id))
           if character.is_retired and theirs.is_empty() { continue }
           <div class="timeline-row">
