@@ -1,10 +1,16 @@
 // The screens at a phone's width.
-import test_tabs { css }
-import server/scenarios
+import test_tabs { BrowserTab, css }
+import server/scenarios { TestClient, wait }
+import ./account { joined, signed_in }
 import ./characters { new_character }
+import ./chronicle { first_recap }
 import ./history { new_york }
 import ./main { play }
+import ./people { id_of }
+import ./sessions { NewSession, Posting, dates, extend_by }
+import ./showcase { named }
 import ./sign_ups { sign_up }
+import ./world { change_world }
 
 test "a name of one long word doesn't widen the board" with scenarios, test_tabs {
   set_time_limit(2m)
@@ -28,6 +34,95 @@ test "a name of one long word doesn't widen the board" with scenarios, test_tabs
         tab.visit(address)
         expect not tab.overflows_horizontally(css("html"))
       }
+    }
+  })
+}
+
+// Every name in it is `word` repeated, as long as is allowed. The admin's first session has been
+// played, and has flagged their second. Ann's hero is in both, with a disabled player's. The third
+// is open to her other character.
+pub data Longest { admin: TestClient, ann: TestClient, hero: Text, sessions: List<Text> }
+
+pub fn longest(word: Str) -> Longest {
+  (name, full_name) =
+    (Text(word.repeat(80).first_bytes(80)), Text(word.repeat(100).first_bytes(100)))
+  (admin, ann, bo) = (signed_in("admin"), joined("ann"), joined("bo"))
+  for person in [copy admin, copy ann, copy bo] { _ = named(person, full_name) }
+  change_world(admin, world => {
+    world.name = name
+    for edit month in world.calendar.months { month.name = name.first_bytes(24) }
+  })
+
+  posting = Posting { title: name, destination: name, pitch: full_name }
+  sessions = [dates(1, 28, 31), dates(10, 2, 3), dates(12, 2, 3)].map(when => {
+    var new = NewSession { posting, dates: when }
+    if when.first_day.day == 2 { new.dates.first_day.month = 3 }
+    admin.send(Server.sessions.post(new))
+  })
+
+  heroes = [ann, bo, ann].map(player => new_character(player, name, name))
+  for session_id in sessions[..2] {
+    sign_up(ann, session_id, heroes[0])
+    sign_up(bo, session_id, heroes[1])
+  }
+
+  admin.send(Server.people.set_disabled(id_of(admin, "bo"), true))
+  wait(24h)
+  extend_by(admin, sessions[0], 1)
+  first_recap(admin, sessions[0], full_name)
+  Longest { admin, ann, hero: heroes[0], sessions }
+}
+
+// Tries a phone, a tablet and a small laptop, each of which has its own layout.
+fn expect_to_fit(tab: BrowserTab) {
+  for width in [360, 660, 920] {
+    tab.resize(width, 740)
+    expect not tab.overflows_horizontally(css("html, dialog[open], #notices"))
+  }
+}
+
+test "no allowed name, title or destination widens any screen" with scenarios, test_tabs {
+  set_time_limit(5m)
+  play(() => {
+    it = longest(each("W", "WWW "))
+    tab = each(it.ann, it.admin).open_tab("/")
+    addresses: List<Text> = [
+      "/", "/timeline", "/characters", "/characters/{it.hero}", "/chronicle", "/flags", "/post",
+      "/people", "/world", "/account",
+    ]
+    for address in addresses + it.sessions.map(id => Text("/sessions/{id}")) {
+      tab.visit(address)
+      expect_to_fit(tab)
+    }
+  })
+}
+
+test "nor any dialog or message" with scenarios, test_tabs {
+  set_time_limit(5m)
+  play(() => {
+    it = longest(each("W", "WWW "))
+    (hosts, anns) = (it.admin.open_tab("/sessions/{it.sessions[1]}"), it.ann.open_tab("/"))
+    for button in [
+      "Extend",
+      "Cancel",
+      "Change dates",
+      "Cancel",
+      "More",
+      "Cancel this session",
+      "Keep it",
+    ] {
+      hosts.click(button)
+      expect_to_fit(hosts)
+    }
+
+    for (address, button) in [
+      (Text("/characters/{it.hero}"), Text("Retire")),
+      ("/sessions/{it.sessions[1]}", css(".party button")),
+      ("/sessions/{it.sessions[2]}", css(".sign-up button")),
+    ] {
+      anns.visit(address)
+      anns.click(button)
+      expect_to_fit(anns)
     }
   })
 }

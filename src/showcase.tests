@@ -22,7 +22,7 @@ pub data Showcase {
   wren: Text,
 }
 
-fn named(person: TestClient, name: Str) -> TestClient {
+pub fn named(person: TestClient, name: Str) -> TestClient {
   _ = person.send(Server.account.rename(Edit.of(person.send(Server.account.my_name()), name)))
   person
 }
