@@ -65,3 +65,4 @@ The rest:
 - A game master who is made a player again keeps the sessions that they've posted, and can still move one whose evening hasn't passed.
 - While a player is disabled, their characters who are in no session are left off the Characters screen and the world's timeline. Canceled sessions don't count. The others are marked "player has left" on the Characters screen, and on the page of each session whose evening hasn't passed and that isn't canceled. They keep their seats until the game master takes them out.
 - A character is never deleted. Their player can retire them, and bring them back.
+- No allowed name, title or destination makes a screen scroll sideways. Long ones wrap, apart from the world's name and the user's own in the top bar, which are cut short.

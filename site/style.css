@@ -30,8 +30,11 @@ fieldset[name=code] { display: contents }
 /* The frame */
 .shell > header, .shell > header > nav { background: #281c3d }
 .shell > header { --secondary: #42325f; --accent: #42325f; --popover: #33254d; --muted-foreground: #c3b8d6 }
-main { overflow-wrap: anywhere }
-.brand { font-size: 1.15rem }
+body { overflow-wrap: anywhere }
+.brand { flex: 1 1 0; min-width: 0; max-width: max-content; font-size: 1.15rem }
+.clipped { overflow: hidden; text-overflow: ellipsis; white-space: nowrap }
+.account-name { max-width: 10rem }
+@media (max-width: 60rem) { .account-name { display: none } }
 h1 { font-size: 2.1rem }
 h2, h3 { font-family: var(--font-heading) }
 h2 { font-size: 1.3rem }
@@ -77,7 +80,7 @@ dialog.roomy { width: 38rem }
 .cover-link { color: inherit; text-decoration: none }
 .cover-link::after { content: ""; position: absolute; inset: 0 }
 .session-card .row { justify-content: space-between }
-.my-part { height: auto; white-space: normal }
+.my-part { max-width: 100%; height: auto; white-space: normal }
 .party-line { display: flex; flex-wrap: wrap; align-items: center; gap: .25rem .6rem; padding-top: .6rem; border-top: 1px solid var(--border); font-size: .9rem }
 .party-line .seats { margin-inline-start: auto; color: var(--muted-foreground) }
 .pips { display: flex; flex-wrap: wrap; gap: 3px }
@@ -148,4 +151,5 @@ td { overflow-wrap: break-word }
   .nav-count { position: absolute; top: .2rem; left: calc(50% + .4rem) }
   .session-card { gap: .75rem; padding: .9rem }
   .party-names { flex-basis: 100%; order: 1 }
+  td, tbody th { overflow-wrap: anywhere }
 }

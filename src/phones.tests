@@ -73,9 +73,9 @@ pub fn longest(word: Str) -> Longest {
   Longest { admin, ann, hero: heroes[0], sessions }
 }
 
-// Tries a phone, a tablet and a small laptop, each of which has its own layout.
+// Tries each of the layouts at about its narrowest.
 fn expect_to_fit(tab: BrowserTab) {
-  for width in [360, 660, 920] {
+  for width in [360, 660, 770, 970] {
     tab.resize(width, 740)
     expect not tab.overflows_horizontally(css("html, dialog[open], #notices"))
   }

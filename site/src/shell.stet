@@ -22,7 +22,10 @@ pub view Shell(children: view()) in Layout {
 
   <div class="shell">
     <header class="dark">
-      <a class="brand" href="/"><Icon name={icons.dices}/>{@setting.world.name}</a>
+      <a class="brand" href="/">
+        <Icon name={icons.dices}/>
+        <span class="clipped">{@setting.world.name}</span>
+      </a>
       <nav aria-label="Main">
         <NavLink href="/" section="" icon={icons.scroll_text} label="Board"/>
         <NavLink href="/timeline" section="timeline" icon={icons.chart_gantt} label="Timeline"/>
@@ -53,7 +56,7 @@ view AccountMenu(name: Str, is_staff: Bool, is_admin: Bool) {
   <menus.Menu class="ghost" aria-label="Your account">
     view label() {
       <Avatar name={name}/>
-      <span class="wide-only">{name}</span>
+      <span class="account-name clipped">{name}</span>
       <Icon name={icons.chevron_down}/>
     }
     <menus.MenuLink href="/account">"Name and password"</menus.MenuLink>
