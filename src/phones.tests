@@ -4,10 +4,10 @@ import server/scenarios { TestClient, wait }
 import ./account { joined, signed_in }
 import ./characters { new_character }
 import ./chronicle { first_recap }
-import ./history { new_york }
+import ./history { new_york, wait_until }
 import ./main { play }
 import ./people { id_of }
-import ./sessions { NewSession, Posting, dates, extend_by }
+import ./sessions { NewSession, Posting, dates, extend_by, new_session }
 import ./showcase { named }
 import ./sign_ups { sign_up }
 import ./world { change_world }
@@ -124,5 +124,44 @@ test "nor any dialog or message" with scenarios, test_tabs {
       anns.click(button)
       expect_to_fit(anns)
     }
+  })
+}
+
+// ## The world's timeline
+
+// Whether the start of that session's bar can be seen without scrolling.
+fn starts_in_view(tab: BrowserTab, title: Str) -> Bool {
+  target = css(".all-sessions a.bar", text: title)
+  if tab.count(target) == 0 { return false }
+  (bar, frame) = (tab.bounding_box(target), tab.bounding_box(css(".timeline-frame")))
+  covers = tab.bounding_boxes(css(".who, .shell nav"))
+  frame.x <= bar.x
+    and bar.x + 4.0 <= frame.x + frame.width
+    and bar.y + bar.height <= 740.0
+    and not covers.any(cover => cover.overlaps(bar))
+}
+
+fn open_timeline(someone: TestClient, width: Int) -> BrowserTab {
+  tab = someone.open_tab("/")
+  tab.resize(width, 740)
+  tab.click("Timeline")
+  tab
+}
+
+test "on a phone the timeline opens on the next session, and goes back to the first"
+    with scenarios, test_tabs {
+  set_time_limit(2m)
+  play(() => {
+    it = new_york()
+    var when = dates(19, 25, 28)
+    when.first_day.month = 3
+    _ = new_session(it.hal, "The Crypt", when)
+    wait_until(15, 12)
+    tab = open_timeline(it.ann, 360)
+    expect starts_in_view(tab, "The Crypt")
+    tab.reload()
+    expect starts_in_view(tab, "The Crypt")
+    tab.click("Earlier")
+    expect starts_in_view(tab, "The Barrow")
   })
 }
