@@ -7,7 +7,7 @@ import ./chronicle { first_recap }
 import ./history { new_york, wait_until }
 import ./main { play }
 import ./people { id_of }
-import ./sessions { NewSession, Posting, dates, extend_by, new_session }
+import ./sessions { NewSession, Posting, dates, extend_by, new_game_master, new_session }
 import ./showcase { named }
 import ./sign_ups { sign_up }
 import ./world { change_world }
@@ -163,5 +163,45 @@ test "on a phone the timeline opens on the next session, and goes back to the fi
     expect starts_in_view(tab, "The Crypt")
     tab.click("Earlier")
     expect starts_in_view(tab, "The Barrow")
+  })
+}
+
+// The ranges are small, so that sessions often share an evening, or are a screen or two apart.
+type Few = Int where 1 <= it <= 4
+type DayOfMonth = Int where 1 <= it <= 30
+data Plan { evening: Few, hour: Few, month: Few, day: DayOfMonth, days: DayOfMonth }
+
+test "at any width it opens on the next session or else the last, and its arrows reach the rest" (
+  plans: [Plan; 3],
+  days_later: Few,
+) with scenarios, test_tabs {
+  set_time_limit(5m)
+  play(() => {
+    for i, plan in plans {
+      var when = dates(plan.evening, plan.day, plan.day + plan.days - 1)
+      when.first_day.month = plan.month
+      when.starts_at.hour = 17 + plan.hour
+      _ = new_session(new_game_master("host{i}"), "Game {i}", when)
+    }
+
+    ann = joined("ann")
+    wait(24h * days_later)
+    times = plans.map(plan => (plan.evening, plan.hour))
+    focus = times.filter(((evening, _)) => evening > days_later).min() else times.max()
+    for width in [360, 770] {
+      tab = open_timeline(ann, width)
+      expect [0, 1, 2].any(i => times[i] == focus and starts_in_view(tab, "Game {i}"))
+
+      while tab.is_enabled("Earlier") { tab.click("Earlier") }
+      var unseen: List<Text> = ["Game 0", "Game 1", "Game 2"]
+      loop {
+        unseen.retain(title => not starts_in_view(tab, title))
+        if tab.is_disabled("Later") { break }
+        tab.click("Later")
+      }
+
+      expect unseen.is_empty()
+      tab.close()
+    }
   })
 }
