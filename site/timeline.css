@@ -33,17 +33,14 @@ a.bar:hover { box-shadow: inset 0 0 0 2px var(--edge) }
 .leg-days { color: var(--muted-foreground) }
 .leg-days b { color: var(--story) }
 
-/* The world's timeline scrolls sideways on a small screen, and the names stay in view. */
-.timeline-frame { overflow-x: auto }
-.timeline-frame .timeline { min-width: 52rem }
-.who { position: sticky; left: 0; z-index: 1; display: grid; align-content: center; padding: .4rem .75rem; background: var(--card); box-shadow: 1px 0 var(--border); line-height: 1.25; overflow-wrap: anywhere }
+/* The world's timeline never scrolls sideways, so its arrows lead to all that's out of sight. */
+.who { display: grid; align-content: center; padding: .4rem .75rem; background: var(--card); box-shadow: 1px 0 var(--border); line-height: 1.25; overflow-wrap: anywhere }
 .heading .who { background: var(--story-tint) }
 .all-sessions, .all-sessions .who { background: var(--muted) }
 .all-sessions .track { min-height: 2.4rem }
 
 @media (max-width: 48rem) {
-  .journey .timeline-row { grid-template-columns: minmax(0, 1fr) }
-  .timeline { --label-width: 7.5rem }
-  .journey .axis-name { display: none }
-  .journey .axis span:nth-of-type(odd) { display: none }
+  .timeline-row { grid-template-columns: minmax(0, 1fr) }
+  .axis-name, .heading .who, .axis span:nth-of-type(odd) { display: none }
+  .who { display: flex; flex-wrap: wrap; align-items: baseline; gap: 0 .5rem; padding-block: .4rem 0; box-shadow: none }
 }

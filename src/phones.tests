@@ -133,7 +133,7 @@ test "nor any dialog or message" with scenarios, test_tabs {
 fn starts_in_view(tab: BrowserTab, title: Str) -> Bool {
   target = css(".all-sessions a.bar", text: title)
   if tab.count(target) == 0 { return false }
-  (bar, frame) = (tab.bounding_box(target), tab.bounding_box(css(".timeline-frame")))
+  (bar, frame) = (tab.bounding_box(target), tab.bounding_box(css(".timeline")))
   covers = tab.bounding_boxes(css(".who, .shell nav"))
   frame.x <= bar.x
     and bar.x + 4.0 <= frame.x + frame.width
@@ -163,6 +163,12 @@ test "on a phone the timeline opens on the next session, and goes back to the fi
     expect starts_in_view(tab, "The Crypt")
     tab.click("Earlier")
     expect starts_in_view(tab, "The Barrow")
+
+    // A phone starts with fewer days, but keeps to what's chosen.
+    expect tab.texts(css("[aria-pressed=true]")) == ["30 days"]
+    tab.click("360 days")
+    tab.reload()
+    expect starts_in_view(tab, "The Barrow") and starts_in_view(tab, "The Crypt")
   })
 }
 

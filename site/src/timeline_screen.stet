@@ -1,5 +1,6 @@
 // Where everyone is in the story, with a row for each character.
 import icons { Icon }
+import viewport
 import ../../share/calendar { Calendar }
 import ../../src/board { Summary }
 import ../../src/characters
@@ -17,8 +18,11 @@ table Zoom | label: Str | days: Int {
   far      | "360 days" | 360
 }
 
+// Up to this width, timeline.css puts each name above its track.
+const narrow_width = 768
+
 // `from` is the first story day that's shown. It's kept in the address, as the zoom is.
-view TimelineScreen(edit from: u32? = none, edit zoom: Zoom = :medium) at "/timeline" in Shell {
+view TimelineScreen(edit from: u32? = none, edit zoom: Zoom? = none) at "/timeline" in Shell {
   live outings = await Server.timelines.of_world()
   live everyone = await Server.characters.list()
   live left_behind = await Server.characters.left_behind()
@@ -27,9 +31,10 @@ view TimelineScreen(edit from: u32? = none, edit zoom: Zoom = :medium) at "/time
   live calendar = @setting.world.calendar
   live listed = still_listed(@everyone, Set.of(@left_behind))
   live spans = @outings.map(outing => outing.session.slot.span)
+  live scale: Zoom = @zoom else if viewport.width <= narrow_width { :close } else { :medium }
   live ruler = Ruler {
-    first: @from.map(day => Int(day)) else opening_day(@outings, @zoom.days),
-    days: @zoom.days,
+    first: @from.map(day => Int(day)) else opening_day(@outings, @scale.days),
+    days: @scale.days,
   }
 
   live shown = @outings.filter(outing => @ruler.shows(outing.session.slot.span))
@@ -43,7 +48,7 @@ view TimelineScreen(edit from: u32? = none, edit zoom: Zoom = :medium) at "/time
     <div class="row">
       <div class="segmented" role="group" aria-label="Days shown">
         for choice in Zoom.all {
-          <button aria-pressed={@zoom == choice} on.click={@zoom = choice}>{choice.label}</button>
+          <button aria-pressed={@scale == choice} on.click={@zoom = choice}>{choice.label}</button>
         }
       </div>
       <StepButton
@@ -63,37 +68,35 @@ view TimelineScreen(edit from: u32? = none, edit zoom: Zoom = :medium) at "/time
   if @outings.is_empty() {
     <p class="empty">"The story hasn't begun. Each session that's posted will be drawn here."</p>
   } else {
-    <div class="timeline-frame" tabindex="0" role="region" aria-label="The world's timeline">
-      <div class="card timeline">
-        <div class="timeline-row heading">
-          <span class="who"></span><Axis ruler={@ruler} calendar={@calendar}/>
-        </div>
-        <div class="timeline-row all-sessions">
-          <b class="who">"Every session"</b>
+    <div class="card timeline" role="region" aria-label="The world's timeline">
+      <div class="timeline-row heading">
+        <span class="who"></span><Axis ruler={@ruler} calendar={@calendar}/>
+      </div>
+      <div class="timeline-row all-sessions">
+        <b class="who">"Every session"</b>
+        <Bars
+          sessions={@shown.map(it => it.session)}
+          flags={@flags}
+          ruler={@ruler}
+          calendar={@calendar}
+        />
+      </div>
+      for character in @listed.sorted_by(it => (not it.is_mine, it.name[..])) {
+        theirs = @shown.filter(outing => outing.party.has(character.id))
+        if character.is_retired and theirs.is_empty() { continue }
+        <div class="timeline-row">
+          <a class="who quiet-link" href="/characters/{character.id}">
+            <b>{character.name}</b>
+            <small class="muted">{character.player}</small>
+          </a>
           <Bars
-            sessions={@shown.map(it => it.session)}
-            flags={@flags}
+            sessions={theirs.map(it => it.session)}
+            flags={@flags.filter(flag => flag.character_id == character.id)}
             ruler={@ruler}
             calendar={@calendar}
           />
         </div>
-        for character in @listed.sorted_by(it => (not it.is_mine, it.name[..])) {
-          theirs = @shown.filter(outing => outing.party.has(character.id))
-          if character.is_retired and theirs.is_empty() { continue }
-          <div class="timeline-row">
-            <a class="who quiet-link" href="/characters/{character.id}">
-              <b>{character.name}</b>
-              <small class="muted">{character.player}</small>
-            </a>
-            <Bars
-              sessions={theirs.map(it => it.session)}
-              flags={@flags.filter(flag => flag.character_id == character.id)}
-              ruler={@ruler}
-              calendar={@calendar}
-            />
-          </div>
-        }
-      </div>
+      }
     </div>
     <Legend/>
   }
@@ -101,8 +104,8 @@ view TimelineScreen(edit from: u32? = none, edit zoom: Zoom = :medium) at "/time
 
 // The drawing opens a little before the next session to be played, or else the last that was.
 fn opening_day(outings: [Outing], days_shown: Int) -> Int {
-  by_evening = outings.map(outing => outing.session).sorted_by(session => session.slot.evening)
-  focus = by_evening.first_where(it => it.status is :upcoming) else by_evening.last() else return 0
+  in_order = outings.map(outing => outing.session).sorted_by(it => (it.slot.evening, it.starts_at))
+  focus = in_order.first_where(it => it.status is :upcoming) else in_order.last() else return 0
   max(0, focus.slot.span.first - days_shown / 3)
 }
 
