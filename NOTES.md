@@ -1,19 +1,12 @@
 # Notes
 
 ## Open questions
-The first three each let someone do harm today.
-- **When is a session's history fixed?** A player can withdraw until midnight, even after playing and after the recap is up, and can then sign that character up for the same story days elsewhere. Its game master or an admin can cancel a played session for good, which takes it out of the chronicle and frees its story days. And one with no recap that's moved to a new evening can't be moved back. The alternative is to close withdrawals at the hour that it starts, and to refuse to cancel a session that has a recap.
-- **Should a demoted game master keep their sessions?** They do, since only they can change the dates. So they can give an old one a new evening and a new title, which is as good as posting. An admin can disable them. The alternative is to let them change only story days.
-- **Are game masters trusted with the server?** Nothing limits their sessions, and each pair that clashes is flagged. With five characters in all of 520 sessions, extending 100 of those to 9,999 days makes 60 MB of flags. By 200 the flags don't fit in a request's memory, and no screen opens until the dates are mended by direct calls. The alternative is to list only a few causes for each character in a session.
-- **Is 200 characters enough for a player?** The brief gives no limit, but without one a stranger could fill the server. It's `max_characters` in src/state.stet.
-- **Is the same destination the same place?** Here every session counts as a place of its own. So two sessions can't share a story day for one character, even if both go to the same town. A sequel starts on the next day.
-- **Should a change of dates ever be refused for the players' sake?** The brief says that an extension is flagged. Moving a session is treated in the same way: it's saved, and whatever no longer fits is flagged. Nobody is dropped from a party, and no other session moves by itself.
-- **Can anyone join?** Yes, as a player, and they can then read the whole board. Disabling someone leaves their characters in view, and nobody else can edit or remove those. For a closed group, set `anyone_may_join` to false in share/joining.stet.
+None.
 
 ## Rules that always hold
 Who may do what:
-- A visitor sees nothing of the campaign.
-- A player sees every session, character and timeline. They create characters, and sign them up.
+- A visitor sees nothing of the campaign, but anyone may join, as a player.
+- A player sees every session, character and timeline, though the lists leave out some of a disabled player's characters. They create characters, and sign them up.
 - A game master does all that, and posts sessions. They also invite players and disable them, and so see email addresses.
 - An admin does all that, gives out roles, and describes the world.
 
@@ -23,6 +16,7 @@ The two calendars:
 - No sign-up puts a person at two tables on one real evening, as a player or as a game master.
 - No game master posts or moves a session to an evening on which they're already at a table.
 - Whenever a change of dates leaves a character or a player somewhere that they can't be, it's flagged until it's mended.
+- A change of dates is never refused for the players' sake. Nobody is dropped from a party, and no other session moves by itself.
 
 Whose things are whose:
 - Only a session's game master changes its dates or its description. Not even an admin can.
@@ -48,19 +42,20 @@ The rest:
 - A session has started from the starting time that it has now, by the clock in that zone. If the clocks skip that time it starts as they jump, and if they repeat it, the first time round.
 - A latecomer can sign up until midnight, and then can't withdraw. Retiring waits for the evening to pass.
 - A session's first and last story days both count.
+- Each session is a place of its own, even if another has the same destination. So a sequel starts on the next story day.
 - A session is shown as extended by the days that it has beyond its length when it was posted, however it got them.
 - Travel takes no time. Game masters include it in a session's days.
 - A player brings one character to a session, and a game master brings none to their own.
 - A session's story days can be changed at any time, even after it's played. One that didn't take place can be moved to a new evening, with its party.
 - A session with a recap can be moved or canceled once its game master has erased that, and the refusal says so. Its story days, starting time and description can change meanwhile. A blank recap counts as none.
 - When two sessions clash in the story, the one on the later evening is flagged. If they're on the same evening, both are.
-- A character has a flag for each session that's in their way, so three tables on one evening each name the other two.
+- A character has a flag for each session that's in their way, so three tables on one evening each name the other two. Game masters are trusted, so every clash is listed, however many there are.
 - If a past session gets a new evening, a character who has retired in between keeps their seat and is flagged. That lasts until they're brought back or taken out, or the new evening has passed.
 - A preview of new dates lists the flags that the session would then have or cause, whether or not they're there already. It doesn't say whether the dates will be refused.
 - A flag counts as someone's own if they run the flagged session, or play the character and can still withdraw. Flags show in the app, and aren't mailed.
 - A character who is flagged can still sign up for any session that fits with all of their others.
 - A session's game master can take a character out at any time, even after it's played.
-- A canceled session holds no evening and no story day. An admin can cancel anyone's, in case its game master has left.
+- A canceled session holds no evening and no story day. An admin can cancel anyone's that has no recap, in case its game master has left.
 - A game master can publish a recap from the session's evening on. Everyone can read it.
 - A game master who is made a player again keeps the sessions that they've posted, and can still move one whose evening hasn't passed.
 - While a player is disabled, their characters who are in no session are left off the Characters screen and the world's timeline. Canceled sessions don't count. The others are marked "player has left" on the Characters screen, and on the page of each session whose evening hasn't passed and that isn't canceled. They keep their seats until the game master takes them out.

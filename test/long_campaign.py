@@ -1,6 +1,7 @@
 #!/usr/bin/env python3
 # Fills the built server with ten years of weekly sessions, and then extends the first over all of
-# the rest. Every screen asks for the flags that this brings. Last, a player tries to swamp it.
+# the rest. Every screen asks for the flags that this brings. Last, a player tries to swamp it,
+# and is disabled.
 import datetime, json, os, subprocess, time, urllib.error, urllib.request, uuid
 
 SESSIONS, CHARACTERS = 520, 4
@@ -94,6 +95,11 @@ def play():
         seconds = time.monotonic() - start
         print(f"{query}: {seconds * 1000:.0f} ms")
         assert seconds < 3, f"{query} is too slow"
+
+    [ann_id] = [person["id"] for person in call(admin, "people/list") if person["name"] == "Ann"]
+    call(admin, "people/set_disabled", id=ann_id, is_disabled=True)
+    assert len(call(admin, "characters/left_behind")) == 200
+    assert call(admin, "flags/all") == foreseen
 
 
 settings = {
