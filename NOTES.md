@@ -18,8 +18,13 @@ The two calendars:
 - Whenever a change of dates leaves a character or a player somewhere that they can't be, it's flagged until it's mended.
 - A change of dates is never refused for the players' sake. Nobody is dropped from a party, and no other session moves by itself.
 
+The plan:
+- It never moves a session that has started or is fixed, and moves no other further than its party needs.
+- Accepting moves all of that person's planned sessions to exactly the days shown, or moves none. It changes nothing else.
+- Once every game master has accepted, in any order and with nothing else changed, the plan is empty and the flags are just those that it said would be left.
+
 Whose things are whose:
-- Only a session's game master changes its dates or its description. Not even an admin can.
+- Only a session's game master changes its dates or its description, or whether its days are fixed. Not even an admin can.
 - Only someone who is now a game master or an admin can give their past session a new evening.
 - Players sign up only their own characters, and only they can change them.
 - Only its player or the session's game master takes a character out of a party.
@@ -51,8 +56,15 @@ The rest:
 - When two sessions clash in the story, the one on the later evening is flagged. If they're on the same evening, both are.
 - A character has a flag for each session that's in their way, so three tables on one evening each name the other two. Game masters are trusted, so every clash is listed, however many there are.
 - If a past session gets a new evening, a character who has retired in between keeps their seat and is flagged. That lasts until they're brought back or taken out, or the new evening has passed.
-- A preview of new dates lists the flags that the session would then have or cause, whether or not they're there already. It doesn't say whether the dates will be refused.
+- A preview of new dates lists the flags that the session would then have or cause, whether or not they're there already. It also shows the whole plan as it would then be, if there would be one. It doesn't say whether the dates will be refused.
 - A flag counts as someone's own if they run the flagged session, or play the character and can still withdraw. Flags show in the app, and aren't mailed.
+- The count beside Flags is of the sessions that have a flag of the user's own, or that they run and the plan moves. Each counts once.
+- The plan goes through the sessions by evening. If one starts before its characters are back from their sessions on earlier evenings, at those sessions' planned days, it's planned for the first day on which they all are. Only its first day changes, and never to an earlier one. Canceled sessions don't count.
+- A session stays where it is if it has started, is fixed, or would have to start after the year 99,999. It still pushes later ones, and earlier ones are planned without regard to it.
+- A session's days aren't fixed until its game master says so, when posting or later. That only keeps it out of the plan, so they can still extend or move it, and it stays fixed if they do.
+- Whoever runs sessions in the plan can accept their moves, even if they've been demoted, and needn't wait for anyone. Sign-ups, flags and timelines go by the saved dates meanwhile.
+- Accepting is refused unless the person's moves are still those in the confirmation: the same sessions, on the same evenings, from and to the same days. A new title doesn't matter, and nor does a change in which characters a move is for.
+- "Start it then" offers a session's planned start. For a flagged one that isn't in the plan, it offers the first day on which the party is back by the saved dates.
 - A character who is flagged can still sign up for any session that fits with all of their others.
 - A session's game master can take a character out at any time, even after it's played.
 - A canceled session holds no evening and no story day. An admin can cancel anyone's that has no recap, in case its game master has left.
@@ -62,3 +74,4 @@ The rest:
 - A character is never deleted. Their player can retire them, and bring them back.
 - No allowed name, title or destination makes a screen scroll sideways. Long ones wrap, apart from the world's name and the user's own in the top bar, which are cut short.
 - The world's timeline opens with the next session to be played in view, or the last if none is to come. It shows 60 days, or 30 on a narrow screen, until someone chooses otherwise.
+- At 30 and 60 days, its "Every session" row shows at least the first twelve characters of each title, beside the bar if that's too short.
