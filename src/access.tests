@@ -10,7 +10,7 @@ import ./main { play }
 import ./notes
 import ./people { invited }
 import ./sessions {
-  NewSession, Posting, call_off, dates, extend_by, move_to, new_session, set_seats,
+  NewSession, Posting, call_off, dates, extend_by, fix_days, move_to, new_session, set_seats,
 }
 import ./sign_ups
 import ./sign_ups { booking, sign_up }
@@ -130,6 +130,7 @@ fn former_game_master(name: Str, admin: TestClient) -> TestClient {
   first_recap(host, crypt, "{name} won.")
   _ = host.send(Server.notes.save(crypt, Edit.of("", "{name}'s secret")))
   set_seats(host, crypt, 4)
+  fix_days(host, crypt)
   call_off(host, fen)
   host
 }

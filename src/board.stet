@@ -24,6 +24,7 @@ pub data Summary {
   starts_at: time.TimeOfDay,
   status: Status,
   extra_days: Int,  // how far it has been extended past its first plan
+  is_fixed: Bool,
 }
 
 pub fn summary(db: State, id: Str, saved: Session, today: time.Date) -> Summary {
@@ -36,6 +37,7 @@ pub fn summary(db: State, id: Str, saved: Session, today: time.Date) -> Summary 
     starts_at: saved.starts_at,
     status: status(saved.is_canceled, has_passed: saved.slot.evening < today),
     extra_days: max(0, saved.slot.span.days - saved.planned_days),
+    is_fixed: saved.is_fixed,
   }
 }
 

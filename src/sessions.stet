@@ -20,7 +20,7 @@ pub data Dates {
   days: DayCount,
 }
 
-pub data NewSession { posting: Posting, dates: Dates }
+pub data NewSession { posting: Posting, dates: Dates, is_fixed: Bool = false }
 
 // Returns the new session's id.
 export mutation post(_staff: Staff, edit db: State, edit tx: Tx, new: NewSession) -> Text {
@@ -28,6 +28,7 @@ export mutation post(_staff: Staff, edit db: State, edit tx: Tx, new: NewSession
     db.sessions.row(result) is some(saved)
       and has_dates(db, saved, new.dates)
       and saved.posting == new.posting
+      and saved.is_fixed == new.is_fixed
       and not saved.is_canceled
       and keeps_the_rest(old db, db, result)
   }
@@ -37,7 +38,7 @@ export mutation post(_staff: Staff, edit db: State, edit tx: Tx, new: NewSession
     succeeds
   }
 
-  NewSession { posting, dates } = new
+  NewSession { posting, dates, is_fixed } = new
   (id, slot) = (tx.new_id(), dates.slot(db.world.calendar))
   check_evening(db, tx, id, slot.evening)
   db.sessions.insert(id, Session {
@@ -46,6 +47,7 @@ export mutation post(_staff: Staff, edit db: State, edit tx: Tx, new: NewSession
     slot,
     starts_at: dates.starts_at,
     planned_days: dates.days,
+    is_fixed,
   })
 
   id
@@ -120,6 +122,31 @@ export mutation reschedule(edit db: State, edit tx: Tx, id: Text, change: Edit<D
 
   db.sessions.put(id, Session { ..saved, slot, starts_at: dates.starts_at })
   dates
+}
+
+// Marks a session's story days as fixed, or undoes that.
+export mutation set_fixed(edit db: State, edit tx: Tx, seen: Seen<Booking>, is_fixed: Bool) {
+  claim if (old db).sessions.row(seen.value.session_id) is some(was) {
+    succeeds
+      == (was.game_master_id == tx.user_id
+        and not was.is_canceled
+        and seen.check_unchanged(Booking {
+          session_id: seen.value.session_id,
+          slot: was.slot,
+        }) succeeds)
+  }
+
+  claim if succeeds {
+    (old db).sessions.row(seen.value.session_id) is some(was)
+      and db.sessions.row(seen.value.session_id) == some(Session { ..was, is_fixed })
+  }
+
+  claim keeps_the_rest(old db, db, seen.value.session_id)
+
+  id = seen.value.session_id
+  saved = access.session_to_change(db, tx, id)
+  seen.check_unchanged(Booking { session_id: id, slot: saved.slot })
+  db.sessions.put(id, Session { ..saved, is_fixed })
 }
 
 export mutation describe(edit db: State, edit tx: Tx, id: Text, change: Edit<Posting>) -> Posting {

@@ -36,6 +36,10 @@ pub fn move_to(game_master: TestClient, id: Str, when: Dates) {
   _ = game_master.send(Server.sessions.reschedule(id, Edit.of(before, when)))
 }
 
+pub fn fix_days(game_master: TestClient, id: Str, is_fixed: Bool = true) {
+  game_master.send(Server.sessions.set_fixed(booking(game_master, id), is_fixed))
+}
+
 pub fn call_off(someone: TestClient, id: Str) {
   someone.send(Server.sessions.cancel(booking(someone, id)))
 }
@@ -240,5 +244,56 @@ test "a table can't lose a seat that's taken" with scenarios {
     set_seats(it.gia, it.tower, 2)
     expect set_seats(it.gia, it.tower, 1) fails e
       and e.message == "2 have signed up, so take someone out first."
+  })
+}
+
+// ## Fixed days
+
+test "a game master fixes a session's days when posting or later, and everyone sees the mark"
+    with scenarios, test_tabs {
+  play(() => {
+    it = campaign()
+    tab = it.hal.open_tab("/post")
+    tab.type("Title", "The Wedding")
+    tab.type("Destination", "Thornwick")
+    tab.type("Evening", "2027-03-26")
+    tab.click(css("[type=checkbox]"))
+    tab.click("Post it")
+
+    anns = it.ann.open_tab("/")
+    expect anns.texts(css(".session-card:has(.fixed-mark) h2")) == ["The Wedding"]
+    anns.click("The Wedding")
+    expect anns.is_visible("Fixed days") and not anns.is_visible("More")
+
+    for (button, is_fixed) in [("Unfix its story days", false), ("Fix its story days", true)] {
+      tab.click("More")
+      tab.click(button)
+      anns.reload()
+      expect anns.is_visible("Fixed days") == is_fixed
+    }
+  })
+}
+
+test "nobody else fixes a session's days, or undoes that" with scenarios {
+  play(() => {
+    (it, is_fixed) = (campaign(), each(false, true))
+    fix_days(it.gia, it.tower, is_fixed: is_fixed)
+    for other in [copy it.ann, copy it.hal, signed_in("admin")] {
+      expect fix_days(other, it.tower, is_fixed: not is_fixed) fails e and e.kind is :forbidden
+    }
+  })
+}
+
+test "a fixed session can still be extended and moved, and stays fixed" with scenarios {
+  play(() => {
+    it = campaign()
+    seen = booking(it.gia, it.tower)
+    fix_days(it.gia, it.tower)
+    move_to(it.gia, it.tower, dates(11, 12, 13))
+    extend_by(it.gia, it.tower, 2)
+    expect it.gia.send(Server.sessions.set_fixed(seen, false)) fails e
+      and e.code == "changed_elsewhere"
+    details = it.ann.send(Server.board.session(it.tower))
+    expect details.dates == dates(11, 12, 15) and details.listing.summary.is_fixed
   })
 }

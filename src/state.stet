@@ -75,7 +75,7 @@ pub type Seats = Int where 1 <= it <= 30, "Choose from 1 to 30 seats."
 // What a game master tells the players about a session.
 pub data Posting { title: Name, destination: Name, pitch: Prose = "", seats: Seats = 5 }
 
-// `planned_days` is how long it was when it was posted.
+// `planned_days` is how long it was when it was posted. `is_fixed` keeps it out of the plan.
 pub data Session {
   game_master_id: Text,
   posting: Posting,
@@ -84,6 +84,7 @@ pub data Session {
   planned_days: DayCount,
   is_canceled: Bool = false,
   recap: Prose = "",
+  is_fixed: Bool = false,
 }
 
 // `clock` is from `World.clock`.

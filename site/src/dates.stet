@@ -30,3 +30,7 @@ pub view Length(session: Summary) {
   {days_text(session.slot.span.days)}
   if session.extra_days > 0 { ", extended by {session.extra_days}" }
 }
+
+pub view FixedMark() {
+  <span class="fixed-mark badge"><Icon name={icons.pin}/>"Fixed days"</span>
+}

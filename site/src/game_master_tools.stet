@@ -43,6 +43,11 @@ pub view GameMasterTools(details: SessionDetails, calendar: Calendar) {
         view label() { <Icon name={icons.ellipsis}/> }
         if details.may_change {
           <menus.MenuItem on.click={@tool = :description}>"Edit the description"</menus.MenuItem>
+          <menus.MenuItem
+            on.click={await Server.sessions.set_fixed(@decision.seen, not @session.is_fixed)}
+          >
+            if @session.is_fixed { "Unfix its story days" } else { "Fix its story days" }
+          </menus.MenuItem>
         }
         <menus.MenuItem class="danger" on.click={await cancel()}>
           "Cancel this session"

@@ -43,6 +43,11 @@ view PostScreen() at "/post" in Shell {
   >
     <PostingFields posting={edit @draft.posting}/>
     <DateFields dates={edit @draft.dates} calendar={@calendar}/>
+    <label>
+      <input type="checkbox" checked={edit @draft.is_fixed}/>
+      "Fix its story days"
+      <small>"The plan won't move it when an earlier adventure runs long."</small>
+    </label>
     <FormFooter accept="Post it" on.cancel={router.push("/")}/>
   </form>
 }

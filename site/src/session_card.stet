@@ -4,7 +4,7 @@ import locale
 import ../../share/calendar { Calendar }
 import ../../src/board { Listing }
 import ../../src/flags { Flag }
-import ./dates { EveningTile, Length, StoryDays }
+import ./dates { EveningTile, FixedMark, Length, StoryDays }
 import ./flag_list { Reasons }
 
 pub view SessionCard(
@@ -30,6 +30,7 @@ pub view SessionCard(
       <p class="facts">
         <StoryDays span={@session.slot.span} calendar={calendar}/>
         <span><Length session={@session}/></span>
+        if @session.is_fixed { <FixedMark/> }
       </p>
       if not flags.is_empty() { <Reasons flags={flags}/> }
       if @session.status is :upcoming { <PartyLine listing={listing}/> }

@@ -8,7 +8,7 @@ import ../../src/board { Summary }
 import ../../src/characters
 import ../../src/flags
 import ../../src/world
-import ./dates { Length }
+import ./dates { FixedMark, Length }
 import ./flag_list { on_session }
 import ./game_master_tools { GameMasterTools }
 import ./party { Party, SignUpPanel }
@@ -82,5 +82,6 @@ view StoryPanel(session: Summary, calendar: Calendar) {
     <h2><Icon name={icons.hourglass}/>"In the story"</h2>
     <p class="big-date">{calendar.range_text(@span.first, @span.last())}</p>
     <p><Length session={session}/></p>
+    if session.is_fixed { <p><FixedMark/></p> }
   </div>
 }
