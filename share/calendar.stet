@@ -45,6 +45,9 @@ pub fn Calendar.day_of(self, date: StoryDate) -> Day? {
   Day.of(@start_of_month(date.year * @months.size + date.month - 1) + date.day - 1)
 }
 
+// The last day of the last year. A session can run on past it, but can't start later.
+pub fn Calendar.last_day(self) -> Day { (max_year + 1) * @year_length() - 1 }
+
 // Returns the first day of the month that comes after this many whole months.
 pub fn Calendar.start_of_month(self, months: Int) -> Int {
   (year, month) = (months.floor_div(@months.size), months.floor_mod(@months.size))

@@ -29,6 +29,8 @@ test "each route keeps users apart" with scenarios {
     :shared("/_calls/characters/sheet"),
     :shared("/_calls/chronicle/entries"),
     :shared("/_calls/flags/*"),
+    :shared("/_calls/plan/moves"),
+    :shared("/_calls/plan/whole"),
     :shared("/_calls/timelines/*"),
     :shared("/_calls/world/setting"),
     :shared_input("/_calls/sign_ups/*", "session_id"),

@@ -10,6 +10,7 @@ import ./characters
 import ./chronicle { Prose }
 import ./flags
 import ./notes
+import ./plan
 import ./state { State }
 import ./timelines
 import ./world
@@ -27,6 +28,8 @@ pub type Query =
   | chronicle
   | flags
   | preview(Text, Slot)
+  | moves
+  | plan
   | notes(Text)
   | character_timeline(Text)
   | world_timeline
@@ -56,6 +59,8 @@ pub fn no_query_tells(
     :chronicle => agree(db, other, it => chronicle.entries(user, it, now))
     :flags => agree(db, other, it => flags.all(user, it, now))
     :preview(id, slot) => agree(db, other, it => flags.preview(user, it, now, id, slot))
+    :moves => agree(db, other, it => plan.moves(user, it, now))
+    :plan => agree(db, other, it => plan.whole(user, it, now))
     :notes(id) => agree(db, other, it => notes.text_of(user, it, id))
     :character_timeline(id) => agree(db, other, it => timelines.of_character(user, it, now, id))
     :world_timeline => agree(db, other, it => timelines.of_world(user, it, now))

@@ -9,6 +9,7 @@ import ./chronicle
 import ./flags
 import ./notes
 import ./people
+import ./plan
 import ./reset
 import ./sessions
 import ./sign_ups
@@ -32,6 +33,7 @@ pub fn add(edit router: backend.Router) {
   flags.add_routes(edit router)
   notes.add_routes(edit router)
   people.add_routes(edit router)
+  plan.add_routes(edit router)
   reset.add_routes(edit router)
   sessions.add_routes(edit router)
   sign_ups.add_routes(edit router)

@@ -42,7 +42,7 @@ fn adventure(host: TestClient, title: Str, destination: Str, when: Dates, party:
   id
 }
 
-fn in_seedtime(evening: Int, first: Int, last: Int) -> Dates {
+pub fn in_seedtime(evening: Int, first: Int, last: Int) -> Dates {
   var when = dates(evening, first, last)
   when.first_day.month = 3
   when

@@ -1,0 +1,68 @@
+// The plan that mends a chain of sessions. Like the flags, it isn't saved, but is worked out each
+// time.
+import time
+import server/backend { Now, User }
+import ../share/calendar { Day }
+import ../share/schedule { Slot }
+import ./access
+import ./account
+import ./delays { find_delays }
+import ./flags { Flag }
+import ./state { State }
+
+// Where a session is now, and the first story day that's planned for it.
+pub data Shift { slot: Slot, first: Day }
+
+// `characters` has the names of those who wouldn't be back by its present start.
+pub data Move {
+  key session_id: Text,
+  shift: Shift,
+  title: Text,
+  game_master: Text,
+  starts_at: time.TimeOfDay,
+  characters: List<Text>,
+  is_mine: Bool,
+}
+
+// `flags_left` are those that there would be once every move is made.
+pub data Plan { moves: List<Move>, flags_left: List<Flag> }
+
+// They're in the order of their evenings and starting times.
+export query moves(user: User, db: State, now: Now) -> List<Move> {
+  found = find_delays(db, db.world.clock(now)).map((session_id, delay) => {
+    session = db.session(session_id)
+    Move {
+      session_id,
+      shift: Shift { slot: session.slot, first: delay.first },
+      title: session.posting.title,
+      game_master: account.name_of(db, session.game_master_id),
+      starts_at: session.starts_at,
+      characters: delay.character_ids.map(id => Text(db.character(id).profile.name)).sorted(),
+      is_mine: access.runs(user, session),
+    }
+  })
+
+  found.sorted_by(it => (it.shift.slot.evening, it.starts_at))
+}
+
+// There's no plan if no session has to move.
+export query whole(user: User, db: State, now: Now) -> Plan? {
+  planned = moves(user, db, now)
+  if planned.is_empty() { return none }
+  Plan { moves: planned, flags_left: flags.all(user, with_moves(db, planned), now) }
+}
+
+// A copy of the campaign, which is never saved.
+fn with_moves(db: State, planned: [Move]) -> State {
+  var mended = copy db
+  make_shifts(edit mended, Map.of(planned, it => (it.session_id, it.shift)))
+  mended
+}
+
+fn make_shifts(edit db: State, shifts: Map<Text, Shift>) {
+  for id, shift in shifts {
+    var session = db.session(id)
+    session.slot.span.first = shift.first
+    db.sessions.put(id, session)
+  }
+}

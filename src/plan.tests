@@ -1,0 +1,189 @@
+import server/scenarios { TestClient, wait }
+import ../share/calendar { StoryDate }
+import ./account { joined }
+import ./characters { new_character }
+import ./main { play }
+import ./sessions {
+  Dates, call_off, dates, extend_by, fix_days, march, move_to, new_game_master, new_session,
+}
+import ./showcase { in_seedtime }
+import ./sign_ups
+import ./sign_ups { sign_up }
+
+// Five weekly sessions, run by Gia and Hal in turn. It's noon on March 6, so The Barrow has been
+// played, and everyone fits. Ann plays Wren, and Bo plays Pell.
+pub data Season {
+  gia: TestClient,
+  hal: TestClient,
+  ann: TestClient,
+  bo: TestClient,
+  wren: Text,
+  pell: Text,
+  barrow: Text,
+  ferry: Text,
+  crypt: Text,
+  wedding: Text,
+  peak: Text,
+}
+
+pub fn season() -> Season {
+  (gia, hal, ann, bo) =
+    (new_game_master("gia"), new_game_master("hal"), joined("ann"), joined("bo"))
+  (wren, pell) = (new_character(ann, "Wren"), new_character(bo, "Pell"))
+
+  // They're posted out of order, so that their ids don't happen to sort by evening.
+  wedding = new_session(hal, "The Wedding", dates(26, 26, 28))
+  barrow = new_session(gia, "The Barrow", dates(5, 10, 14))
+  april_2 = time.Date { year: 2027, month: 4, day: 2 }
+  peak = new_session(gia, "The Peak", Dates { ..in_seedtime(1, 5, 9), evening: april_2 })
+  crypt = new_session(gia, "The Crypt", dates(19, 20, 24))
+  ferry = new_session(hal, "The Ferry", dates(12, 15, 19))
+  for id in [copy barrow, copy ferry, copy peak] { sign_up(ann, id, wren) }
+  for id in [copy ferry, copy crypt, copy wedding, copy peak] { sign_up(bo, id, pell) }
+  wait_until(6, 12h)
+  Season { gia, hal, ann, bo, wren, pell, barrow, ferry, crypt, wedding, peak }
+}
+
+// The same, once The Barrow has run four days long.
+pub fn overrun() -> Season {
+  it = season()
+  extend_by(it.gia, it.barrow, 4)
+  it
+}
+
+// Waits for that time in UTC, on that day of March.
+pub fn wait_until(day: Int, time_of_day: Duration) {
+  wait(march(day).start_of_day() + time_of_day - Clock.now())
+}
+
+pub fn planned_moves(viewer: TestClient) -> List<Text> {
+  viewer.send(Server.plan.moves()).map(move => {
+    Shift { slot, first } = move.shift
+    days = calendar.standard().range_text(first, first + slot.span.days - 1)
+    "{move.title} to {days}, for {move.characters.join(" and ")}"
+  })
+}
+
+fn in_brief(found: [Flag]) -> List<Text> {
+  found.map(flag => "{flag.character} at {flag.session.title}")
+}
+
+fn flags_now(viewer: TestClient) -> List<Text> { in_brief(viewer.send(Server.flags.all())) }
+
+fn flags_left(viewer: TestClient) -> List<Text> {
+  in_brief(viewer.send(Server.plan.whole())?.flags_left else panic("there's a plan"))
+}
+
+fn is_mended(it: Season) -> Bool {
+  it.bo.send(Server.plan.whole()) is none and flags_now(it.bo).is_empty()
+}
+
+const chain: List<Text> = [
+  "The Ferry to 19–23 Thaw 412, for Wren",
+  "The Crypt to 24–28 Thaw 412, for Pell",
+  "The Wedding to 29 Thaw – 1 Seedtime 412, for Pell",
+]
+
+test "an extension plans the whole chain, though it only flags the next session" with scenarios {
+  play(() => {
+    it = season()
+    expect is_mended(it)
+    extend_by(it.gia, it.barrow, 4)
+    expect planned_moves(it.bo) == chain and flags_left(it.bo).is_empty()
+    expect flags_now(it.bo) == ["Wren at The Ferry"]
+  })
+}
+
+test "a fixed session stays and is left flagged, but still pushes later ones" with scenarios {
+  play(() => {
+    it = overrun()
+    fix_days(it.hal, it.wedding)
+    expect planned_moves(it.bo) == chain[..2] and flags_left(it.bo) == ["Pell at The Wedding"]
+    extend_by(it.hal, it.wedding, 7)
+    expect planned_moves(it.bo) == chain[..2] + ["The Peak to 6–10 Seedtime 412, for Pell"]
+  })
+}
+
+test "a session waits for the one that ends latest, and not just the last to be played"
+    with scenarios {
+  play(() => {
+    it = overrun()
+    fix_days(it.hal, it.wedding)
+    extend_by(it.gia, it.barrow, 12)
+    expect planned_moves(it.bo) == [
+      "The Ferry to 1–5 Seedtime 412, for Wren",
+      "The Crypt to 6–10 Seedtime 412, for Pell",
+      "The Peak to 11–15 Seedtime 412, for Pell and Wren",
+    ]
+  })
+}
+
+test "the plan follows sign-ups, withdrawals and cancellations" with scenarios {
+  play(() => {
+    it = overrun()
+    sign_up(it.ann, new_session(it.gia, "The Fen", dates(15, 20, 21)), it.wren)
+    expect planned_moves(it.bo)
+      == [chain[0], "The Fen to 24–25 Thaw 412, for Wren", chain[1], chain[2]]
+    match each(0..2) {
+      0 => it.ann.send(Server.sign_ups.leave(it.ferry, it.wren))
+      else => call_off(it.hal, it.ferry)
+    }
+
+    expect is_mended(it)
+  })
+}
+
+test "a session leaves the plan as it starts, and pushes the rest once it's moved by hand"
+    with scenarios {
+  play(() => {
+    it = overrun()
+    wait_until(12, 18h + 59m)
+    expect planned_moves(it.bo) == chain
+    wait_until(12, 19h)
+    expect planned_moves(it.bo).is_empty() and flags_now(it.bo) == ["Wren at The Ferry"]
+    move_to(it.hal, it.ferry, dates(12, 19, 23))
+    expect planned_moves(it.bo) == chain[1..]
+  })
+}
+
+test "sessions on one evening don't push each other" with scenarios {
+  play(() => {
+    it = overrun()
+    move_to(it.gia, it.crypt, dates(12, 20, 24))
+    expect planned_moves(it.bo) == chain[..1]
+
+    // Each has a flag for the story and one for the evening.
+    expect flags_left(it.bo)
+      == ["Pell at The Crypt", "Pell at The Crypt", "Pell at The Ferry", "Pell at The Ferry"]
+  })
+}
+
+test "the moves of one evening go by their starting times" with scenarios {
+  play(() => {
+    it = overrun()
+    fen = new_session(it.gia, "The Fen", dates(15, 20, 21))
+    sign_up(it.ann, fen, it.wren)
+    for (hour, sooner) in [(18, "The Fen"), (20, "The Ferry")] {
+      var when = dates(12, 17, 18)
+      when.starts_at.hour = hour
+      move_to(it.gia, fen, when)
+      found = it.bo.send(Server.plan.moves())
+      expect found.size == 4 and found[0].title == sooner
+    }
+  })
+}
+
+test "a session can be planned for the last day of the year 99,999, and no later" with scenarios {
+  play(() => {
+    it = season()
+    first_day = StoryDate { year: 99_999, month: 12, day: 29 }
+    move_to(it.gia, it.barrow, Dates { ..dates(5, 1, 1), first_day })
+    expect planned_moves(it.bo)
+      == ["The Ferry to 30 Longnight 99999 – 4 Deepfrost 100000, for Wren"]
+
+    // The Ferry then stays, and pushes from where it is.
+    extend_by(it.gia, it.barrow, 1)
+    extend_by(it.hal, it.ferry, 1)
+    expect planned_moves(it.bo) == ["The Crypt to 21–25 Thaw 412, for Pell"]
+  })
+}
