@@ -9,6 +9,7 @@ import ./chronicle { first_recap }
 import ./main { play }
 import ./notes
 import ./people { invited }
+import ./plan { accept_moves, accepting }
 import ./sessions {
   NewSession, Posting, call_off, dates, extend_by, fix_days, move_to, new_session, set_seats,
 }
@@ -59,8 +60,8 @@ test "only staff can tell what a member's email address is" with scenarios {
     guess = Posting { title: "ann@example.com", destination: "ann@example.com" }
     fen_now = bo.send(Server.board.session(fen))
     for (outsider, statuses) in [
-      (anonymous(), [401, 401, 401, 401, 401]),
-      (copy bo, [403, 200, 200, 200, 200]),
+      (anonymous(), [401, 401, 401, 401, 401, 401]),
+      (copy bo, [403, 200, 200, 200, 200, 200]),
     ] {
       replies = [
         outsider.post_call(Server.sessions.post(NewSession {
@@ -73,6 +74,7 @@ test "only staff can tell what a member's email address is" with scenarios {
         outsider.post_call(Server.sessions.describe(fen, Edit.of(fen_now.posting, guess))),
         outsider.post_call(Server.sign_ups.join(booking(bo, tower), bram)),
         outsider.post_call(Server.notes.save(fen, Edit.of("", "ann@example.com"))),
+        outsider.post_call(accepting(bo)),
       ]
       expect replies.map(reply => reply.status()) == statuses
     }
@@ -133,6 +135,7 @@ fn former_game_master(name: Str, admin: TestClient) -> TestClient {
   _ = host.send(Server.notes.save(crypt, Edit.of("", "{name}'s secret")))
   set_seats(host, crypt, 4)
   fix_days(host, crypt)
+  accept_moves(host)
   call_off(host, fen)
   host
 }

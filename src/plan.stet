@@ -1,7 +1,8 @@
 // The plan that mends a chain of sessions. Like the flags, it isn't saved, but is worked out each
 // time.
+import calls { Seen }
 import time
-import server/backend { Now, User }
+import server/backend { Now, Tx, User }
 import ../share/calendar { Day }
 import ../share/schedule { Slot }
 import ./access
@@ -12,6 +13,9 @@ import ./state { State }
 
 // Where a session is now, and the first story day that's planned for it.
 pub data Shift { slot: Slot, first: Day }
+
+// By session.
+pub type Shifts = Map<Text, Shift>
 
 // `characters` has the names of those who wouldn't be back by its present start.
 pub data Move {
@@ -59,7 +63,26 @@ fn with_moves(db: State, planned: [Move]) -> State {
   mended
 }
 
-fn make_shifts(edit db: State, shifts: Map<Text, Shift>) {
+// Makes all of the caller's moves. `seen` has those that they were shown.
+export mutation accept(edit db: State, edit tx: Tx, seen: Seen<Shifts>) {
+  own = own_shifts(db, tx)
+  seen.check_unchanged(own, message: "Your part of the plan has changed, so nothing was moved.")
+  make_shifts(edit db, own)
+}
+
+fn own_shifts(db: State, tx: Tx) -> Shifts {
+  var own: Shifts = Map()
+  for id, delay in find_delays(db, db.world.clock(tx.now)) {
+    session = db.session(id)
+    if access.change_refusal(tx.user_id, session) is none {
+      own[id] = Shift { slot: session.slot, first: delay.first }
+    }
+  }
+
+  own
+}
+
+fn make_shifts(edit db: State, shifts: Shifts) {
   for id, shift in shifts {
     var session = db.session(id)
     session.slot.span.first = shift.first

@@ -1,14 +1,18 @@
+import calls { ExportCall }
+import tasks
 import server/scenarios { TestClient, wait }
 import ../share/calendar { StoryDate }
-import ./account { joined }
+import ./account { joined, signed_in }
 import ./characters { new_character }
 import ./main { play }
+import ./people { id_of }
 import ./sessions {
   Dates, call_off, dates, extend_by, fix_days, march, move_to, new_game_master, new_session,
 }
 import ./showcase { in_seedtime }
 import ./sign_ups
-import ./sign_ups { sign_up }
+import ./sign_ups { booking, sign_up }
+import ./timelines
 
 // Five weekly sessions, run by Gia and Hal in turn. It's noon on March 6, so The Barrow has been
 // played, and everyone fits. Ann plays Wren, and Bo plays Pell.
@@ -185,5 +189,152 @@ test "a session can be planned for the last day of the year 99,999, and no later
     extend_by(it.gia, it.barrow, 1)
     extend_by(it.hal, it.ferry, 1)
     expect planned_moves(it.bo) == ["The Crypt to 21–25 Thaw 412, for Pell"]
+  })
+}
+
+// ## Accepting
+
+// The call that accepts the moves which they're shown now.
+pub fn accepting(someone: TestClient) -> ExportCall<()> {
+  own = someone.send(Server.plan.moves()).filter(move => move.is_mine)
+  Server.plan.accept(Seen.of(Map.of(own, move => (move.session_id, move.shift))))
+}
+
+pub fn accept_moves(someone: TestClient) { someone.send(accepting(someone)) }
+
+// Each session's saved story days, by evening.
+fn saved_days(viewer: TestClient) -> List<Text> {
+  slots = viewer.send(Server.timelines.of_world()).map(it => it.session.slot)
+  slots
+    .sorted_by(it => it.evening)
+    .map(it => calendar.standard().range_text(it.span.first, it.span.last()))
+}
+
+const mended_days: List<Text> = [
+  "10–18 Thaw 412",
+  "19–23 Thaw 412",
+  "24–28 Thaw 412",
+  "29 Thaw – 1 Seedtime 412",
+  "5–9 Seedtime 412",
+]
+
+test "each game master accepts their own moves, and flags come and go meanwhile" with scenarios {
+  play(() => {
+    it = overrun()
+    accept_moves(it.hal)
+    expect flags_now(it.bo) == ["Pell at The Crypt"] and planned_moves(it.bo) == chain[1..2]
+    accept_moves(it.gia)
+    expect is_mended(it) and saved_days(it.bo) == mended_days
+  })
+}
+
+test "they can accept in the other order, by what they were shown at first" with scenarios {
+  play(() => {
+    it = overrun()
+    hals = accepting(it.hal)
+    accept_moves(it.gia)
+    expect flags_now(it.bo) == ["Wren at The Ferry", "Pell at The Wedding"]
+    it.hal.send(hals)
+    expect is_mended(it) and saved_days(it.bo) == mended_days
+  })
+}
+
+test "nothing moves if one of their moves has changed, gone or been added" with scenarios {
+  play(() => {
+    it = overrun()
+    shown = accepting(it.hal)
+    match each(0..6) {
+      0 => extend_by(it.gia, it.barrow, 1)
+      1 => extend_by(it.hal, it.wedding, 1)
+      2 => move_to(it.hal, it.wedding, dates(26, 27, 29))
+      3 => fix_days(it.hal, it.wedding)
+      4 => sign_up(it.ann, new_session(it.hal, "The Fen", dates(15, 20, 21)), it.wren)
+      else => wait_until(12, 19h)
+    }
+
+    before = saved_days(it.bo)
+    expect it.hal.send(shown) fails e and e.code == "changed_elsewhere"
+    expect saved_days(it.bo) == before
+  })
+}
+
+test "a change to other people's moves doesn't matter" with scenarios {
+  play(() => {
+    it = overrun()
+    shown = accepting(it.hal)
+    sign_up(it.ann, new_session(it.gia, "The Fen", dates(15, 20, 21)), it.wren)
+    it.hal.send(shown)
+    expect planned_moves(it.bo) == ["The Fen to 24–25 Thaw 412, for Wren", chain[1]]
+  })
+}
+
+test "nobody accepts for a game master, who still can once demoted" with scenarios {
+  play(() => {
+    (it, admin) = (overrun(), signed_in("admin"))
+    hals = accepting(it.hal)
+    for other in [copy it.ann, copy it.gia, copy admin] {
+      expect other.send(hals) fails e and e.code == "changed_elsewhere"
+    }
+
+    for other in [copy it.ann, copy admin] { accept_moves(other) }
+    expect planned_moves(it.bo) == chain
+
+    admin.send(Server.people.set_role(id_of(admin, "hal"), :player))
+    it.hal.send(hals)
+    expect planned_moves(it.bo) == chain[1..2]
+  })
+}
+
+test "the flags that were said to be left are, until the fixed session is let go" with scenarios {
+  play(() => {
+    it = overrun()
+    fix_days(it.hal, it.wedding)
+    foreseen = it.bo.send(Server.plan.whole())?.flags_left else panic("there's a plan")
+    expect foreseen.map(flag => flag.cause_id) == [some(it.crypt)]
+    for host in [copy it.hal, copy it.gia] { accept_moves(host) }
+    expect planned_moves(it.bo).is_empty() and it.bo.send(Server.flags.all()) == foreseen
+    fix_days(it.hal, it.wedding, is_fixed: false)
+    expect planned_moves(it.bo) == chain[2..]
+  })
+}
+
+test "game masters who accept at once both get through, and a second tab moves nothing further"
+    with scenarios {
+  play(() => {
+    it = overrun()
+    hosts = [copy it.hal, copy it.gia, copy it.hal]
+    requests = hosts.map(host => accepting(host))
+    simulate(only: [], () => {
+      statuses = tasks.map_index(3, i => hosts[i].post_call(requests[i]).status())
+      expect statuses == [200, 200, 400] or statuses == [400, 200, 200]
+      expect saved_days(it.bo) == mended_days
+    })
+  })
+}
+
+test "accepting that races with an extension moves to the days shown, or not at all"
+    with scenarios {
+  play(() => {
+    it = overrun()
+    hosts = [copy it.hal, copy it.gia]
+    requests = [accepting(it.hal), Server.sessions.extend(booking(it.gia, it.barrow), 1)]
+    before = saved_days(it.bo)
+    simulate(only: [], () => {
+      statuses = tasks.map_index(2, i => hosts[i].post_call(requests[i]).status())
+      expect statuses == [200, 200] or statuses == [400, 200]
+      (after, wanted) = (saved_days(it.bo), if statuses[0] == 200 { mended_days } else { before })
+      expect after[1] == wanted[1] and after[3] == wanted[3]
+    })
+  })
+}
+
+test "a crash or a failing disk saves all of someone's moves, or none" with scenarios {
+  play(() => {
+    it = overrun()
+    (same_call, shown) = (it.hal.with_header("idempotency-key", "accepting"), accepting(it.hal))
+    _ = simulate(() => same_call.post_call(shown))
+    expect planned_moves(it.bo) == chain or planned_moves(it.bo) == chain[1..2]
+    same_call.send(shown)
+    expect planned_moves(it.bo) == chain[1..2]
   })
 }
