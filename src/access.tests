@@ -31,6 +31,7 @@ test "each route keeps users apart" with scenarios {
     :shared("/_calls/chronicle/entries"),
     :shared("/_calls/flags/*"),
     :shared("/_calls/plan/moves"),
+    :shared("/_calls/plan/preview"),
     :shared("/_calls/plan/whole"),
     :shared("/_calls/timelines/*"),
     :shared("/_calls/world/setting"),

@@ -9,7 +9,7 @@ import ./access
 import ./account
 import ./delays { find_delays }
 import ./flags { Flag }
-import ./state { State }
+import ./state { Session, State }
 
 // Where a session is now, and the first story day that's planned for it.
 pub data Shift { slot: Slot, first: Day }
@@ -61,6 +61,26 @@ fn with_moves(db: State, planned: [Move]) -> State {
   var mended = copy db
   make_shifts(edit mended, Map.of(planned, it => (it.session_id, it.shift)))
   mended
+}
+
+// The plan as it would be if the session had those dates. Its starting time matters too, since that
+// decides whether it has started.
+export query preview(
+  user: User,
+  db: State,
+  now: Now,
+  session_id: Text,
+  slot: Slot,
+  starts_at: time.TimeOfDay,
+) -> Plan? {
+  redated = Session { ..access.session(db, user, session_id), slot, starts_at }
+  whole(user, with_session(db, session_id, redated), now)
+}
+
+fn with_session(db: State, id: Str, session: Session) -> State {
+  var changed = copy db
+  changed.sessions.put(id, session)
+  changed
 }
 
 // Makes all of the caller's moves. `seen` has those that they were shown.

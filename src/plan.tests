@@ -338,3 +338,32 @@ test "a crash or a failing disk saves all of someone's moves, or none" with scen
     expect planned_moves(it.bo) == chain[1..2]
   })
 }
+
+// ## Previews
+
+test "a preview has the plan that saving brings, even if only the starting time changes"
+    with scenarios {
+  play(() => {
+    it = overrun()
+    wait_until(12, 19h)
+    slot = booking(it.hal, it.ferry).value.slot
+    for (hour, count) in [(20, 3), (18, 0)] {
+      var when = dates(12, 15, 19)
+      when.starts_at.hour = hour
+      foreseen = it.hal.send(Server.plan.preview(it.ferry, slot, when.starts_at))
+      expect (foreseen?.moves.size else 0) == count and planned_moves(it.hal).size == 3 - count
+      move_to(it.hal, it.ferry, when)
+      expect it.hal.send(Server.plan.whole()) == foreseen
+    }
+  })
+}
+
+test "a caller can preview any slot that fits its type" with scenarios {
+  play(() => {
+    it = season()
+    var slot = booking(it.gia, it.barrow).value.slot
+    slot.span.first = 4_000_000_000
+    slot.span.days = 9_999
+    expect it.ann.send(Server.plan.preview(it.barrow, slot, dates(5, 1, 1).starts_at)) is none
+  })
+}

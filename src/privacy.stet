@@ -1,6 +1,7 @@
 // Proves that nothing in a reply depends on another game master's notes, or on whether there are
 // any. Nothing calls this code.
 import calls { Edit }
+import time
 import server/backend { Now, Tx, User }
 import server/private_rows { Private }
 import ../share/schedule { Slot }
@@ -30,6 +31,7 @@ pub type Query =
   | preview(Text, Slot)
   | moves
   | plan
+  | plan_preview(Text, Slot, time.TimeOfDay)
   | notes(Text)
   | character_timeline(Text)
   | world_timeline
@@ -61,6 +63,7 @@ pub fn no_query_tells(
     :preview(id, slot) => agree(db, other, it => flags.preview(user, it, now, id, slot))
     :moves => agree(db, other, it => plan.moves(user, it, now))
     :plan => agree(db, other, it => plan.whole(user, it, now))
+    :plan_preview(id, slot, at) => agree(db, other, it => plan.preview(user, it, now, id, slot, at))
     :notes(id) => agree(db, other, it => notes.text_of(user, it, id))
     :character_timeline(id) => agree(db, other, it => timelines.of_character(user, it, now, id))
     :world_timeline => agree(db, other, it => timelines.of_world(user, it, now))
