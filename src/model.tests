@@ -12,9 +12,11 @@ import ./chronicle
 import ./flags { Flag }
 import ./main { play }
 import ./people { id_of }
+import ./plan { accept_moves }
 import ./roles { Role }
 import ./sessions {
-  Dates, call_off, dates, extend_by, march, move_to, new_game_master, new_session, set_seats,
+  Dates, call_off, dates, extend_by, fix_days, march, move_to, new_game_master, new_session,
+  set_seats,
 }
 import ./sign_ups
 import ./sign_ups { sign_up }
@@ -52,6 +54,8 @@ type Step =
   | set_seats(Which, Small)
   | write_or_erase_recap(Which)
   | cancel(Which)
+  | fix_or_unfix(Which)
+  | accept(Host)
   | retire_or_return(Who)
   | demote_or_promote(Host)
   | wait_for_seven
@@ -70,6 +74,7 @@ data Game {
   party: List<Int> = [],
   recap: Text = "",
   is_on: Bool = true,
+  is_fixed: Bool = false,
 }
 
 data Model {
@@ -86,9 +91,12 @@ fn Game.has_person(self, person: Int) -> Bool {
   @is_on and (@host == person or @party.any(who => player_of[who] == person))
 }
 
+fn Model.has_started(self, game: Game) -> Bool {
+  game.evening * 24 + game.hour <= @today * 24 + @hour
+}
+
 fn Model.may_take_out(self, person: Int, who: Int, game: Game) -> Bool {
-  has_started = game.evening * 24 + game.hour <= @today * 24 + @hour
-  person == game.host or (person == player_of[who] and not has_started)
+  person == game.host or (person == player_of[who] and not @has_started(game))
 }
 
 fn Model.others(self, game: Game) -> List<Game> {
@@ -137,6 +145,40 @@ fn Model.suggestion(self, game: Game) -> Int? {
   var first = game.story_days[0]
   while played.any(day => day >= first) { first += 1 }
   if first == game.story_days[0] { none } else { first }
+}
+
+// The campaign once every move in the plan is made.
+fn Model.mended(self) -> Model {
+  var mended = copy self
+  for at in days_from(0, @games.size).sorted_by(it => @games[it].evening) {
+    game = @games[at]
+    if not game.is_on or game.is_fixed or @has_started(game) { continue }
+    first = mended.suggestion(game) else continue
+    mended.games[at].story_days = days_from(first, game.story_days.size)
+  }
+
+  mended
+}
+
+// A move's session, its present slot, its planned first day, whom it's for, and whether it's the
+// viewer's.
+type Push = (Text, Slot, Int, List<Text>, Bool)
+
+fn Model.pushes(self, viewer: Int) -> List<Push> {
+  mended = @mended()
+  var pushes = List<Push>()
+  for at, game in @games {
+    if mended.games[at] == game { continue }
+    earlier = mended.others(game).filter(other => other.evening < game.evening)
+    late = game.party.sorted().filter(who => {
+      earlier.any(it => it.party.has(who) and it.story_days.any(day => day >= game.story_days[0]))
+    })
+
+    (first, names) = (mended.games[at].slot().span.first, late.map(who => Text("Hero {who}")))
+    pushes.push((game.id, game.slot(), first, names, game.host == viewer))
+  }
+
+  pushes
 }
 
 // A flag's session, its character, its cause or "", its words, and whether it's the viewer's to
@@ -233,6 +275,12 @@ fn Group.take_step(self, edit model: Model, step: Step) {
       model.demoted.retain(other => other != host)
       if not was_demoted { model.demoted.push(host) }
     }
+    :accept(host) => {
+      accept_moves(@people[host])
+      for at, game in model.mended().games {
+        if game.host == host { model.games[at] = game }
+      }
+    }
     :wait_for_seven => {
       wait(1h * (19 - model.hour))
       model.hour = 19
@@ -253,6 +301,7 @@ fn Group.take_step(self, edit model: Model, step: Step) {
         | :set_hour(which, _)
         | :set_seats(which, _)
         | :write_or_erase_recap(which)
+        | :fix_or_unfix(which)
         | :cancel(which) => {
       at = which % model.games.size
       model.games[at] = @change(model, model.games[at], step)
@@ -312,8 +361,17 @@ fn Group.change(self, model: Model, game: Game, step: Step) -> Game {
       expect is_refused == (game.recap != "")
       Game { ..game, is_on: is_refused }
     }
-    :post(_, _) | :retire_or_return(_) | :demote_or_promote(_) | :wait_for_seven | :next_day =>
-      panic("it isn't about one game")
+    :fix_or_unfix(_) => {
+      is_refused = refuses(() => fix_days(host, game.id, is_fixed: not game.is_fixed))
+      expect is_refused != game.is_on
+      Game { ..game, is_fixed: if is_refused { game.is_fixed } else { not game.is_fixed } }
+    }
+    :post(_, _)
+      | :accept(_)
+      | :retire_or_return(_)
+      | :demote_or_promote(_)
+      | :wait_for_seven
+      | :next_day => panic("it isn't about one game")
   }
 }
 
@@ -327,6 +385,7 @@ fn Group.redate(self, model: Model, game: Game, wanted: Game, save: fn() fails C
   host = @people[game.host]
   before = host.send(Server.flags.all())
   foreseen = host.send(Server.flags.preview(game.id, wanted.slot()))
+  foreseen_plan = host.send(Server.plan.preview(game.id, wanted.slot(), wanted.dates().starts_at))
   is_refused = refuses(save)
   expect is_refused != model.may_redate(game, wanted)
   if is_refused { return game }
@@ -334,6 +393,7 @@ fn Group.redate(self, model: Model, game: Game, wanted: Game, save: fn() fails C
   after = host.send(Server.flags.all())
   expect foreseen == after.filter(it => it.session.session_id == game.id or it.cause_id == game.id)
   expect after.all(flag => before.has(flag) or foreseen.has(flag))
+  expect host.send(Server.plan.whole()) == foreseen_plan
   wanted
 }
 
@@ -345,9 +405,24 @@ fn Group.compare(self, model: Model, viewer: Int) {
   evenings = sent.map(flag => flag.session.slot.evening)
   expect evenings == evenings.sorted()
 
+  // The model's games are in the order of their ids.
+  moves = client.send(Server.plan.moves())
+  pushes: List<Push> = moves
+    .sorted_by(it => it.session_id[..])
+    .map(it => (it.session_id, it.shift.slot, Int(it.shift.first), it.characters, it.is_mine))
+  expect pushes == model.pushes(viewer)
+  times = moves.map(it => (it.shift.slot.evening, it.starts_at))
+  expect times == times.sorted()
+  if client.send(Server.plan.whole()) is some(whole) {
+    expect whole.moves == moves and @marks(whole.flags_left) == model.mended().marks(viewer)
+  } else {
+    expect moves.is_empty()
+  }
+
   for game in model.games {
     details = client.send(Server.board.session(game.id))
     expect details.booking.slot == game.slot() and details.dates == game.dates()
+    expect details.listing.summary.is_fixed == game.is_fixed
     expect details.earliest_start == model.suggestion(game).map(day => day_before_thaw + day)
     expect details.listing.party.map(it => copy it.character_id)
       == game.party.sorted().map(who => copy @heroes[who])
@@ -433,4 +508,19 @@ test "so do ones that have been played" (moves: [(Which, Nights); 4], lost: Whic
     openers,
     told + moves.map(((which, nights)) => Step.move_evening(which, nights)) + steps,
   )
+}
+
+// Or a long chain. Here the sessions follow on with no day to spare, one is fixed and two run long.
+// Then three game masters accept, and after some other steps they all do.
+test "so do ones that are mended by the plan" (
+  fixed: Which,
+  overruns: [Small; 2],
+  takers: [Host; 3],
+  steps: [Step; 4],
+) with scenarios {
+  set_time_limit(5m)
+  openers = List.filled_by(6, i => Plan { nights: min(i, 3), first: 2 * i + 1, days: 2 })
+  start: List<Step> = [:extend(0, overruns[0]), :fix_or_unfix(fixed), :extend(1, overruns[1])]
+  finish: List<Step> = [:accept(3), :accept(1), :accept(0), :accept(2)]
+  play_campaign(openers, start + takers.map(host => Step.accept(host)) + steps + finish)
 }
