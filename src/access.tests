@@ -100,6 +100,10 @@ fn set_up_users(name: Str) -> Customer {
   expect signed_out.post("/_calls/sign_out", "").status() == 204
   ((clerk, _), (leaver, leaver_id)) =
     (invited("clerk-{name}", :game_master), invited("left-{name}", :game_master))
+  host = former_game_master(name, admin)
+
+  // These only work once, so the test has the others try them here, with the roles that they have
+  // now.
   (session_id, character_id) =
     (new_session(clerk, "{name}'s tower", dates(10, 10, 14)), new_character(user, "{name}'s hero"))
   sign_up(user, session_id, character_id)
@@ -108,7 +112,7 @@ fn set_up_users(name: Str) -> Customer {
   change_world(admin, world => { world.calendar.months[0].name = "{name}'s month" })
 
   Customer {
-    people: [former_game_master(name, admin), user],
+    people: [host, user],
     staff: [copy admin, copy clerk],  // They may see every user's data.
     staff_only: [
       "/_calls/sessions/post", "/_calls/people/*", "/_calls/world/update",
