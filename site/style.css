@@ -42,7 +42,7 @@ main > section { border-color: var(--border); border-top-width: 1px }
 :is(.card, .calendar-panel, .trouble) :is(p, ul) { max-width: none; margin-block: 0 }
 .card > header { margin: 0 }
 .list small { white-space: normal }
-.list small.success, .preview .success { display: flex; align-items: center; gap: .25rem; color: var(--success) }
+.list small.success, :is(.preview, .plan) .success { display: flex; align-items: center; gap: .25rem; color: var(--success) }
 .short-form { max-width: 32rem }
 .cards { display: grid; grid-template-columns: repeat(auto-fill, minmax(min(17rem, 100%), 1fr)); gap: 1rem; padding: 0; list-style: none }
 .quiet-link { color: inherit; text-decoration: none }
@@ -130,6 +130,14 @@ dialog.roomy { width: 38rem }
 .session-card .reasons { color: var(--flag); font-size: .9rem }
 .shell nav a { position: relative }
 .nav-count { min-width: 1.2rem; padding-inline: .3rem; border-radius: 1rem; background: var(--flag); color: var(--background); font-size: .75rem; font-weight: 700; line-height: 1.2rem; text-align: center }
+
+/* The plan */
+.moves { display: grid; gap: .75rem; max-width: none; margin: 0; padding: 0; list-style: none }
+.moves li { margin: 0; padding-inline-start: .75rem; border-inline-start: 3px solid var(--story) }
+.moves p, .flags-left p { margin: 0 }
+.moves a { color: inherit; font: 700 1.15rem var(--font-heading) }
+.shift b { color: var(--story) }
+.flags-left { padding-top: .75rem; border-top: 1px solid var(--border) }
 
 /* Characters */
 .character-card { position: relative; display: flex; gap: .75rem; align-items: start }

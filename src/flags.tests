@@ -353,8 +353,8 @@ test "the flags screen tells the user's own from other people's" with scenarios,
     extend_by(it.gia, it.tower, 2)
     reason = "Wren would be in two places on 16 Thaw 412, which “Tower” also covers."
     (anns, gias) = (it.ann.open_tab("/flags"), it.gia.open_tab("/flags"))
-    expect anns.texts(css("main h2, .reasons li")) == ["Yours to mend", reason]
-    expect gias.texts(css("main h2, .reasons li")) == ["Waiting on others", reason]
+    expect anns.texts(css("main h2, .reasons li")) == ["The plan", "Yours to mend", reason]
+    expect gias.texts(css("main h2, .reasons li")) == ["The plan", "Waiting on others", reason]
   })
 }
 

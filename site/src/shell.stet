@@ -5,8 +5,8 @@ import router
 import widgets/menus
 import ../../src/account
 import ../../src/flags
+import ../../src/plan
 import ../../src/world
-import ./flag_list { flagged_sessions }
 import ./layout { Layout }
 
 pub view Shell(children: view()) in Layout {
@@ -15,7 +15,10 @@ pub view Shell(children: view()) in Layout {
   live is_admin = await Server.account.is_admin()
   live setting = await Server.world.setting()
   live flags = await Server.flags.all()
-  live to_mend = flagged_sessions(@flags.filter(flag => flag.is_mine)).size
+  live moves = await Server.plan.moves()
+  live flagged = @flags.filter(flag => flag.is_mine).map(flag => flag.session.session_id)
+  live planned = @moves.filter(move => move.is_mine).map(move => move.session_id)
+  live to_mend = Set.of(@flagged + @planned).size
 
   // Shows what everyone else does as it happens.
   task live { await Server.follow_changes() }

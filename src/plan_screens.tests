@@ -1,0 +1,133 @@
+// The plan, through the page.
+import test_tabs { BrowserTab, css }
+import server/scenarios { TestClient, becomes_true, wait }
+import ./account { signed_in }
+import ./main { play }
+import ./people { id_of }
+import ./plan { accept_moves, overrun, season, wait_until }
+import ./sessions { dates, extend_by, fix_days, move_to }
+
+const chain: List<Text> = [
+  "From 15–19 Thaw 412 to 19–23 Thaw 412, for Wren",
+  "From 20–24 Thaw 412 to 24–28 Thaw 412, for Pell",
+  "From 26–28 Thaw 412 to 29 Thaw – 1 Seedtime 412, for Pell",
+]
+
+const none_left = "Once every move is made, no flag would be left."
+const refusal = "Your part of the plan has changed, so nothing was moved."
+
+fn shifts(tab: BrowserTab) -> List<Text> { tab.texts(css(".plan .shift")) }
+
+// Their Flags screen, with the confirmation open.
+fn asked(host: TestClient) -> BrowserTab {
+  tab = host.open_tab("/flags")
+  tab.click("Accept my moves…")
+  tab
+}
+
+test "the Flags screen shows everyone the plan as it comes" with scenarios, test_tabs {
+  play(() => {
+    it = season()
+    tab = it.bo.open_tab("/flags")
+    expect not tab.is_visible("The plan")
+    extend_by(it.gia, it.barrow, 4)
+    expect becomes_true(15s, () => shifts(tab) == chain)
+    expect tab.texts(css(".moves p:first-child")) == [
+      "The Ferry Fri, Mar 12, 7:00 PM · run by hal",
+      "The Crypt Fri, Mar 19, 7:00 PM · run by gia",
+      "The Wedding Fri, Mar 26, 7:00 PM · run by hal",
+    ]
+    expect tab.texts(css(".flags-left")) == [none_left]
+    expect tab.texts(css(".flagged-session a, .reasons li")) == [
+      "The Ferry",
+      "Wren would be in two places on 15–18 Thaw 412, which “The Barrow” also covers.",
+    ]
+  })
+}
+
+test "it lists the flags that would be left, including new ones" with scenarios, test_tabs {
+  play(() => {
+    it = overrun()
+    fix_days(it.hal, it.wedding)
+    tab = it.bo.open_tab("/flags")
+    expect shifts(tab) == chain[..2]
+    expect tab.texts(css(".flags-left a, .flags-left li")) == [
+      "The Wedding",
+      "Pell would be in two places on 26–28 Thaw 412, which “The Crypt” also covers.",
+    ]
+
+    move_to(it.gia, it.crypt, dates(12, 20, 24))
+    tab.reload()
+    expect shifts(tab) == chain[..1]
+      and tab.texts(css(".flags-left a")) == ["The Crypt", "The Ferry"]
+  })
+}
+
+test "only those who run planned sessions have them counted, and are offered to accept"
+    with scenarios, test_tabs {
+  play(() => {
+    it = overrun()
+    tabs =
+      [it.hal, it.gia, it.ann, it.bo, signed_in("admin")].map(person => person.open_tab("/flags"))
+    expect tabs.map(tab => tab.texts(css(".nav-count")).join("")) == ["2", "1", "1", "", ""]
+    expect tabs.map(tab => tab.is_visible("Accept my moves…")) == [true, true, false, false, false]
+  })
+}
+
+test "a game master confirms their own moves, even if demoted, and whatever others accept meanwhile"
+    with scenarios, test_tabs {
+  play(() => {
+    (it, admin) = (overrun(), signed_in("admin"))
+    admin.send(Server.people.set_role(id_of(admin, "hal"), :player))
+    tab = asked(it.hal)
+    expect tab.texts(css("dialog .shift")) == [chain[0], chain[2]]
+    tab.click("Cancel")
+    expect shifts(tab) == chain
+
+    tab.click("Accept my moves…")
+    asked(it.gia).click("Accept")
+    expect becomes_true(15s, () => shifts(tab) == [chain[0], chain[2]])
+    tab.set_network(each(:ok, :lost_reply(1)))
+    tab.click("Accept")
+    expect becomes_true(15s, () => tab.is_visible("Moved 2 sessions."))
+    expect tab.is_visible("Everyone fits on both calendars.")
+    expect tab.count(css(".plan, .nav-count, dialog[open]")) == 0
+  })
+}
+
+test "if their moves change while they're asked, they're refused and see the new plan"
+    with scenarios, test_tabs {
+  play(() => {
+    it = overrun()
+    tab = asked(it.hal)
+    extend_by(it.gia, it.barrow, 1)
+
+    // The page may or may not have heard.
+    wait(each(0s, 15s))
+    tab.click("Accept")
+    expect tab.is_visible(refusal) and tab.count(css("dialog[open]")) == 0
+    expect shifts(tab) == [
+      "From 15–19 Thaw 412 to 20–24 Thaw 412, for Wren",
+      "From 20–24 Thaw 412 to 25–29 Thaw 412, for Pell",
+      "From 26–28 Thaw 412 to 30 Thaw – 2 Seedtime 412, for Pell",
+    ]
+
+    tab.click("Accept my moves…")
+    tab.click("Accept")
+    expect tab.texts(css(".moves a")) == ["The Crypt"]
+  })
+}
+
+test "an open screen loses the plan as a session starts, and accepting it is refused"
+    with scenarios, test_tabs {
+  play(() => {
+    it = overrun()
+    wait_until(12, 18h + 59m)
+    tab = asked(it.hal)
+    expect shifts(tab) == chain
+    wait_until(12, 19h)
+    expect becomes_true(5s, () => shifts(tab).is_empty())
+    tab.click("Accept")
+    expect tab.is_visible(refusal) and tab.texts(css(".flagged-session a")) == ["The Ferry"]
+  })
+}
