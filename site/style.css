@@ -137,6 +137,7 @@ dialog.roomy { width: 38rem }
 .moves p, .flags-left p { margin: 0 }
 .moves a { color: inherit; font: 700 1.15rem var(--font-heading) }
 .shift b { color: var(--story) }
+.planned-days { display: inline-flex; align-items: center; gap: .3rem; padding: .1rem .5rem; border: 1px dashed var(--story); border-radius: 1rem; color: var(--story); font-weight: 600 }
 .flags-left { padding-top: .75rem; border-top: 1px solid var(--border) }
 
 /* Characters */

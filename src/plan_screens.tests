@@ -131,3 +131,51 @@ test "an open screen loses the plan as a session starts, and accepting it is ref
     expect tab.is_visible(refusal) and tab.texts(css(".flagged-session a")) == ["The Ferry"]
   })
 }
+
+// ## The board, and a session's page
+
+test "the board shows a session's planned days beside its saved ones" with scenarios, test_tabs {
+  play(() => {
+    tab = overrun().bo.open_tab("/")
+    expect tab.texts(css(".session-card h2, .session-card .story-days, .planned-days")) == [
+      "The Ferry", "15–19 Thaw 412", "Planned for 19–23 Thaw 412",
+      "The Crypt", "20–24 Thaw 412", "Planned for 24–28 Thaw 412",
+      "The Wedding", "26–28 Thaw 412", "Planned for 29 Thaw – 1 Seedtime 412",
+      "The Peak", "5–9 Seedtime 412",
+    ]
+  })
+}
+
+test "a planned session's page offers its planned start, whether or not it's flagged"
+    with scenarios, test_tabs {
+  play(() => {
+    (it, is_flagged) = (overrun(), each(false, true))
+
+    // By the saved dates, Pell would then be back on 21 Thaw.
+    if is_flagged { move_to(it.hal, it.ferry, dates(12, 16, 20)) }
+    bos = it.bo.open_tab("/sessions/{it.crypt}")
+    expect bos.is_visible("Planned for 24–28 Thaw 412") and not bos.is_visible("Start it then…")
+    expect bos.is_visible("This session no longer fits") == is_flagged
+
+    tab = it.gia.open_tab("/sessions/{it.crypt}")
+    expect tab.texts(css(".remedy p"))
+      == ["The whole party is back from earlier sessions on 24 Thaw 412."]
+    tab.click("Start it then…")
+    tab.click("Save")
+    expect tab.is_visible("24–28 Thaw 412") and tab.count(css(".planned-days")) == 0
+  })
+}
+
+test "a flagged session that has started is still offered a start" with scenarios, test_tabs {
+  play(() => {
+    it = overrun()
+    wait_until(12, 19h)
+    tab = it.hal.open_tab("/sessions/{it.ferry}")
+    expect tab.count(css(".planned-days")) == 0
+    tab.click("Start it then…")
+    expect tab.is_visible("Covers 19–23 Thaw 412")
+    tab.click("Save")
+    tab.visit("/flags")
+    expect shifts(tab) == chain[1..]
+  })
+}

@@ -5,9 +5,11 @@ import ../../src/account
 import ../../src/board
 import ../../src/characters
 import ../../src/flags
+import ../../src/plan
 import ../../src/world
 import ./board_sidebar { JustPlayed, MyCharacters, MyEvenings }
 import ./flag_list { headline, on_session }
+import ./plan_parts { shift_of }
 import ./session_card { SessionCard }
 import ./shell { Shell }
 
@@ -15,6 +17,7 @@ view BoardScreen() at "/" in Shell {
   live listings = await Server.board.upcoming()
   live setting = await Server.world.setting()
   live flags = await Server.flags.all()
+  live moves = await Server.plan.moves()
   live everyone = await Server.characters.list()
   live just_played = await Server.board.just_played()
   live is_admin = await Server.account.is_admin()
@@ -55,6 +58,7 @@ view BoardScreen() at "/" in Shell {
           <SessionCard
             listing={listing}
             flags={on_session(@flags, listing.summary.id)}
+            planned={shift_of(@moves, listing.summary.id)}
             calendar={@setting.world.calendar}
             is_another_year={listing.summary.slot.evening.year != @setting.today.year}
           />

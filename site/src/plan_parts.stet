@@ -1,4 +1,4 @@
-// How a plan is drawn, on the Flags screen and in a preview.
+// The pieces that the plan is drawn from.
 import icons { Icon }
 import locale
 import ../../share/calendar { Calendar }
@@ -7,8 +7,16 @@ import ../../src/flags { Flag }
 import ../../src/plan { Move, Shift }
 import ./flag_list { FlagList }
 
-pub fn planned_days(shift: Shift, calendar: Calendar) -> Text {
+pub fn shift_of(moves: [Move], session_id: Str) -> Shift? {
+  moves.first_where(move => move.session_id == session_id)?.shift
+}
+
+fn planned_days(shift: Shift, calendar: Calendar) -> Text {
   calendar.range_text(shift.first, shift.first + shift.slot.span.days - 1)
+}
+
+pub view PlannedDays(shift: Shift, calendar: Calendar) {
+  <span class="planned-days"><Icon name={icons.arrow_right}/>"Planned for {planned_days(shift, calendar)}"</span>
 }
 
 pub view MoveList(moves: List<Move>, calendar: Calendar) {

@@ -4,12 +4,15 @@ import locale
 import ../../share/calendar { Calendar }
 import ../../src/board { Listing }
 import ../../src/flags { Flag }
+import ../../src/plan { Shift }
 import ./dates { EveningTile, FixedMark, Length, StoryDays }
 import ./flag_list { Reasons }
+import ./plan_parts { PlannedDays }
 
 pub view SessionCard(
   listing: Listing,
   flags: List<Flag>,
+  planned: Shift?,
   calendar: Calendar,
   is_another_year: Bool,
 ) {
@@ -31,6 +34,7 @@ pub view SessionCard(
         <StoryDays span={@session.slot.span} calendar={calendar}/>
         <span><Length session={@session}/></span>
         if @session.is_fixed { <FixedMark/> }
+        if planned is some(shift) { <PlannedDays shift={shift} calendar={calendar}/> }
       </p>
       if not flags.is_empty() { <Reasons flags={flags}/> }
       if @session.status is :upcoming { <PartyLine listing={listing}/> }

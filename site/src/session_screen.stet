@@ -7,11 +7,13 @@ import ../../share/wording { countdown_text }
 import ../../src/board { Summary }
 import ../../src/characters
 import ../../src/flags
+import ../../src/plan
 import ../../src/world
 import ./dates { FixedMark, Length }
 import ./flag_list { on_session }
 import ./game_master_tools { GameMasterTools }
 import ./party { Party, SignUpPanel }
+import ./plan_parts { shift_of }
 import ./private_notes { PrivateNotes }
 import ./recap { Recap }
 import ./session_flags { SessionFlags }
@@ -21,6 +23,7 @@ view SessionScreen(id: Text) at "/sessions/{id}" in Shell {
   live details = await Server.board.session(id)
   live setting = await Server.world.setting()
   live flags = await Server.flags.all()
+  live moves = await Server.plan.moves()
   live left_behind = await Server.characters.left_behind()
   live listing = @details.listing
   live session = @listing.summary
@@ -47,7 +50,7 @@ view SessionScreen(id: Text) at "/sessions/{id}" in Shell {
         <RealPanel session={@session} today={@setting.today}/>
         <StoryPanel session={@session} calendar={@setting.world.calendar}/>
       </div>
-      <SessionFlags details={@details} flags={@flags} calendar={@setting.world.calendar}/>
+      <SessionFlags details={@details} flags={@flags} planned={shift_of(@moves, id)} calendar={@setting.world.calendar}/>
       if not @details.posting.pitch.is_blank() {
         <p class="prose-text">{@details.posting.pitch}</p>
       }
