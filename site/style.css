@@ -125,7 +125,7 @@ dialog.roomy { width: 38rem }
 .reasons ::marker { color: var(--flag) }
 .remedy { justify-content: space-between; font-weight: 600 }
 .preview { min-height: 1.5rem }
-.preview.stale { opacity: .5 }
+.preview.stale, .plan.stale { opacity: .5 }
 .session-card.flagged { border-color: var(--flag) }
 .session-card .reasons { color: var(--flag); font-size: .9rem }
 .shell nav a { position: relative }

@@ -7,8 +7,10 @@ import ./chronicle { first_recap }
 import ./history { new_york, wait_until }
 import ./main { play }
 import ./people { id_of }
-import ./sessions { NewSession, Posting, dates, extend_by, new_game_master, new_session }
-import ./showcase { named }
+import ./sessions {
+  NewSession, Posting, dates, extend_by, fix_days, move_to, new_game_master, new_session,
+}
+import ./showcase { in_seedtime, named }
 import ./sign_ups { sign_up }
 import ./world { change_world }
 
@@ -123,6 +125,31 @@ test "nor any dialog or message" with scenarios, test_tabs {
       anns.visit(address)
       anns.click(button)
       expect_to_fit(anns)
+    }
+  })
+}
+
+test "nor the plan, its previews or its confirmation" with scenarios, test_tabs {
+  set_time_limit(5m)
+  play(() => {
+    it = longest(each("W", "WWW "))
+
+    // The plan then moves the second session, and leaves the third flagged.
+    move_to(it.admin, it.sessions[2], in_seedtime(12, 4, 5))
+    sign_up(it.ann, it.sessions[2], it.hero)
+    fix_days(it.admin, it.sessions[2])
+    tab = it.admin.open_tab("/")
+    expect_to_fit(tab)
+    for (address, button) in [
+      (Text("/flags"), "Accept my moves…"),
+      ("/sessions/{it.sessions[0]}", "Extend"),
+      ("/sessions/{it.sessions[1]}", "Change dates"),
+    ] {
+      tab.visit(address)
+      expect_to_fit(tab)
+      tab.click(button)
+      expect tab.count(css("dialog .moves li")) == 1 and tab.count(css(".flags-left li")) == 1
+      expect_to_fit(tab)
     }
   })
 }

@@ -179,3 +179,45 @@ test "a flagged session that has started is still offered a start" with scenario
     expect shifts(tab) == chain[1..]
   })
 }
+
+// ## Previews
+
+test "a game master sees the whole chain before extending" with scenarios, test_tabs {
+  play(() => {
+    it = season()
+    tab = it.gia.open_tab("/sessions/{it.barrow}")
+    tab.click("Extend")
+    tab.type("Extra days", "4")
+    expect tab.texts(css("dialog .moves a")) == ["The Ferry", "The Crypt", "The Wedding"]
+    expect shifts(tab) == chain and tab.texts(css(".flags-left")) == [none_left]
+    expect it.bo.send(Server.plan.whole()) is none
+    tab.click("Extend it")
+    expect shifts(it.bo.open_tab("/flags")) == chain
+  })
+}
+
+test "and before changing dates, with the flags that it would leave" with scenarios, test_tabs {
+  play(() => {
+    it = overrun()
+    tab = it.gia.open_tab("/sessions/{it.crypt}")
+    tab.click("Change dates")
+    expect shifts(tab) == chain
+    tab.type("Evening", "2027-03-12")
+    expect shifts(tab) == chain[..1]
+    expect tab.texts(css(".flags-left a")) == ["The Crypt", "The Ferry"]
+  })
+}
+
+test "a preview goes by the starting time in the form" with scenarios, test_tabs {
+  play(() => {
+    it = overrun()
+    wait_until(12, 19h)
+    tab = it.hal.open_tab("/sessions/{it.ferry}")
+    tab.click("Change dates")
+    expect shifts(tab).is_empty()
+    tab.type("Starts at", "20:00")
+    expect shifts(tab) == chain
+    tab.type("Starts at", "18:00")
+    expect shifts(tab).is_empty()
+  })
+}

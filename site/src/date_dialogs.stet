@@ -8,6 +8,7 @@ import ../../src/board { SessionDetails }
 import ../../src/sessions { Dates }
 import ./flag_list { Preview }
 import ./layout { Field, FormFooter }
+import ./plan_parts { PlanPreview }
 import ./session_fields { DateFields }
 
 pub view ExtendDialog(details: SessionDetails, calendar: Calendar, on.close) {
@@ -33,6 +34,7 @@ pub view ExtendDialog(details: SessionDetails, calendar: Calendar, on.close) {
       </div>
       if extended(details.booking.slot, @extra) is some(slot) {
         <Preview session_id={details.booking.session_id} slot={slot}/>
+        <PlanPreview session_id={details.booking.session_id} slot={slot} starts_at={details.dates.starts_at} calendar={calendar}/>
       }
       <FormFooter accept="Extend it" on.cancel={on.close()}/>
     </form>
@@ -66,14 +68,16 @@ pub view DatesDialog(
     >
       <h2>"New dates"</h2>
       <DateFields dates={edit @draft} calendar={calendar}/>
-      if slot_of(@draft.value(), calendar) is some(slot) { <Preview session_id={@id} slot={slot}/> }
+      if @draft.value() is some(dates) and slot_of(dates, calendar) is some(slot) {
+        <Preview session_id={@id} slot={slot}/>
+        <PlanPreview session_id={@id} slot={slot} starts_at={dates.starts_at} calendar={calendar}/>
+      }
       <FormFooter accept="Save" on.cancel={on.close()}/>
     </form>
   </dialog.AlertDialog>
 }
 
-fn slot_of(typed: Dates?, calendar: Calendar) -> Slot? {
-  dates = try typed
+fn slot_of(dates: Dates, calendar: Calendar) -> Slot? {
   Slot {
     evening: dates.evening,
     span: Span { first: try calendar.day_of(dates.first_day), days: dates.days },
