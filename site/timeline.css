@@ -22,6 +22,12 @@ a.bar:hover { box-shadow: inset 0 0 0 2px var(--edge) }
 .bar:has(span) { height: 2.2rem; container-type: inline-size }
 .bar span { position: relative; display: -webkit-box; padding-inline: .3rem; overflow: hidden; font-size: .75rem; line-height: 1.15; overflow-wrap: normal; -webkit-box-orient: vertical; -webkit-line-clamp: 2 }
 @container (max-width: 2.2rem) { .bar span { opacity: 0 } }
+/* A title that has been given room. Four lines hold twelve of the widest letters, however they break. */
+.bar:has(.legible) { height: auto; min-height: 2.2rem; overflow: visible; container-type: normal }
+.bar .legible { flex: none; overflow-wrap: anywhere; -webkit-line-clamp: 4 }
+.bar .title-after { left: 100% }
+.bar:has(.title-before) { justify-content: flex-end }
+.bar .title-before { right: 100%; text-align: right }
 .extension { position: absolute; inset: 0 0 0 auto; width: 100%; background: repeating-linear-gradient(135deg, transparent 0 4px, color-mix(in srgb, var(--edge) 30%, transparent) 4px 7px) }
 
 .legend { display: flex; flex-wrap: wrap; gap: .5rem 1.25rem; padding: 0; color: var(--muted-foreground); font-size: .85rem; list-style: none }

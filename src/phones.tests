@@ -1,5 +1,5 @@
 // The screens at a phone's width.
-import test_tabs { BrowserTab, css }
+import test_tabs { BoundingBox, BrowserTab, css }
 import server/scenarios { TestClient, wait }
 import ./account { joined, signed_in }
 import ./characters { new_character }
@@ -7,6 +7,7 @@ import ./chronicle { first_recap }
 import ./history { new_york, wait_until }
 import ./main { play }
 import ./people { id_of }
+import ./plan { overrun }
 import ./sessions {
   NewSession, Posting, dates, extend_by, fix_days, move_to, new_game_master, new_session,
 }
@@ -236,5 +237,61 @@ test "at any width it opens on the next session or else the last, and its arrows
       expect unseen.is_empty()
       tab.close()
     }
+  })
+}
+
+// Each title in the top row is inside the track, and covers no other bar or title.
+fn expect_clear_titles(tab: BrowserTab) {
+  track = tab.bounding_box(css(".all-sessions .track"))
+  (bars, titles) = (
+    tab.bounding_boxes(css(".all-sessions a.bar")),
+    tab.bounding_boxes(css(".all-sessions .legible")),
+  )
+  expect titles.size == bars.size and not tab.overflows_horizontally(css("html, .legible"))
+  for i, title in titles {
+    // Edges that touch are rounded, so this leaves out a pixel of the title's padding.
+    words = BoundingBox { ..title, x: title.x + 1.0, width: title.width - 2.0 }
+    expect words.width >= 100.0
+      and track.x <= words.x
+      and words.x + words.width <= track.x + track.width
+    for j in 0..bars.size {
+      expect i == j or not (words.overlaps(bars[j]) or words.overlaps(titles[j]))
+    }
+  }
+}
+
+test "a three-day session's title can be read at 30 and 60 days" with scenarios, test_tabs {
+  set_time_limit(3m)
+  play(() => {
+    tab = open_timeline(overrun().bo, 360)
+    for width in [360, 601, 770, 1101, 1440] {
+      tab.resize(width, 740)
+      for zoom in ["30 days", "60 days"] {
+        tab.click(zoom)
+        expect_clear_titles(tab)
+
+        // It's all on one line.
+        expect tab.bounding_box(css(".all-sessions .legible", text: "The Wedding")).height < 20.0
+      }
+    }
+  })
+}
+
+test "no title covers another session, wherever their days fall" (spans: [(DayOfMonth, Few); 5])
+    with scenarios, test_tabs {
+  set_time_limit(5m)
+  play(() => {
+    admin = signed_in("admin")
+    for i, (first, size) in spans {
+      title: Text = if i % 2 == 0 { "W".repeat(80) } else { "A Wedding in Thornwick" }
+      (posting, when) =
+        (Posting { title, destination: "Oxley" }, dates(i + 1, first, first + size * size - 1))
+      _ = admin.send(Server.sessions.post(NewSession { posting, dates: when }))
+    }
+
+    tab = open_timeline(admin, 360)
+    expect_clear_titles(tab)
+    tab.click("60 days")
+    expect_clear_titles(tab)
   })
 }

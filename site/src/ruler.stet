@@ -32,8 +32,7 @@ pub fn Ruler.later(self, spans: [Span]) -> Int? {
   if nearest <= @last() + step { @first + step } else { nearest - step }
 }
 
-// Gives each span the first lane, from 0, in which it covers no other. They have to be in the order
-// of their first days.
+// Gives each span the first lane, from 0, in which it starts after all of the others have ended.
 pub fn lanes(spans: [Span]) -> List<Int> {
   var last_days = List<Int>(), chosen = List<Int>()
   for span in spans {
@@ -43,6 +42,27 @@ pub fn lanes(spans: [Span]) -> List<Int> {
   }
 
   chosen
+}
+
+pub type Side = inside | after | before
+
+// Where a title goes. `width` is a percentage of its bar's, and `room` is the days that the two
+// take up.
+pub data TitlePlace { side: Side, width: F64, room: Span }
+
+// Finds that many days of the line for the title of a span that it shows. Up to a third of the line
+// always fits, in the bar or on one side of it.
+pub fn Ruler.place_title(self, span: Span, days: Int) -> TitlePlace {
+  first = max(span.first, @first)
+  bar = Span { first, days: min(span.last(), @last()) - first + 1 }
+  if bar.days >= days { return TitlePlace { side: :inside, width: 100.0, room: bar } }
+
+  fits_after = bar.last() + days <= @last()
+  TitlePlace {
+    side: if fits_after { :after } else { :before },
+    width: 100.0 * F64(days) / F64(bar.days),
+    room: Span { first: if fits_after { first } else { first - days }, days: bar.days + days },
+  }
 }
 
 pub data Extent { left: F64, width: F64 }

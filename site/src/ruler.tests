@@ -37,7 +37,7 @@ test "a step is half of the line, but skips empty centuries and stops at the end
 }
 
 test "no bar hides another" (starts: List<(u8, u8)>) {
-  spans = starts.sorted().map(((first, days)) => Span { first, days: Int(days) + 1 })
+  spans = each(starts.sorted(), starts).map(((first, days)) => Span { first, days: Int(days) + 1 })
   chosen = lanes(spans)
   for later in 0..spans.size {
     for sooner in 0..later {
@@ -48,3 +48,17 @@ test "no bar hides another" (starts: List<(u8, u8)>) {
 
 expect lanes([Span { first: 1, days: 3 }, Span { first: 3, days: 2 }, Span { first: 4, days: 1 }])
   == [0, 1, 0]
+
+test "a title has its days on the line, and doesn't share them with a short bar" {
+  (ruler, days) = (Ruler { first: each(0, 5), days: 30 }, each(4, 6, 10))
+  for first in 0..=ruler.last() {
+    for last in max(first, ruler.first)..40 {
+      place = ruler.place_title(Span { first, days: last - first + 1 }, days)
+      (from, to) = (max(first, ruler.first), min(last, ruler.last()))
+      expect ruler.first <= place.room.first and place.room.last() <= ruler.last()
+      expect (place.side is :inside) == (to - from + 1 >= days)
+      expect place.room.first == if place.side is :before { from - days } else { from }
+      expect place.room.last() == if place.side is :after { to + days } else { to }
+    }
+  }
+}

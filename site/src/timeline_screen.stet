@@ -21,6 +21,13 @@ table Zoom | label: Str | days: Int {
 // Up to this width, timeline.css puts each name above its track.
 const narrow_width = 768
 
+// How many titles fit across a track, in a window of that width. Each needs about 108 pixels.
+table titles_across(width: Int) -> Int {
+  0..=600    => 3
+  601..=1100 => 5
+  else       => 8
+}
+
 // `from` is the first story day that's shown. It's kept in the address, as the zoom is.
 view TimelineScreen(edit from: u32? = none, edit zoom: Zoom? = none) at "/timeline" in Shell {
   live outings = await Server.timelines.of_world()
@@ -79,6 +86,7 @@ view TimelineScreen(edit from: u32? = none, edit zoom: Zoom? = none) at "/timeli
           flags={@flags}
           ruler={@ruler}
           calendar={@calendar}
+          title_days={if @scale is :far { 0 } else { @scale.days.ceil_div(titles_across(viewport.width)) }}
         />
       </div>
       for character in @listed.sorted_by(it => (not it.is_mine, it.name[..])) {
@@ -120,12 +128,15 @@ view StepButton(label: Str, icon: icons.Drawing, to: Int?, on.go: Int) {
   </button>
 }
 
-view Bars(sessions: List<Summary>, flags: List<Flag>, ruler: Ruler, calendar: Calendar) {
+// A title goes beside a bar of fewer than `title_days` days. With 0, it's cut to fit its bar.
+view Bars(sessions: List<Summary>, flags: List<Flag>, ruler: Ruler, calendar: Calendar, title_days: Int = 0) {
   live in_order = sessions.sorted_by(session => session.slot.span.first)
-  live lane_of = lanes(@in_order.map(session => session.slot.span))
+  live places = @in_order.map(session => ruler.place_title(session.slot.span, title_days))
+  live lane_of = lanes(@places.map(place => place.room))
 
   <Track ruler={ruler} calendar={calendar}>
     for i, session in @in_order {
+      place = @places[i]
       <Bar
         session={session}
         ruler={ruler}
@@ -133,7 +144,7 @@ view Bars(sessions: List<Summary>, flags: List<Flag>, ruler: Ruler, calendar: Ca
         lane={@lane_of[i]}
         is_flagged={flags.any(flag => flag.session.session_id == session.id)}
       >
-        <span>{session.title}</span>
+        <span class="title-{place.side.name}" class.legible={title_days > 0} style.width="{place.width}%">{session.title}</span>
       </Bar>
     }
   </Track>
