@@ -132,6 +132,7 @@ dialog.roomy { width: 38rem }
 .nav-count { min-width: 1.2rem; padding-inline: .3rem; border-radius: 1rem; background: var(--flag); color: var(--background); font-size: .75rem; font-weight: 700; line-height: 1.2rem; text-align: center }
 
 /* The plan */
+.plan > h3 { margin: 0; font: 600 1rem var(--font-sans) }
 .moves { display: grid; gap: .75rem; max-width: none; margin: 0; padding: 0; list-style: none }
 .moves li { margin: 0; padding-inline-start: .75rem; border-inline-start: 3px solid var(--story) }
 .moves p, .flags-left p { margin: 0 }
