@@ -1,7 +1,7 @@
 #!/usr/bin/env python3
 # Fills the built server with ten years of weekly sessions, and then extends the first over all of
-# the rest. Every screen asks for the flags that this brings. Last, a player tries to swamp it,
-# and is disabled.
+# the rest. Every screen asks for the flags and the plan that this brings. A player then tries to
+# swamp it, and is disabled. Last, the plan is accepted.
 import datetime, json, os, subprocess, time, urllib.error, urllib.request, uuid
 
 SESSIONS, CHARACTERS = 520, 4
@@ -76,6 +76,8 @@ def play():
 
     longest = bookings[0] | {"slot": bookings[0]["slot"] | {"span": {"first": 0, "days": 9_999}}}
     foreseen = call(admin, "flags/preview", **longest)
+    longest_at_seven = longest | {"starts_at": "19:00"}
+    plan = call(admin, "plan/preview", **longest_at_seven)
     assert call(ann, "flags/all") == []
 
     # The first session then covers 9,999 days, and so reaches week 333, which starts on day 9,990.
@@ -89,9 +91,10 @@ def play():
     assert refusal == 400, refusal
 
     queries = ["flags/all", "flags/preview", "board/upcoming", "characters/list", "timelines/of_world"]
-    for query in queries:
+    arguments = {"flags/preview": longest, "plan/preview": longest_at_seven}
+    for query in queries + ["plan/moves", "plan/whole", "plan/preview"]:
         start = time.monotonic()
-        call(ann, query, **(longest if query == "flags/preview" else {}))
+        call(ann, query, **arguments.get(query, {}))
         seconds = time.monotonic() - start
         print(f"{query}: {seconds * 1000:.0f} ms")
         assert seconds < 3, f"{query} is too slow"
@@ -100,6 +103,13 @@ def play():
     call(admin, "people/set_disabled", id=ann_id, is_disabled=True)
     assert len(call(admin, "characters/left_behind")) == 200
     assert call(admin, "flags/all") == foreseen
+
+    # The first hero's sessions follow on, three days apart, until they catch up with week 344.
+    assert call(admin, "plan/whole") == plan and plan["flags_left"] == []
+    planned = [(move["title"], move["shift"]["first"]) for move in plan["moves"]]
+    assert planned == [(f"Week {CHARACTERS * (n + 1)}", 9_999 + 3 * n) for n in range(85)], planned
+    call(admin, "plan/accept", seen={move["session_id"]: move["shift"] for move in plan["moves"]})
+    assert call(admin, "plan/whole") is None and call(admin, "flags/all") == []
 
 
 settings = {
