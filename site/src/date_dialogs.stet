@@ -34,7 +34,12 @@ pub view ExtendDialog(details: SessionDetails, calendar: Calendar, on.close) {
       </div>
       if extended(details.booking.slot, @extra) is some(slot) {
         <Preview session_id={details.booking.session_id} slot={slot}/>
-        <PlanPreview session_id={details.booking.session_id} slot={slot} starts_at={details.dates.starts_at} calendar={calendar}/>
+        <PlanPreview
+          session_id={details.booking.session_id}
+          slot={slot}
+          starts_at={details.dates.starts_at}
+          calendar={calendar}
+        />
       }
       <FormFooter accept="Extend it" on.cancel={on.close()}/>
     </form>

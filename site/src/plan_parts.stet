@@ -19,7 +19,9 @@ fn planned_days(shift: Shift, calendar: Calendar) -> Text {
 }
 
 pub view PlannedDays(shift: Shift, calendar: Calendar) {
-  <span class="planned-days"><Icon name={icons.arrow_right}/>"Planned for {planned_days(shift, calendar)}"</span>
+  <span class="planned-days">
+    <Icon name={icons.arrow_right}/>"Planned for {planned_days(shift, calendar)}"
+  </span>
 }
 
 pub view MoveList(moves: List<Move>, calendar: Calendar) {

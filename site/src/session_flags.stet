@@ -7,7 +7,12 @@ import ./date_dialogs { DatesDialog }
 import ./flag_list { FlagList, Reasons, Trouble, on_session }
 import ./plan_parts { PlannedDays }
 
-pub view SessionFlags(details: SessionDetails, flags: List<Flag>, planned: Shift?, calendar: Calendar) {
+pub view SessionFlags(
+  details: SessionDetails,
+  flags: List<Flag>,
+  planned: Shift?,
+  calendar: Calendar,
+) {
   live id = details.booking.session_id
   live own = on_session(flags, @id)
   live caused = flags.filter(flag => flag.cause_id == @id)
@@ -17,7 +22,12 @@ pub view SessionFlags(details: SessionDetails, flags: List<Flag>, planned: Shift
     <Trouble title="This session no longer fits">
       <Reasons flags={@own}/>
       if planned is none and details.earliest_start is some(first) {
-        <Remedy first={first} calendar={calendar} may_change={details.may_change} on.start={@moving_to = first}/>
+        <Remedy
+          first={first}
+          calendar={calendar}
+          may_change={details.may_change}
+          on.start={@moving_to = first}
+        />
       }
     </Trouble>
   }
@@ -27,7 +37,12 @@ pub view SessionFlags(details: SessionDetails, flags: List<Flag>, planned: Shift
         <PlannedDays shift={shift} calendar={calendar}/>
         <a class="end" href="/flags">"See the plan"</a>
       </div>
-      <Remedy first={shift.first} calendar={calendar} may_change={details.may_change} on.start={@moving_to = shift.first}/>
+      <Remedy
+        first={shift.first}
+        calendar={calendar}
+        may_change={details.may_change}
+        on.start={@moving_to = shift.first}
+      />
     </div>
   }
   if not @caused.is_empty() {
@@ -46,6 +61,8 @@ pub view SessionFlags(details: SessionDetails, flags: List<Flag>, planned: Shift
 view Remedy(first: Int, calendar: Calendar, may_change: Bool, on.start) {
   <div class="row remedy">
     <p>"The whole party is back from earlier sessions on {calendar.day_text(first)}."</p>
-    if may_change { <button class="small" on.click={on.start()}>"Start it then…"</button> }
+    if may_change {
+      <button class="small" on.click={on.start()}>"Start it then…"</button>
+    }
   </div>
 }

@@ -50,7 +50,12 @@ view SessionScreen(id: Text) at "/sessions/{id}" in Shell {
         <RealPanel session={@session} today={@setting.today}/>
         <StoryPanel session={@session} calendar={@setting.world.calendar}/>
       </div>
-      <SessionFlags details={@details} flags={@flags} planned={shift_of(@moves, id)} calendar={@setting.world.calendar}/>
+      <SessionFlags
+        details={@details}
+        flags={@flags}
+        planned={shift_of(@moves, id)}
+        calendar={@setting.world.calendar}
+      />
       if not @details.posting.pitch.is_blank() {
         <p class="prose-text">{@details.posting.pitch}</p>
       }

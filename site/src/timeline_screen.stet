@@ -86,7 +86,9 @@ view TimelineScreen(edit from: u32? = none, edit zoom: Zoom? = none) at "/timeli
           flags={@flags}
           ruler={@ruler}
           calendar={@calendar}
-          title_days={if @scale is :far { 0 } else { @scale.days.ceil_div(titles_across(viewport.width)) }}
+          title_days={
+            if @scale is :far { 0 } else { @scale.days.ceil_div(titles_across(viewport.width)) }
+          }
         />
       </div>
       for character in @listed.sorted_by(it => (not it.is_mine, it.name[..])) {
@@ -129,7 +131,13 @@ view StepButton(label: Str, icon: icons.Drawing, to: Int?, on.go: Int) {
 }
 
 // A title goes beside a bar of fewer than `title_days` days. With 0, it's cut to fit its bar.
-view Bars(sessions: List<Summary>, flags: List<Flag>, ruler: Ruler, calendar: Calendar, title_days: Int = 0) {
+view Bars(
+  sessions: List<Summary>,
+  flags: List<Flag>,
+  ruler: Ruler,
+  calendar: Calendar,
+  title_days: Int = 0,
+) {
   live in_order = sessions.sorted_by(session => session.slot.span.first)
   live places = @in_order.map(session => ruler.place_title(session.slot.span, title_days))
   live lane_of = lanes(@places.map(place => place.room))
@@ -144,7 +152,13 @@ view Bars(sessions: List<Summary>, flags: List<Flag>, ruler: Ruler, calendar: Ca
         lane={@lane_of[i]}
         is_flagged={flags.any(flag => flag.session.session_id == session.id)}
       >
-        <span class="title-{place.side.name}" class.legible={title_days > 0} style.width="{place.width}%">{session.title}</span>
+        <span
+          class="title-{place.side.name}"
+          class.legible={title_days > 0}
+          style.width="{place.width}%"
+        >
+          {session.title}
+        </span>
       </Bar>
     }
   </Track>
