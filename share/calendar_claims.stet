@@ -75,3 +75,7 @@ pub proof fn renaming_shifts_no_date(a: Calendar, b: Calendar, day: Int) {
   earlier_date_has_fewer_days(a, a.date_of(day), b.date_of(day))
   earlier_date_has_fewer_days(a, b.date_of(day), a.date_of(day))
 }
+
+pub proof fn last_day_ends_the_last_year(calendar: Calendar, day: Int) {
+  claim (day <= calendar.last_day()) == (calendar.date_of(day).year <= 99_999)
+}
