@@ -98,6 +98,8 @@ pub SessionIndexes is store.Indexes<Text, Session> {
   fn add_keys(edit self, _id: Text, session: Session) { @evening.add(session.slot.evening) }
 }
 
+pub type Sessions = store.Table<Text, Session, store.InMemory, SessionIndexes>
+
 // ## Sign-ups
 
 pub data SignUp { character_id: Text }
@@ -117,7 +119,7 @@ pub type State {
   // By user id. Show these to others, and not email addresses.
   pub names: store.Table<Text, UserName> = store.Table(),
   pub characters: store.Table<Text, Character, store.InMemory, CharacterIndexes> = store.Table(),
-  pub sessions: store.Table<Text, Session, store.InMemory, SessionIndexes> = store.Table(),
+  pub sessions: Sessions = store.Table(),
 
   // By session and player, so that a player has at most one character in a party.
   pub sign_ups: store.Table<(Text, Text), SignUp, store.InMemory, SignUpIndexes> = store.Table(),
