@@ -62,7 +62,7 @@ The rest:
 - The plan goes through the sessions by evening. If one starts before its characters are back from their sessions on earlier evenings, at those sessions' planned days, it's planned for the first day on which they all are. Only its first day changes, and never to an earlier one. Canceled sessions don't count.
 - A session stays where it is if it has started, is fixed, or would have to start after the year 99,999. It still pushes later ones, and earlier ones are planned without regard to it.
 - A session's days aren't fixed until its game master says so, when posting or later. That only keeps it out of the plan, so they can still extend or move it, and it stays fixed if they do.
-- Whoever runs sessions in the plan can accept their moves, even if they've been demoted, and needn't wait for anyone. Sign-ups, flags and timelines go by the saved dates meanwhile.
+- Whoever runs sessions in the plan can accept their moves, even if they've been demoted, and needn't wait for anyone. Nobody can accept for them, even while they're disabled. Sign-ups, flags and timelines go by the saved dates meanwhile.
 - Accepting is refused unless the person's moves are still those in the confirmation: the same sessions, on the same evenings, from and to the same days. A new title doesn't matter, and nor does a change in which characters a move is for.
 - "Start it then" offers a session's planned start. For a flagged one that isn't in the plan, it offers the first day on which the party is back by the saved dates.
 - A character who is flagged can still sign up for any session that fits with all of their others.
