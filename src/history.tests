@@ -107,7 +107,7 @@ test "a session's flags stop being the player's when it starts" with scenarios, 
     extend_by(it.hal, fen, 1)
     wait_until(5, 18, minute: 59)
     tab = it.ann.open_tab("/flags")
-    expect tab.texts(css(".nav-count, main h2")) == ["1", "Yours to mend"]
+    expect tab.texts(css(".nav-count, main h2")) == ["1", "The plan", "Yours to mend"]
     wait_until(5, 19)
     tab.reload()
     expect tab.texts(css(".nav-count, main h2")) == ["Waiting on others"]
