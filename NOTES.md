@@ -74,4 +74,4 @@ The rest:
 - A character is never deleted. Their player can retire them, and bring them back.
 - No allowed name, title or destination makes a screen scroll sideways. Long ones wrap, apart from the world's name and the user's own in the top bar, which are cut short.
 - The world's timeline opens with the next session to be played in view, or the last if none is to come. It shows 60 days, or 30 on a narrow screen, until someone chooses otherwise.
-- At 30 and 60 days, its "Every session" row shows at least the first twelve characters of each title, beside the bar if that's too short.
+- At 30 and 60 days, its "Every session" row shows each title in full, beside the bar if that's too short.

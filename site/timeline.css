@@ -22,9 +22,9 @@ a.bar:hover { box-shadow: inset 0 0 0 2px var(--edge) }
 .bar:has(span) { height: 2.2rem; container-type: inline-size }
 .bar span { position: relative; display: -webkit-box; padding-inline: .3rem; overflow: hidden; font-size: .75rem; line-height: 1.15; overflow-wrap: normal; -webkit-box-orient: vertical; -webkit-line-clamp: 2 }
 @container (max-width: 2.2rem) { .bar span { opacity: 0 } }
-/* A title that has been given room. Four lines hold twelve of the widest letters, however they break. */
+/* A title that has been given room is never cut short. It wraps, and its bar grows to match. */
 .bar:has(.legible) { height: auto; min-height: 2.2rem; overflow: visible; container-type: normal }
-.bar .legible { flex: none; overflow-wrap: anywhere; -webkit-line-clamp: 4 }
+.bar .legible { display: block; flex: none; overflow-wrap: anywhere }
 .bar .title-after { left: 100% }
 .bar:has(.title-before) { justify-content: flex-end }
 .bar .title-before { right: 100%; text-align: right }

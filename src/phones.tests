@@ -277,9 +277,8 @@ test "a three-day session's title can be read at 30 and 60 days" with scenarios,
   })
 }
 
-test "no title covers another session, wherever their days fall" (spans: [(DayOfMonth, Few); 5])
-    with scenarios, test_tabs {
-  set_time_limit(5m)
+// Each span is a first day, and a size that stands for 1, 4, 9 or 16 days.
+fn play_long_titles(spans: [(DayOfMonth, Few)]) {
   play(() => {
     admin = signed_in("admin")
     for i, (first, size) in spans {
@@ -294,4 +293,15 @@ test "no title covers another session, wherever their days fall" (spans: [(DayOf
     tab.click("60 days")
     expect_clear_titles(tab)
   })
+}
+
+test "no title covers another session, wherever their days fall" (spans: [(DayOfMonth, Few); 5])
+    with scenarios, test_tabs {
+  set_time_limit(5m)
+  play_long_titles(spans)
+}
+
+test "a long title to the left of its bar isn't cut off" with scenarios, test_tabs {
+  set_time_limit(2m)
+  play_long_titles([(1, 1), (1, 1), (1, 1), (1, 1), (21, 1)])
 }
