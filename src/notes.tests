@@ -3,6 +3,7 @@ import server/scenarios { anonymous }
 import server/two_worlds
 import ./account { signed_in }
 import ./main { play }
+import ./plan { accepting }
 import ./sign_ups { campaign }
 
 test "a game master keeps notes that nobody else can read or change" with scenarios, test_tabs {
@@ -32,5 +33,10 @@ test "nothing tells anyone else whether a session has notes" with scenarios {
       outsiders: [it.ann, it.hal, admin, anonymous()],
       () => it.gia.post_call(Server.notes.save(it.tower, Edit.of("", "goose"))),
     )
+
+    // The test can't make up this write. Its replies are compared too.
+    call = accepting(it.hal)
+    expect [it.ann, it.hal, admin, anonymous()].map(outsider => outsider.post_call(call).status())
+      == [200, 200, 200, 401]
   })
 }
