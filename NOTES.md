@@ -1,7 +1,7 @@
 # Notes
 
 ## Open questions
-None.
+- Should a player be able to swap once the session has started? The ticket offers a swap while sign-ups are open, which is until midnight. But a swap takes a character out, and from the starting time only the game master may do that. That rule is kept, so swaps close as the session starts. Until midnight, the game master can still take the character out, and the player can then sign up another.
 
 ## Rules that always hold
 Who may do what:
@@ -23,11 +23,17 @@ The plan:
 - Accepting moves all of that person's planned sessions to exactly the days shown, or moves none. It changes nothing else.
 - Once every game master has accepted, in any order and with nothing else changed, the plan is empty and the flags are just those that it said would be left.
 
+Swaps:
+- A swap puts the chosen character in the seat of the one that was shown, or changes nothing. The seat is never free in between.
+- A swap changes no other seat, and no session's dates.
+- Every rule for a sign-up holds for the newcomer, as if the player's seat were empty.
+
 Whose things are whose:
 - Only a session's game master changes its dates or its description, or whether its days are fixed. Not even an admin can.
 - Only someone who is now a game master or an admin can give their past session a new evening.
 - Players sign up only their own characters, and only they can change them.
 - Only its player or the session's game master takes a character out of a party.
+- Only a seat's player swaps its character. Not even the game master or an admin can.
 - Only a session's game master can read their private notes on it.
 
 The rest:
@@ -36,7 +42,7 @@ The rest:
 - Nobody signs up for a session that's canceled, or whose evening has passed.
 - A retired character can't be signed up, and a character can't retire with a session to come.
 - A session can't be posted for, or moved to, an evening that has passed.
-- Once a session has started, nobody but its game master takes a character out of it.
+- Once a session has started, nobody but its game master takes a character out of it, even by a swap.
 - Once its evening has come, a session with a recap keeps that evening and isn't canceled, even by an admin.
 - A canceled session stays canceled.
 - Disabling or enabling a player changes no party, date or flag.
@@ -45,7 +51,7 @@ The rest:
 ## Other rules
 - An evening is a date in the world's time zone, which is UTC until an admin sets it. It has passed at midnight there. Two sessions on one date are on the same evening, whatever their hours.
 - A session has started from the starting time that it has now, by the clock in that zone. If the clocks skip that time it starts as they jump, and if they repeat it, the first time round.
-- A latecomer can sign up until midnight, and then can't withdraw. Retiring waits for the evening to pass.
+- A latecomer can sign up until midnight, and then can't withdraw or swap. Retiring waits for the evening to pass.
 - A session's first and last story days both count.
 - Each session is a place of its own, even if another has the same destination. So a sequel starts on the next story day.
 - A session is shown as extended by the days that it has beyond its length when it was posted, however it got them.
@@ -66,6 +72,8 @@ The rest:
 - Accepting is refused unless the person's moves are still those in the confirmation: the same sessions, on the same evenings, from and to the same days. A new title doesn't matter, and nor does a change in which characters a move is for.
 - "Start it then" offers a session's planned start. For a flagged one that isn't in the plan, it offers the first day on which the party is back by the saved dates.
 - A character who is flagged can still sign up for any session that fits with all of their others.
+- "Swap…" is beside a player's own character, flagged or not, until the session starts or is canceled. It lists their other characters who haven't retired, by name as the party is, and isn't offered if there are none. One who can't come has the reason that a sign-up would give. So a player who is at another table that evening can't swap anyone in.
+- A swap is refused if the session's evening or story days aren't those on the list, if the character to be replaced no longer has the seat, or if the newcomer is that same character. A new title or starting time doesn't matter. The list stays as it was opened, and a refusal closes it.
 - A session's game master can take a character out at any time, even after it's played.
 - A canceled session holds no evening and no story day. An admin can cancel anyone's that has no recap, in case its game master has left.
 - A game master can publish a recap from the session's evening on. Everyone can read it.
