@@ -15,6 +15,7 @@ import ./sessions {
 }
 import ./sign_ups
 import ./sign_ups { booking, sign_up }
+import ./swaps { swapping }
 import ./world { change_world }
 
 // This fails if a user can see or change what's another's, or use what's only for staff. It finds
@@ -48,7 +49,7 @@ test "only staff can tell what a member's email address is" with scenarios {
     (admin, (bo, bo_id)) = (signed_in("admin"), invited("bo", :game_master))
     (tower, fen) =
       (new_session(admin, "Tower", dates(10, 1, 2)), new_session(bo, "Fen", dates(11, 1, 2)))
-    bram = new_character(bo, "Bram")
+    (bram, pell) = (new_character(bo, "Bram"), new_character(bo, "Pell"))
     admin.send(Server.people.set_role(bo_id, :player))
     _ = worlds.secretly_either(
       owner: admin,
@@ -61,8 +62,8 @@ test "only staff can tell what a member's email address is" with scenarios {
     guess = Posting { title: "ann@example.com", destination: "ann@example.com" }
     fen_now = bo.send(Server.board.session(fen))
     for (outsider, statuses) in [
-      (anonymous(), [401, 401, 401, 401, 401, 401]),
-      (copy bo, [403, 200, 200, 200, 200, 200]),
+      (anonymous(), [401, 401, 401, 401, 401, 401, 401]),
+      (copy bo, [403, 200, 200, 200, 200, 200, 200]),
     ] {
       replies = [
         outsider.post_call(Server.sessions.post(NewSession {
@@ -74,6 +75,7 @@ test "only staff can tell what a member's email address is" with scenarios {
         ),
         outsider.post_call(Server.sessions.describe(fen, Edit.of(fen_now.posting, guess))),
         outsider.post_call(Server.sign_ups.join(booking(bo, tower), bram)),
+        outsider.post_call(swapping(bo, tower, bram, pell)),
         outsider.post_call(Server.notes.save(fen, Edit.of("", "ann@example.com"))),
         outsider.post_call(accepting(bo)),
       ]
@@ -109,6 +111,7 @@ fn set_up_users(name: Str) -> Customer {
   sign_up(user, session_id, character_id)
   user.send(Server.sign_ups.leave(session_id, character_id))
   sign_up(user, session_id, character_id)
+  user.send(swapping(user, session_id, character_id, new_character(user, "{name}'s squire")))
   change_world(admin, world => { world.calendar.months[0].name = "{name}'s month" })
 
   Customer {

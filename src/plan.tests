@@ -72,7 +72,7 @@ fn in_brief(found: [Flag]) -> List<Text> {
   found.map(flag => "{flag.character} at {flag.session.title}")
 }
 
-fn flags_now(viewer: TestClient) -> List<Text> { in_brief(viewer.send(Server.flags.all())) }
+pub fn flags_now(viewer: TestClient) -> List<Text> { in_brief(viewer.send(Server.flags.all())) }
 
 fn flags_left(viewer: TestClient) -> List<Text> {
   in_brief(viewer.send(Server.plan.whole())?.flags_left else panic("there's a plan"))
@@ -203,7 +203,7 @@ pub fn accepting(someone: TestClient) -> ExportCall<()> {
 pub fn accept_moves(someone: TestClient) { someone.send(accepting(someone)) }
 
 // Each session's saved story days, by evening.
-fn saved_days(viewer: TestClient) -> List<Text> {
+pub fn saved_days(viewer: TestClient) -> List<Text> {
   slots = viewer.send(Server.timelines.of_world()).map(it => it.session.slot)
   slots
     .sorted_by(it => it.evening)

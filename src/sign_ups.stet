@@ -1,4 +1,4 @@
-// Taking a seat in a session's party, and giving it up.
+// Taking a seat in a session's party, bringing another character to it, and giving it up.
 import calls { Seen }
 import time
 import server/backend { Tx, User }
@@ -89,6 +89,11 @@ export mutation join(
 
   claim keeps_other_seats(old db, db, (seen.value.session_id, tx.user_id))
 
+  check_sign_up(db, user, tx, seen, character_id)
+  db.sign_ups.insert((seen.value.session_id, tx.user_id), SignUp { character_id })
+}
+
+fn check_sign_up(db: State, user: User, tx: Tx, seen: Seen<Booking>, character_id: Str) {
   session_id = seen.value.session_id
   character = access.own_character(db, tx, character_id)
   if character.is_retired { fail calls.invalid("{character.profile.name} has retired.") }
@@ -96,8 +101,40 @@ export mutation join(
   if obstacle(db, session_id, tx.user_id, character_id, db.world.today(tx.now)) is some(found) {
     fail calls.invalid(explain(db, found, session_id, character.profile.name))
   }
+}
 
-  db.sign_ups.insert((session_id, tx.user_id), SignUp { character_id })
+// Gives the seat of one of the caller's characters to another of them.
+export mutation swap(
+  user: User,
+  edit db: State,
+  edit tx: Tx,
+  seen: Seen<Booking>,
+  replaced_id: Text,
+  newcomer_id: Text,
+) {
+  session_id = seen.value.session_id
+  name = access.own_character(db, tx, replaced_id).profile.name
+  if db.sign_ups.get((session_id, tx.user_id))?.character_id != replaced_id {
+    fail calls.invalid("{name} no longer has a seat in this party.")
+  }
+
+  if newcomer_id == replaced_id { fail calls.invalid("{name} already has the seat.") }
+  check_sign_up(with_empty_seat(db, session_id, tx.user_id), user, tx, seen, newcomer_id)
+
+  // A swap takes a character out, so it closes when withdrawing does, ahead of sign-ups.
+  (session, clock) = (db.session(session_id), db.world.clock(tx.now))
+  if access.leaving_refusal(tx.user_id, session, tx.user_id, clock) is some(reason) {
+    fail calls.forbidden(reason)
+  }
+
+  db.sign_ups.put((session_id, tx.user_id), SignUp { character_id: newcomer_id })
+}
+
+// The campaign that a swap's newcomer is checked against. It's a copy, which is never saved.
+fn with_empty_seat(db: State, session_id: Str, player_id: Str) -> State {
+  var emptied = copy db
+  emptied.sign_ups.remove((session_id, player_id))
+  emptied
 }
 
 // Takes a character out of a party. It does nothing if they've already left.

@@ -1,0 +1,278 @@
+// Bringing another character without giving up the seat.
+import calls { ExportCall }
+import tasks
+import time
+import server/scenarios { TestClient }
+import ./account { joined, signed_in }
+import ./board
+import ./characters { new_character }
+import ./main { play }
+import ./plan { accept_moves, flags_now, planned_moves, saved_days, wait_until }
+import ./sessions { Dates, call_off, dates, extend_by, move_to, new_game_master, new_session }
+import ./showcase { in_seedtime }
+import ./sign_ups
+import ./sign_ups { booking, sign_up }
+import ./timelines
+
+// It's noon on March 6, and Gia has extended The Barrow by four days. That has flagged Ann's Wren
+// at Hal's The Ferry, whose other seat is taken by Bo's Pell. Ann's Kit is free, Tam and Yew have
+// sessions that are in the way, and Ash has retired. Cy plays Moss.
+pub data Troupe {
+  gia: TestClient,
+  hal: TestClient,
+  ann: TestClient,
+  bo: TestClient,
+  cy: TestClient,
+  wren: Text,
+  kit: Text,
+  tam: Text,
+  yew: Text,
+  ash: Text,
+  moss: Text,
+  barrow: Text,
+  ferry: Text,
+  tor: Text,
+  peak: Text,
+}
+
+pub fn troupe() -> Troupe {
+  (gia, hal) = (new_game_master("gia"), new_game_master("hal"))
+  (ann, bo, cy) = (joined("ann"), joined("bo"), joined("cy"))
+
+  // They're created out of order, so that their ids don't happen to sort by name.
+  [wren, yew, kit, ash, tam] = ["Wren", "Yew", "Kit", "Ash", "Tam"].map(
+    name => new_character(ann, name)
+  ) else panic("there are five")
+  (pell, moss) = (new_character(bo, "Pell"), new_character(cy, "Moss"))
+  ann.send(Server.characters.set_retired(ash, true))
+
+  barrow = new_session(gia, "The Barrow", dates(5, 10, 14))
+  fen = new_session(gia, "The Fen", dates(9, 16, 17))
+  ferry = new_session(hal, "The Ferry", dates(12, 15, 19), seats: 2)
+  tor = new_session(hal, "The Tor", dates(16, 1, 3))
+  crypt = new_session(gia, "The Crypt", dates(19, 20, 24))
+  april_2 = time.Date { year: 2027, month: 4, day: 2 }
+  peak = new_session(gia, "The Peak", Dates { ..in_seedtime(1, 5, 9), evening: april_2 })
+  for id in [copy barrow, copy ferry, copy peak] { sign_up(ann, id, wren) }
+  for id in [copy ferry, copy crypt, copy peak] { sign_up(bo, id, pell) }
+  sign_up(ann, fen, tam)
+  sign_up(ann, tor, yew)
+
+  wait_until(6, 12h)
+  extend_by(gia, barrow, 4)
+  Troupe { gia, hal, ann, bo, cy, wren, kit, tam, yew, ash, moss, barrow, ferry, tor, peak }
+}
+
+// The call that swaps them, for the dates that the session has now.
+pub fn swapping(
+  viewer: TestClient,
+  session_id: Str,
+  replaced_id: Str,
+  newcomer_id: Str,
+) -> ExportCall<()> {
+  Server.sign_ups.swap(booking(viewer, session_id), replaced_id, newcomer_id)
+}
+
+// The call that swaps them in for Wren at The Ferry.
+fn Troupe.bringing(self, newcomer_id: Str) -> ExportCall<()> {
+  swapping(@ann, @ferry, @wren, newcomer_id)
+}
+
+fn Troupe.party(self, session_id: Str) -> List<Text> {
+  @bo.send(Server.board.session(session_id)).listing.party.map(member => copy member.name)
+}
+
+fn Troupe.timeline(self, character_id: Str) -> List<Text> {
+  @bo.send(Server.timelines.of_character(character_id)).map(session => copy session.title)
+}
+
+const chain: List<Text> = [
+  "The Ferry to 19–23 Thaw 412, for Wren",
+  "The Crypt to 24–28 Thaw 412, for Pell",
+]
+
+pub const tam_is_away = "Tam would be in two places on 16–17 Thaw 412, which “The Fen” also covers."
+pub const yew_goes_back = "Yew would go backward in time: “The Ferry” ends on 19 Thaw 412, but “The Tor” is played later and starts on 1 Thaw 412."
+
+test "one who can't come is refused, and the seat is kept" with scenarios {
+  play(() => {
+    it = troupe()
+    expect it.ann.send(it.bringing(it.tam)) fails e and e.message == tam_is_away
+    expect it.ann.send(it.bringing(it.yew)) fails e and e.message == yew_goes_back
+    expect it.ann.send(it.bringing(it.ash)) fails e and e.message == "Ash has retired."
+    expect it.ann.send(it.bringing(it.wren)) fails e and e.message == "Wren already has the seat."
+    expect it.party(it.ferry) == ["Pell", "Wren"]
+    expect flags_now(it.bo) == ["Wren at The Ferry"] and planned_moves(it.bo) == chain
+  })
+}
+
+test "a swap at a full table mends the flag and the plan, and moves no dates" with scenarios {
+  play(() => {
+    it = troupe()
+    before = saved_days(it.bo)
+    it.ann.send(it.bringing(it.kit))
+    expect it.party(it.ferry) == ["Kit", "Pell"] and saved_days(it.bo) == before
+    expect flags_now(it.bo).is_empty() and it.bo.send(Server.plan.whole()) is none
+    expect it.timeline(it.kit) == ["The Ferry"]
+    expect it.timeline(it.wren) == ["The Barrow", "The Peak"]
+    expect it.ann.send(swapping(it.ann, it.ferry, it.kit, it.wren)) fails e
+      and e.message
+        == "Wren would be in two places on 15–18 Thaw 412, which “The Barrow” also covers."
+  })
+}
+
+test "a swap for days that have since moved is refused, and one for the new days isn't"
+    with scenarios {
+  play(() => {
+    it = troupe()
+    shown = it.bringing(it.kit)
+    accept_moves(it.hal)
+    expect it.ann.send(shown) fails e and e.code == "changed_elsewhere"
+    expect it.party(it.ferry) == ["Pell", "Wren"]
+
+    it.ann.send(it.bringing(it.tam))
+    expect it.party(it.ferry) == ["Pell", "Tam"] and it.timeline(it.tam) == ["The Fen", "The Ferry"]
+    expect saved_days(it.bo)[2] == "19–23 Thaw 412"
+    expect flags_now(it.bo) == ["Pell at The Crypt"] and planned_moves(it.bo) == chain[1..]
+  })
+}
+
+test "so is one for another evening or length, but a new starting time doesn't matter"
+    with scenarios {
+  play(() => {
+    it = troupe()
+    shown = it.bringing(it.kit)
+    for when in [dates(13, 15, 19), dates(12, 15, 18)] {
+      move_to(it.hal, it.ferry, when)
+      expect it.ann.send(shown) fails e and e.code == "changed_elsewhere"
+    }
+
+    var later = dates(12, 15, 19)
+    later.starts_at.hour = 20
+    move_to(it.hal, it.ferry, later)
+    it.ann.send(shown)
+  })
+}
+
+test "a late swap neither takes back a lost seat, nor replaces whoever has it since"
+    with scenarios {
+  play(() => {
+    it = troupe()
+    (shown, lost) = (it.bringing(it.kit), "Wren no longer has a seat in this party.")
+    it.hal.send(Server.sign_ups.leave(it.ferry, it.wren))
+    expect it.ann.send(shown) fails e and e.message == lost
+    expect it.party(it.ferry) == ["Pell"]
+
+    sign_up(it.ann, it.ferry, new_character(it.ann, "Bram"))
+    expect it.ann.send(shown) fails e and e.message == lost
+    expect it.party(it.ferry) == ["Bram", "Pell"]
+  })
+}
+
+test "only the seat's player swaps, and only for a character of their own" with scenarios {
+  play(() => {
+    it = troupe()
+    for other in [copy it.hal, copy it.bo, signed_in("admin")] {
+      for newcomer_id in [copy it.kit, new_character(other, "Bram")] {
+        expect other.send(it.bringing(newcomer_id)) fails e and e.kind is :forbidden
+      }
+    }
+
+    expect it.ann.send(it.bringing(it.moss)) fails e and e.message == "That isn't your character."
+    expect it.party(it.ferry) == ["Pell", "Wren"]
+  })
+}
+
+test "there's no swap at a session that's past or canceled" with scenarios {
+  play(() => {
+    it = troupe()
+    expect it.ann.send(swapping(it.ann, it.barrow, it.wren, it.kit)) fails e
+      and e.message == "This session's evening has passed."
+    call_off(it.hal, it.ferry)
+    expect it.ann.send(it.bringing(it.kit)) fails e
+      and e.message == "This session has been canceled."
+  })
+}
+
+test "swaps close as the session starts, though sign-ups are still open" with scenarios {
+  play(() => {
+    it = troupe()
+    bram = new_character(it.ann, "Bram")
+    wait_until(12, 18h + 59m)
+    it.ann.send(it.bringing(bram))
+    wait_until(12, 19h)
+    expect it.ann.send(swapping(it.ann, it.ferry, bram, it.kit)) fails e
+      and e.message == "This session has started, so ask its game master."
+    it.hal.send(Server.sign_ups.leave(it.ferry, bram))
+    sign_up(it.ann, it.ferry, it.kit)
+  })
+}
+
+test "a player who is at two tables that evening can't swap anyone in" with scenarios {
+  play(() => {
+    it = troupe()
+    move_to(it.gia, it.peak, in_seedtime(12, 5, 9))
+    expect it.ann.send(it.bringing(it.kit)) fails e
+      and e.message == "You're already at “The Peak” on Fri, Mar 12."
+  })
+}
+
+test "a swap where nobody is flagged leaves the other sessions alone" with scenarios {
+  play(() => {
+    it = troupe()
+    it.ann.send(swapping(it.ann, it.peak, it.wren, it.kit))
+    expect it.party(it.peak) == ["Kit", "Pell"] and it.party(it.ferry) == ["Pell", "Wren"]
+    expect flags_now(it.bo) == ["Wren at The Ferry"] and planned_moves(it.bo) == chain
+  })
+}
+
+test "a retired character whose session was put off can be swapped out" with scenarios {
+  play(() => {
+    it = troupe()
+    wait_until(17, 12h)
+    it.ann.send(Server.characters.set_retired(it.yew, true))
+    move_to(it.hal, it.tor, dates(20, 1, 3))
+    expect flags_now(it.bo) == ["Wren at The Ferry", "Yew at The Tor"]
+    it.ann.send(swapping(it.ann, it.tor, it.yew, it.kit))
+    expect flags_now(it.bo) == ["Wren at The Ferry"]
+  })
+}
+
+// ## At the same time
+
+test "someone who signs up during a swap finds every seat taken" with scenarios {
+  play(() => {
+    it = troupe()
+    players = [copy it.ann, copy it.cy]
+    requests = [it.bringing(it.kit), Server.sign_ups.join(booking(it.cy, it.ferry), it.moss)]
+    simulate(only: [], () => {
+      replies = tasks.map_index(2, i => players[i].post_call(requests[i]))
+      expect replies[0].status() == 200
+        and replies[1].contains("Every seat at this table is taken.")
+      expect it.party(it.ferry) == ["Kit", "Pell"]
+    })
+  })
+}
+
+test "of two swaps for one seat that are sent at once, one is saved" with scenarios {
+  play(() => {
+    it = troupe()
+    requests = [it.bringing(it.kit), it.bringing(new_character(it.ann, "Bram"))]
+    simulate(only: [], () => {
+      statuses = tasks.map_index(2, i => it.ann.post_call(requests[i]).status())
+      expect (statuses == [200, 400] and it.party(it.ferry) == ["Kit", "Pell"])
+        or (statuses == [400, 200] and it.party(it.ferry) == ["Bram", "Pell"])
+    })
+  })
+}
+
+test "a crash or a failing disk never leaves the seat empty" with scenarios {
+  play(() => {
+    it = troupe()
+    (same_call, shown) = (it.ann.with_header("idempotency-key", "swapping"), it.bringing(it.kit))
+    _ = simulate(() => same_call.post_call(shown))
+    expect it.party(it.ferry) == ["Pell", "Wren"] or it.party(it.ferry) == ["Kit", "Pell"]
+    same_call.send(shown)
+    expect it.party(it.ferry) == ["Kit", "Pell"]
+  })
+}
