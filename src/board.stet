@@ -93,10 +93,12 @@ export query just_played(user: User, db: State, now: Now) -> List<Summary> {
   played.map(((id, saved)) => summary(db, id, saved, today))
 }
 
-// `posting` and `dates` are what the game master's forms start from.
+// `posting` and `dates` are what the game master's forms start from. `swaps` are those whom the
+// user could bring in place of their character.
 pub data SessionDetails {
   listing: Listing,
   booking: Booking,
+  swaps: List<Offer>,
   posting: Posting,
   dates: Dates,
   recap: Prose,
@@ -111,9 +113,11 @@ export query session(user: User, db: State, now: Now, id: Text) -> SessionDetail
   }
 
   saved = access.session(db, user, id)
+  (today, clock) = (db.world.today(now), db.world.clock(now))
   SessionDetails {
-    listing: listing(db, user, id, saved, db.world.today(now), db.world.clock(now)),
+    listing: listing(db, user, id, saved, today, clock),
     booking: Booking { session_id: id, slot: saved.slot },
+    swaps: parties.swaps(db, user, id, saved, today, clock),
     posting: saved.posting,
     dates: Dates(saved, db.world.calendar),
     recap: saved.recap,

@@ -1,4 +1,4 @@
-// Who is in a session's party, and whom the user could add to it.
+// Who is in a session's party, and whom the user could add to it or swap in.
 import time
 import zone { LocalTime }
 import server/backend { User }
@@ -53,4 +53,24 @@ pub fn offers(db: State, user: User, session_id: Str, today: time.Date) -> List<
       refusal: obstacle.map(it => sign_ups.explain(db, it, session_id, name)),
     }
   })
+}
+
+// The user's other characters, in the order of their names. There are none unless the user has a
+// seat that they can still swap.
+pub fn swaps(
+  db: State,
+  user: User,
+  session_id: Str,
+  session: Session,
+  today: time.Date,
+  clock: LocalTime,
+) -> List<Offer> {
+  seat = db.sign_ups.get((session_id, user.id)) else return []
+  if session.is_canceled or access.leaving_refusal(user.id, session, user.id, clock) is not none {
+    return []
+  }
+
+  offers(sign_ups.with_empty_seat(db, session_id, user.id), user, session_id, today)
+    .filter(offer => offer.character_id != seat.character_id)
+    .sorted_by(offer => offer.name[..])
 }

@@ -131,7 +131,7 @@ export mutation swap(
 }
 
 // The campaign that a swap's newcomer is checked against. It's a copy, which is never saved.
-fn with_empty_seat(db: State, session_id: Str, player_id: Str) -> State {
+pub fn with_empty_seat(db: State, session_id: Str, player_id: Str) -> State {
   var emptied = copy db
   emptied.sign_ups.remove((session_id, player_id))
   emptied

@@ -82,6 +82,13 @@ fn Troupe.party(self, session_id: Str) -> List<Text> {
   @bo.send(Server.board.session(session_id)).listing.party.map(member => copy member.name)
 }
 
+// Each name on their list, followed by why that character can't come.
+fn listed(viewer: TestClient, session_id: Str) -> List<Text> {
+  viewer.send(Server.board.session(session_id)).swaps.map(offer => {
+    if offer.refusal is some(reason) { Text("{offer.name}: {reason}") } else { copy offer.name }
+  })
+}
+
 fn Troupe.timeline(self, character_id: Str) -> List<Text> {
   @bo.send(Server.timelines.of_character(character_id)).map(session => copy session.title)
 }
@@ -94,9 +101,10 @@ const chain: List<Text> = [
 pub const tam_is_away = "Tam would be in two places on 16–17 Thaw 412, which “The Fen” also covers."
 pub const yew_goes_back = "Yew would go backward in time: “The Ferry” ends on 19 Thaw 412, but “The Tor” is played later and starts on 1 Thaw 412."
 
-test "one who can't come is refused, and the seat is kept" with scenarios {
+test "one who can't come is listed with the reason, and is refused anyway" with scenarios {
   play(() => {
     it = troupe()
+    expect listed(it.ann, it.ferry) == ["Kit", "Tam: {tam_is_away}", "Yew: {yew_goes_back}"]
     expect it.ann.send(it.bringing(it.tam)) fails e and e.message == tam_is_away
     expect it.ann.send(it.bringing(it.yew)) fails e and e.message == yew_goes_back
     expect it.ann.send(it.bringing(it.ash)) fails e and e.message == "Ash has retired."
@@ -130,6 +138,7 @@ test "a swap for days that have since moved is refused, and one for the new days
     expect it.ann.send(shown) fails e and e.code == "changed_elsewhere"
     expect it.party(it.ferry) == ["Pell", "Wren"]
 
+    expect listed(it.ann, it.ferry)[..2] == ["Kit", "Tam"]
     it.ann.send(it.bringing(it.tam))
     expect it.party(it.ferry) == ["Pell", "Tam"] and it.timeline(it.tam) == ["The Fen", "The Ferry"]
     expect saved_days(it.bo)[2] == "19–23 Thaw 412"
@@ -161,7 +170,7 @@ test "a late swap neither takes back a lost seat, nor replaces whoever has it si
     (shown, lost) = (it.bringing(it.kit), "Wren no longer has a seat in this party.")
     it.hal.send(Server.sign_ups.leave(it.ferry, it.wren))
     expect it.ann.send(shown) fails e and e.message == lost
-    expect it.party(it.ferry) == ["Pell"]
+    expect it.party(it.ferry) == ["Pell"] and listed(it.ann, it.ferry).is_empty()
 
     sign_up(it.ann, it.ferry, new_character(it.ann, "Bram"))
     expect it.ann.send(shown) fails e and e.message == lost
@@ -173,6 +182,7 @@ test "only the seat's player swaps, and only for a character of their own" with 
   play(() => {
     it = troupe()
     for other in [copy it.hal, copy it.bo, signed_in("admin")] {
+      expect listed(other, it.ferry).is_empty()
       for newcomer_id in [copy it.kit, new_character(other, "Bram")] {
         expect other.send(it.bringing(newcomer_id)) fails e and e.kind is :forbidden
       }
@@ -191,6 +201,7 @@ test "there's no swap at a session that's past or canceled" with scenarios {
     call_off(it.hal, it.ferry)
     expect it.ann.send(it.bringing(it.kit)) fails e
       and e.message == "This session has been canceled."
+    expect listed(it.ann, it.barrow).is_empty() and listed(it.ann, it.ferry).is_empty()
   })
 }
 
@@ -200,7 +211,9 @@ test "swaps close as the session starts, though sign-ups are still open" with sc
     bram = new_character(it.ann, "Bram")
     wait_until(12, 18h + 59m)
     it.ann.send(it.bringing(bram))
+    expect listed(it.ann, it.ferry).size == 4
     wait_until(12, 19h)
+    expect listed(it.ann, it.ferry).is_empty()
     expect it.ann.send(swapping(it.ann, it.ferry, bram, it.kit)) fails e
       and e.message == "This session has started, so ask its game master."
     it.hal.send(Server.sign_ups.leave(it.ferry, bram))
@@ -212,8 +225,9 @@ test "a player who is at two tables that evening can't swap anyone in" with scen
   play(() => {
     it = troupe()
     move_to(it.gia, it.peak, in_seedtime(12, 5, 9))
-    expect it.ann.send(it.bringing(it.kit)) fails e
-      and e.message == "You're already at “The Peak” on Fri, Mar 12."
+    busy = "You're already at “The Peak” on Fri, Mar 12."
+    expect listed(it.ann, it.ferry) == ["Kit: {busy}", "Tam: {busy}", "Yew: {busy}"]
+    expect it.ann.send(it.bringing(it.kit)) fails e and e.message == busy
   })
 }
 
