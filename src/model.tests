@@ -20,6 +20,7 @@ import ./sessions {
 }
 import ./sign_ups
 import ./sign_ups { sign_up }
+import ./swaps { swapping }
 
 // ## What happens
 
@@ -43,6 +44,7 @@ data Plan { nights: Nights, first: First, days: Small }
 type Step =
   | post(Host, Plan)
   | join(Who, Which)
+  | swap(replaced: Who, newcomer: Who, which: Which)
   | leave(Who, Which)
   | take_out(Who, Which)
   | extend(Which, Small)
@@ -125,6 +127,21 @@ fn Model.may_join(self, who: Int, game: Game) -> Bool {
     and @others(game).filter(other => other.party.has(who)).all(other => {
       story_trouble(other, game) is none and story_trouble(game, other) is none
     })
+}
+
+// Whether the newcomer is on the list that the other's player gets, even if they can't come.
+fn Model.lists_swap(self, replaced: Int, newcomer: Int, game: Game) -> Bool {
+  game.is_on
+    and not @has_started(game)
+    and game.party.has(replaced)
+    and newcomer != replaced
+    and player_of[newcomer] == player_of[replaced]
+    and not @retired.has(newcomer)
+}
+
+fn Model.may_swap(self, replaced: Int, newcomer: Int, game: Game) -> Bool {
+  @lists_swap(replaced, newcomer, game)
+    and @may_join(newcomer, Game { ..game, party: game.party.filter(who => who != replaced) })
 }
 
 fn Model.may_put(self, game: Game) -> Bool {
@@ -291,6 +308,7 @@ fn Group.take_step(self, edit model: Model, step: Step) {
       model.hour = 9
     }
     :join(_, which)
+        | :swap(_, _, which)
         | :leave(_, which)
         | :take_out(_, which)
         | :extend(which, _)
@@ -317,6 +335,14 @@ fn Group.change(self, model: Model, game: Game, step: Step) -> Game {
       is_refused = refuses(() => sign_up(@people[player_of[who]], game.id, @heroes[who]))
       expect is_refused != model.may_join(who, game)
       Game { ..game, party: if is_refused { game.party } else { game.party + [who] } }
+    }
+    :swap(replaced, newcomer, _) => {
+      player = @people[player_of[replaced]]
+      call = swapping(player, game.id, @heroes[replaced], @heroes[newcomer])
+      is_refused = refuses(() => player.send(call))
+      expect is_refused != model.may_swap(replaced, newcomer, game)
+      if is_refused { return game }
+      Game { ..game, party: game.party.filter(other => other != replaced) + [newcomer] }
     }
     :leave(who, _) => {
       call = Server.sign_ups.leave(game.id, @heroes[who])
@@ -432,6 +458,14 @@ fn Group.compare(self, model: Model, viewer: Int) {
     may_go = [0, 1, 2, 3, 4].filter(who => player_of[who] == viewer and model.may_join(who, game))
     offered = details.listing.offers.filter(offer => offer.refusal is none)
     expect offered.map(it => copy it.character_id) == may_go.map(who => copy @heroes[who])
+
+    swaps = game.party.filter(who => player_of[who] == viewer).flat_map(seated => {
+      [0, 1, 2, 3, 4]
+        .filter(who => model.lists_swap(seated, who, game))
+        .map(who => (copy @heroes[who], model.may_swap(seated, who, game)))
+    })
+
+    expect details.swaps.map(it => (copy it.character_id, it.refusal is none)) == swaps
   }
 }
 
@@ -523,4 +557,20 @@ test "so do ones that are mended by the plan" (
   start: List<Step> = [:extend(0, overruns[0]), :fix_or_unfix(fixed), :extend(1, overruns[1])]
   finish: List<Step> = [:accept(3), :accept(1), :accept(0), :accept(2)]
   play_campaign(openers, start + takers.map(host => Step.accept(host)) + steps + finish)
+}
+
+// Or a swap that goes through. Here Ann's first character starts out in every session, one of which
+// is full and one of which runs long. She tries to swap back and forth, with other steps between.
+test "so do ones in which characters are swapped" (
+  overrun: (Which, Small),
+  turns: [(Which, Step, Which); 4],
+) with scenarios {
+  set_time_limit(5m)
+  openers = List.filled_by(4, i => Plan { nights: i, first: 2 * i + 1, days: 2 })
+  start: List<Step> = [:set_seats(1, 3), :extend(overrun.0, overrun.1)]
+  swaps = turns.flat_map(((forth, step, back)) => {
+    [Step.swap(0, 1, forth), step, Step.swap(1, 0, back)]
+  })
+
+  play_campaign(openers, start + swaps)
 }
