@@ -108,6 +108,7 @@ dialog.roomy { width: 38rem }
 .both-calendars { display: grid; grid-template-columns: repeat(auto-fit, minmax(15rem, 1fr)); gap: 1rem }
 .both-calendars > * { align-content: start }
 .big-date { font: 700 1.4rem/1.2 var(--font-heading) }
+.seat-buttons { display: grid; flex: none; gap: .25rem }
 .private-notes { border-style: dashed; background: none }
 .private-notes > button { justify-self: start }
 .prose-text { max-width: 42rem; font: 1.15rem/1.55 var(--font-heading); white-space: pre-line; overflow-wrap: anywhere }

@@ -120,7 +120,7 @@ test "nor any dialog or message" with scenarios, test_tabs {
 
     for (address, button) in [
       (Text("/characters/{it.hero}"), Text("Retire")),
-      ("/sessions/{it.sessions[1]}", css(".party button")),
+      ("/sessions/{it.sessions[1]}", css(".party button", text: "Withdraw")),
       ("/sessions/{it.sessions[2]}", css(".sign-up button")),
     ] {
       anns.visit(address)
@@ -152,6 +152,26 @@ test "nor the plan, its previews or its confirmation" with scenarios, test_tabs 
       expect tab.count(css("dialog .moves li")) == 1 and tab.count(css(".flags-left li")) == 1
       expect_to_fit(tab)
     }
+  })
+}
+
+test "nor a party that offers a swap, the list, or the swap's message" with scenarios, test_tabs {
+  set_time_limit(5m)
+  play(() => {
+    word = each("W", "WWW ")
+    it = longest(word)
+
+    // A third character of Ann's is in the way, so the list has a reason as well as a choice.
+    sign_up(it.ann, it.sessions[2], new_character(it.ann, word.repeat(80).first_bytes(80)))
+    tab = it.ann.open_tab("/sessions/{it.sessions[1]}")
+    expect_to_fit(tab)
+    tab.click("Swap…")
+    expect tab.count(css(".swap li")) == 2
+    expect_to_fit(tab)
+    tab.click(css(".swap li button"))
+    expect tab.has_text(css(".toast"), "has the seat.")
+      and not tab.overflows_horizontally(css(".toast"))
+    expect_to_fit(tab)
   })
 }
 

@@ -67,7 +67,12 @@ view SessionScreen(id: Text) at "/sessions/{id}" in Shell {
       if @listing.is_run_by_me { <PrivateNotes session_id={id}/> }
     </div>
     <aside class="stack">
-      <Party listing={@listing} flags={on_session(@flags, id)} left={Set.of(@left_behind)}/>
+      <Party
+        details={@details}
+        flags={on_session(@flags, id)}
+        left={Set.of(@left_behind)}
+        calendar={@setting.world.calendar}
+      />
       if @listing.is_open_to_me { <SignUpPanel listing={@listing}/> }
     </aside>
   </div>
