@@ -1,7 +1,7 @@
 #!/usr/bin/env python3
 # Fills the built server with ten years of weekly sessions, and then extends the first over all of
 # the rest. Every screen asks for the flags and the plan that this brings. A player then tries to
-# swamp it, and is disabled. Last, the plan is accepted.
+# swamp it, swaps a character, and is disabled. Last, the plan is accepted.
 import datetime, json, os, subprocess, time, urllib.error, urllib.request, uuid
 
 SESSIONS, CHARACTERS = 520, 4
@@ -91,13 +91,20 @@ def play():
     assert refusal == 400, refusal
 
     queries = ["flags/all", "flags/preview", "board/upcoming", "characters/list", "timelines/of_world"]
-    arguments = {"flags/preview": longest, "plan/preview": longest_at_seven}
-    for query in queries + ["plan/moves", "plan/whole", "plan/preview"]:
+    last = {"id": bookings[-1]["session_id"]}
+    arguments = {"flags/preview": longest, "plan/preview": longest_at_seven, "board/session": last}
+    for query in queries + ["plan/moves", "plan/whole", "plan/preview", "board/session"]:
         start = time.monotonic()
         call(ann, query, **arguments.get(query, {}))
         seconds = time.monotonic() - start
         print(f"{query}: {seconds * 1000:.0f} ms")
         assert seconds < 3, f"{query} is too slow"
+
+    # All of her other characters are free for the last session.
+    swaps = call(ann, "board/session", **last)["swaps"]
+    assert [offer.get("refusal") for offer in swaps] == [None] * 199
+    call(ann, "sign_ups/swap", seen=bookings[-1], replaced_id=heroes[-1], newcomer_id=heroes[1])
+    assert [member["name"] for member in call(ann, "board/session", **last)["listing"]["party"]] == ["Hero 1"]
 
     [ann_id] = [person["id"] for person in call(admin, "people/list") if person["name"] == "Ann"]
     call(admin, "people/set_disabled", id=ann_id, is_disabled=True)
