@@ -112,6 +112,23 @@ export mutation swap(
   replaced_id: Text,
   newcomer_id: Text,
 ) {
+  spec key = (seen.value.session_id, (old tx).user_id)
+  claim succeeds == may_swap(old db, old tx, seen.value, replaced_id, newcomer_id)
+
+  // The seat passes from the one who was shown to the one who was chosen, or nothing changes.
+  claim if succeeds {
+    (old db).sign_ups.row(key)?.character_id == replaced_id
+      and db.sign_ups.row(key)?.character_id == newcomer_id
+      and keeps_other_seats(old db, db, key)
+  } else {
+    identical(db, old db)
+  }
+
+  // The harm: a seat is lost, or comes free for someone else to take.
+  claim every it: (Text, Text) {
+    (db.sign_ups.row(it) is none) == ((old db).sign_ups.row(it) is none)
+  }
+
   session_id = seen.value.session_id
   name = access.own_character(db, tx, replaced_id).profile.name
   if db.sign_ups.get((session_id, tx.user_id))?.character_id != replaced_id {
@@ -128,6 +145,25 @@ export mutation swap(
   }
 
   db.sign_ups.put((session_id, tx.user_id), SignUp { character_id: newcomer_id })
+}
+
+// The party only has to fit its table as it is, so a full one is no bar.
+spec fn may_swap(db: State, tx: Tx, shown: Booking, replaced_id: Text, newcomer_id: Text) -> Bool {
+  id = shown.session_id
+  db.sessions.row(id) is some(wanted)
+    and wanted.slot == shown.slot
+    and not wanted.is_canceled
+    and not wanted.has_started(db.world.clock(tx.now))
+    and wanted.game_master_id != tx.user_id
+    and db.sign_ups.count_in(:under(id)) <= wanted.posting.seats
+    and db.sign_ups.row((id, tx.user_id))?.character_id == replaced_id
+    and db.characters.row(replaced_id)?.player_id == tx.user_id
+    and newcomer_id != replaced_id
+    and db.characters.row(newcomer_id) is some(hero)
+    and hero.player_id == tx.user_id
+    and not hero.is_retired
+    and db.is_free(tx.user_id, wanted.slot.evening, id)
+    and db.fits_story(newcomer_id, wanted.slot, id)
 }
 
 // The campaign that a swap's newcomer is checked against. It's a copy, which is never saved.
