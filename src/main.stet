@@ -10,6 +10,8 @@ import server/compression
 import server/config
 import server/earlier_pages
 import server/http
+import server/members
+import server/password_reset
 import server/private_rows
 import server/saved_state
 import ./access
@@ -23,6 +25,11 @@ import ./state { database }
 // the two exports that privacy.stet checks may call it.
 claim never uses private_rows.read_as except [access.notes]
 claim never uses access.notes except [notes.text_of, notes.save]
+
+// An invitation has to end when its sender is disabled or demoted, which people.stet sees to.
+claim never uses password_reset.invite except [people.Invitation.save]
+claim never uses members.disable except [people.set_disabled]
+claim never uses members.set_role except [people.set_role, people.Invitation.save]
 
 fn main() {
   system.private_file_modes()  // so that this machine's other users can't read what it saves

@@ -65,6 +65,7 @@ Invitation is backend.Change {
     member = password_reset.invite(edit tx, @email, members.as_staff(staff), database)
     members.set_role(edit tx, member.id, @role.rank(), members.as_staff(staff), database)
     db.names.put(member.id, @name)
+    db.inviters.put(member.id, tx.user_id)
   }
 }
 
@@ -72,11 +73,16 @@ Invitation is backend.Change {
 export mutation withdraw(staff: Staff, edit db: State, edit tx: Tx, id: Text) {
   members.withdraw_invitation(edit tx, id, members.as_staff(staff), database)
   db.names.remove(id)
+  db.inviters.remove(id)
 }
 
-export mutation set_role(staff: Staff, edit _db: State, edit tx: Tx, id: Text, role: Role) {
+export mutation set_role(staff: Staff, edit db: State, edit tx: Tx, id: Text, role: Role) {
+  claim keeps_the_campaign(old db, db, id)
+
   roles.check_at_least(staff.role, :admin)
+  is_demoted = tx.members.get(id) is some(member) and role.rank() < member.role
   members.set_role(edit tx, id, role.rank(), members.as_staff(staff), database)
+  if is_demoted { end_invitations(staff, edit db, edit tx, id) }
 }
 
 // For someone who has left. They're signed out and can't sign in, and their rows stay.
@@ -87,12 +93,32 @@ export mutation set_disabled(
   id: Text,
   is_disabled: Bool,
 ) {
-  // No party or date changes, and so no flag does, since those are worked out from the State alone.
-  claim identical(db, old db)
+  claim if is_disabled { keeps_the_campaign(old db, db, id) } else { identical(db, old db) }
 
   if is_disabled {
     members.disable(edit tx, id, members.as_staff(staff), database)
+    end_invitations(staff, edit db, edit tx, id)
   } else {
     members.enable(edit tx, id, members.as_staff(staff), database)
   }
+}
+
+// Withdraws each unused invitation that they were the last to send.
+fn end_invitations(staff: Staff, edit db: State, edit tx: Tx, sender_id: Str) {
+  for (id, inviter_id) in db.inviters.all().to_list() {
+    if inviter_id == sender_id and tx.members.get(id)?.invited == true {
+      withdraw(staff, edit db, edit tx, id)
+    }
+  }
+}
+
+// Whether nothing has changed but the rows of people whom that sender invited. So no party or date
+// has, and no flag comes or goes, since those are worked out from the rest of the State.
+spec fn keeps_the_campaign(before: State, after: State, sender_id: Text) -> Bool {
+  identical(after, State { ..before, names: after.names, inviters: after.inviters })
+    and every id: Text {
+      before.inviters.row(id) == sender_id
+        or (after.names.row(id) == before.names.row(id)
+          and after.inviters.row(id) == before.inviters.row(id))
+    }
 }

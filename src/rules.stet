@@ -9,7 +9,7 @@ pub State is saved_state.Stored {
 
   fn rules(before: State, after: State, edit tx: saved_state.Tx) {
     // A new table won't compile until it's listed here.
-    State { world, names, characters, sessions, sign_ups, notes } = after
+    State { world, names, inviters, characters, sessions, sign_ups, notes } = after
     is_game_master = tx.role >= Role.game_master.rank()
     is_admin = tx.role >= Role.admin.rank()
     today = world.today(tx.now)
@@ -30,6 +30,14 @@ pub State is saved_state.Stored {
     kept_names =
       tx.keeps_rule("only staff can set someone else's name", only_own_name or is_game_master)
     proved require kept_names
+
+    kept_inviters = tx.keeps_rule(
+      "only staff send or end an invitation, and nobody sends one as someone else",
+      inviters.all_changes(before.inviters, (_, _, now) => {
+        is_game_master and (now is none or now == tx.user_id)
+      }),
+    )
+    proved require kept_inviters
 
     kept_characters = tx.keeps_rule(
       "only its player makes or changes a character, and nobody deletes one",

@@ -118,6 +118,9 @@ pub type State {
 
   // By user id. Show these to others, and not email addresses.
   pub names: store.Table<Text, UserName> = store.Table(),
+
+  // By user id, the id of whoever invited them last. Earlier releases didn't save this.
+  pub inviters: store.Table<Text, Text> = store.Table(),
   pub characters: store.Table<Text, Character, store.InMemory, CharacterIndexes> = store.Table(),
   pub sessions: Sessions = store.Table(),
 

@@ -64,6 +64,17 @@ test "only staff can set someone else's name" {
   expect is_allowed("bo", :game_master, db => db.names.put("ann", "Ann"))
 }
 
+test "only staff send or end an invitation, and nobody sends one as someone else" {
+  expect is_allowed("gia", :game_master, db => db.inviters.put("gus", "gia"))
+  expect not is_allowed("gia", :admin, db => db.inviters.put("gus", "hal"))
+  expect not is_allowed("ann", db => db.inviters.put("gus", "ann"))
+
+  var before = sample()
+  before.inviters.put("gus", "gia")
+  expect allows(before, "hal", :game_master, db => db.inviters.remove("gus"))
+  expect not allows(before, "ann", :player, db => db.inviters.remove("gus"))
+}
+
 test "only its player makes or changes a character, and nobody deletes one" {
   expect is_allowed("bo", db => db.characters.put("new", played_by("bo")))
   expect not is_allowed("bo", :admin, db => db.characters.put("new", played_by("ann")))
