@@ -1,12 +1,13 @@
 // What a screen shows once its session has ended.
 import calls { Edit }
-import test_tabs { BrowserTab, css }
+import test_tabs { BrowserTab, css, open_tab }
 import server/scenarios { becomes_true, wait }
 import ./account { sign_in_by_form, signed_in }
 import ./chronicle { first_recap }
 import ./main { play }
 import ./notes
-import ./swaps { troupe }
+import ./sessions { extend_by }
+import ./swaps { Troupe, troupe }
 
 // They change their password on another device.
 fn end_session(tab: BrowserTab, name: Str) {
@@ -64,5 +65,118 @@ test "so is a recap" with scenarios, test_tabs {
     expect not shows(tab, secret) and not shows(tab, "A draft")
     sign_in_by_form(tab, "gia", "another-password")
     expect tab.value("Recap") == "A draft"
+  })
+}
+
+// ## Whatever was open
+
+const sign_in_form = "Take a seat Email Password Sign in Forgot your password? Create an account Your session has ended. Continue as a visitor"
+
+// Something that's on the screen, or on its way there, as the session ends.
+type Situation =
+  | typing_a_session
+  | typing_in_a_dialog
+  | question_in_a_dialog
+  | preview
+  | confirmation
+  | menu
+  | tooltip
+  | toast
+  | refusal_in_a_form
+  | refusal_in_a_notice
+  | quoted_typing
+  | unsent_save
+
+// Returns Hal's tab in that situation.
+fn Troupe.tab_in(self, situation: Situation) -> BrowserTab {
+  tab = @hal.open_tab("/sessions/{@ferry}")
+  match situation {
+    :typing_a_session => {
+      tab.visit("/post")
+      tab.type("Title", "The Bell")
+    }
+    :typing_in_a_dialog | :question_in_a_dialog => {
+      tab.click("Change dates")
+      tab.type("Days it lasts", "9")
+      if situation is :question_in_a_dialog {
+        extend_by(@hal, @ferry, 1)
+        tab.click("Save")
+      }
+    }
+    :preview => tab.click("Extend")
+    :confirmation => tab.click("Take out Wren")
+    :menu => tab.click("Your account")
+    :tooltip => {
+      tab.click("Board")
+      tab.hover("Fri, Mar 12: The Ferry")
+      wait(1s)
+    }
+    :toast => {
+      tab.visit("/flags")
+      tab.click("Accept my moves…")
+      tab.click("Accept")
+    }
+    :refusal_in_a_form => {
+      tab.click("Change dates")
+      tab.type("Evening", "2027-03-16")
+      tab.click("Save")
+    }
+    :refusal_in_a_notice => {
+      tab.visit("/flags")
+      tab.click("Accept my moves…")
+      extend_by(@gia, @barrow, 1)
+      tab.click("Accept")
+    }
+    :quoted_typing => {
+      tab.type("Private notes", secret)
+      tab.click("Timeline")
+      tab.click("Board")
+      _ = @hal.send(Server.notes.save(@ferry, Edit.of("", "The ferryman is paid")))
+      tab.click("The Ferry")
+      expect becomes_true(15s, () => tab.has_text(css("#notices"), secret))
+    }
+    :unsent_save => {
+      tab.type("Private notes", secret)
+      tab.set_network(:late_request(10s))
+      tab.click("Save notes")
+    }
+  }
+
+  tab
+}
+
+test "whatever was open, the screen has the sign-in form and nothing else"
+    with scenarios, test_tabs {
+  set_time_limit(3m)
+  play(() => {
+    tab = troupe().tab_in(each(Situation.all))
+    end_session(tab, "hal")
+    for pause in [0s, 15s] {
+      wait(pause)
+      expect tab.texts(css("body")) == [sign_in_form] and tab.title() == "Sign in again"
+    }
+
+    // The form's own refusals still show.
+    sign_in_by_form(tab, "hal", "a-password")
+    expect tab.is_visible("Those details don't match an account.")
+
+    tab.set_allowed(:dialogs, true)
+    tab.click("Continue as a visitor")
+    expect tab.texts(css("body")) == open_tab("/", browser: "stranger").texts(css("body"))
+  })
+}
+
+test "and what was typed is still there when they sign in again" with scenarios, test_tabs {
+  play(() => {
+    (situation, field, text) = each(
+      (Situation.typing_a_session, "Title", "The Bell"),
+      (Situation.typing_in_a_dialog, "Days it lasts", "9"),
+      (Situation.unsent_save, "Private notes", secret),
+    )
+    tab = troupe().tab_in(situation)
+    end_session(tab, "hal")
+    wait(15s)
+    sign_in_by_form(tab, "hal", "another-password")
+    expect tab.value(field) == text and not tab.is_visible("Take a seat")
   })
 }
