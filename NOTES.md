@@ -6,6 +6,7 @@
 ## Rules that always hold
 Who may do what:
 - A visitor sees nothing of the campaign, but anyone may join, as a player.
+- A signed-out screen shows nothing of the campaign, saved or typed, and least of all a game master's notes.
 - A player sees every session, character and timeline, though the lists leave out some of a disabled player's characters. They create characters, and sign them up.
 - A game master does all that, and posts sessions. They also invite players and disable them, and so see email addresses.
 - An admin does all that, gives out roles, and describes the world.
@@ -79,6 +80,7 @@ The rest:
 - A canceled session holds no evening and no story day. An admin can cancel anyone's that has no recap, in case its game master has left.
 - A game master can publish a recap from the session's evening on. Everyone can read it.
 - A game master who is made a player again keeps the sessions that they've posted, and can still move one whose evening hasn't passed.
+- If someone is signed out under an open screen, it shows only the sign-in form, with no notice or toast. Their typing, and any unanswered question, is back if they sign in there again.
 - An invitation belongs to whoever sent it last, even if someone else has changed its role since. When they're disabled or given any lower role, each of theirs that's unused is deleted, as it would be from People. Enabling or promoting them brings none back.
 - While a player is disabled, their characters who are in no session are left off the Characters screen and the world's timeline. Canceled sessions don't count. The others are marked "player has left" on the Characters screen, and on the page of each session whose evening hasn't passed and that isn't canceled. They keep their seats until the game master takes them out.
 - A character is never deleted. Their player can retire them, and bring them back.

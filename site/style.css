@@ -22,10 +22,14 @@
 .sign-in { width: 100%; max-width: 24rem; margin-inline: auto }
 .signed-out { visibility: hidden }
 .sign-in-again { width: 26rem; border: 0; background: none; box-shadow: none }
-.sign-in-again[open] { display: grid; gap: 1rem }
-.sign-in-again > .row { order: -1 }
+.way-back { display: grid; gap: 1rem }
+.way-back > .row { order: -1 }
 .sign-in-again::backdrop { background: var(--background) }
 fieldset[name=code] { display: contents }
+
+/* A dialog doesn't inherit visibility, and notices and toasts move into whichever one is on top. So
+   once a session has ended, this hides each element that isn't part of the way back in. */
+body:has(.sign-in-again) :not(.sign-in-again, .way-back, .way-back *) { visibility: hidden !important }
 
 /* The frame */
 .shell > header, .shell > header > nav { background: #281c3d }

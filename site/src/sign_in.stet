@@ -78,12 +78,14 @@ view JoinForm() {
 pub view SignInAgain() {
   // Escape does nothing, since there's no screen to go back to.
   <dialog aria-label="Sign in again" class="sign-in-again" on.cancel={}>
-    <SignInForm/>
+    <div class="way-back">
+      <SignInForm/>
 
-    // This follows the form so that it doesn't get the focus, where a typed space would press it.
-    <div class="row">
-      <p>"Your session has ended."</p>
-      <button class="end" on.click={Nav.reload()}>"Continue as a visitor"</button>
+      // This follows the form so that it doesn't get the focus, where a typed space would press it.
+      <div class="row">
+        <p>"Your session has ended."</p>
+        <button class="end" on.click={Nav.reload()}>"Continue as a visitor"</button>
+      </div>
     </div>
   </dialog>
 }
