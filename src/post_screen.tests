@@ -1,9 +1,9 @@
 // Leaving "Post a session" half filled, and coming back to it.
 import test_tabs { BrowserTab, css }
-import server/scenarios
+import server/scenarios { becomes_true, wait }
 import ../share/calendar { StoryDate }
 import ./main { play }
-import ./sessions { Dates, dates, new_session }
+import ./sessions { Dates, call_off, dates, extend_by, move_to, new_session }
 import ./swaps { Troupe, troupe }
 
 const seedtime = 3
@@ -67,5 +67,95 @@ test "if only the month was picked, it keeps the day and the year too" with scen
     if each(false, true) { it.post_later(seedtime, year: 413) } else { it.post_later(highsun) }
     tab.reload()
     expect typing(tab) == the_bell and covers(tab, "10 Rains 412")
+  })
+}
+
+test "a form that's untouched, or was canceled, offers the day after the last story day"
+    with scenarios, test_tabs {
+  play(() => {
+    (it, is_canceled) = (troupe(), each(false, true))
+    tab = if is_canceled { it.filled_form() } else { it.blank_form() }
+    tab.click(if is_canceled { "Cancel" } else { "Timeline" })
+    it.post_later(highsun)
+    tab.back()
+    expect typing(tab) == ["", "", ""] and covers(tab, "4 Highsun 412")
+    extend_by(it.gia, it.peak, 360)
+    expect becomes_true(15s, () => covers(tab, "10 Seedtime 413"))
+  })
+}
+
+// ## Whatever is typed, whatever happens meanwhile, and however she comes back
+
+table Entry   | field: Str              | offered: Str | typed: Str {
+  title       | "Title"                 | ""           | "The Bell"
+  destination | "Destination"           | ""           | "Saltmere"
+  seats       | "Seats"                 | "5"          | "3"
+  pitch       | "What the players know" | ""           | "Bring rope."
+  evening     | "Evening"               | ""           | "2027-04-09"
+  starts_at   | "Starts at"             | "19:00"      | "18:30"
+  day         | "First day"             | "10"         | "21"
+  month       | "Month"                 | "3"          | "4"
+  year        | "Year"                  | "412"        | "500"
+  length      | "Days it lasts"         | "1"          | "7"
+}
+
+type Meanwhile = posted | moved | extended | canceled
+type WayBack = stays | back | reload | link | new_tab
+
+fn check_form_is_kept(entries: [Entry], meanwhile: Meanwhile, way: WayBack) {
+  it = troupe()
+  var tab = it.blank_form()
+  for entry in entries { tab.type(entry.field, entry.typed) }
+  if way is :back | :link { tab.click("Timeline") }
+  if way is :new_tab { tab.close() }
+
+  match meanwhile {
+    :posted => it.post_later(highsun, year: 413)
+    :moved => move_to(it.gia, it.peak, dates(30, 27, 28))
+    :extended => extend_by(it.gia, it.peak, 400)
+    :canceled => call_off(it.gia, it.peak)
+  }
+
+  match way {
+    :stays => {}
+    :back => tab.back()
+    :reload => tab.reload()
+    :link => {
+      tab.click("Board")
+      tab.click("Post a session")
+    }
+    :new_tab => tab = it.gia.open_tab("/post")
+  }
+
+  wait(5s)
+  expect Entry.all.map(entry => tab.value(entry.field))
+    == Entry.all.map(entry => Text(if entries.has(entry) { entry.typed } else { entry.offered }))
+}
+
+test "a half-filled form has what its game master left in it" (
+  first: Entry,
+  others: [Entry; 2],
+  meanwhile: Meanwhile,
+  way: WayBack,
+) with scenarios, test_tabs {
+  set_time_limit(5m)
+  play(() => check_form_is_kept([first] + others, meanwhile, way))
+}
+
+test "a change to any one field is enough" with scenarios, test_tabs {
+  set_time_limit(5m)
+  play(() => check_form_is_kept([each(Entry.all)], :posted, :reload))
+}
+
+test "so is ticking the box, or clearing the day" with scenarios, test_tabs {
+  play(() => {
+    (it, is_cleared) = (troupe(), each(false, true))
+    tab = it.blank_form()
+    if is_cleared { tab.type("First day", "") } else { tab.click(css("[type=checkbox]")) }
+    it.post_later(highsun, year: 413)
+    tab.reload()
+    expect ["First day", "Month", "Year"].map(field => tab.value(field))
+      == [if is_cleared { "" } else { "10" }, "3", "412"]
+    expect tab.is_checked(css("[type=checkbox]")) != is_cleared
   })
 }
