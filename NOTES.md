@@ -47,6 +47,7 @@ The rest:
 - Once a session has started, nobody but its game master takes a character out of it, even by a swap.
 - Once its evening has come, a session with a recap keeps that evening and isn't canceled, even by an admin.
 - A canceled session stays canceled.
+- The story days on a half-filled form change only when its game master changes them.
 - Disabling or enabling a player changes no party, date or flag.
 - Once a session has been posted, the months keep their number and their lengths, so no story date shifts.
 
@@ -54,6 +55,7 @@ The rest:
 - An evening is a date in the world's time zone, which is UTC until an admin sets it. It has passed at midnight there. Two sessions on one date are on the same evening, whatever their hours.
 - A session has started from the starting time that it has now, by the clock in that zone. If the clocks skip that time it starts as they jump, and if they repeat it, the first time round.
 - A latecomer can sign up until midnight, and then can't withdraw or swap. Retiring waits for the evening to pass.
+- A fresh "Post a session" offers the day after the last story day. From the first change to any field, the device keeps the whole form for that game master, even through a sign-out, until they post, cancel or discard it. It's erased after six months unopened.
 - A session's first and last story days both count.
 - Each session is a place of its own, even if another has the same destination. So a sequel starts on the next story day.
 - A session is shown as extended by the days that it has beyond its length when it was posted, however it got them.

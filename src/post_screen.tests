@@ -2,6 +2,7 @@
 import test_tabs { BrowserTab, css }
 import server/scenarios { becomes_true, wait }
 import ../share/calendar { StoryDate }
+import ./account { sign_in_by_form }
 import ./main { play }
 import ./sessions { Dates, call_off, dates, extend_by, move_to, new_session }
 import ./swaps { Troupe, troupe }
@@ -81,6 +82,26 @@ test "a form that's untouched, or was canceled, offers the day after the last st
     expect typing(tab) == ["", "", ""] and covers(tab, "4 Highsun 412")
     extend_by(it.gia, it.peak, 360)
     expect becomes_true(15s, () => covers(tab, "10 Seedtime 413"))
+  })
+}
+
+test "posting a blank form asks for just what's missing" with scenarios, test_tabs {
+  play(() => {
+    tab = troupe().blank_form()
+    tab.click("Post it")
+    expect tab.count(css(".field-error")) == 3 and tab.count(css(".story .field-error")) == 0
+  })
+}
+
+test "a half-filled form is only kept for its own game master" with scenarios, test_tabs {
+  play(() => {
+    (tab, name) = (troupe().filled_form(), each("gia", "hal"))
+    tab.click("Your account")
+    tab.click("Sign out")
+    expect not tab.screen().contains("The Bell")
+    sign_in_by_form(tab, name, "a-password")
+    tab.click("Post a session")
+    expect tab.screen().contains("The Bell") == (name == "gia")
   })
 }
 
