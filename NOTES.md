@@ -85,6 +85,7 @@ The rest:
 - If someone is signed out under an open screen, it shows only the sign-in form, with no notice or toast. Their typing, and any unanswered question, is back if they sign in there again.
 - An invitation belongs to whoever sent it last, even if someone else has changed its role since. When they're disabled or given any lower role, each of theirs that's unused is deleted, as it would be from People. Enabling or promoting them brings none back.
 - While a player is disabled, their characters who are in no session are left off the Characters screen and the world's timeline. Canceled sessions don't count. The others are marked "player has left" on the Characters screen, and on the page of each session whose evening hasn't passed and that isn't canceled. They keep their seats until the game master takes them out.
+- Characters are listed by name as the Characters table has them, so capitals and accents don't count, and "Guard 2" is before "Guard 10". Flags go by their session first, and the world's timeline has one's own characters first. Under "Your characters" they're in the order that they were created.
 - A character is never deleted. Their player can retire them, and bring them back.
 - No allowed name, title or destination makes a screen scroll sideways. Long ones wrap, apart from the world's name and the user's own in the top bar, which are cut short.
 - The world's timeline opens with the next session to be played in view, or the last if none is to come. It shows 60 days, or 30 on a narrow screen, until someone chooses otherwise.

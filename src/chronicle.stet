@@ -35,7 +35,7 @@ export query entries(user: User, db: State, now: Now) -> List<Entry> {
       first_day: saved.slot.span.first,
       last_day: saved.slot.span.last(),
       game_master: account.name_of(db, saved.game_master_id),
-      party: db.party(id).map(it => Text(db.character(it).profile.name)).sorted().join(", "),
+      party: db.names_in_order(db.party(id)).join(", "),
       recap: saved.recap,
     })
 }

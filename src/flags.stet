@@ -5,6 +5,7 @@ part flag_claims
 import calls { Edit, Seen }
 import time
 import zone { LocalTime }
+import extra/text_order
 import server/backend { Now, Tx, User }
 import ../share/schedule { DayCount, Slot }
 import ./access
@@ -197,7 +198,9 @@ fn as_flags(db: State, user: User, now: Moment, misfits: [Misfit]) -> List<Flag>
     }
   })
 
-  flags.sorted_by(it => (it.session.slot.evening, it.session.session_id[..], it.character[..]))
+  flags.sorted_by(
+    it => (it.session.slot.evening, it.session.session_id[..], text_order.sort_key(it.character))
+  )
 }
 
 fn reason(db: State, misfit: Misfit, character: Character) -> Text {

@@ -2,7 +2,6 @@
 import tasks
 import server/scenarios { TestClient, anonymous, checkpoint, kill, start, wait }
 import ./account { joined, mailed_code, signed_in }
-import ./board
 import ./flags
 import ./main { play }
 import ./people { id_of, invited }

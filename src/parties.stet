@@ -1,6 +1,7 @@
 // Who is in a session's party, and whom the user could add to it or swap in.
 import time
 import zone { LocalTime }
+import extra/text_order
 import server/backend { User }
 import ./access
 import ./account
@@ -36,15 +37,16 @@ pub fn members(
     }
   })
 
-  party.sorted_by(member => member.name[..])
+  party.sorted_by(member => text_order.sort_key(member.name))
 }
 
 // One of the user's characters, and why they can't go, if they can't.
 pub data Offer { key character_id: Text, name: Text, refusal: Text? }
 
+// In the order of their names.
 pub fn offers(db: State, user: User, session_id: Str, today: time.Date) -> List<Offer> {
   active = access.own_characters(db, user).filter(((_, character)) => not character.is_retired)
-  active.map(((character_id, character)) => {
+  found = active.map(((character_id, character)) => {
     name = character.profile.name
     obstacle = sign_ups.obstacle(db, session_id, user.id, character_id, today)
     Offer {
@@ -53,6 +55,8 @@ pub fn offers(db: State, user: User, session_id: Str, today: time.Date) -> List<
       refusal: obstacle.map(it => sign_ups.explain(db, it, session_id, name)),
     }
   })
+
+  found.sorted_by(offer => text_order.sort_key(offer.name))
 }
 
 // The user's other characters, in the order of their names. There are none unless the user has a
@@ -72,5 +76,4 @@ pub fn swaps(
 
   offers(sign_ups.with_empty_seat(db, session_id, user.id), user, session_id, today)
     .filter(offer => offer.character_id != seat.character_id)
-    .sorted_by(offer => offer.name[..])
 }

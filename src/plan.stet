@@ -49,7 +49,7 @@ export query moves(user: User, db: State, now: Now) -> List<Move> {
       title: session.posting.title,
       game_master: account.name_of(db, session.game_master_id),
       starts_at: session.starts_at,
-      characters: delay.character_ids.map(id => Text(db.character(id).profile.name)).sorted(),
+      characters: db.names_in_order(delay.character_ids),
       is_mine: access.runs(user, session),
     }
   })

@@ -7,6 +7,7 @@ import json { Json }
 import time
 import tzdata
 import zone { LocalTime }
+import extra/text_order
 import server/members
 import server/private_rows { Private }
 import server/saved_state
@@ -141,6 +142,12 @@ pub fn State.session(self, id: Str) -> Session {
 // So is this.
 pub fn State.character(self, id: Str) -> Character {
   @characters.get(id) else panic("a character is never deleted")
+}
+
+pub fn State.names_in_order(self, character_ids: [Text]) -> List<Text> {
+  character_ids
+    .map(id => Text(@character(id).profile.name))
+    .sorted_by(name => text_order.sort_key(name))
 }
 
 // The ids of the characters who are signed up for a session.

@@ -14,7 +14,8 @@ pub view PostingFields(edit posting: Draft<Posting>) {
   <LongField label="What the players know" value={edit @posting.pitch}/>
 }
 
-// `offered` is a first day that the draft doesn't have yet. A change to any part of it takes it all.
+// `offered` is a first day that the draft doesn't have yet. A change to any part of it takes it
+// all.
 pub view DateFields(edit dates: Draft<Dates>, calendar: Calendar, offered: StoryDate? = none) {
   live shown = if offered is some(date) { Draft.of(date) } else { @dates.first_day }
 

@@ -1,6 +1,7 @@
 // Where everyone is in the story, with a row for each character.
 import icons { Icon }
 import viewport
+import extra/text_order
 import ../../share/calendar { Calendar }
 import ../../src/board { Summary }
 import ../../src/characters
@@ -91,7 +92,7 @@ view TimelineScreen(edit from: u32? = none, edit zoom: Zoom? = none) at "/timeli
           }
         />
       </div>
-      for character in @listed.sorted_by(it => (not it.is_mine, it.name[..])) {
+      for character in @listed.sorted_by(it => (not it.is_mine, text_order.sort_key(it.name))) {
         theirs = @shown.filter(outing => outing.party.has(character.id))
         if character.is_retired and theirs.is_empty() { continue }
         <div class="timeline-row">
