@@ -20,7 +20,6 @@
 .welcome > :first-child { --gap: 1.25rem; flex: 1 1 30rem }
 .welcome h1 { font-size: clamp(2.2rem, 5vw, 3.4rem); line-height: 1.05 }
 .sign-in { width: 100%; max-width: 24rem; margin-inline: auto }
-.signed-out { visibility: hidden }
 .sign-in-again { width: 26rem; border: 0; background: none; box-shadow: none }
 .way-back { display: grid; gap: 1rem }
 .way-back > .row { order: -1 }
@@ -28,8 +27,8 @@
 fieldset[name=code] { display: contents }
 
 /* A dialog doesn't inherit visibility, and notices and toasts move into whichever one is on top. So
-   once a session has ended, this hides each element that isn't part of the way back in. */
-body:has(.sign-in-again) :not(.sign-in-again, .way-back, .way-back *) { visibility: hidden !important }
+   this hides each element after the sign-in dialog, which is first, and all in it but the way back. */
+.sign-in-again ~ *, .sign-in-again ~ * *, .sign-in-again :not(.way-back, .way-back *) { visibility: hidden !important }
 
 /* The frame */
 .shell > header, .shell > header > nav { background: #281c3d }

@@ -6,10 +6,11 @@ import ./sign_in { SignInAgain }
 
 pub view Layout(children: view()) {
   <title>"Two Calendars, One Campaign"</title>
-  if Server.session_ended { <SignInAgain/> }
 
-  // An invisible screen keeps its typing and its scroll position.
-  <div class.signed-out={Server.session_ended}>children()</div>
+  // This has to be first, since style.css hides whatever follows it. An invisible screen keeps its
+  // typing and its scroll position.
+  if Server.session_ended { <SignInAgain/> }
+  <div>children()</div>
   <dialog.ConfirmDialog/>
   <toasts.ToastList/>
   <tooltips.Tooltips/>
