@@ -32,6 +32,7 @@ pub data Troupe {
   barrow: Text,
   ferry: Text,
   tor: Text,
+  crypt: Text,
   peak: Text,
 }
 
@@ -60,7 +61,7 @@ pub fn troupe() -> Troupe {
 
   wait_until(6, 12h)
   extend_by(gia, barrow, 4)
-  Troupe { gia, hal, ann, bo, cy, wren, kit, tam, yew, ash, moss, barrow, ferry, tor, peak }
+  Troupe { gia, hal, ann, bo, cy, wren, kit, tam, yew, ash, moss, barrow, ferry, tor, crypt, peak }
 }
 
 // The call that swaps them, for the dates that the session has now.
