@@ -18,8 +18,8 @@ test "a player sees who can go and why not, signs one up, and withdraws" with sc
     expect tab.texts(css(".calendar-panel p"))
       == ["Friday, March 12, 2027", "7:00 PM · in 11 days", "13–16 Thaw 412", "4 days"]
     expect tab.texts(css(".sign-up li small")) == [
-      "Wren would be in two places on 13–14 Thaw 412, which “Tower” also covers.",
       "Free on both calendars",
+      "Wren would be in two places on 13–14 Thaw 412, which “Tower” also covers.",
     ]
     expect not tab.is_visible("Sign up Wren")
 
