@@ -87,6 +87,7 @@ The rest:
 - While a player is disabled, their characters who are in no session are left off the Characters screen and the world's timeline. Canceled sessions don't count. The others are marked "player has left" on the Characters screen, and on the page of each session whose evening hasn't passed and that isn't canceled. They keep their seats until the game master takes them out.
 - Characters are listed by name as the Characters table has them, so capitals and accents don't count, and "Guard 2" is before "Guard 10". Flags go by their session first, and the world's timeline has one's own characters first. Under "Your characters" they're in the order that they were created.
 - A character is never deleted. Their player can retire them, and bring them back.
+- A refusal is shown once. A line that would give the same reason, in the list for signing up or under a form's story days, is blank until the refusal has gone.
 - No allowed name, title or destination makes a screen scroll sideways. Long ones wrap, apart from the world's name and the user's own in the top bar, which are cut short.
 - The world's timeline opens with the next session to be played in view, or the last if none is to come. It shows 60 days, or 30 on a narrow screen, until someone chooses otherwise.
 - At 30 and 60 days, its "Every session" row shows each title in full, beside the bar if that's too short.

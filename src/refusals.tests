@@ -170,3 +170,12 @@ test "so is anyone else who is refused" with scenarios, test_tabs {
     expect times_shown(troupe().make(attempt), attempt.reason) == 1
   })
 }
+
+test "once a refusal is dismissed, the list says why again" with scenarios, test_tabs {
+  play(() => {
+    attempt = each(Attempt.join_full_table, Attempt.join_with_clash)
+    tab = troupe().make(attempt)
+    tab.click("Dismiss")
+    expect tab.has_text(css(".sign-up"), attempt.reason)
+  })
+}

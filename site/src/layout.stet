@@ -1,4 +1,5 @@
 // What every screen shares, whether or not anyone is signed in.
+import notices
 import widgets/dialog
 import widgets/toasts
 import widgets/tooltips
@@ -35,4 +36,9 @@ pub view FormFooter(accept: Str, on.cancel) {
     <button type="button" on.click={on.cancel()}>"Cancel"</button>
     <button class="primary">{accept}</button>
   </footer>
+}
+
+// For words that warn of a refusal. They make way while the refusal itself is showing.
+pub view UnlessRefused(text: Str) {
+  if not notices.all.any(notice => notice.text == text) { {text} }
 }

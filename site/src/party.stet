@@ -10,6 +10,7 @@ import ../../src/board { Listing, SessionDetails, Summary }
 import ../../src/flags { Flag }
 import ../../src/parties { Member, Offer }
 import ../../src/sign_ups { Booking }
+import ./layout { UnlessRefused }
 import ./left_behind { LeftMark }
 
 // What a player was shown when they asked to swap. It doesn't follow the session, so that the
@@ -151,7 +152,7 @@ pub view SignUpPanel(listing: Listing) {
       <p class="muted">"You need a character first."</p>
       <a class="button" href="/characters">"Create one"</a>
     } else if @shared_refusal is some(refusal) {
-      <p class="muted">{refusal}</p>
+      <p class="muted"><UnlessRefused text={refusal}/></p>
     } else {
       <ul class="list">
         for offer in @offers {
@@ -174,7 +175,7 @@ view OfferRow(offer: Offer, verb: Str, on.choose) {
     <div>
       <b>{offer.name}</b>
       if offer.refusal is some(refusal) {
-        <small>{refusal}</small>
+        <small><UnlessRefused text={refusal}/></small>
       } else {
         <small class="success"><Icon name={icons.check}/>" Free on both calendars"</small>
       }

@@ -17,10 +17,8 @@ pub view PlanCard(whole: Plan?, calendar: Calendar) {
 
     // allow(unchecked-edit): These come from `asked`, which no refresh changes.
     await Server.plan.accept(Seen.of(shifts)) catch refusal {
-      if refusal.code != "changed_elsewhere" { fail refusal }
-      @asked = none
-      toasts.show(refusal.message, kind: :error)
-      return
+      if refusal.code == "changed_elsewhere" { @asked = none }
+      fail refusal
     }
 
     @asked = none

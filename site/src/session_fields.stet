@@ -3,7 +3,7 @@ import editing { Draft }
 import icons { Icon }
 import ../../share/calendar { Calendar, StoryDate }
 import ../../src/sessions { Dates, Posting }
-import ./layout { Field, LongField }
+import ./layout { Field, LongField, UnlessRefused }
 
 pub view PostingFields(edit posting: Draft<Posting>) {
   <Field label="Title" value={edit @posting.title} required autofocus autocomplete="off"/>
@@ -70,7 +70,9 @@ pub view DateFields(edit dates: Draft<Dates>, calendar: Calendar, offered: Story
       />
       <Field label="Days it lasts" type="number" min="1" value={edit @dates.days} required/>
     </div>
-    <output class="story-range">{range_text(@shown, @dates.days.value(), calendar) else ""}</output>
+    <output class="story-range">
+      <UnlessRefused text={range_text(@shown, @dates.days.value(), calendar) else ""}/>
+    </output>
   </fieldset>
 }
 
