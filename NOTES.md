@@ -1,7 +1,7 @@
 # Notes
 
 ## Open questions
-- Should a player be able to swap once the session has started? The ticket offers a swap while sign-ups are open, which is until midnight. But a swap takes a character out, and from the starting time only the game master may do that. That rule is kept, so swaps close as the session starts. Until midnight, the game master can still take the character out, and the player can then sign up another.
+None.
 
 ## Rules that always hold
 Who may do what:
@@ -54,7 +54,7 @@ The rest:
 ## Other rules
 - An evening is a date in the world's time zone, which is UTC until an admin sets it. It has passed at midnight there. Two sessions on one date are on the same evening, whatever their hours.
 - A session has started from the starting time that it has now, by the clock in that zone. If the clocks skip that time it starts as they jump, and if they repeat it, the first time round.
-- A latecomer can sign up until midnight, and then can't withdraw or swap. Retiring waits for the evening to pass.
+- A latecomer can sign up until midnight, and then can't withdraw or swap, since both close at the starting time. Retiring waits for the evening to pass.
 - A fresh "Post a session" offers the day after the last story day. From the first change to any field, the device keeps the whole form for that game master, even through a sign-out, until they post, cancel or discard it. It's erased after six months unopened.
 - A session's first and last story days both count.
 - Each session is a place of its own, even if another has the same destination. So a sequel starts on the next story day.
