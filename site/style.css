@@ -69,6 +69,7 @@ main > section { border-color: var(--border); border-top-width: 1px }
 /* Forms */
 dialog.roomy { width: 38rem }
 .long-form { max-width: 42rem }
+.long-form > :not(footer) button { margin-block-start: .5rem; margin-inline-end: .5rem }
 .field-row { display: grid; grid-template-columns: repeat(auto-fit, minmax(7.5rem, 1fr)); gap: .75rem; align-items: start }
 
 /* The board */
