@@ -2,21 +2,18 @@ import calls { Edit }
 import server/access_test { Customer }
 import server/scenarios { TestClient, anonymous }
 import server/two_worlds
-import ./account { joined, signed_in }
 import ./board
-import ./characters { new_character }
-import ./chronicle { first_recap }
 import ./main { play }
 import ./notes
-import ./people { invited }
-import ./plan { accept_moves, accepting }
-import ./sessions {
-  NewSession, Posting, call_off, dates, extend_by, fix_days, move_to, new_session, set_seats,
-}
+import ./people
+import ./sessions { NewSession, Posting }
 import ./sign_ups
-import ./sign_ups { booking, sign_up }
-import ./swaps { swapping }
-import ./world { change_world }
+import ./helpers/actions {
+  accept_moves, accepting, booking, call_off, change_world, extend_by, first_recap, fix_days,
+  move_to, new_character, new_session, set_seats, sign_up, swapping,
+}
+import ./helpers/times { dates }
+import ./helpers/users { invited, joined, signed_in }
 
 // This fails if a user can see or change what's another's, or use what's only for staff. It finds
 // each export by itself. Those that are listed are meant for everyone in the campaign.

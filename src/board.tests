@@ -1,10 +1,10 @@
 import test_tabs { css }
 import server/scenarios { wait }
-import ./account { joined }
-import ./flags { add_sequels }
 import ./main { play }
-import ./sessions { call_off, dates, new_session }
-import ./sign_ups { campaign }
+import ./helpers/actions { call_off, new_session }
+import ./helpers/campaigns { add_sequels, campaign }
+import ./helpers/times { dates }
+import ./helpers/users { joined }
 
 test "an empty board says what to do next" with scenarios, test_tabs {
   play(() => {

@@ -1,15 +1,11 @@
-import test_tabs { BrowserTab, css, open_tab }
-import server/scenarios { TestClient, wait }
-import ./account { join_by_form, joined }
-import ./flags { add_sequels }
+import test_tabs { css, open_tab }
+import server/scenarios { wait }
 import ./main { play }
-import ./sessions { call_off, dates, new_session }
-import ./sign_ups { campaign, sign_up }
-
-// Returns the new character's id.
-pub fn new_character(player: TestClient, name: Str, calling: Str = "") -> Text {
-  player.send(Server.characters.create(Profile { name, calling }))
-}
+import ./helpers/actions { call_off, new_character, new_session, sign_up }
+import ./helpers/campaigns { add_sequels, campaign }
+import ./helpers/screens { click_beside_dialog }
+import ./helpers/times { dates }
+import ./helpers/users { join_by_form, joined }
 
 test "a newcomer creates a character, who is listed with everyone else's"
     with scenarios, test_tabs {
@@ -92,12 +88,6 @@ test "nobody else edits or retires a character" with scenarios, test_tabs {
     expect it.gia.send(Server.characters.set_retired(it.wren, true)) fails e
       and e.kind is :forbidden
   })
-}
-
-pub fn click_beside_dialog(tab: BrowserTab) {
-  tab.point_at(css("dialog[open]"), -20.0, -20.0)
-  tab.pointer_down()
-  tab.pointer_up()
 }
 
 test "a click beside the dialog doesn't lose a character's story" with scenarios, test_tabs {

@@ -1,14 +1,10 @@
 import test_tabs { css }
-import server/scenarios { TestClient, wait }
+import server/scenarios { wait }
 import ./board
-import ./flags { add_sequels }
 import ./main { play }
-import ./sessions { call_off, dates, move_to, new_session }
-import ./sign_ups { campaign }
-
-pub fn first_recap(someone: TestClient, session_id: Str, recap: Str) {
-  _ = someone.send(Server.chronicle.write_recap(session_id, Edit.of("", recap)))
-}
+import ./helpers/actions { call_off, first_recap, move_to, new_session }
+import ./helpers/campaigns { add_sequels, campaign }
+import ./helpers/times { dates }
 
 test "a session leaves the board for the chronicle once its evening has passed"
     with scenarios, test_tabs {

@@ -1,15 +1,15 @@
 // What becomes of a disabled player's characters.
 import test_tabs { BrowserTab, css }
 import server/scenarios { TestClient, becomes_true, kill, start, wait }
-import ./account { joined, signed_in }
-import ./characters { new_character }
+import ./characters
 import ./flags
-import ./history { new_york }
 import ./main { play }
-import ./people { id_of }
-import ./sessions { call_off, dates, extend_by, new_session, set_seats }
-import ./sign_ups { sign_up }
+import ./people
 import ./timelines
+import ./helpers/actions { call_off, extend_by, new_character, new_session, set_seats, sign_up }
+import ./helpers/campaigns { new_york }
+import ./helpers/times { dates }
+import ./helpers/users { id_of, joined, signed_in }
 
 fn disable_bo(staff: TestClient, is_disabled: Bool) {
   staff.send(Server.people.set_disabled(id_of(staff, "bo"), is_disabled))

@@ -2,23 +2,15 @@ import test_tabs { css }
 import server/scenarios { TestClient, becomes_true, wait }
 import ../share/calendar { StoryDate }
 import ../share/schedule { Span }
-import ./account { joined }
-import ./characters { new_character }
+import ./characters
 import ./main { play }
-import ./sessions { call_off, dates, extend_by, move_to, new_game_master, new_session }
-import ./sign_ups { Campaign, booking, campaign, sign_up }
-
-// Wren goes on to Hal's "Crypt" on 16 and 17 Thaw, and then to his "Fen" on 20 and 21 Thaw. Bram
-// only goes to "Crypt". Returns those sessions' ids.
-pub fn add_sequels(it: Campaign) -> (Text, Text) {
-  // They're posted out of order, so that their ids don't happen to sort by evening.
-  fen = new_session(it.hal, "Fen", dates(14, 20, 21))
-  crypt = new_session(it.hal, "Crypt", dates(12, 16, 17))
-  for session_id in [copy fen, copy crypt] { sign_up(it.ann, session_id, it.wren) }
-  bo = joined("bo")
-  sign_up(bo, crypt, new_character(bo, "Bram"))
-  (crypt, fen)
+import ./sign_ups
+import ./helpers/actions {
+  booking, call_off, extend_by, move_to, new_character, new_session, sign_up,
 }
+import ./helpers/campaigns { add_sequels, campaign }
+import ./helpers/times { dates }
+import ./helpers/users { joined, new_game_master }
 
 fn flagged(viewer: TestClient) -> List<Text> {
   viewer.send(Server.flags.all()).map(flag => "{flag.character} in {flag.session.title}")

@@ -4,45 +4,24 @@ import tasks
 import test_tabs { css }
 import time
 import server/scenarios { TestClient, wait }
-import ./account { joined, signed_in }
-import ./characters { new_character }
-import ./chronicle { first_recap }
+import ./board
+import ./characters
+import ./chronicle
 import ./flags
 import ./main { play }
-import ./people { id_of }
+import ./people
 import ./roles { Role }
-import ./sessions {
-  Dates, call_off, dates, extend_by, march, move_to, new_game_master, new_session,
+import ./sessions { Dates }
+import ./sign_ups
+import ./helpers/actions {
+  booking, call_off, extend_by, first_recap, move_to, new_character, new_session, sign_up,
 }
-import ./sign_ups { booking, sign_up }
-import ./world { change_world }
-import ./board
-
-// The group plays in New York. Ann's Wren is signed up for Gia's "The Barrow", on March 5 at 19:00,
-// which covers 10 to 14 Thaw. Hal's "The Ferry" is on March 12, and covers 12 and 13 Thaw.
-pub data NewYork {
-  gia: TestClient,
-  hal: TestClient,
-  ann: TestClient,
-  bo: TestClient,
-  wren: Text,
-  barrow: Text,
-  ferry: Text,
-}
-
-pub fn new_york() -> NewYork {
-  change_world(signed_in("admin"), world => { world.time_zone = "America/New_York" })
-  (gia, hal, ann, bo) =
-    (new_game_master("gia"), new_game_master("hal"), joined("ann"), joined("bo"))
-  barrow = new_session(gia, "The Barrow", dates(5, 10, 14))
-  ferry = new_session(hal, "The Ferry", dates(12, 12, 13))
-  wren = new_character(ann, "Wren")
-  sign_up(ann, barrow, wren)
-  NewYork { gia, hal, ann, bo, wren, barrow, ferry }
-}
+import ./helpers/campaigns { NewYork, new_york }
+import ./helpers/times { dates, march }
+import ./helpers/users { id_of, new_game_master, signed_in }
 
 // Waits for that time in New York, on that day of March. Its clocks go forward on the 14th.
-pub fn wait_until(day: Int, hour: Int, minute: Int = 0) {
+fn wait_until(day: Int, hour: Int, minute: Int = 0) {
   behind_utc = if day < 14 { 5h } else { 4h }
   wait(march(day).start_of_day() + 1h * hour + 1m * minute + behind_utc - Clock.now())
 }

@@ -1,14 +1,15 @@
 // An invitation ends if its sender is disabled or demoted.
 import tasks
 import server/scenarios { TestClient, anonymous, checkpoint, kill, start, wait }
-import ./account { joined, mailed_code, signed_in }
+import ./account
 import ./flags
 import ./main { play }
-import ./people { id_of, invited }
+import ./people
 import ./reset
 import ./roles { Role }
-import ./swaps { troupe }
 import ./timelines
+import ./helpers/campaigns { troupe }
+import ./helpers/users { id_of, invited, joined, mailed_code, signed_in }
 
 // Returns the code in their link.
 fn invite(sender: TestClient, name: Str, role: Role = :player) -> Text {

@@ -5,22 +5,22 @@ import time
 import server/scenarios { TestClient, wait }
 import ../share/calendar { StoryDate }
 import ../share/schedule { Slot, Span }
-import ./account { joined, signed_in }
 import ./board
-import ./characters { new_character }
+import ./characters
 import ./chronicle
 import ./flags { Flag }
 import ./main { play }
-import ./people { id_of }
-import ./plan { accept_moves }
+import ./people
+import ./plan
 import ./roles { Role }
-import ./sessions {
-  Dates, call_off, dates, extend_by, fix_days, march, move_to, new_game_master, new_session,
-  set_seats,
-}
+import ./sessions { Dates }
 import ./sign_ups
-import ./sign_ups { sign_up }
-import ./swaps { swapping }
+import ./helpers/actions {
+  accept_moves, call_off, extend_by, fix_days, move_to, new_character, new_session, set_seats,
+  sign_up, swapping,
+}
+import ./helpers/times { dates, march }
+import ./helpers/users { id_of, joined, new_game_master, signed_in }
 
 // ## What happens
 

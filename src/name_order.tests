@@ -1,13 +1,11 @@
 // Capitals and accents make no difference to where a character is listed.
 import test_tabs { css }
 import server/scenarios
-import ./characters { new_character }
-import ./main { play }
-import ./plan { wait_until }
-import ./sessions { dates, extend_by, new_session }
-import ./sign_ups { sign_up }
-import ./swaps { troupe }
 import ./flags
+import ./main { play }
+import ./helpers/actions { extend_by, new_character, new_session, sign_up }
+import ./helpers/campaigns { troupe }
+import ./helpers/times { dates, wait_until }
 
 test "in the list for a swap, the timeline, a party and the chronicle" with scenarios, test_tabs {
   play(() => {

@@ -1,10 +1,10 @@
 import test_tabs { css }
 import server/scenarios { anonymous }
 import server/two_worlds
-import ./account { signed_in }
 import ./main { play }
-import ./plan { accepting }
-import ./sign_ups { campaign }
+import ./helpers/actions { accepting }
+import ./helpers/campaigns { campaign }
+import ./helpers/users { signed_in }
 
 test "a game master keeps notes that nobody else can read or change" with scenarios, test_tabs {
   play(() => {

@@ -1,10 +1,10 @@
 import test_tabs { css }
 import server/scenarios { becomes_true, wait }
-import ./account { joined }
-import ./characters { new_character }
 import ./main { play }
-import ./sessions { dates, new_session }
-import ./sign_ups { campaign, sign_up }
+import ./helpers/actions { new_character, new_session, sign_up }
+import ./helpers/campaigns { campaign }
+import ./helpers/times { dates }
+import ./helpers/users { joined }
 
 test "a player sees who can go and why not, signs one up, and withdraws" with scenarios, test_tabs {
   play(() => {

@@ -1,19 +1,41 @@
 // The screens at a phone's width.
 import test_tabs { BoundingBox, BrowserTab, css }
 import server/scenarios { TestClient, wait }
-import ./account { joined, signed_in }
-import ./characters { new_character }
-import ./chronicle { first_recap }
-import ./history { new_york, wait_until }
 import ./main { play }
-import ./people { id_of }
-import ./plan { overrun }
-import ./sessions {
-  NewSession, Posting, dates, extend_by, fix_days, move_to, new_game_master, new_session,
+import ./people
+import ./sessions { NewSession, Posting }
+import ./helpers/actions {
+  change_world, extend_by, first_recap, fix_days, move_to, new_character, new_session, sign_up,
 }
-import ./showcase { in_seedtime, named }
-import ./sign_ups { sign_up }
-import ./world { change_world }
+import ./helpers/campaigns { new_york, overrun }
+import ./helpers/showcase { showcase }
+import ./helpers/times { dates, in_seedtime, wait_until }
+import ./helpers/users { id_of, joined, named, new_game_master, signed_in }
+
+test "no screen is wider than a phone" with scenarios, test_tabs {
+  set_time_limit(3m)
+  play(() => {
+    it = showcase()
+    tab = it.hal.open_tab("/")
+    tab.resize(360, 740)
+    addresses: List<Text> = [
+      "/",
+      "/timeline",
+      "/characters",
+      "/characters/{it.wren}",
+      "/chronicle",
+      "/flags",
+      "/post",
+      "/people",
+      "/sessions/{it.crypt}",
+      "/sessions/{it.bell}",
+    ]
+    for address in addresses {
+      tab.visit(address)
+      expect not tab.overflows_horizontally(css("html"))
+    }
+  })
+}
 
 test "a name of one long word doesn't widen the board" with scenarios, test_tabs {
   set_time_limit(2m)
@@ -204,7 +226,7 @@ test "on a phone the timeline opens on the next session, and goes back to the fi
     var when = dates(19, 25, 28)
     when.first_day.month = 3
     _ = new_session(it.hal, "The Crypt", when)
-    wait_until(15, 12)
+    wait_until(15, 16h)
     tab = open_timeline(it.ann, 360)
     expect starts_in_view(tab, "The Crypt")
     tab.reload()

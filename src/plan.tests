@@ -1,82 +1,17 @@
-import calls { ExportCall }
 import tasks
-import server/scenarios { TestClient, wait }
+import server/scenarios
 import ../share/calendar { StoryDate }
-import ./account { joined, signed_in }
-import ./characters { new_character }
 import ./main { play }
-import ./people { id_of }
-import ./sessions {
-  Dates, call_off, dates, extend_by, fix_days, march, move_to, new_game_master, new_session,
-}
-import ./showcase { in_seedtime }
+import ./people
+import ./sessions { Dates }
 import ./sign_ups
-import ./sign_ups { booking, sign_up }
-import ./timelines
-
-// Five weekly sessions, run by Gia and Hal in turn. It's noon on March 6, so The Barrow has been
-// played, and everyone fits. Ann plays Wren, and Bo plays Pell.
-pub data Season {
-  gia: TestClient,
-  hal: TestClient,
-  ann: TestClient,
-  bo: TestClient,
-  wren: Text,
-  pell: Text,
-  barrow: Text,
-  ferry: Text,
-  crypt: Text,
-  wedding: Text,
-  peak: Text,
+import ./helpers/actions {
+  accept_moves, accepting, booking, call_off, extend_by, fix_days, move_to, new_session, sign_up,
 }
-
-pub fn season() -> Season {
-  (gia, hal, ann, bo) =
-    (new_game_master("gia"), new_game_master("hal"), joined("ann"), joined("bo"))
-  (wren, pell) = (new_character(ann, "Wren"), new_character(bo, "Pell"))
-
-  // They're posted out of order, so that their ids don't happen to sort by evening.
-  wedding = new_session(hal, "The Wedding", dates(26, 26, 28))
-  barrow = new_session(gia, "The Barrow", dates(5, 10, 14))
-  april_2 = time.Date { year: 2027, month: 4, day: 2 }
-  peak = new_session(gia, "The Peak", Dates { ..in_seedtime(1, 5, 9), evening: april_2 })
-  crypt = new_session(gia, "The Crypt", dates(19, 20, 24))
-  ferry = new_session(hal, "The Ferry", dates(12, 15, 19))
-  for id in [copy barrow, copy ferry, copy peak] { sign_up(ann, id, wren) }
-  for id in [copy ferry, copy crypt, copy wedding, copy peak] { sign_up(bo, id, pell) }
-  wait_until(6, 12h)
-  Season { gia, hal, ann, bo, wren, pell, barrow, ferry, crypt, wedding, peak }
-}
-
-// The same, once The Barrow has run four days long.
-pub fn overrun() -> Season {
-  it = season()
-  extend_by(it.gia, it.barrow, 4)
-  it
-}
-
-// Waits for that time in UTC, on that day of March.
-pub fn wait_until(day: Int, time_of_day: Duration) {
-  wait(march(day).start_of_day() + time_of_day - Clock.now())
-}
-
-pub fn planned_moves(viewer: TestClient) -> List<Text> {
-  viewer.send(Server.plan.moves()).map(move => {
-    Shift { slot, first } = move.shift
-    days = calendar.standard().range_text(first, first + slot.span.days - 1)
-    "{move.title} to {days}, for {move.characters.join(" and ")}"
-  })
-}
-
-fn in_brief(found: [Flag]) -> List<Text> {
-  found.map(flag => "{flag.character} at {flag.session.title}")
-}
-
-pub fn flags_now(viewer: TestClient) -> List<Text> { in_brief(viewer.send(Server.flags.all())) }
-
-fn flags_left(viewer: TestClient) -> List<Text> {
-  in_brief(viewer.send(Server.plan.whole())?.flags_left else panic("there's a plan"))
-}
+import ./helpers/campaigns { Season, overrun, season }
+import ./helpers/readings { flags_left, flags_now, planned_moves, saved_days }
+import ./helpers/times { dates, wait_until }
+import ./helpers/users { id_of, signed_in }
 
 fn is_mended(it: Season) -> Bool {
   it.bo.send(Server.plan.whole()) is none and flags_now(it.bo).is_empty()
@@ -193,22 +128,6 @@ test "a session can be planned for the last day of the year 99,999, and no later
 }
 
 // ## Accepting
-
-// The call that accepts the moves which they're shown now.
-pub fn accepting(someone: TestClient) -> ExportCall<()> {
-  own = someone.send(Server.plan.moves()).filter(move => move.is_mine)
-  Server.plan.accept(Seen.of(Map.of(own, move => (move.session_id, move.shift))))
-}
-
-pub fn accept_moves(someone: TestClient) { someone.send(accepting(someone)) }
-
-// Each session's saved story days, by evening.
-pub fn saved_days(viewer: TestClient) -> List<Text> {
-  slots = viewer.send(Server.timelines.of_world()).map(it => it.session.slot)
-  slots
-    .sorted_by(it => it.evening)
-    .map(it => calendar.standard().range_text(it.span.first, it.span.last()))
-}
 
 const mended_days: List<Text> = [
   "10–18 Thaw 412",

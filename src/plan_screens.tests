@@ -1,11 +1,13 @@
 // The plan, through the page.
 import test_tabs { BrowserTab, css }
 import server/scenarios { TestClient, becomes_true, wait }
-import ./account { signed_in }
 import ./main { play }
-import ./people { id_of }
-import ./plan { accept_moves, overrun, season, wait_until }
-import ./sessions { dates, extend_by, fix_days, move_to }
+import ./people
+import ./plan
+import ./helpers/actions { extend_by, fix_days, move_to }
+import ./helpers/campaigns { overrun, season }
+import ./helpers/times { dates, wait_until }
+import ./helpers/users { id_of, signed_in }
 
 const chain: List<Text> = [
   "From 15–19 Thaw 412 to 19–23 Thaw 412, for Wren",

@@ -2,10 +2,12 @@
 import test_tabs { BrowserTab, css }
 import server/scenarios { becomes_true, wait }
 import ../share/calendar { StoryDate }
-import ./account { sign_in_by_form }
 import ./main { play }
-import ./sessions { Dates, call_off, dates, extend_by, move_to, new_session }
-import ./swaps { Troupe, troupe }
+import ./sessions { Dates }
+import ./helpers/actions { call_off, extend_by, move_to, new_session }
+import ./helpers/campaigns { Troupe, troupe }
+import ./helpers/times { dates }
+import ./helpers/users { sign_in_by_form }
 
 const seedtime = 3
 const highsun = 6

@@ -2,13 +2,13 @@
 import calls { Edit }
 import test_tabs { BrowserTab, css }
 import server/scenarios { wait }
-import ./chronicle { first_recap }
 import ./main { play }
 import ./notes
-import ./plan { accept_moves, wait_until }
-import ./sessions { call_off, dates, extend_by, new_session, set_seats }
-import ./sign_ups { sign_up }
-import ./swaps { Troupe, troupe }
+import ./helpers/actions {
+  accept_moves, call_off, extend_by, first_recap, new_session, set_seats, sign_up,
+}
+import ./helpers/campaigns { Troupe, troupe }
+import ./helpers/times { dates, wait_until }
 
 fn times_shown(tab: BrowserTab, text: Str) -> Int {
   tab.texts(css("body"))[0].split_text(text).list().size - 1

@@ -1,55 +1,16 @@
 import test_tabs { css }
-import server/scenarios { TestClient, wait }
-import ./account { joined, signed_in }
+import server/scenarios { wait }
 import ./board
-import ./characters { click_beside_dialog, new_character }
 import ./main { play }
-import ./people { invited }
-import ./sign_ups { booking, campaign, sign_up }
-import ./world { change_world }
-
-// Scenes start on March 1.
-pub fn march(day: Int) -> time.Date { time.Date { year: 2027, month: 3, day } }
-
-// A session on that day of March, which covers the days from `first` to `last` of Thaw 412.
-pub fn dates(evening: Int, first: Int, last: Int) -> Dates {
-  Dates {
-    evening: march(evening),
-    starts_at: time.TimeOfDay { hour: 19, minute: 0, second: 0, ms: 0 },
-    first_day: StoryDate { year: 412, month: 2, day: first },
-    days: last - first + 1,
-  }
+import ./sign_ups
+import ./helpers/actions {
+  booking, call_off, change_world, extend_by, fix_days, move_to, new_character, new_session,
+  set_seats, sign_up,
 }
-
-// Returns the new session's id.
-pub fn new_session(game_master: TestClient, title: Str, when: Dates, seats: Int = 5) -> Text {
-  posting = Posting { title, destination: "The {title}", seats }
-  game_master.send(Server.sessions.post(NewSession { posting, dates: when }))
-}
-
-pub fn extend_by(game_master: TestClient, id: Str, days: Int) {
-  game_master.send(Server.sessions.extend(booking(game_master, id), days))
-}
-
-pub fn move_to(game_master: TestClient, id: Str, when: Dates) {
-  before = game_master.send(Server.board.session(id)).dates
-  _ = game_master.send(Server.sessions.reschedule(id, Edit.of(before, when)))
-}
-
-pub fn fix_days(game_master: TestClient, id: Str, is_fixed: Bool = true) {
-  game_master.send(Server.sessions.set_fixed(booking(game_master, id), is_fixed))
-}
-
-pub fn call_off(someone: TestClient, id: Str) {
-  someone.send(Server.sessions.cancel(booking(someone, id)))
-}
-
-pub fn set_seats(game_master: TestClient, id: Str, seats: Int) {
-  before = game_master.send(Server.board.session(id)).posting
-  _ = game_master.send(Server.sessions.describe(id, Edit.of(before, Posting { ..before, seats })))
-}
-
-pub fn new_game_master(name: Str) -> TestClient { invited(name, :game_master).0 }
+import ./helpers/campaigns { campaign }
+import ./helpers/screens { click_beside_dialog }
+import ./helpers/times { dates }
+import ./helpers/users { joined, new_game_master, signed_in }
 
 test "a game master posts a session, and the board lists it by its evening"
     with scenarios, test_tabs {

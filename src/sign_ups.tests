@@ -1,36 +1,14 @@
 import calls { ExportCall }
 import tasks
 import server/scenarios { TestClient, anonymous, kill, start, wait }
-import ./account { joined, signed_in }
-import ./characters { new_character }
+import ./characters
 import ./flags
 import ./main { play }
-import ./sessions { dates, new_game_master, new_session }
-import ./board
-
-// The session's dates, as they are now.
-pub fn booking(viewer: TestClient, session_id: Str) -> Seen<Booking> {
-  Seen.of(viewer.send(Server.board.session(session_id)).booking)
-}
-
-fn joining(player: TestClient, session_id: Str, character_id: Str) -> ExportCall<()> {
-  Server.sign_ups.join(booking(player, session_id), character_id)
-}
-
-pub fn sign_up(player: TestClient, session_id: Str, character_id: Str) {
-  player.send(joining(player, session_id, character_id))
-}
-
-// Ann's Wren is signed up for Gia's "Tower", on March 10, which covers 10 to 14 Thaw. Hal is
-// another game master.
-pub data Campaign { gia: TestClient, hal: TestClient, ann: TestClient, wren: Text, tower: Text }
-
-pub fn campaign() -> Campaign {
-  (gia, hal, ann) = (new_game_master("gia"), new_game_master("hal"), joined("ann"))
-  (wren, tower) = (new_character(ann, "Wren"), new_session(gia, "Tower", dates(10, 10, 14)))
-  sign_up(ann, tower, wren)
-  Campaign { gia, hal, ann, wren, tower }
-}
+import ./sessions
+import ./helpers/actions { booking, joining, new_character, new_session, sign_up }
+import ./helpers/campaigns { Campaign, campaign }
+import ./helpers/times { dates }
+import ./helpers/users { joined, new_game_master, signed_in }
 
 // Returns why Wren can't also go on a session of Hal's, or "" if she can.
 fn refusal(it: Campaign, evening: Int, first: Int, last: Int) -> Text {

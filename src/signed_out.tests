@@ -2,12 +2,12 @@
 import calls { Edit }
 import test_tabs { BrowserTab, css, open_tab }
 import server/scenarios { becomes_true, wait }
-import ./account { sign_in_by_form, signed_in }
-import ./chronicle { first_recap }
+import ./account
 import ./main { play }
 import ./notes
-import ./sessions { extend_by }
-import ./swaps { Troupe, troupe }
+import ./helpers/actions { extend_by, first_recap }
+import ./helpers/campaigns { Troupe, troupe }
+import ./helpers/users { sign_in_by_form, signed_in }
 
 // They change their password on another device.
 fn end_session(tab: BrowserTab, name: Str) {

@@ -1,12 +1,12 @@
 // Swapping a character, through the page.
 import test_tabs { BrowserTab, css }
 import server/scenarios { becomes_true, wait }
-import ./account { signed_in }
 import ./main { play }
-import ./plan { accept_moves, wait_until }
-import ./sessions { call_off, dates, new_session }
-import ./sign_ups { sign_up }
-import ./swaps { Troupe, tam_is_away, troupe, yew_goes_back }
+import ./sign_ups
+import ./helpers/actions { accept_moves, call_off, new_session, sign_up }
+import ./helpers/campaigns { Troupe, tam_is_away, troupe, yew_goes_back }
+import ./helpers/times { dates, wait_until }
+import ./helpers/users { signed_in }
 
 // Ann's page for The Ferry, with her list open.
 fn asked(it: Troupe) -> BrowserTab {

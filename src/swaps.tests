@@ -1,78 +1,20 @@
 // Bringing another character without giving up the seat.
 import calls { ExportCall }
 import tasks
-import time
 import server/scenarios { TestClient }
-import ./account { joined, signed_in }
 import ./board
-import ./characters { new_character }
+import ./characters
 import ./main { play }
-import ./plan { accept_moves, flags_now, planned_moves, saved_days, wait_until }
-import ./sessions { Dates, call_off, dates, extend_by, move_to, new_game_master, new_session }
-import ./showcase { in_seedtime }
+import ./plan
 import ./sign_ups
-import ./sign_ups { booking, sign_up }
 import ./timelines
-
-// It's noon on March 6, and Gia has extended The Barrow by four days. That has flagged Ann's Wren
-// at Hal's The Ferry, whose other seat is taken by Bo's Pell. Ann's Kit is free, Tam and Yew have
-// sessions that are in the way, and Ash has retired. Cy plays Moss.
-pub data Troupe {
-  gia: TestClient,
-  hal: TestClient,
-  ann: TestClient,
-  bo: TestClient,
-  cy: TestClient,
-  wren: Text,
-  kit: Text,
-  tam: Text,
-  yew: Text,
-  ash: Text,
-  moss: Text,
-  barrow: Text,
-  ferry: Text,
-  tor: Text,
-  crypt: Text,
-  peak: Text,
+import ./helpers/actions {
+  accept_moves, booking, call_off, move_to, new_character, sign_up, swapping,
 }
-
-pub fn troupe() -> Troupe {
-  (gia, hal) = (new_game_master("gia"), new_game_master("hal"))
-  (ann, bo, cy) = (joined("ann"), joined("bo"), joined("cy"))
-
-  // They're created out of order, so that their ids don't happen to sort by name.
-  [wren, yew, kit, ash, tam] = ["Wren", "Yew", "Kit", "Ash", "Tam"].map(
-    name => new_character(ann, name)
-  ) else panic("there are five")
-  (pell, moss) = (new_character(bo, "Pell"), new_character(cy, "Moss"))
-  ann.send(Server.characters.set_retired(ash, true))
-
-  barrow = new_session(gia, "The Barrow", dates(5, 10, 14))
-  fen = new_session(gia, "The Fen", dates(9, 16, 17))
-  ferry = new_session(hal, "The Ferry", dates(12, 15, 19), seats: 2)
-  tor = new_session(hal, "The Tor", dates(16, 1, 3))
-  crypt = new_session(gia, "The Crypt", dates(19, 20, 24))
-  april_2 = time.Date { year: 2027, month: 4, day: 2 }
-  peak = new_session(gia, "The Peak", Dates { ..in_seedtime(1, 5, 9), evening: april_2 })
-  for id in [copy barrow, copy ferry, copy peak] { sign_up(ann, id, wren) }
-  for id in [copy ferry, copy crypt, copy peak] { sign_up(bo, id, pell) }
-  sign_up(ann, fen, tam)
-  sign_up(ann, tor, yew)
-
-  wait_until(6, 12h)
-  extend_by(gia, barrow, 4)
-  Troupe { gia, hal, ann, bo, cy, wren, kit, tam, yew, ash, moss, barrow, ferry, tor, crypt, peak }
-}
-
-// The call that swaps them, for the dates that the session has now.
-pub fn swapping(
-  viewer: TestClient,
-  session_id: Str,
-  replaced_id: Str,
-  newcomer_id: Str,
-) -> ExportCall<()> {
-  Server.sign_ups.swap(booking(viewer, session_id), replaced_id, newcomer_id)
-}
+import ./helpers/campaigns { Troupe, tam_is_away, troupe, yew_goes_back }
+import ./helpers/readings { flags_now, planned_moves, saved_days }
+import ./helpers/times { dates, in_seedtime, wait_until }
+import ./helpers/users { signed_in }
 
 // The call that swaps them in for Wren at The Ferry.
 fn Troupe.bringing(self, newcomer_id: Str) -> ExportCall<()> {
@@ -98,9 +40,6 @@ const chain: List<Text> = [
   "The Ferry to 19–23 Thaw 412, for Wren",
   "The Crypt to 24–28 Thaw 412, for Pell",
 ]
-
-pub const tam_is_away = "Tam would be in two places on 16–17 Thaw 412, which “The Fen” also covers."
-pub const yew_goes_back = "Yew would go backward in time: “The Ferry” ends on 19 Thaw 412, but “The Tor” is played later and starts on 1 Thaw 412."
 
 test "one who can't come is listed with the reason, and is refused anyway" with scenarios {
   play(() => {

@@ -1,10 +1,9 @@
 import test_tabs { BrowserTab, css }
 import server/scenarios { wait }
-import ./characters { new_character }
-import ./flags { add_sequels }
 import ./main { play }
-import ./sessions { call_off, dates, extend_by, move_to, new_session }
-import ./sign_ups { campaign, sign_up }
+import ./helpers/actions { call_off, extend_by, move_to, new_character, new_session, sign_up }
+import ./helpers/campaigns { add_sequels, campaign }
+import ./helpers/times { dates }
 
 // Returns the numbers on the axis that a bar lies under, as the browser has laid them out.
 fn days_under(tab: BrowserTab, bar: Str) -> List<Text> {

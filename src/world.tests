@@ -1,15 +1,8 @@
 import test_tabs { css }
-import server/scenarios { TestClient, wait }
-import ./account { signed_in }
+import server/scenarios { wait }
 import ./main { play }
-import ./people { invited }
-
-pub fn change_world(admin: TestClient, make_edit: fn(edit World)) {
-  before = admin.send(Server.world.setting()).world
-  var after = copy before
-  make_edit(edit after)
-  _ = admin.send(Server.world.update(Edit.of(before, after)))
-}
+import ./helpers/actions { change_world }
+import ./helpers/users { invited, signed_in }
 
 test "an admin names the world and its months" with scenarios, test_tabs {
   play(() => {

@@ -1,14 +1,10 @@
 // A campaign in full swing, for looking at the screens with `stet eval`.
-import calls { Edit }
-import test_tabs { css }
 import server/scenarios { TestClient, wait }
-import ./account { joined, signed_in }
-import ./characters { Profile }
-import ./chronicle { first_recap }
-import ./main { play }
-import ./sessions { Dates, NewSession, Posting, call_off, dates, extend_by, new_game_master }
-import ./sign_ups { sign_up }
-import ./world { change_world }
+import ../characters { Profile }
+import ../sessions { Dates, NewSession, Posting }
+import ./actions { call_off, change_world, extend_by, first_recap, sign_up }
+import ./times { dates, in_seedtime }
+import ./users { joined, named, new_game_master, signed_in }
 
 // Gia runs `bell`, which has been played and ran long. That has flagged Hal's `crypt`. Ann plays
 // Wren.
@@ -20,11 +16,6 @@ pub data Showcase {
   crypt: Text,
   peak: Text,
   wren: Text,
-}
-
-pub fn named(person: TestClient, name: Str) -> TestClient {
-  _ = person.send(Server.account.rename(Edit.of(person.send(Server.account.my_name()), name)))
-  person
 }
 
 data Hero { player: TestClient, id: Text }
@@ -40,12 +31,6 @@ fn adventure(host: TestClient, title: Str, destination: Str, when: Dates, party:
   id = host.send(Server.sessions.post(NewSession { posting, dates: when }))
   for member in party { sign_up(member.player, id, member.id) }
   id
-}
-
-pub fn in_seedtime(evening: Int, first: Int, last: Int) -> Dates {
-  var when = dates(evening, first, last)
-  when.first_day.month = 3
-  when
 }
 
 pub fn showcase() -> Showcase {
@@ -85,29 +70,4 @@ pub fn showcase() -> Showcase {
     "The bell was never drowned: it was hiding. The party hauled it out of the mere over four extra days, and Saltmere now owes them a very loud favor. The east causeway is gone.",
   )
   Showcase { gia, hal, ann, bell, crypt, peak, wren: wren.id }
-}
-
-test "no screen is wider than a phone" with scenarios, test_tabs {
-  set_time_limit(3m)
-  play(() => {
-    it = showcase()
-    tab = it.hal.open_tab("/")
-    tab.resize(360, 740)
-    addresses: List<Text> = [
-      "/",
-      "/timeline",
-      "/characters",
-      "/characters/{it.wren}",
-      "/chronicle",
-      "/flags",
-      "/post",
-      "/people",
-      "/sessions/{it.crypt}",
-      "/sessions/{it.bell}",
-    ]
-    for address in addresses {
-      tab.visit(address)
-      expect not tab.overflows_horizontally(css("html"))
-    }
-  })
 }

@@ -1,0 +1,29 @@
+// Real evenings, story days, and waiting for a time to come.
+import time
+import server/scenarios { wait }
+import ../../share/calendar { StoryDate }
+import ../sessions { Dates }
+
+// Scenes start on March 1.
+pub fn march(day: Int) -> time.Date { time.Date { year: 2027, month: 3, day } }
+
+// A session on that day of March, which covers the days from `first` to `last` of Thaw 412.
+pub fn dates(evening: Int, first: Int, last: Int) -> Dates {
+  Dates {
+    evening: march(evening),
+    starts_at: time.TimeOfDay { hour: 19, minute: 0, second: 0, ms: 0 },
+    first_day: StoryDate { year: 412, month: 2, day: first },
+    days: last - first + 1,
+  }
+}
+
+pub fn in_seedtime(evening: Int, first: Int, last: Int) -> Dates {
+  var when = dates(evening, first, last)
+  when.first_day.month = 3
+  when
+}
+
+// Waits for that time in UTC, on that day of March.
+pub fn wait_until(day: Int, time_of_day: Duration) {
+  wait(march(day).start_of_day() + time_of_day - Clock.now())
+}
