@@ -1,5 +1,5 @@
 import test_tabs { css }
-import server/scenarios { TestClient, becomes_true, wait }
+import server/scenarios { becomes_true, wait }
 import ../share/calendar { StoryDate }
 import ../share/schedule { Span }
 import ./characters
@@ -9,21 +9,18 @@ import ./helpers/actions {
   booking, call_off, extend_by, move_to, new_character, new_session, sign_up,
 }
 import ./helpers/campaigns { add_sequels, campaign }
+import ./helpers/readings { flags_now }
 import ./helpers/times { dates }
 import ./helpers/users { joined, new_game_master }
-
-fn flagged(viewer: TestClient) -> List<Text> {
-  viewer.send(Server.flags.all()).map(flag => "{flag.character} in {flag.session.title}")
-}
 
 test "an extension flags just the later sessions and characters that it reaches" with scenarios {
   play(() => {
     it = campaign()
     _ = add_sequels(it)
     extend_by(it.gia, it.tower, 1)
-    expect flagged(it.ann).is_empty()
+    expect flags_now(it.ann).is_empty()
     extend_by(it.gia, it.tower, 1)
-    expect flagged(it.ann) == ["Wren in Crypt"]
+    expect flags_now(it.ann) == ["Wren at Crypt"]
     extend_by(it.gia, it.tower, 4)
     expect it.ann.send(Server.flags.all()).map(flag => flag.reason) == [
       "Wren would be in two places on 16–17 Thaw 412, which “Tower” also covers.",
@@ -61,7 +58,7 @@ test "a flag goes as soon as anyone mends its cause" with scenarios {
       else => call_off(it.gia, it.tower)
     }
 
-    expect flagged(it.ann).is_empty()
+    expect flags_now(it.ann).is_empty()
   })
 }
 
@@ -70,7 +67,7 @@ test "moving an evening past the sequels sends a character backward" with scenar
     it = campaign()
     _ = add_sequels(it)
     move_to(it.gia, it.tower, dates(13, 10, 14))
-    expect flagged(it.ann) == ["Wren in Tower"]
+    expect flags_now(it.ann) == ["Wren at Tower"]
     expect it.ann.send(Server.flags.all())[0].reason
       == "Wren would go backward in time: “Crypt” ends on 17 Thaw 412, but “Tower” is played later and starts on 10 Thaw 412."
   })
@@ -105,7 +102,7 @@ test "a character who has since retired is flagged when their session gets a new
     it = campaign()
     wait(24h * 11)
     it.ann.send(Server.characters.set_retired(it.wren, true))
-    expect flagged(it.ann).is_empty()
+    expect flags_now(it.ann).is_empty()
 
     tab = it.gia.open_tab("/sessions/{it.tower}")
     tab.click("Change dates")
@@ -122,7 +119,7 @@ test "a character who has since retired is flagged when their session gets a new
       else => it.ann.send(Server.sign_ups.leave(it.tower, it.wren))
     }
 
-    expect flagged(it.ann).is_empty()
+    expect flags_now(it.ann).is_empty()
   })
 }
 
@@ -135,7 +132,7 @@ test "a preview has the flags that the change then brings" with scenarios {
     slot.evening.day = evening
     slot.span.days = last - 9
     foreseen = it.gia.send(Server.flags.preview(it.tower, slot))
-    expect foreseen.size == count and flagged(it.gia).is_empty()
+    expect foreseen.size == count and flags_now(it.gia).is_empty()
     move_to(it.gia, it.tower, dates(evening, 10, last))
     expect it.gia.send(Server.flags.all()) == foreseen
   })
@@ -147,7 +144,7 @@ test "a preview of moving off a shared evening has no flag" with scenarios {
     _ = add_sequels(it)
     first_slot = booking(it.gia, it.tower).value.slot
     move_to(it.gia, it.tower, dates(12, 10, 14))
-    expect flagged(it.gia) == ["Wren in Tower", "Wren in Crypt"]
+    expect flags_now(it.gia) == ["Wren at Tower", "Wren at Crypt"]
     expect it.gia.send(Server.flags.preview(it.tower, first_slot)).is_empty()
   })
 }
@@ -160,9 +157,9 @@ test "a preview flags a player's other character, whose evening the session move
     var slot = booking(it.gia, it.tower).value.slot
     slot.evening.day = 11
     foreseen = it.gia.send(Server.flags.preview(it.tower, slot))
-    expect flagged(it.gia).is_empty()
+    expect flags_now(it.gia).is_empty()
     move_to(it.gia, it.tower, dates(11, 10, 14))
-    expect flagged(it.gia) == ["Wren in Tower", "Pell in Fen"]
+    expect flags_now(it.gia) == ["Wren at Tower", "Pell at Fen"]
     expect it.gia.send(Server.flags.all()) == foreseen
   })
 }
@@ -186,7 +183,7 @@ test "a third table on a player's evening is flagged by both of the others, and 
       "Bram's player, ann, is already at “Fen” on Wed, Mar 10.",
     ]
     move_to(ida, mine, dates(10, 1, 2))
-    expect flagged(ida).size == 6
+    expect flags_now(ida).size == 6
   })
 }
 
@@ -200,7 +197,7 @@ test "a preview flags both of two sessions that would share an evening and a sto
     slot.span.days = 7
     foreseen = it.gia.send(Server.flags.preview(it.tower, slot))
     move_to(it.gia, it.tower, dates(12, 10, 16))
-    expect flagged(it.gia) == ["Wren in Tower", "Wren in Tower", "Wren in Crypt", "Wren in Crypt"]
+    expect flags_now(it.gia) == ["Wren at Tower", "Wren at Tower", "Wren at Crypt", "Wren at Crypt"]
     expect it.gia.send(Server.flags.all()) == foreseen
   })
 }
@@ -235,7 +232,7 @@ test "the last evening and the last story date can be flagged, previewed and men
     expect it.ann.send(Server.flags.all())[0].reason
       == "Wren's player, ann, is already at “End” on Fri, Dec 31."
     move_to(it.gia, it.tower, dates(10, 10, 14))
-    expect flagged(it.ann).is_empty()
+    expect flags_now(it.ann).is_empty()
   })
 }
 

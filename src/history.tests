@@ -3,7 +3,7 @@ import calls { CallError, Edit }
 import tasks
 import test_tabs { css }
 import time
-import server/scenarios { TestClient, wait }
+import server/scenarios { TestClient }
 import ./board
 import ./characters
 import ./chronicle
@@ -17,14 +17,8 @@ import ./helpers/actions {
   booking, call_off, extend_by, first_recap, move_to, new_character, new_session, sign_up,
 }
 import ./helpers/campaigns { NewYork, new_york }
-import ./helpers/times { dates, march }
+import ./helpers/times { dates, in_new_york, wait_until }
 import ./helpers/users { id_of, new_game_master, signed_in }
-
-// Waits for that time in New York, on that day of March. Its clocks go forward on the 14th.
-fn wait_until(day: Int, hour: Int, minute: Int = 0) {
-  behind_utc = if day < 14 { 5h } else { 4h }
-  wait(march(day).start_of_day() + 1h * hour + 1m * minute + behind_utc - Clock.now())
-}
 
 // ## Withdrawing
 
@@ -35,7 +29,7 @@ fn take_out_wren(it: NewYork, someone: TestClient) fails CallError {
 test "a player can withdraw until the session starts" with scenarios {
   play(() => {
     it = new_york()
-    wait_until(5, 18, minute: 59)
+    wait_until(in_new_york(5, 18h + 59m))
     take_out_wren(it, it.ann)
     sign_up(it.ann, it.ferry, it.wren)
   })
@@ -45,10 +39,10 @@ test "from its starting time, only its game master takes a character out"
     with scenarios, test_tabs {
   play(() => {
     it = new_york()
-    wait_until(5, 18, minute: 59)
+    wait_until(in_new_york(5, 18h + 59m))
     tab = it.ann.open_tab("/sessions/{it.barrow}")
     tab.click("Withdraw Wren")
-    wait_until(5, 19)
+    wait_until(in_new_york(5, 19h))
     tab.click("Withdraw")
     expect tab.has_text(css("#notices"), "This session has started, so ask its game master.")
     expect tab.texts(css(".party li b")) == ["Wren"] and not tab.is_visible("Withdraw Wren")
@@ -56,7 +50,7 @@ test "from its starting time, only its game master takes a character out"
     tab.close()
 
     // A latecomer still gets a seat.
-    wait_until(5, 19, minute: 30)
+    wait_until(in_new_york(5, 19h + 30m))
     sign_up(it.bo, it.barrow, new_character(it.bo, "Pell"))
     table = it.gia.open_tab("/sessions/{it.barrow}")
     table.click("Take out Wren")
@@ -69,11 +63,11 @@ test "from its starting time, only its game master takes a character out"
 test "a withdrawal goes by the starting time that the session has now" with scenarios {
   play(() => {
     it = new_york()
-    wait_until(5, 19, minute: 5)
+    wait_until(in_new_york(5, 19h + 5m))
     expect take_out_wren(it, it.ann) fails e and e.kind is :forbidden
     at_eight = time.TimeOfDay { hour: 20, minute: 0, second: 0, ms: 0 }
     move_to(it.gia, it.barrow, Dates { ..dates(5, 10, 14), starts_at: at_eight })
-    wait_until(5, 19, minute: 10)
+    wait_until(in_new_york(5, 19h + 10m))
     take_out_wren(it, it.ann)
   })
 }
@@ -84,10 +78,10 @@ test "a session's flags stop being the player's when it starts" with scenarios, 
     fen = new_session(it.hal, "Fen", dates(3, 8, 9))
     sign_up(it.ann, fen, it.wren)
     extend_by(it.hal, fen, 1)
-    wait_until(5, 18, minute: 59)
+    wait_until(in_new_york(5, 18h + 59m))
     tab = it.ann.open_tab("/flags")
     expect tab.texts(css(".nav-count, main h2")) == ["1", "The plan", "Yours to mend"]
-    wait_until(5, 19)
+    wait_until(in_new_york(5, 19h))
     tab.reload()
     expect tab.texts(css(".nav-count, main h2")) == ["Waiting on others"]
     expect it.gia.send(Server.flags.all()).map(flag => flag.is_mine) == [true]
@@ -98,15 +92,15 @@ test "retiring waits for midnight, and nobody is told to withdraw who can't" wit
   play(() => {
     it = new_york()
     retiring = Server.characters.set_retired(it.wren, true)
-    wait_until(5, 18, minute: 59)
+    wait_until(in_new_york(5, 18h + 59m))
     expect it.ann.send(retiring) fails e and e.message == "Withdraw Wren from “The Barrow” first."
-    for (hour, minute) in [(19, 0), (23, 59)] {
-      wait_until(5, hour, minute: minute)
+    for time_of_day in [19h, 23h + 59m] {
+      wait_until(in_new_york(5, time_of_day))
       expect it.ann.send(retiring) fails e
         and e.message == "Wren can't retire until the evening of “The Barrow” has passed."
     }
 
-    wait_until(6, 0)
+    wait_until(in_new_york(6, 0h))
     it.ann.send(retiring)
   })
 }
@@ -118,7 +112,7 @@ test "a session with a recap isn't canceled or given another evening" with scena
     it = new_york()
 
     // Its evening has come by noon on the 5th, though it hasn't started.
-    wait_until(each(5, 6), 12)
+    wait_until(in_new_york(each(5, 6), 12h))
     first_recap(it.gia, it.barrow, "They won.")
     for someone in [copy it.gia, signed_in("admin")] {
       expect call_off(someone, it.barrow) fails e
@@ -137,7 +131,7 @@ test "all else about it can change, and it can be canceled once its recap is era
     with scenarios, test_tabs {
   play(() => {
     it = new_york()
-    wait_until(6, 12)
+    wait_until(in_new_york(6, 12h))
     first_recap(it.gia, it.barrow, "They won.")
     extend_by(it.gia, it.barrow, 2)
     chronicle = it.ann.open_tab("/chronicle")
@@ -201,10 +195,10 @@ test "a demoted game master keeps their session, but can't bring it back once it
   play(() => {
     it = new_york()
     make_hal(:player)
-    wait_until(10, 12)
+    wait_until(in_new_york(10, 12h))
     move_to(it.hal, it.ferry, dates(11, 12, 13))
 
-    wait_until(13, 12)
+    wait_until(in_new_york(13, 12h))
     tab = it.hal.open_tab("/sessions/{it.ferry}")
     tab.click("Change dates")
     tab.type("Evening", "2027-03-20")
@@ -231,9 +225,9 @@ test "they can move it until midnight" with scenarios {
   play(() => {
     it = new_york()
     make_hal(:player)
-    wait_until(12, 23, minute: 59)
+    wait_until(in_new_york(12, 23h + 59m))
     move_to(it.hal, it.ferry, dates(13, 12, 13))
-    wait_until(13, 24)
+    wait_until(in_new_york(13, 24h))
     expect move_to(it.hal, it.ferry, dates(14, 12, 13)) fails e and e.kind is :forbidden
   })
 }

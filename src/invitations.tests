@@ -9,24 +9,7 @@ import ./reset
 import ./roles { Role }
 import ./timelines
 import ./helpers/campaigns { troupe }
-import ./helpers/users { id_of, invited, joined, mailed_code, signed_in }
-
-// Returns the code in their link.
-fn invite(sender: TestClient, name: Str, role: Role = :player) -> Text {
-  since = checkpoint()
-  sender.send(Server.people.invite(name, "{name}@example.com", role))
-  mailed_code(name, since)
-}
-
-// Returns whether the link works.
-fn accept(code: Str) -> Bool {
-  anonymous().send(Server.reset.set_password(code, "a-password")) catch refusal {
-    expect refusal.code == "bad-link"
-    return false
-  }
-
-  true
-}
+import ./helpers/users { accept_invitation, id_of, invite, invited, joined, signed_in }
 
 fn is_listed(staff: TestClient, name: Str) -> Bool {
   staff.send(Server.people.list()).any(person => person.email == "{name}@example.com")
@@ -37,21 +20,21 @@ test "a disabled admin's unused invitations end, for good" with scenarios {
     (it, admin, (eve, eve_id)) = (troupe(), signed_in("admin"), invited("eve", :admin))
     (eva, fay, gus) = (invite(eve, "eva", :admin), invite(eve, "fay"), invite(it.gia, "gus"))
     (outings, flagged) = (it.bo.send(Server.timelines.of_world()), it.bo.send(Server.flags.all()))
-    expect accept(fay)
+    expect accept_invitation(fay)
     kill()
     start([])
     admin.send(Server.people.set_disabled(eve_id, true))
-    expect not accept(eva) and not is_listed(admin, "eva")
+    expect not accept_invitation(eva) and not is_listed(admin, "eva")
 
     wait(11m)
     since = checkpoint()
     anonymous().send(Server.reset.send_link("eva@example.com"))
     wait(1m)
     expect since.outgoing_calls("MAIL eva@example.com").is_empty()
-    expect signed_in("fay").send(Server.account.my_name()) == "fay" and accept(gus)
+    expect signed_in("fay").send(Server.account.my_name()) == "fay" and accept_invitation(gus)
 
     admin.send(Server.people.set_disabled(eve_id, false))
-    expect not accept(eva) and not joined("eva").send(Server.account.is_staff())
+    expect not accept_invitation(eva) and not joined("eva").send(Server.account.is_staff())
     expect it.bo.send(Server.timelines.of_world()) == outings
     expect it.bo.send(Server.flags.all()) == flagged
   })
@@ -62,15 +45,15 @@ test "a demotion ends those that they sent last, and a promotion ends none" with
     (it, admin, (eve, eve_id)) = (troupe(), signed_in("admin"), invited("eve", :admin))
     eva = invite(eve, "eva", :admin)
     admin.send(Server.people.set_role(eve_id, :game_master))
-    expect not accept(eva)
+    expect not accept_invitation(eva)
 
     (gus, _, ida) = (invite(it.gia, "gus"), invite(it.gia, "ida"), invite(admin, "ida"))
     admin.send(Server.people.set_role(id_of(admin, "gia"), :player))
-    expect not accept(gus) and accept(ida)
+    expect not accept_invitation(gus) and accept_invitation(ida)
 
     jo = invite(it.hal, "jo")
     admin.send(Server.people.set_role(id_of(admin, "hal"), :admin))
-    expect accept(jo)
+    expect accept_invitation(jo)
   })
 }
 
@@ -148,7 +131,7 @@ fn Model.take(edit self, admin: TestClient, step: Step) {
     :invite_as_admin(guest, role) => @invite("admin", names[guest], role)
     :accept(who) => {
       account = @accounts.get(names[who]) else return
-      expect accept(account.code else return)
+      expect accept_invitation(account.code else return)
       @accounts[names[who]] = Account { role: account.role }
     }
     :delete(who) if @accounts.get(names[who])?.sender is not none => {
@@ -200,7 +183,7 @@ test "a link works until it's used or replaced, or its sender is disabled or dem
     }
 
     for code in model.codes {
-      expect accept(code) == model.accounts.any((_, account) => account.code == code)
+      expect accept_invitation(code) == model.accounts.any((_, account) => account.code == code)
     }
   })
 }

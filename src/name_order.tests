@@ -5,7 +5,7 @@ import ./flags
 import ./main { play }
 import ./helpers/actions { extend_by, new_character, new_session, sign_up }
 import ./helpers/campaigns { troupe }
-import ./helpers/times { dates, wait_until }
+import ./helpers/times { dates, in_utc, wait_until }
 
 test "in the list for a swap, the timeline, a party and the chronicle" with scenarios, test_tabs {
   play(() => {
@@ -22,7 +22,7 @@ test "in the list for a swap, the timeline, a party and the chronicle" with scen
     expect tab.texts(css(".party li b")) == ["Éowyn", "Pell"]
     tab.close()
 
-    wait_until(13, 12h)
+    wait_until(in_utc(13, 12h))
     expect it.ann.open_tab("/chronicle").is_visible("Éowyn, Pell")
   })
 }

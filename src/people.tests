@@ -1,9 +1,8 @@
 import test_tabs
-import server/scenarios { anonymous, checkpoint }
+import server/scenarios { checkpoint }
 import ./main { play }
 import ./people
-import ./reset
-import ./helpers/users { id_of, invited, mailed_code, signed_in }
+import ./helpers/users { accept_invitation, id_of, invited, mailed_code, signed_in }
 
 test "an admin invites a game master, demotes them, and disables them" with scenarios, test_tabs {
   play(() => {
@@ -14,7 +13,7 @@ test "an admin invites a game master, demotes them, and disables them" with scen
     office.type("Their email", "ann@example.com")
     office.type("Their role", "Game master")
     office.click("Invite")
-    anonymous().send(Server.reset.set_password(mailed_code("ann", since), "a-password"))
+    expect accept_invitation(mailed_code("ann", since))
 
     ann = signed_in("ann")
     expect ann.send(Server.people.list()).size == 2

@@ -8,8 +8,9 @@ import ./helpers/actions {
   change_world, extend_by, first_recap, fix_days, move_to, new_character, new_session, sign_up,
 }
 import ./helpers/campaigns { new_york, overrun }
+import ./helpers/screens { every_screen }
 import ./helpers/showcase { showcase }
-import ./helpers/times { dates, in_seedtime, wait_until }
+import ./helpers/times { dates, in_new_york, in_seedtime, wait_until }
 import ./helpers/users { id_of, joined, named, new_game_master, signed_in }
 
 test "no screen is wider than a phone" with scenarios, test_tabs {
@@ -18,19 +19,7 @@ test "no screen is wider than a phone" with scenarios, test_tabs {
     it = showcase()
     tab = it.hal.open_tab("/")
     tab.resize(360, 740)
-    addresses: List<Text> = [
-      "/",
-      "/timeline",
-      "/characters",
-      "/characters/{it.wren}",
-      "/chronicle",
-      "/flags",
-      "/post",
-      "/people",
-      "/sessions/{it.crypt}",
-      "/sessions/{it.bell}",
-    ]
-    for address in addresses {
+    for address in every_screen(it.wren, [it.crypt, it.bell]) {
       tab.visit(address)
       expect not tab.overflows_horizontally(css("html"))
     }
@@ -46,16 +35,7 @@ test "a name of one long word doesn't widen the board" with scenarios, test_tabs
     tab.resize(360, 740)
     for has_signed_up in [false, true] {
       if has_signed_up { sign_up(it.ann, it.ferry, hero) }
-      addresses: List<Text> = [
-        "/",
-        "/timeline",
-        "/characters",
-        "/characters/{hero}",
-        "/sessions/{it.ferry}",
-        "/chronicle",
-        "/flags",
-      ]
-      for address in addresses {
+      for address in every_screen(hero, [it.ferry]) {
         tab.visit(address)
         expect not tab.overflows_horizontally(css("html"))
       }
@@ -111,11 +91,7 @@ test "no allowed name, title or destination widens any screen" with scenarios, t
   play(() => {
     it = longest(each("W", "WWW "))
     tab = each(it.ann, it.admin).open_tab("/")
-    addresses: List<Text> = [
-      "/", "/timeline", "/characters", "/characters/{it.hero}", "/chronicle", "/flags", "/post",
-      "/people", "/world", "/account",
-    ]
-    for address in addresses + it.sessions.map(id => Text("/sessions/{id}")) {
+    for address in every_screen(it.hero, it.sessions) {
       tab.visit(address)
       expect_to_fit(tab)
     }
@@ -226,7 +202,7 @@ test "on a phone the timeline opens on the next session, and goes back to the fi
     var when = dates(19, 25, 28)
     when.first_day.month = 3
     _ = new_session(it.hal, "The Crypt", when)
-    wait_until(15, 16h)
+    wait_until(in_new_york(15, 12h))
     tab = open_timeline(it.ann, 360)
     expect starts_in_view(tab, "The Crypt")
     tab.reload()

@@ -10,7 +10,7 @@ import ./helpers/actions {
 }
 import ./helpers/campaigns { Season, overrun, season }
 import ./helpers/readings { flags_left, flags_now, planned_moves, saved_days }
-import ./helpers/times { dates, wait_until }
+import ./helpers/times { dates, in_utc, wait_until }
 import ./helpers/users { id_of, signed_in }
 
 fn is_mended(it: Season) -> Bool {
@@ -76,9 +76,9 @@ test "a session leaves the plan as it starts, and pushes the rest once it's move
     with scenarios {
   play(() => {
     it = overrun()
-    wait_until(12, 18h + 59m)
+    wait_until(in_utc(12, 18h + 59m))
     expect planned_moves(it.bo) == chain
-    wait_until(12, 19h)
+    wait_until(in_utc(12, 19h))
     expect planned_moves(it.bo).is_empty() and flags_now(it.bo) == ["Wren at The Ferry"]
     move_to(it.hal, it.ferry, dates(12, 19, 23))
     expect planned_moves(it.bo) == chain[1..]
@@ -168,7 +168,7 @@ test "nothing moves if one of their moves has changed, gone or been added" with 
       2 => move_to(it.hal, it.wedding, dates(26, 27, 29))
       3 => fix_days(it.hal, it.wedding)
       4 => sign_up(it.ann, new_session(it.hal, "The Fen", dates(15, 20, 21)), it.wren)
-      else => wait_until(12, 19h)
+      else => wait_until(in_utc(12, 19h))
     }
 
     before = saved_days(it.bo)
@@ -264,7 +264,7 @@ test "a preview has the plan that saving brings, even if only the starting time 
     with scenarios {
   play(() => {
     it = overrun()
-    wait_until(12, 19h)
+    wait_until(in_utc(12, 19h))
     slot = booking(it.hal, it.ferry).value.slot
     for (hour, count) in [(20, 3), (18, 0)] {
       var when = dates(12, 15, 19)

@@ -6,7 +6,7 @@ import ./people
 import ./plan
 import ./helpers/actions { extend_by, fix_days, move_to }
 import ./helpers/campaigns { overrun, season }
-import ./helpers/times { dates, wait_until }
+import ./helpers/times { dates, in_utc, wait_until }
 import ./helpers/users { id_of, signed_in }
 
 const chain: List<Text> = [
@@ -124,10 +124,10 @@ test "an open screen loses the plan as a session starts, and accepting it is ref
     with scenarios, test_tabs {
   play(() => {
     it = overrun()
-    wait_until(12, 18h + 59m)
+    wait_until(in_utc(12, 18h + 59m))
     tab = asked(it.hal)
     expect shifts(tab) == chain
-    wait_until(12, 19h)
+    wait_until(in_utc(12, 19h))
     expect becomes_true(5s, () => shifts(tab).is_empty())
     tab.click("Accept")
     expect tab.is_visible(refusal) and tab.texts(css(".flagged-session a")) == ["The Ferry"]
@@ -171,7 +171,7 @@ test "a planned session's page offers its planned start, whether or not it's fla
 test "a flagged session that has started is still offered a start" with scenarios, test_tabs {
   play(() => {
     it = overrun()
-    wait_until(12, 19h)
+    wait_until(in_utc(12, 19h))
     tab = it.hal.open_tab("/sessions/{it.ferry}")
     expect tab.count(css(".planned-days")) == 0
     tab.click("Start it then…")
@@ -213,7 +213,7 @@ test "and before changing dates, with the flags that it would leave" with scenar
 test "a preview goes by the starting time in the form" with scenarios, test_tabs {
   play(() => {
     it = overrun()
-    wait_until(12, 19h)
+    wait_until(in_utc(12, 19h))
     tab = it.hal.open_tab("/sessions/{it.ferry}")
     tab.click("Change dates")
     expect shifts(tab).is_empty()

@@ -8,7 +8,7 @@ import ./helpers/actions {
   accept_moves, call_off, extend_by, first_recap, new_session, set_seats, sign_up,
 }
 import ./helpers/campaigns { Troupe, troupe }
-import ./helpers/times { dates, wait_until }
+import ./helpers/times { dates, in_utc, wait_until }
 
 fn times_shown(tab: BrowserTab, text: Str) -> Int {
   tab.texts(css("body"))[0].split_text(text).list().size - 1
@@ -67,7 +67,7 @@ fn Troupe.make(self, attempt: Attempt) -> BrowserTab {
     else => (copy @hal, "/sessions/{@ferry}")
   }
 
-  if attempt is :withdraw_late { wait_until(12, 18h + 59m) }
+  if attempt is :withdraw_late { wait_until(in_utc(12, 18h + 59m)) }
   tab = person.open_tab(address)
   match attempt {
     :accept_old_plan => {
@@ -98,7 +98,7 @@ fn Troupe.make(self, attempt: Attempt) -> BrowserTab {
     }
     :withdraw_late => {
       tab.click("Withdraw Wren")
-      wait_until(12, 19h - 500ms)
+      wait_until(in_utc(12, 19h - 500ms))
       tab.set_network(:late_request(1s))
       tab.click(css("dialog button", text: "Withdraw"))
       wait(3s)

@@ -5,7 +5,7 @@ import ./main { play }
 import ./sign_ups
 import ./helpers/actions { accept_moves, call_off, new_session, sign_up }
 import ./helpers/campaigns { Troupe, tam_is_away, troupe, yew_goes_back }
-import ./helpers/times { dates, wait_until }
+import ./helpers/times { dates, in_utc, wait_until }
 import ./helpers/users { signed_in }
 
 // Ann's page for The Ferry, with her list open.
@@ -113,9 +113,9 @@ test "so is one whose newcomer has other plans by then" with scenarios, test_tab
 test "and one whose session starts" with scenarios, test_tabs {
   play(() => {
     it = troupe()
-    wait_until(12, 18h + 59m)
+    wait_until(in_utc(12, 18h + 59m))
     tab = asked(it)
-    wait_until(12, 19h)
+    wait_until(in_utc(12, 19h))
     tab.click("Swap in Kit")
     expect was_refused(tab, "This session has started, so ask its game master.")
     expect party(tab) == ["Pell", "Wren"] and not tab.is_visible("Swap…")

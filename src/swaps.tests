@@ -13,7 +13,7 @@ import ./helpers/actions {
 }
 import ./helpers/campaigns { Troupe, tam_is_away, troupe, yew_goes_back }
 import ./helpers/readings { flags_now, planned_moves, saved_days }
-import ./helpers/times { dates, in_seedtime, wait_until }
+import ./helpers/times { dates, in_seedtime, in_utc, wait_until }
 import ./helpers/users { signed_in }
 
 // The call that swaps them in for Wren at The Ferry.
@@ -149,10 +149,10 @@ test "swaps close as the session starts, though sign-ups are still open" with sc
   play(() => {
     it = troupe()
     bram = new_character(it.ann, "Bram")
-    wait_until(12, 18h + 59m)
+    wait_until(in_utc(12, 18h + 59m))
     it.ann.send(it.bringing(bram))
     expect listed(it.ann, it.ferry).size == 4
-    wait_until(12, 19h)
+    wait_until(in_utc(12, 19h))
     expect listed(it.ann, it.ferry).is_empty()
     expect it.ann.send(swapping(it.ann, it.ferry, bram, it.kit)) fails e
       and e.message == "This session has started, so ask its game master."
@@ -183,7 +183,7 @@ test "a swap where nobody is flagged leaves the other sessions alone" with scena
 test "a retired character whose session was put off can be swapped out" with scenarios {
   play(() => {
     it = troupe()
-    wait_until(17, 12h)
+    wait_until(in_utc(17, 12h))
     it.ann.send(Server.characters.set_retired(it.yew, true))
     move_to(it.hal, it.tor, dates(20, 1, 3))
     expect flags_now(it.bo) == ["Wren at The Ferry", "Yew at The Tor"]

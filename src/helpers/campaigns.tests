@@ -4,7 +4,7 @@ import server/scenarios { TestClient }
 import ../characters
 import ../sessions { Dates }
 import ./actions { change_world, extend_by, new_character, new_session, sign_up }
-import ./times { dates, in_seedtime, wait_until }
+import ./times { dates, in_seedtime, in_utc, wait_until }
 import ./users { joined, new_game_master, signed_in }
 
 // Ann's Wren is signed up for Gia's "Tower", on March 10, which covers 10 to 14 Thaw. Hal is
@@ -83,7 +83,7 @@ pub fn season() -> Season {
   ferry = new_session(hal, "The Ferry", dates(12, 15, 19))
   for id in [copy barrow, copy ferry, copy peak] { sign_up(ann, id, wren) }
   for id in [copy ferry, copy crypt, copy wedding, copy peak] { sign_up(bo, id, pell) }
-  wait_until(6, 12h)
+  wait_until(in_utc(6, 12h))
   Season { gia, hal, ann, bo, wren, pell, barrow, ferry, crypt, wedding, peak }
 }
 
@@ -139,7 +139,7 @@ pub fn troupe() -> Troupe {
   sign_up(ann, fen, tam)
   sign_up(ann, tor, yew)
 
-  wait_until(6, 12h)
+  wait_until(in_utc(6, 12h))
   extend_by(gia, barrow, 4)
   Troupe { gia, hal, ann, bo, cy, wren, kit, tam, yew, ash, moss, barrow, ferry, tor, crypt, peak }
 }
