@@ -1,6 +1,5 @@
 // What has been played stays in the story.
 import calls { CallError, Edit }
-import tasks
 import test_tabs { css }
 import time
 import server/scenarios { TestClient }
@@ -14,9 +13,10 @@ import ./roles { Role }
 import ./sessions { Dates }
 import ./sign_ups
 import ./helpers/actions {
-  booking, call_off, extend_by, first_recap, move_to, new_character, new_session, sign_up,
+  booking, call_off, extend_by, first_recap, move_to, new_character, new_session, race, sign_up,
 }
 import ./helpers/campaigns { NewYork, new_york }
+import ./helpers/readings { statuses }
 import ./helpers/times { dates, in_new_york, wait_until }
 import ./helpers/users { id_of, new_game_master, signed_in }
 
@@ -166,17 +166,14 @@ test "of a recap and a cancellation that are sent at once, just one is saved" wi
   play(() => {
     (admin, gia) = (signed_in("admin"), new_game_master("gia"))
     tower = new_session(gia, "Tower", dates(1, 10, 14))
-    canceling = Server.sessions.cancel(booking(admin, tower))
-    writing = Server.chronicle.write_recap(tower, Edit.of("", "They won."))
+    rivals = [
+      admin.new_call(Server.sessions.cancel(booking(admin, tower))),
+      gia.new_call(Server.chronicle.write_recap(tower, Edit.of("", "They won."))),
+    ]
     simulate(only: [], () => {
-      replies = tasks.map_index(2, i => if i == 0 {
-        admin.post_call(canceling)
-      } else {
-        gia.post_call(writing)
-      })
-
+      replies = race(rivals)
       details = gia.send(Server.board.session(tower))
-      outcome = (replies.map(it => it.status()), details.listing.summary.status, details.recap)
+      outcome = (statuses(replies), details.listing.summary.status, details.recap)
       expect outcome == ([200, 403], :canceled, "")
         or outcome == ([400, 200], :upcoming, "They won.")
     })

@@ -1,5 +1,4 @@
 // An invitation ends if its sender is disabled or demoted.
-import tasks
 import server/scenarios { TestClient, anonymous, checkpoint, kill, start, wait }
 import ./account
 import ./flags
@@ -8,7 +7,9 @@ import ./people
 import ./reset
 import ./roles { Role }
 import ./timelines
+import ./helpers/actions { race }
 import ./helpers/campaigns { troupe }
+import ./helpers/readings { statuses }
 import ./helpers/users { accept_invitation, id_of, invite, invited, joined, signed_in }
 
 fn is_listed(staff: TestClient, name: Str) -> Bool {
@@ -60,14 +61,15 @@ test "a demotion ends those that they sent last, and a promotion ends none" with
 test "an invitation that's sent as its sender is put out doesn't outlive them" with scenarios {
   play(() => {
     (admin, (eve, eve_id)) = (signed_in("admin"), invited("eve", :admin))
-    callers = [eve, copy admin]
-    requests = [
-      Server.people.invite("eva", "eva@example.com", :player),
-      each(Server.people.set_disabled(eve_id, true), Server.people.set_role(eve_id, :player)),
+    putting_out =
+      each(Server.people.set_disabled(eve_id, true), Server.people.set_role(eve_id, :player))
+    rivals = [
+      eve.new_call(Server.people.invite("eva", "eva@example.com", :player)),
+      admin.new_call(putting_out),
     ]
     simulate(only: [], () => {
-      statuses = tasks.map_index(2, i => callers[i].post_call(requests[i]).status())
-      expect statuses[1] == 200 and not is_listed(admin, "eva")
+      outcome = statuses(race(rivals))
+      expect outcome[1] == 200 and not is_listed(admin, "eva")
     })
   })
 }
@@ -75,14 +77,13 @@ test "an invitation that's sent as its sender is put out doesn't outlive them" w
 test "someone who accepts at that moment either has an account or is refused" with scenarios {
   play(() => {
     (admin, (eve, eve_id)) = (signed_in("admin"), invited("eve", :admin))
-    callers = [anonymous(), copy admin]
-    requests = [
-      Server.reset.set_password(invite(eve, "fay"), "a-password"),
-      Server.people.set_disabled(eve_id, true),
+    rivals = [
+      anonymous().new_call(Server.reset.set_password(invite(eve, "fay"), "a-password")),
+      admin.new_call(Server.people.set_disabled(eve_id, true)),
     ]
     simulate(only: [], () => {
-      statuses = tasks.map_index(2, i => callers[i].post_call(requests[i]).status())
-      expect statuses[1] == 200 and is_listed(admin, "fay") == (statuses[0] == 200)
+      outcome = statuses(race(rivals))
+      expect outcome[1] == 200 and is_listed(admin, "fay") == (outcome[0] == 200)
     })
   })
 }

@@ -1,4 +1,3 @@
-import tasks
 import server/scenarios
 import ../share/calendar { StoryDate }
 import ./main { play }
@@ -6,10 +5,11 @@ import ./people
 import ./sessions { Dates }
 import ./sign_ups
 import ./helpers/actions {
-  accept_moves, accepting, booking, call_off, extend_by, fix_days, move_to, new_session, sign_up,
+  accept_moves, accepting, booking, call_off, extend_by, fix_days, move_to, new_session, race,
+  sign_up,
 }
 import ./helpers/campaigns { Season, overrun, season }
-import ./helpers/readings { flags_left, flags_now, planned_moves, saved_days }
+import ./helpers/readings { flags_left, flags_now, planned_moves, saved_days, statuses }
 import ./helpers/times { dates, in_utc, wait_until }
 import ./helpers/users { id_of, signed_in }
 
@@ -221,11 +221,10 @@ test "game masters who accept at once both get through, and a second tab moves n
     with scenarios {
   play(() => {
     it = overrun()
-    hosts = [copy it.hal, copy it.gia, copy it.hal]
-    requests = hosts.map(host => accepting(host))
+    rivals = [it.hal, it.gia, it.hal].map(host => host.new_call(accepting(host)))
     simulate(only: [], () => {
-      statuses = tasks.map_index(3, i => hosts[i].post_call(requests[i]).status())
-      expect statuses == [200, 200, 400] or statuses == [400, 200, 200]
+      outcome = statuses(race(rivals))
+      expect outcome == [200, 200, 400] or outcome == [400, 200, 200]
       expect saved_days(it.bo) == mended_days
     })
   })
@@ -235,13 +234,15 @@ test "accepting that races with an extension moves to the days shown, or not at 
     with scenarios {
   play(() => {
     it = overrun()
-    hosts = [copy it.hal, copy it.gia]
-    requests = [accepting(it.hal), Server.sessions.extend(booking(it.gia, it.barrow), 1)]
+    rivals = [
+      it.hal.new_call(accepting(it.hal)),
+      it.gia.new_call(Server.sessions.extend(booking(it.gia, it.barrow), 1)),
+    ]
     before = saved_days(it.bo)
     simulate(only: [], () => {
-      statuses = tasks.map_index(2, i => hosts[i].post_call(requests[i]).status())
-      expect statuses == [200, 200] or statuses == [400, 200]
-      (after, wanted) = (saved_days(it.bo), if statuses[0] == 200 { mended_days } else { before })
+      outcome = statuses(race(rivals))
+      expect outcome == [200, 200] or outcome == [400, 200]
+      (after, wanted) = (saved_days(it.bo), if outcome[0] == 200 { mended_days } else { before })
       expect after[1] == wanted[1] and after[3] == wanted[3]
     })
   })

@@ -1,11 +1,9 @@
-import calls { ExportCall }
-import tasks
-import server/scenarios { TestClient, anonymous, kill, start, wait }
+import server/scenarios { Reply, anonymous, kill, start, wait }
 import ./characters
 import ./flags
 import ./main { play }
 import ./sessions
-import ./helpers/actions { booking, joining, new_character, new_session, sign_up }
+import ./helpers/actions { booking, joining, new_character, new_session, race, sign_up }
 import ./helpers/campaigns { Campaign, campaign }
 import ./helpers/times { dates }
 import ./helpers/users { joined, new_game_master, signed_in }
@@ -129,9 +127,11 @@ test "five players race for three seats, and three get one" with scenarios {
   play(() => {
     tower = new_session(new_game_master("gia"), "Tower", dates(10, 10, 14), seats: 3)
     players = ["ann", "bo", "cy", "di", "ed"].map(name => joined(name))
-    requests = players.map(player => joining(player, tower, new_character(player, "Someone")))
+    rivals = players.map(
+      player => player.new_call(joining(player, tower, new_character(player, "Someone")))
+    )
     simulate(only: [], () => {
-      replies = tasks.map_index(players.size, i => players[i].post_call(requests[i]))
+      replies = race(rivals)
       expect replies.count(reply => reply.status() == 200) == 3
       expect replies.count(reply => reply.contains("Every seat at this table is taken.")) == 2
     })
@@ -141,22 +141,19 @@ test "five players race for three seats, and three get one" with scenarios {
 test "of two sign-ups that clash and are sent at once, one is saved" with scenarios {
   play(() => {
     it = campaign()
-    rivals = [
+    clashing = [
       new_session(it.gia, "Fen", dates(11, 20, 22)),
       new_session(it.hal, "Crypt", dates(12, 22, 23)),
     ]
-    requests = rivals.map(id => joining(it.ann, id, it.wren))
+    rivals = clashing.map(id => it.ann.new_call(joining(it.ann, id, it.wren)))
     simulate(only: [], () => {
-      replies = tasks.map_index(2, i => it.ann.post_call(requests[i]))
+      replies = race(rivals)
       expect replies.count(reply => reply.status() == 200) == 1
     })
   })
 }
 
-// Sends the calls at once, and returns which of them were saved. The scenes that use it are short,
-// so that more orders are tried.
-fn race(calls: [(TestClient, ExportCall<()>)]) -> List<Bool> {
-  replies = tasks.map_index(calls.size, i => calls[i].0.post_call(calls[i].1))
+fn were_saved(replies: [Reply]) -> List<Bool> {
   expect replies.all(reply => reply.status() is 200 | 400 | 409)
   replies.map(reply => reply.status() == 200)
 }
@@ -165,9 +162,12 @@ test "a character who retires and signs up at once does just one" with scenarios
   play(() => {
     (admin, ann) = (signed_in("admin"), joined("ann"))
     (tower, wren) = (new_session(admin, "Tower", dates(10, 10, 14)), new_character(ann, "Wren"))
-    rivals = [(ann, joining(ann, tower, wren)), (ann, Server.characters.set_retired(wren, true))]
+    rivals = [
+      ann.new_call(joining(ann, tower, wren)),
+      ann.new_call(Server.characters.set_retired(wren, true)),
+    ]
     simulate(only: [], () => {
-      saved = race(rivals)
+      saved = were_saved(race(rivals))
       hero = ann.send(Server.characters.list())[0]
       expect saved[0] != saved[1] and saved == [hero.session_count == 1, hero.is_retired]
     })
@@ -182,11 +182,11 @@ test "a sign-up that races with an extension into its days is refused, or else f
     crypt = new_session(admin, "Crypt", dates(11, 15, 16))
     sign_up(ann, tower, wren)
     rivals = [
-      (ann, joining(ann, crypt, wren)),
-      (admin, Server.sessions.extend(booking(admin, tower), 1)),
+      ann.new_call(joining(ann, crypt, wren)),
+      admin.new_call(Server.sessions.extend(booking(admin, tower), 1)),
     ]
     simulate(only: [], () => {
-      saved = race(rivals)
+      saved = were_saved(race(rivals))
       expect saved[1] and ann.send(Server.flags.all()).size == if saved[0] { 1 } else { 0 }
     })
   })

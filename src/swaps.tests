@@ -1,6 +1,5 @@
 // Bringing another character without giving up the seat.
 import calls { ExportCall }
-import tasks
 import server/scenarios { TestClient }
 import ./board
 import ./characters
@@ -9,10 +8,10 @@ import ./plan
 import ./sign_ups
 import ./timelines
 import ./helpers/actions {
-  accept_moves, booking, call_off, move_to, new_character, sign_up, swapping,
+  accept_moves, call_off, joining, move_to, new_character, race, sign_up, swapping,
 }
 import ./helpers/campaigns { Troupe, tam_is_away, troupe, yew_goes_back }
-import ./helpers/readings { flags_now, planned_moves, saved_days }
+import ./helpers/readings { flags_now, planned_moves, saved_days, statuses }
 import ./helpers/times { dates, in_seedtime, in_utc, wait_until }
 import ./helpers/users { signed_in }
 
@@ -197,10 +196,12 @@ test "a retired character whose session was put off can be swapped out" with sce
 test "someone who signs up during a swap finds every seat taken" with scenarios {
   play(() => {
     it = troupe()
-    players = [copy it.ann, copy it.cy]
-    requests = [it.bringing(it.kit), Server.sign_ups.join(booking(it.cy, it.ferry), it.moss)]
+    rivals = [
+      it.ann.new_call(it.bringing(it.kit)),
+      it.cy.new_call(joining(it.cy, it.ferry, it.moss)),
+    ]
     simulate(only: [], () => {
-      replies = tasks.map_index(2, i => players[i].post_call(requests[i]))
+      replies = race(rivals)
       expect replies[0].status() == 200
         and replies[1].contains("Every seat at this table is taken.")
       expect it.party(it.ferry) == ["Kit", "Pell"]
@@ -211,11 +212,11 @@ test "someone who signs up during a swap finds every seat taken" with scenarios 
 test "of two swaps for one seat that are sent at once, one is saved" with scenarios {
   play(() => {
     it = troupe()
-    requests = [it.bringing(it.kit), it.bringing(new_character(it.ann, "Bram"))]
+    rivals = [it.kit, new_character(it.ann, "Bram")].map(id => it.ann.new_call(it.bringing(id)))
     simulate(only: [], () => {
-      statuses = tasks.map_index(2, i => it.ann.post_call(requests[i]).status())
-      expect (statuses == [200, 400] and it.party(it.ferry) == ["Kit", "Pell"])
-        or (statuses == [400, 200] and it.party(it.ferry) == ["Bram", "Pell"])
+      outcome = statuses(race(rivals))
+      expect (outcome == [200, 400] and it.party(it.ferry) == ["Kit", "Pell"])
+        or (outcome == [400, 200] and it.party(it.ferry) == ["Bram", "Pell"])
     })
   })
 }

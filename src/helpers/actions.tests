@@ -1,7 +1,8 @@
 // What people do in a scene, by the calls that the page would make. A helper whose name ends in
 // "ing" returns its call unsent, so that it can go late, twice or from someone else.
 import calls { Edit, ExportCall, Seen }
-import server/scenarios { TestClient }
+import tasks
+import server/scenarios { Call, Reply, TestClient }
 import ../board
 import ../characters { Profile }
 import ../chronicle
@@ -84,3 +85,7 @@ pub fn accepting(someone: TestClient) -> ExportCall<()> {
 }
 
 pub fn accept_moves(someone: TestClient) { someone.send(accepting(someone)) }
+
+// Sends the calls at once, and returns their replies in the calls' order. Each comes from a
+// client's `new_call`. Inside `simulate`, the shorter the scene, the more orders are tried.
+pub fn race(rivals: [Call]) -> List<Reply> { tasks.map_index(rivals.size, i => rivals[i].send()) }

@@ -1,5 +1,5 @@
 // What someone is sent, as short lines for a test to compare.
-import server/scenarios { TestClient }
+import server/scenarios { Reply, TestClient }
 import ../../share/calendar
 import ../flags { Flag }
 import ../plan { Shift }
@@ -30,3 +30,5 @@ pub fn saved_days(viewer: TestClient) -> List<Text> {
     .sorted_by(it => it.evening)
     .map(it => calendar.standard().range_text(it.span.first, it.span.last()))
 }
+
+pub fn statuses(replies: [Reply]) -> List<Int> { replies.map(reply => reply.status()) }
