@@ -1,11 +1,12 @@
 // The campaigns that scenes start from.
-import time
 import server/scenarios { TestClient }
 import ../characters
 import ../sessions { Dates }
 import ./actions { change_world, extend_by, new_character, new_session, sign_up }
-import ./times { dates, in_seedtime, in_utc, wait_until }
+import ./times { april, dates, in_seedtime, in_utc, wait_until }
 import ./users { joined, new_game_master, signed_in }
+
+// ## Small ones
 
 // Ann's Wren is signed up for Gia's "Tower", on March 10, which covers 10 to 14 Thaw. Hal is
 // another game master.
@@ -53,9 +54,16 @@ pub fn new_york() -> NewYork {
   NewYork { gia, hal, ann, bo, wren, barrow, ferry }
 }
 
-// Five weekly sessions, run by Gia and Hal in turn. It's noon on March 6, so The Barrow has been
+// ## The Barrow and its sequels
+
+// What the season and the troupe are both built on. It's noon on March 6, so The Barrow has been
 // played, and everyone fits. Ann plays Wren, and Bo plays Pell.
-pub data Season {
+//
+//     The Barrow  Gia  March 5   10–14 Thaw    Wren
+//     The Ferry   Hal  March 12  15–19 Thaw    Pell and Wren, who fill its two seats
+//     The Crypt   Gia  March 19  20–24 Thaw    Pell
+//     The Peak    Gia  April 2   5–9 Seedtime  Pell and Wren
+data Core {
   gia: TestClient,
   hal: TestClient,
   ann: TestClient,
@@ -65,26 +73,43 @@ pub data Season {
   barrow: Text,
   ferry: Text,
   crypt: Text,
-  wedding: Text,
   peak: Text,
 }
 
-pub fn season() -> Season {
-  (gia, hal, ann, bo) =
-    (new_game_master("gia"), new_game_master("hal"), joined("ann"), joined("bo"))
+fn core() -> Core {
+  (gia, hal) = (new_game_master("gia"), new_game_master("hal"))
+  (ann, bo) = (joined("ann"), joined("bo"))
   (wren, pell) = (new_character(ann, "Wren"), new_character(bo, "Pell"))
 
   // They're posted out of order, so that their ids don't happen to sort by evening.
-  wedding = new_session(hal, "The Wedding", dates(26, 26, 28))
   barrow = new_session(gia, "The Barrow", dates(5, 10, 14))
-  april_2 = time.Date { year: 2027, month: 4, day: 2 }
-  peak = new_session(gia, "The Peak", Dates { ..in_seedtime(1, 5, 9), evening: april_2 })
+  peak = new_session(gia, "The Peak", Dates { ..in_seedtime(1, 5, 9), evening: april(2) })
   crypt = new_session(gia, "The Crypt", dates(19, 20, 24))
-  ferry = new_session(hal, "The Ferry", dates(12, 15, 19))
+  ferry = new_session(hal, "The Ferry", dates(12, 15, 19), seats: 2)
   for id in [copy barrow, copy ferry, copy peak] { sign_up(ann, id, wren) }
-  for id in [copy ferry, copy crypt, copy wedding, copy peak] { sign_up(bo, id, pell) }
+  for id in [copy ferry, copy crypt, copy peak] { sign_up(bo, id, pell) }
   wait_until(in_utc(6, 12h))
-  Season { gia, hal, ann, bo, wren, pell, barrow, ferry, crypt, wedding, peak }
+  Core { gia, hal, ann, bo, wren, pell, barrow, ferry, crypt, peak }
+}
+
+// A longer chain, for the plan. Pell also goes to Hal's The Wedding, on March 26 and 26–28 Thaw.
+pub data Season {
+  gia: TestClient,
+  hal: TestClient,
+  ann: TestClient,
+  bo: TestClient,
+  wren: Text,
+  barrow: Text,
+  ferry: Text,
+  crypt: Text,
+  wedding: Text,
+}
+
+pub fn season() -> Season {
+  Core { gia, hal, ann, bo, wren, pell, barrow, ferry, crypt, .. } = core()
+  wedding = new_session(hal, "The Wedding", dates(26, 26, 28))
+  sign_up(bo, wedding, pell)
+  Season { gia, hal, ann, bo, wren, barrow, ferry, crypt, wedding }
 }
 
 // The same, once The Barrow has run four days long.
@@ -94,9 +119,9 @@ pub fn overrun() -> Season {
   it
 }
 
-// It's noon on March 6, and Gia has extended The Barrow by four days. That has flagged Ann's Wren
-// at Hal's The Ferry, whose other seat is taken by Bo's Pell. Ann's Kit is free, Tam and Yew have
-// sessions that are in the way, and Ash has retired. Cy plays Moss.
+// More characters, for swaps. The Barrow has run four days long, which has flagged Wren at The
+// Ferry. Ann's Kit is free, her Tam and Yew have sessions that are in the way, and her Ash has
+// retired. Cy plays Moss.
 pub data Troupe {
   gia: TestClient,
   hal: TestClient,
@@ -117,33 +142,22 @@ pub data Troupe {
 }
 
 pub fn troupe() -> Troupe {
-  (gia, hal) = (new_game_master("gia"), new_game_master("hal"))
-  (ann, bo, cy) = (joined("ann"), joined("bo"), joined("cy"))
+  Core { gia, hal, ann, bo, wren, barrow, ferry, crypt, peak, .. } = core()
+  cy = joined("cy")
+  moss = new_character(cy, "Moss")
 
   // They're created out of order, so that their ids don't happen to sort by name.
-  [wren, yew, kit, ash, tam] = ["Wren", "Yew", "Kit", "Ash", "Tam"].map(
-    name => new_character(ann, name)
-  ) else panic("there are five")
-  (pell, moss) = (new_character(bo, "Pell"), new_character(cy, "Moss"))
+  [yew, kit, ash, tam] =
+    ["Yew", "Kit", "Ash", "Tam"].map(name => new_character(ann, name)) else panic("there are four")
   ann.send(Server.characters.set_retired(ash, true))
 
-  barrow = new_session(gia, "The Barrow", dates(5, 10, 14))
-  fen = new_session(gia, "The Fen", dates(9, 16, 17))
-  ferry = new_session(hal, "The Ferry", dates(12, 15, 19), seats: 2)
+  sign_up(ann, new_session(gia, "The Fen", dates(9, 16, 17)), tam)
   tor = new_session(hal, "The Tor", dates(16, 1, 3))
-  crypt = new_session(gia, "The Crypt", dates(19, 20, 24))
-  april_2 = time.Date { year: 2027, month: 4, day: 2 }
-  peak = new_session(gia, "The Peak", Dates { ..in_seedtime(1, 5, 9), evening: april_2 })
-  for id in [copy barrow, copy ferry, copy peak] { sign_up(ann, id, wren) }
-  for id in [copy ferry, copy crypt, copy peak] { sign_up(bo, id, pell) }
-  sign_up(ann, fen, tam)
   sign_up(ann, tor, yew)
-
-  wait_until(in_utc(6, 12h))
   extend_by(gia, barrow, 4)
   Troupe { gia, hal, ann, bo, cy, wren, kit, tam, yew, ash, moss, barrow, ferry, tor, crypt, peak }
 }
 
+// Why Tam and Yew can't go to The Ferry.
 pub const tam_is_away = "Tam would be in two places on 16–17 Thaw 412, which “The Fen” also covers."
-
 pub const yew_goes_back = "Yew would go backward in time: “The Ferry” ends on 19 Thaw 412, but “The Tor” is played later and starts on 1 Thaw 412."
