@@ -2,7 +2,7 @@ import test_tabs { css }
 import server/scenarios { wait }
 import ./main { play }
 import ./helpers/actions { call_off, new_session }
-import ./helpers/campaigns { add_sequels, campaign }
+import ./helpers/campaigns { add_sequels, campaign, troupe }
 import ./helpers/times { dates }
 import ./helpers/users { joined }
 
@@ -43,5 +43,19 @@ test "the last three sessions that were played are beside the board" with scenar
     wait(24h * 14)
     expect it.ann.open_tab("/").texts(css(".just-played a"))
       == ["Fen Run by hal yesterday", "Crypt Run by hal 3 days ago", "Tower Run by gia 5 days ago"]
+  })
+}
+
+test "an address with no such session or character says so, and leads back to the board"
+    with scenarios, test_tabs {
+  play(() => {
+    (address, message) = each(
+      ("/sessions/nowhere", "There's no such session."),
+      ("/characters/nobody", "There's no such character."),
+    )
+    tab = troupe().ann.open_tab(address)
+    expect tab.texts(css("main :is(h1, a)")) == [message, "Go to the board"]
+    tab.click("Go to the board")
+    expect tab.texts(css("h1")) == ["The board"]
   })
 }

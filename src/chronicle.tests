@@ -3,8 +3,8 @@ import server/scenarios { wait }
 import ./board
 import ./main { play }
 import ./helpers/actions { call_off, first_recap, move_to, new_session }
-import ./helpers/campaigns { add_sequels, campaign }
-import ./helpers/times { dates }
+import ./helpers/campaigns { add_sequels, campaign, troupe }
+import ./helpers/times { dates, in_utc, wait_until }
 
 test "a session leaves the board for the chronicle once its evening has passed"
     with scenarios, test_tabs {
@@ -21,6 +21,18 @@ test "a session leaves the board for the chronicle once its evening has passed"
       "Crypt The Crypt Mar 12, 2027 16–17 Thaw 412 hal Bram, Wren",
       "Tower The Tower Mar 10, 2027 10–14 Thaw 412 gia Wren",
     ]
+  })
+}
+
+test "the chronicle starts with the latest evening, and one press sorts it by story days"
+    with scenarios, test_tabs {
+  play(() => {
+    it = troupe()
+    wait_until(in_utc(17, 12h))
+    tab = it.ann.open_tab("/chronicle")
+    expect tab.texts(css("tbody a")) == ["The Tor", "The Ferry", "The Fen", "The Barrow"]
+    tab.click("Story days")
+    expect tab.texts(css("tbody a")) == ["The Tor", "The Barrow", "The Ferry", "The Fen"]
   })
 }
 

@@ -13,11 +13,12 @@ import ./roles { Role }
 import ./sessions { Dates }
 import ./sign_ups
 import ./helpers/actions {
-  booking, call_off, extend_by, first_recap, move_to, new_character, new_session, race, sign_up,
+  booking, call_off, change_world, extend_by, first_recap, move_to, new_character, new_session,
+  race, sign_up,
 }
-import ./helpers/campaigns { NewYork, new_york }
+import ./helpers/campaigns { NewYork, new_york, troupe }
 import ./helpers/readings { statuses }
-import ./helpers/times { dates, in_new_york, wait_until }
+import ./helpers/times { april, dates, in_new_york, wait_until }
 import ./helpers/users { id_of, new_game_master, signed_in }
 
 // ## Withdrawing
@@ -69,6 +70,29 @@ test "a withdrawal goes by the starting time that the session has now" with scen
     move_to(it.gia, it.barrow, Dates { ..dates(5, 10, 14), starts_at: at_eight })
     wait_until(in_new_york(5, 19h + 10m))
     take_out_wren(it, it.ann)
+  })
+}
+
+test "when the last hour of an evening comes twice, its session stays started until it has passed"
+    with scenarios {
+  play(() => {
+    it = troupe()
+    change_world(signed_in("admin"), world => { world.time_zone = "America/Santiago" })
+    starts_at = time.TimeOfDay { hour: 23, minute: 30, second: 0, ms: 0 }
+    vigil =
+      new_session(it.hal, "The Vigil", Dates { ..dates(1, 1, 1), evening: april(3), starts_at })
+    sign_up(it.ann, vigil, it.kit)
+
+    // It's 23:10 there for the second time. After four weeks away, everyone has to sign in again.
+    wait_until(april(4).start_of_day() + 3h + 10m)
+    (ann, bo, cy) = (signed_in("ann"), signed_in("bo"), signed_in("cy"))
+    expect ann.send(Server.sign_ups.leave(vigil, it.kit)) fails e
+      and e.message == "This session has started, so ask its game master."
+    sign_up(cy, vigil, it.moss)
+
+    wait_until(april(4).start_of_day() + 4h)
+    expect sign_up(bo, vigil, new_character(bo, "Bram")) fails e
+      and e.message == "This session's evening has passed."
   })
 }
 

@@ -5,7 +5,8 @@ import ./main { play }
 import ./people
 import ./plan
 import ./helpers/actions { extend_by, fix_days, move_to }
-import ./helpers/campaigns { overrun, season }
+import ./helpers/campaigns { overrun, season, troupe }
+import ./helpers/readings { flags_now }
 import ./helpers/times { dates, in_utc, wait_until }
 import ./helpers/users { id_of, signed_in }
 
@@ -179,6 +180,32 @@ test "a flagged session that has started is still offered a start" with scenario
     tab.click("Save")
     tab.visit("/flags")
     expect shifts(tab) == chain[1..]
+  })
+}
+
+test "a fixed session is offered a start too, which previews its flags and its plan"
+    with scenarios, test_tabs {
+  play(() => {
+    it = troupe()
+    fix_days(it.hal, it.ferry)
+    expect it.hal.send(Server.plan.whole()) is none and flags_now(it.hal) == ["Wren at The Ferry"]
+    tab = it.hal.open_tab("/sessions/{it.ferry}")
+    expect tab.texts(css(".remedy p"))
+      == ["The whole party is back from earlier sessions on 19 Thaw 412."]
+
+    tab.click("Start it then…")
+    flag: List<Text> = [
+      "The Crypt",
+      "Pell would be in two places on 20–23 Thaw 412, which “The Ferry” also covers.",
+    ]
+    expect tab.texts(css(".preview a, .preview li")) == flag
+    expect tab.texts(css(".moves a")) == ["The Crypt"] and shifts(tab) == chain[1..2]
+    tab.click("Save")
+    expect tab.texts(css(".story p")) == ["19–23 Thaw 412", "5 days", "Fixed days"]
+
+    tab.click("Flags")
+    expect tab.texts(css(".flagged-session a, .reasons li")) == flag
+    expect tab.texts(css(".moves a")) == ["The Crypt"] and shifts(tab) == chain[1..2]
   })
 }
 

@@ -7,7 +7,7 @@ import ./sessions { Dates }
 import ./helpers/actions { call_off, extend_by, move_to, new_session }
 import ./helpers/campaigns { Troupe, troupe }
 import ./helpers/times { dates }
-import ./helpers/users { sign_in_by_form }
+import ./helpers/users { new_game_master, sign_in_by_form }
 
 const seedtime = 3
 const highsun = 6
@@ -84,6 +84,33 @@ test "a form that's untouched, or was canceled, offers the day after the last st
     expect typing(tab) == ["", "", ""] and covers(tab, "4 Highsun 412")
     extend_by(it.gia, it.peak, 360)
     expect becomes_true(15s, () => covers(tab, "10 Seedtime 413"))
+  })
+}
+
+test "the first session is offered the year 1000, and a new year keeps its day and month"
+    with scenarios, test_tabs {
+  play(() => {
+    tab = new_game_master("gia").open_tab("/post")
+    expect covers(tab, "1 Deepfrost 1000")
+    tab.type("Year", "412")
+    tab.reload()
+    expect covers(tab, "1 Deepfrost 412")
+  })
+}
+
+test "discarding a kept form offers the day after the last story day again"
+    with scenarios, test_tabs {
+  play(() => {
+    it = troupe()
+    tab = it.blank_form()
+    tab.type("Title", "The Bell")
+    extend_by(it.gia, it.peak, 3)
+    tab.reload()
+    expect tab.value("Title") == "The Bell" and covers(tab, "10 Seedtime 412")
+    tab.click("Discard")
+    expect tab.value("Title") == "" and covers(tab, "13 Seedtime 412")
+    tab.reload()
+    expect tab.value("Title") == "" and covers(tab, "13 Seedtime 412")
   })
 }
 

@@ -7,7 +7,7 @@ import ./helpers/actions {
   booking, call_off, change_world, extend_by, fix_days, move_to, new_character, new_session,
   set_seats, sign_up,
 }
-import ./helpers/campaigns { campaign }
+import ./helpers/campaigns { campaign, troupe }
 import ./helpers/screens { click_beside_dialog }
 import ./helpers/times { dates }
 import ./helpers/users { joined, new_game_master, signed_in }
@@ -104,6 +104,45 @@ test "a game master extends, moves, describes and cancels their session" with sc
     tab.click("Cancel the session")
     expect tab.is_visible("Canceled") and not tab.is_visible("Extend")
     expect it.ann.open_tab("/").texts(css(".my-part")) == ["Canceled"]
+  })
+}
+
+test "a session can move to another year on both calendars, and only its evening shows a year"
+    with scenarios, test_tabs {
+  play(() => {
+    it = troupe()
+    tab = it.gia.open_tab("/sessions/{it.peak}")
+    tab.click("Change dates")
+    tab.type("Evening", "2028-01-07")
+    tab.type("Year", "413")
+    tab.click("Save")
+    tab.click("Board")
+    expect tab.texts(css(".session-card time"))
+      == ["Tue 9 Mar", "Fri 12 Mar", "Tue 16 Mar", "Fri 19 Mar", "Fri 7 Jan ’28"]
+    expect tab.texts(css(".session-card:last-child :is(h2, .story-days)"))
+      == ["The Peak", "5–9 Seedtime 413"]
+  })
+}
+
+test "a session is only called extended while it's longer than when it was posted"
+    with scenarios, test_tabs {
+  play(() => {
+    it = troupe()
+    tab = it.gia.open_tab("/sessions/{it.crypt}")
+    for (days, covered, length) in [
+      ("7", "20–26 Thaw 412", "7 days, extended by 2"),
+      ("3", "20–22 Thaw 412", "3 days"),
+    ] {
+      tab.click("Change dates")
+      tab.type("Days it lasts", days)
+      tab.click("Save")
+      expect tab.texts(css(".story p")) == [covered, length]
+    }
+
+    tab.click("Extend")
+    tab.type("Extra days", "2")
+    tab.click("Extend it")
+    expect tab.texts(css(".story p")) == ["20–24 Thaw 412", "5 days"]
   })
 }
 
