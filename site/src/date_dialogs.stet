@@ -9,7 +9,7 @@ import ../../src/sessions { Dates }
 import ./flag_list { Preview }
 import ./layout { Field, FormFooter }
 import ./plan_parts { PlanPreview }
-import ./session_fields { DateFields }
+import ./session_fields { DateFields, DayField, MonthField, YearField }
 
 pub view ExtendDialog(details: SessionDetails, calendar: Calendar, on.close) {
   live span = details.booking.slot.span
@@ -72,7 +72,11 @@ pub view DatesDialog(
       }
     >
       <h2>"New dates"</h2>
-      <DateFields dates={edit @draft} calendar={calendar}/>
+      <DateFields dates={edit @draft} first_day={@draft.first_day} calendar={calendar}>
+        <DayField value={edit @draft.first_day.day}/>
+        <MonthField calendar={calendar} value={edit @draft.first_day.month}/>
+        <YearField value={edit @draft.first_day.year}/>
+      </DateFields>
       if @draft.value() is some(dates) and slot_of(dates, calendar) is some(slot) {
         <Preview session_id={@id} slot={slot}/>
         <PlanPreview session_id={@id} slot={slot} starts_at={dates.starts_at} calendar={calendar}/>

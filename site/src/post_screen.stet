@@ -8,15 +8,20 @@ import ../../src/account
 import ../../src/board
 import ../../src/sessions { NewSession }
 import ../../src/world
-import ./session_fields { DateFields, PostingFields }
+import ./session_fields { DateFields, DayField, MonthField, PostingFields, YearField }
 import ./shell { Shell }
 
+type DatePart = day | month | year
+
+// A fresh form offers the day after the last story day, and follows that as it changes. The first
+// change to any field takes the offer into the draft, where it stays. It can't just be a preset,
+// since a kept draft only comes back by itself if its preset is still the same.
 view PostScreen() at "/post" in Shell {
   live setting = await Server.world.setting()
   live last_day = await Server.board.last_story_day()
   live may_post = await Server.account.is_staff()
   live calendar = @setting.world.calendar
-  live next_date = @last_day.map(day => @calendar.date_of(day + 1))
+  live offer = @last_day.map(day => @calendar.date_of(day + 1))
     else StoryDate { year: 1000, month: 1, day: 1 }
 
   var draft = Draft<NewSession>.blank().preset((edit new) => {
@@ -24,13 +29,23 @@ view PostScreen() at "/post" in Shell {
     new.dates.days.set(1)
   })
 
-  // A kept draft only comes back by itself if its preset is still the same. So the first day isn't
-  // preset, but only offered, until the first change to any field puts it in the draft.
-  live is_begun = @draft.dates.first_day.month.value() is not none
-  live offered: StoryDate? = if @is_begun { none } else { @next_date }
+  // The draft has no first day until the form is first changed. Its month tells whether that has
+  // happened, since a day or a year can be cleared again, and a month can't.
+  live has_taken_offer = @draft.dates.first_day.month.value() is not none
+  live first_day = if @has_taken_offer { @draft.dates.first_day } else { Draft.of(@offer) }
 
-  fn begin() {
-    if not @is_begun { @draft.dates.first_day.set(@next_date) }
+  fn take_offer() {
+    if not @has_taken_offer { @draft.dates.first_day.set(@offer) }
+  }
+
+  // A field hears of a change before its form does, so this can't wait for the form to take it.
+  fn enter(part: DatePart, text: Str) {
+    take_offer()
+    match part {
+      :day => editing.enter(edit @draft.dates.first_day.day, text)
+      :month => editing.enter(edit @draft.dates.first_day.month, text)
+      :year => editing.enter(edit @draft.dates.first_day.year, text)
+    }
   }
 
   <title>"Post a session"</title>
@@ -43,22 +58,41 @@ view PostScreen() at "/post" in Shell {
     class="card long-form"
     edits={edit @draft}
     key={1}
-    on.input={begin()}
+    on.input={take_offer()}
     on.submit={
-      begin()
+      take_offer()
       id = await Server.sessions.post(form)
       form.reset()
       router.push("/sessions/{id}")
     }
   >
     <PostingFields posting={edit @draft.posting}/>
-    <DateFields dates={edit @draft.dates} calendar={@calendar} offered={@offered}/>
+    <DateFields dates={edit @draft.dates} first_day={@first_day} calendar={@calendar}>
+      <DayField
+        form-part={edit @draft.dates.first_day.day}
+        value={@first_day.day.text()}
+        on.input={enter(:day, value)}
+      />
+      <MonthField
+        calendar={@calendar}
+        form-part={edit @draft.dates.first_day.month}
+        value={@first_day.month.text()}
+        on.input={enter(:month, value)}
+      />
+      <YearField
+        form-part={edit @draft.dates.first_day.year}
+        value={@first_day.year.text()}
+        on.input={enter(:year, value)}
+      />
+    </DateFields>
     <label>
       <input type="checkbox" checked={edit @draft.is_fixed}/>
       "Fix its story days"
       <small>"The plan won't move it when an earlier adventure runs long."</small>
     </label>
     <drafts.Autosave name="post"/>
+    // This isn't a FormFooter, since Cancel has to reset the form to erase the kept draft, and only
+    // an element's own handler can use `form`.
     <footer>
       <button
         type="button"

@@ -14,11 +14,14 @@ pub view PostingFields(edit posting: Draft<Posting>) {
   <LongField label="What the players know" value={edit @posting.pitch}/>
 }
 
-// `offered` is a first day that the draft doesn't have yet. A change to any part of it takes it
-// all.
-pub view DateFields(edit dates: Draft<Dates>, calendar: Calendar, offered: StoryDate? = none) {
-  live shown = if offered is some(date) { Draft.of(date) } else { @dates.first_day }
-
+// The fields on both calendars. `children` are the three for the first story day, which a form
+// ties as it needs to, and `first_day` is what those show.
+pub view DateFields(
+  edit dates: Draft<Dates>,
+  first_day: Draft<StoryDate>,
+  calendar: Calendar,
+  children: view(),
+) {
   <fieldset class="calendar-panel real">
     <legend><Icon name={icons.calendar_days}/>"At the table"</legend>
     <div class="field-row">
@@ -29,51 +32,27 @@ pub view DateFields(edit dates: Draft<Dates>, calendar: Calendar, offered: Story
   <fieldset class="calendar-panel story">
     <legend><Icon name={icons.hourglass}/>"In the story"</legend>
     <div class="field-row">
-      <Field
-        label="First day"
-        type="number"
-        min="1"
-        form-part={edit @dates.first_day.day}
-        value={@shown.day.text()}
-        on.input={
-          @dates.first_day = @shown
-          editing.enter(edit @dates.first_day.day, value)
-        }
-        required
-      />
-      <label>
-        "Month"
-        <select
-          form-part={edit @dates.first_day.month}
-          value={@shown.month.text()}
-          on.input={
-            @dates.first_day = @shown
-            editing.enter(edit @dates.first_day.month, value)
-          }
-        >
-          for index, month in calendar.months {
-            <option value="{index + 1}">{month.name}</option>
-          }
-        </select>
-      </label>
-      <Field
-        label="Year"
-        type="number"
-        min="0"
-        form-part={edit @dates.first_day.year}
-        value={@shown.year.text()}
-        on.input={
-          @dates.first_day = @shown
-          editing.enter(edit @dates.first_day.year, value)
-        }
-        required
-      />
+      children()
       <Field label="Days it lasts" type="number" min="1" value={edit @dates.days} required/>
     </div>
     <output class="story-range">
-      <UnlessRefused text={range_text(@shown, @dates.days.value(), calendar) else ""}/>
+      <UnlessRefused text={range_text(first_day, @dates.days.value(), calendar) else ""}/>
     </output>
   </fieldset>
+}
+
+pub view DayField(...Field) {<Field label="First day" type="number" min="1" required .../>}
+pub view YearField(...Field) {<Field label="Year" type="number" min="0" required .../>}
+
+pub view MonthField(calendar: Calendar, ...select) {
+  <label>
+    "Month"
+    <select ...>
+      for index, month in calendar.months {
+        <option value="{index + 1}">{month.name}</option>
+      }
+    </select>
+  </label>
 }
 
 // Returns none while a field is blank.
