@@ -1,6 +1,6 @@
 // Where a session is on the two calendars, and whether one character can be in two sessions.
 import time
-import ./calendar { Day }
+import ./calendar { Calendar, Day, StoryDate }
 
 pub const max_days = 9_999
 
@@ -12,6 +12,19 @@ pub data Span { first: Day, days: DayCount }
 pub fn Span.last(self) -> Int { @first + @days - 1 }
 
 pub data Slot { evening: time.Date, span: Span }
+
+// A session's place on both calendars, as a form has it.
+pub data Dates {
+  evening: time.Date,
+  starts_at: time.TimeOfDay,
+  first_day: StoryDate,
+  days: DayCount,
+}
+
+// Returns none if the calendar has no such first day.
+pub fn Dates.slot(self, calendar: Calendar) -> Slot? {
+  Slot { evening: @evening, span: Span { first: try calendar.day_of(@first_day), days: @days } }
+}
 
 pub type StoryClash = two_places | backward
 

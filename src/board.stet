@@ -2,13 +2,13 @@
 import time
 import zone { LocalTime }
 import server/backend { Now, User }
-import ../share/schedule { Slot }
+import ../share/schedule { Dates, Slot }
 import ./access
 import ./account
 import ./chronicle { Prose }
 import ./flags
 import ./parties { Member, Offer }
-import ./sessions { Dates, Posting }
+import ./sessions { Posting, dates_of }
 import ./sign_ups { Booking }
 import ./state { Session, State }
 
@@ -119,7 +119,7 @@ export query session(user: User, db: State, now: Now, id: Text) -> SessionDetail
     booking: Booking { session_id: id, slot: saved.slot },
     swaps: parties.swaps(db, user, id, saved, today, clock),
     posting: saved.posting,
-    dates: Dates(saved, db.world.calendar),
+    dates: dates_of(saved, db.world.calendar),
     recap: saved.recap,
     earliest_start: flags.earliest_start(db, id, saved),
     may_change: access.change_refusal(user.id, saved) is none,

@@ -7,12 +7,12 @@ import time
 import zone { LocalTime }
 import extra/text_order
 import server/backend { Now, Tx, User }
-import ../share/schedule { DayCount, Slot }
+import ../share/schedule { Dates, DayCount, Slot }
 import ./access
 import ./account
 import ./itineraries { Stop, in_the_way, is_stop_of, itinerary, misses_none }
 import ./reasons
-import ./sessions { Dates }
+import ./sessions
 import ./sign_ups { Booking }
 import ./state { Character, Session, State }
 
@@ -66,16 +66,16 @@ export query all(user: User, db: State, now: Now) -> List<Flag> {
 // others. They're found as the real ones are, in a copy of the campaign that's never saved.
 export query preview(user: User, db: State, now: Now, session_id: Text, slot: Slot) -> List<Flag> {
   claim succeeds == (db.sessions.row(session_id) is not none)
-  claim if succeeds and db.is_valid() {
+  claim if succeeds and db.is_valid() and db.sessions.row(session_id) is some(saved) {
+    moved = db.with_session(session_id, Session { ..saved, slot })
     every clash: Clash {
       lists(result, clash)
-        == (clash.names(session_id)
-          and is_due(with_slot(db, session_id, slot), db.world.today(now), clash))
+        == (clash.names(session_id) and is_due(moved, db.world.today(now), clash))
     }
   }
 
-  _ = access.session(db, user, session_id)
-  flags_naming(with_slot(db, session_id, slot), user, now, session_id)
+  redated = Session { ..access.session(db, user, session_id), slot }
+  flags_naming(db.with_session(session_id, redated), user, now, session_id)
 }
 
 // The flags that are on this session, or that it causes.
@@ -107,15 +107,6 @@ fn flags_naming(db: State, user: User, now: Moment, session_id: Str) -> List<Fla
 
 fn Clash.names(self, session_id: Str) -> Bool {
   @session_id == session_id or @cause_id == session_id
-}
-
-fn with_slot(db: State, session_id: Str, slot: Slot) -> State {
-  var moved = copy db
-  if db.sessions.get(session_id) is some(saved) {
-    moved.sessions.put(session_id, Session { ..saved, slot })
-  }
-
-  moved
 }
 
 fn misfits_among(db: State, today: time.Date, character_ids: [Text]) -> List<Misfit> {

@@ -3,6 +3,7 @@ import calls { CallError, Edit }
 import test_tabs { css }
 import time
 import server/scenarios { TestClient }
+import ../share/schedule { Dates }
 import ./board
 import ./characters
 import ./chronicle
@@ -10,7 +11,7 @@ import ./flags
 import ./main { play }
 import ./people
 import ./roles { Role }
-import ./sessions { Dates }
+import ./sessions
 import ./sign_ups
 import ./helpers/actions {
   booking, call_off, change_world, extend_by, first_recap, move_to, new_character, new_session,

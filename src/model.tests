@@ -4,7 +4,7 @@ import calls { CallError, Edit }
 import time
 import server/scenarios { TestClient, wait }
 import ../share/calendar { StoryDate }
-import ../share/schedule { Slot, Span }
+import ../share/schedule { Dates, Slot, Span }
 import ./board
 import ./characters
 import ./chronicle
@@ -13,7 +13,6 @@ import ./main { play }
 import ./people
 import ./plan
 import ./roles { Role }
-import ./sessions { Dates }
 import ./sign_ups
 import ./helpers/actions {
   accept_moves, call_off, extend_by, fix_days, move_to, new_character, new_session, set_seats,

@@ -103,13 +103,7 @@ export query preview(
   starts_at: time.TimeOfDay,
 ) -> Plan? {
   redated = Session { ..access.session(db, user, session_id), slot, starts_at }
-  whole(user, with_session(db, session_id, redated), now)
-}
-
-fn with_session(db: State, id: Str, session: Session) -> State {
-  var changed = copy db
-  changed.sessions.put(id, session)
-  changed
+  whole(user, db.with_session(session_id, redated), now)
 }
 
 // Makes all of the caller's moves. `seen` has those that they were shown.

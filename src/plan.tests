@@ -1,8 +1,9 @@
 import server/scenarios
 import ../share/calendar { StoryDate }
+import ../share/schedule { Dates }
 import ./main { play }
 import ./people
-import ./sessions { Dates }
+import ./sessions
 import ./sign_ups
 import ./helpers/actions {
   accept_moves, accepting, booking, call_off, extend_by, fix_days, move_to, new_session, race,

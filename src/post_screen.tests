@@ -2,8 +2,8 @@
 import test_tabs { BrowserTab, css }
 import server/scenarios { becomes_true, wait }
 import ../share/calendar { StoryDate }
+import ../share/schedule { Dates }
 import ./main { play }
-import ./sessions { Dates }
 import ./helpers/actions { call_off, extend_by, move_to, new_session }
 import ./helpers/campaigns { Troupe, troupe }
 import ./helpers/times { dates }

@@ -2,8 +2,8 @@
 import calls { Edit, Seen }
 import time
 import server/backend { Staff, Tx, User }
-import ../share/calendar { Calendar, StoryDate }
-import ../share/schedule { DayCount, Slot, Span, max_days }
+import ../share/calendar { Calendar }
+import ../share/schedule { Dates, DayCount, Slot, max_days }
 import ./access
 import ./reasons
 import ./roles { Role }
@@ -11,14 +11,6 @@ import ./sign_ups { Booking }
 import ./state { Session, State }
 
 pub type Posting = state.Posting
-
-// A session's place on both calendars, as a form has it.
-pub data Dates {
-  evening: time.Date,
-  starts_at: time.TimeOfDay,
-  first_day: StoryDate,
-  days: DayCount,
-}
 
 pub data NewSession { posting: Posting, dates: Dates, is_fixed: Bool = false }
 
@@ -39,7 +31,7 @@ export mutation post(_staff: Staff, edit db: State, edit tx: Tx, new: NewSession
   }
 
   NewSession { posting, dates, is_fixed } = new
-  (id, slot) = (tx.new_id(), dates.slot(db.world.calendar))
+  (id, slot) = (tx.new_id(), checked_slot(dates, db.world.calendar))
   check_evening(db, tx, id, slot.evening)
   db.sessions.insert(id, Session {
     game_master_id: tx.user_id,
@@ -88,7 +80,7 @@ export mutation extend(edit db: State, edit tx: Tx, seen: Seen<Booking>, extra_d
 
 export mutation reschedule(edit db: State, edit tx: Tx, id: Text, change: Edit<Dates>) -> Dates {
   claim if (old db).sessions.row(id) is some(was)
-      and change.over(Dates(was, (old db).world.calendar)) returns typed {
+      and change.over(dates_of(was, (old db).world.calendar)) returns typed {
     if succeeds {
       db.sessions.row(id) is some(saved)
         and has_dates(db, saved, typed)
@@ -108,8 +100,8 @@ export mutation reschedule(edit db: State, edit tx: Tx, id: Text, change: Edit<D
   claim keeps_the_rest(old db, db, id)
 
   saved = access.session_to_change(db, tx, id)
-  dates = change.over(Dates(saved, db.world.calendar))
-  slot = dates.slot(db.world.calendar)
+  dates = change.over(dates_of(saved, db.world.calendar))
+  slot = checked_slot(dates, db.world.calendar)
   if slot.evening != saved.slot.evening {
     today = db.world.today(tx.now)
     access.check_may_move(tx, saved, today)
@@ -212,7 +204,7 @@ fn is_history(session: Session, today: time.Date) -> Bool {
   not session.recap.is_blank() and not session.is_canceled and session.slot.evening <= today
 }
 
-pub fn Dates.new(session: Session, calendar: Calendar) -> Dates {
+pub fn dates_of(session: Session, calendar: Calendar) -> Dates {
   Slot { evening, span } = session.slot
   Dates {
     evening,
@@ -222,9 +214,8 @@ pub fn Dates.new(session: Session, calendar: Calendar) -> Dates {
   }
 }
 
-fn Dates.slot(self, calendar: Calendar) -> Slot {
-  first = calendar.day_of(@first_day) else fail calls.invalid(calendar.why_not(@first_day))
-  Slot { evening: @evening, span: Span { first, days: @days } }
+fn checked_slot(dates: Dates, calendar: Calendar) -> Slot {
+  dates.slot(calendar) else fail calls.invalid(calendar.why_not(dates.first_day))
 }
 
 // Fails unless the caller can run that session on that evening.

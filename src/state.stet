@@ -144,6 +144,13 @@ pub fn State.character(self, id: Str) -> Character {
   @characters.get(id) else panic("a character is never deleted")
 }
 
+// A copy of the campaign with that one session changed, for a preview. It's never saved.
+pub fn State.with_session(self, id: Str, session: Session) -> State {
+  var changed = copy self
+  changed.sessions.put(id, session)
+  changed
+}
+
 pub fn State.names_in_order(self, character_ids: [Text]) -> List<Text> {
   character_ids
     .map(id => Text(@character(id).profile.name))

@@ -5,10 +5,9 @@ import widgets/dialog
 import ../../share/calendar { Calendar }
 import ../../share/schedule { DayCount, Slot, Span }
 import ../../src/board { SessionDetails }
-import ../../src/sessions { Dates }
-import ./flag_list { Preview }
+import ../../src/sessions
+import ./dates_preview { DatesPreview }
 import ./layout { Field, FormFooter }
-import ./plan_parts { PlanPreview }
 import ./session_fields { DateFields, DayField, MonthField, YearField }
 
 pub view ExtendDialog(details: SessionDetails, calendar: Calendar, on.close) {
@@ -33,8 +32,7 @@ pub view ExtendDialog(details: SessionDetails, calendar: Calendar, on.close) {
         </output>
       </div>
       if extended(details.booking.slot, @extra) is some(slot) {
-        <Preview session_id={details.booking.session_id} slot={slot}/>
-        <PlanPreview
+        <DatesPreview
           session_id={details.booking.session_id}
           slot={slot}
           starts_at={details.dates.starts_at}
@@ -77,18 +75,10 @@ pub view DatesDialog(
         <MonthField calendar={calendar} value={edit @draft.first_day.month}/>
         <YearField value={edit @draft.first_day.year}/>
       </DateFields>
-      if @draft.value() is some(dates) and slot_of(dates, calendar) is some(slot) {
-        <Preview session_id={@id} slot={slot}/>
-        <PlanPreview session_id={@id} slot={slot} starts_at={dates.starts_at} calendar={calendar}/>
+      if @draft.value() is some(dates) and dates.slot(calendar) is some(slot) {
+        <DatesPreview session_id={@id} slot={slot} starts_at={dates.starts_at} calendar={calendar}/>
       }
       <FormFooter accept="Save" on.cancel={on.close()}/>
     </form>
   </dialog.AlertDialog>
-}
-
-fn slot_of(dates: Dates, calendar: Calendar) -> Slot? {
-  Slot {
-    evening: dates.evening,
-    span: Span { first: try calendar.day_of(dates.first_day), days: dates.days },
-  }
 }

@@ -1,7 +1,5 @@
 // Flags, under the sessions that they're on.
-import calls
 import icons { Icon }
-import ../../share/schedule { Slot }
 import ../../share/wording { evening_text }
 import ../../src/flags { Flag }
 import ../../src/itineraries { Stop }
@@ -44,21 +42,5 @@ pub view Trouble(title: Str, children: view()) {
   <div class="trouble">
     <h2><Icon name={icons.flag}/>{title}</h2>
     children()
-  </div>
-}
-
-// Shows a game master what new dates would do, before they save them.
-pub view Preview(session_id: Text, slot: Slot) {
-  live latest = Server.flags.preview(session_id, slot)
-  live flags = calls.keep_previous(@latest)
-
-  <div class="preview" class.stale={@flags.is_stale} role="status">
-    if @flags.value is some(found) {
-      if found.is_empty() {
-        <p class="success"><Icon name={icons.check}/>" Everyone in the party still fits."</p>
-      } else {
-        <Trouble title="These dates will flag:"><FlagList flags={found}/></Trouble>
-      }
-    }
   </div>
 }

@@ -1,10 +1,7 @@
 // The pieces that the plan is drawn from.
-import calls
 import icons { Icon }
 import locale
-import time
 import ../../share/calendar { Calendar }
-import ../../share/schedule { Slot }
 import ../../share/wording { evening_text }
 import ../../src/flags { Flag }
 import ../../src/plan { Move, Shift }
@@ -56,18 +53,4 @@ pub view FlagsLeft(flags: List<Flag>) {
       <FlagList flags={flags}/>
     }
   </div>
-}
-
-// Shows a game master the plan that new dates would bring, before they save them.
-pub view PlanPreview(session_id: Text, slot: Slot, starts_at: time.TimeOfDay, calendar: Calendar) {
-  live latest = Server.plan.preview(session_id, slot, starts_at)
-  live reply = calls.keep_previous(@latest)
-
-  if @reply.value is some(some(found)) {
-    <div class="card stack plan" class.stale={@reply.is_stale}>
-      <h3>"The plan will then be:"</h3>
-      <MoveList moves={found.moves} calendar={calendar}/>
-      <FlagsLeft flags={found.flags_left}/>
-    </div>
-  }
 }

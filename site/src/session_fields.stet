@@ -2,7 +2,8 @@
 import editing { Draft }
 import icons { Icon }
 import ../../share/calendar { Calendar, StoryDate }
-import ../../src/sessions { Dates, Posting }
+import ../../share/schedule { Dates }
+import ../../src/sessions { Posting }
 import ./layout { Field, LongField, UnlessRefused }
 
 pub view PostingFields(edit posting: Draft<Posting>) {

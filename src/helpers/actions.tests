@@ -3,11 +3,12 @@
 import calls { Edit, ExportCall, Seen }
 import tasks
 import server/scenarios { Call, Reply, TestClient }
+import ../../share/schedule { Dates }
 import ../board
 import ../characters { Profile }
 import ../chronicle
 import ../plan
-import ../sessions { Dates, NewSession, Posting }
+import ../sessions { NewSession, Posting }
 import ../sign_ups { Booking }
 import ../world { World }
 

@@ -1,7 +1,7 @@
 // The campaigns that scenes start from.
 import server/scenarios { TestClient }
+import ../../share/schedule { Dates }
 import ../characters
-import ../sessions { Dates }
 import ./actions { change_world, extend_by, new_character, new_session, sign_up }
 import ./times { april, dates, in_seedtime, in_utc, wait_until }
 import ./users { joined, new_game_master, signed_in }

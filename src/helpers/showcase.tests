@@ -1,7 +1,8 @@
 // A campaign in full swing, for looking at the screens with `stet eval`.
 import server/scenarios { TestClient, wait }
+import ../../share/schedule { Dates }
 import ../characters { Profile }
-import ../sessions { Dates, NewSession, Posting }
+import ../sessions { NewSession, Posting }
 import ./actions { call_off, change_world, extend_by, first_recap, sign_up }
 import ./times { dates, in_seedtime }
 import ./users { joined, named, new_game_master, signed_in }

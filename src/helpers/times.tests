@@ -2,7 +2,7 @@
 import time
 import server/scenarios { wait }
 import ../../share/calendar { StoryDate }
-import ../sessions { Dates }
+import ../../share/schedule { Dates }
 
 // Scenes start on March 1.
 pub fn march(day: Int) -> time.Date { time.Date { year: 2027, month: 3, day } }
