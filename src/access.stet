@@ -66,8 +66,8 @@ pub fn session_to_change(db: State, tx: Tx, id: Str) -> Session {
 }
 
 // A new evening puts a past session back on the board, which is as good as posting it.
-pub fn check_may_move(tx: Tx, saved: Session, today: time.Date) {
-  if saved.slot.evening < today and tx.role < Role.game_master.rank() {
+pub fn check_may_move(tx: Tx, saved: Session, clock: LocalTime) {
+  if saved.has_passed(clock) and tx.role < Role.game_master.rank() {
     fail calls.forbidden("Only a game master or an admin can give a past session a new evening.")
   }
 }
@@ -86,7 +86,7 @@ pub fn leaving_refusal(user_id: Str, saved: Session, player_id: Str, clock: Loca
     return "Only their player or the game master can take a character out."
   }
 
-  if saved.slot.evening < clock.date {
+  if saved.has_passed(clock) {
     return "This session has been played, so ask its game master."
   }
 

@@ -27,7 +27,7 @@ pub data Summary {
   is_fixed: Bool,
 }
 
-pub fn summary(db: State, id: Str, saved: Session, today: time.Date) -> Summary {
+pub fn summary(db: State, id: Str, saved: Session, clock: LocalTime) -> Summary {
   Summary {
     id,
     title: saved.posting.title,
@@ -35,7 +35,7 @@ pub fn summary(db: State, id: Str, saved: Session, today: time.Date) -> Summary 
     game_master: account.name_of(db, saved.game_master_id),
     slot: saved.slot,
     starts_at: saved.starts_at,
-    status: status(saved.is_canceled, has_passed: saved.slot.evening < today),
+    status: status(saved.is_canceled, has_passed: saved.has_passed(clock)),
     extra_days: max(0, saved.slot.span.days - saved.planned_days),
     is_fixed: saved.is_fixed,
   }
@@ -58,27 +58,20 @@ pub data Listing {
   offers: List<Offer>,
 }
 
-fn listing(
-  db: State,
-  user: User,
-  id: Str,
-  saved: Session,
-  today: time.Date,
-  clock: LocalTime,
-) -> Listing {
-  about = summary(db, id, saved, today)
+fn listing(db: State, user: User, id: Str, saved: Session, clock: LocalTime) -> Listing {
+  about = summary(db, id, saved, clock)
   party = parties.members(db, user, id, saved, clock)
   is_run_by_me = access.runs(user, saved)
   is_open_to_me = about.status is :upcoming and not is_run_by_me and not party.any(it => it.is_mine)
-  offers: List<Offer> = if is_open_to_me { parties.offers(db, user, id, today) } else { [] }
+  offers: List<Offer> = if is_open_to_me { parties.offers(db, user, id, clock) } else { [] }
   Listing { summary: about, seats: saved.posting.seats, party, is_run_by_me, is_open_to_me, offers }
 }
 
 // The sessions from tonight on, soonest first.
 export query upcoming(user: User, db: State, now: Now) -> List<Listing> {
-  (today, clock) = (db.world.today(now), db.world.clock(now))
-  access.sessions_from(db, user, today)
-    .map(((id, saved)) => listing(db, user, id, saved, today, clock))
+  clock = db.world.clock(now)
+  access.sessions_from(db, user, clock.date)
+    .map(((id, saved)) => listing(db, user, id, saved, clock))
     .sorted_by(it => (it.summary.slot.evening, it.summary.starts_at))
 }
 
@@ -86,11 +79,12 @@ const just_played_count = 3
 
 // The latest first.
 export query just_played(user: User, db: State, now: Now) -> List<Summary> {
-  today = db.world.today(now)
-  var played = access.sessions_before(db, user, today).filter(((_, saved)) => not saved.is_canceled)
+  clock = db.world.clock(now)
+  var played =
+    access.sessions_before(db, user, clock.date).filter(((_, saved)) => not saved.is_canceled)
   played.reverse()
   played.truncate(just_played_count)
-  played.map(((id, saved)) => summary(db, id, saved, today))
+  played.map(((id, saved)) => summary(db, id, saved, clock))
 }
 
 // `posting` and `dates` are what the game master's forms start from. `swaps` are those whom the
@@ -113,11 +107,11 @@ export query session(user: User, db: State, now: Now, id: Text) -> SessionDetail
   }
 
   saved = access.session(db, user, id)
-  (today, clock) = (db.world.today(now), db.world.clock(now))
+  clock = db.world.clock(now)
   SessionDetails {
-    listing: listing(db, user, id, saved, today, clock),
+    listing: listing(db, user, id, saved, clock),
     booking: Booking { session_id: id, slot: saved.slot },
-    swaps: parties.swaps(db, user, id, saved, today, clock),
+    swaps: parties.swaps(db, user, id, saved, clock),
     posting: saved.posting,
     dates: dates_of(saved, db.world.calendar),
     recap: saved.recap,

@@ -84,10 +84,11 @@ export mutation update(edit db: State, edit tx: Tx, id: Text, change: Edit<Profi
 
 export mutation set_retired(edit db: State, edit tx: Tx, id: Text, is_retired: Bool) {
   saved = access.own_character(db, tx, id)
-  if is_retired and db.session_from(id, db.world.today(tx.now)) is some(session_id) {
+  clock = db.world.clock(tx.now)
+  if is_retired and db.session_from(id, clock.date) is some(session_id) {
     session = db.session(session_id)
     (name, title) = (saved.profile.name, session.posting.title)
-    if session.has_started(db.world.clock(tx.now)) {
+    if session.has_started(clock) {
       fail calls.invalid("{name} can't retire until the evening of “{title}” has passed.")
     }
 

@@ -25,7 +25,7 @@ pub data Entry {
 pub Entry is fields.Fields
 
 export query entries(user: User, db: State, now: Now) -> List<Entry> {
-  access.sessions_before(db, user, db.world.today(now))
+  access.sessions_before(db, user, db.world.clock(now).date)
     .filter(((_, saved)) => not saved.is_canceled)
     .map(((id, saved)) => Entry {
       id,
@@ -49,7 +49,7 @@ export mutation write_recap(edit db: State, edit tx: Tx, id: Text, change: Edit<
   claim keeps_the_rest(old db, db, id)
 
   saved = access.session_to_change(db, tx, id)
-  if db.world.today(tx.now) < saved.slot.evening {
+  if db.world.clock(tx.now).date < saved.slot.evening {
     fail calls.invalid("A recap has to wait for the session's evening.")
   }
 

@@ -2,14 +2,14 @@
 part of flags
 
 // When a flag is due, as NOTES.md has it. This shares no code with the search.
-pub spec fn is_due(db: State, today: time.Date, clash: Clash) -> Bool {
+pub spec fn is_due(db: State, clock: LocalTime, clash: Clash) -> Bool {
   (character_id, session_id) = (clash.character_id, clash.session_id)
   character = db.characters.row(character_id) else return false
   session = db.sessions.row(session_id) else return false
   seat = db.sign_ups.row((session_id, character.player_id))
   if session.is_canceled or seat?.character_id != character_id { return false }
 
-  cause_id = clash.cause_id else return character.is_retired and today <= session.slot.evening
+  cause_id = clash.cause_id else return character.is_retired and clock.date <= session.slot.evening
   cause = db.sessions.row(cause_id) else return false
   if session_id == cause_id or cause.is_canceled { return false }
   other_seat = db.sign_ups.row((cause_id, character.player_id))
@@ -47,7 +47,7 @@ pub spec fn is_told_truly(db: State, user_id: Str, clock: LocalTime, flag: Flag)
 // but by what the rules ask of a character and their player when they sign up.
 pub spec fn fits_or_is_flagged(
   db: State,
-  today: time.Date,
+  clock: LocalTime,
   key: (Text, Text),
   flags: [Flag],
 ) -> Bool {
@@ -57,15 +57,15 @@ pub spec fn fits_or_is_flagged(
   is_flagged = any flag in flags { flag.character_id == sign_up.character_id }
   fits = db.is_free(player_id, session.slot.evening, session_id)
     and db.fits_story(sign_up.character_id, session.slot, session_id)
-    and (session.slot.evening < today
+    and (session.slot.evening < clock.date
       or db.characters.row(sign_up.character_id)?.is_retired == false)
   session.is_canceled or fits or is_flagged
 }
 
-proof fn unflagged_seat_fits(db: State, today: time.Date, key: (Text, Text), flags: [Flag]) {
+proof fn unflagged_seat_fits(db: State, clock: LocalTime, key: (Text, Text), flags: [Flag]) {
   require db.is_valid()
-  require every clash: Clash { lists(flags, clash) == is_due(db, today, clash) }
-  claim fits_or_is_flagged(db, today, key, flags)
+  require every clash: Clash { lists(flags, clash) == is_due(db, clock, clash) }
+  claim fits_or_is_flagged(db, clock, key, flags)
 
   if db.sign_ups.row(key) is some(sign_up)
       and db.sessions.row(key.0) is some(session)
@@ -74,14 +74,14 @@ proof fn unflagged_seat_fits(db: State, today: time.Date, key: (Text, Text), fla
     // No flag is due on this session or because of it, and none for having retired.
     (character_id, session_id) = (sign_up.character_id, key.0)
     prove every id: Text {
-      not is_due(db, today, Clash { character_id, session_id, cause_id: id })
+      not is_due(db, clock, Clash { character_id, session_id, cause_id: id })
     }
 
     prove every id: Text {
-      not is_due(db, today, Clash { character_id, session_id: id, cause_id: session_id })
+      not is_due(db, clock, Clash { character_id, session_id: id, cause_id: session_id })
     }
 
-    prove not is_due(db, today, Clash { character_id, session_id, cause_id: none })
+    prove not is_due(db, clock, Clash { character_id, session_id, cause_id: none })
   }
 }
 
@@ -170,17 +170,17 @@ spec fn has_misfit(misfits: [Misfit], clash: Clash) -> Bool {
   any misfit in misfits { misfit.clash == clash }
 }
 
-spec fn are_all_due(db: State, today: time.Date, misfits: [Misfit]) -> Bool {
+spec fn are_all_due(db: State, clock: LocalTime, misfits: [Misfit]) -> Bool {
   if db.is_valid() {
-    every misfit in misfits { is_due(db, today, misfit.clash) }
+    every misfit in misfits { is_due(db, clock, misfit.clash) }
   } else {
     true
   }
 }
 
-spec fn miss_none_of(db: State, today: time.Date, character_id: Str, misfits: [Misfit]) -> Bool {
+spec fn miss_none_of(db: State, clock: LocalTime, character_id: Str, misfits: [Misfit]) -> Bool {
   every clash: Clash {
-    if db.is_valid() and clash.character_id == character_id and is_due(db, today, clash) {
+    if db.is_valid() and clash.character_id == character_id and is_due(db, clock, clash) {
       has_misfit(misfits, clash)
     }
   }

@@ -35,28 +35,28 @@ pub data Clash { character_id: Text, session_id: Text, cause_id: Text? }
 data Misfit { clash: Clash, is_in_story: Bool = false }
 
 export query all(user: User, db: State, now: Now) -> List<Flag> {
-  spec today = db.world.today(now)
+  spec clock = db.world.clock(now)
 
   // Every clash is in the list, and nothing else is.
   claim succeeds
     and if db.is_valid() {
-      every clash: Clash { lists(result, clash) == is_due(db, today, clash) }
+      every clash: Clash { lists(result, clash) == is_due(db, clock, clash) }
     }
 
-  claim succeeds and every flag in result { is_told_truly(db, user.id, db.world.clock(now), flag) }
+  claim succeeds and every flag in result { is_told_truly(db, user.id, clock, flag) }
 
   // A character with no flag can be at each of their sessions.
   claim succeeds
     and if db.is_valid() {
-      every key: (Text, Text) { fits_or_is_flagged(db, today, key, result) }
+      every key: (Text, Text) { fits_or_is_flagged(db, clock, key, result) }
     }
 
   flags =
-    as_flags(db, user, now, misfits_among(db, db.world.today(now), access.character_ids(db, user)))
+    as_flags(db, user, now, misfits_among(db, db.world.clock(now), access.character_ids(db, user)))
   prove every key: (Text, Text) {
-    if db.is_valid() { fits_or_is_flagged(db, today, key, flags) }
+    if db.is_valid() { fits_or_is_flagged(db, clock, key, flags) }
   } by {
-    if db.is_valid() { unflagged_seat_fits(db, today, key, flags) }
+    if db.is_valid() { unflagged_seat_fits(db, clock, key, flags) }
   }
 
   flags
@@ -70,7 +70,7 @@ export query preview(user: User, db: State, now: Now, session_id: Text, slot: Sl
     moved = db.with_session(session_id, Session { ..saved, slot })
     every clash: Clash {
       lists(result, clash)
-        == (clash.names(session_id) and is_due(moved, db.world.today(now), clash))
+        == (clash.names(session_id) and is_due(moved, db.world.clock(now), clash))
     }
   }
 
@@ -82,19 +82,19 @@ export query preview(user: User, db: State, now: Now, session_id: Text, slot: Sl
 fn flags_naming(db: State, user: User, now: Moment, session_id: Str) -> List<Flag> {
   claim if db.is_valid() {
     every clash: Clash {
-      lists(result, clash) == (clash.names(session_id) and is_due(db, db.world.today(now), clash))
+      lists(result, clash) == (clash.names(session_id) and is_due(db, db.world.clock(now), clash))
     }
   }
 
   // A session only gets in the way of the people at its table, but of any character of theirs.
   affected = access.character_ids(db, user)
     .filter(id => db.characters.get(id) is some(it) and db.is_at_table(it.player_id, session_id))
-  today = db.world.today(now)
-  misfits = misfits_among(db, today, affected)
+  clock = db.world.clock(now)
+  misfits = misfits_among(db, clock, affected)
 
   // So leaving out the other characters loses no flag.
   prove every clash: Clash {
-    if db.is_valid() and clash.names(session_id) and is_due(db, today, clash) {
+    if db.is_valid() and clash.names(session_id) and is_due(db, clock, clash) {
       has_misfit(misfits, clash)
     }
   } by {
@@ -109,26 +109,26 @@ fn Clash.names(self, session_id: Str) -> Bool {
   @session_id == session_id or @cause_id == session_id
 }
 
-fn misfits_among(db: State, today: time.Date, character_ids: [Text]) -> List<Misfit> {
-  claim are_all_due(db, today, result)
-  claim every id in character_ids { miss_none_of(db, today, id, result) }
+fn misfits_among(db: State, clock: LocalTime, character_ids: [Text]) -> List<Misfit> {
+  claim are_all_due(db, clock, result)
+  claim every id in character_ids { miss_none_of(db, clock, id, result) }
 
   var misfits = List<Misfit>()
-  for id in character_ids { misfits.append(misfits_of(db, today, id)) }
+  for id in character_ids { misfits.append(misfits_of(db, clock, id)) }
 
   misfits
 }
 
-fn misfits_of(db: State, today: time.Date, character_id: Str) -> List<Misfit> {
-  claim are_all_due(db, today, result) and miss_none_of(db, today, character_id, result)
+fn misfits_of(db: State, clock: LocalTime, character_id: Str) -> List<Misfit> {
+  claim are_all_due(db, clock, result) and miss_none_of(db, clock, character_id, result)
 
   stops = itinerary(db, character_id)
-  stops.flat_map(stop => misfits_at(db, today, character_id, stop, stops))
+  stops.flat_map(stop => misfits_at(db, clock, character_id, stop, stops))
 }
 
 fn misfits_at(
   db: State,
-  today: time.Date,
+  clock: LocalTime,
   character_id: Str,
   stop: Stop,
   stops: [Stop],
@@ -138,14 +138,14 @@ fn misfits_at(
     and stops.has(stop)
     and every it in stops { is_stop_of(db, character_id, it) }
   claim if is_sound {
-    every it in result { is_due(db, today, it.clash) }
+    every it in result { is_due(db, clock, it.clash) }
   }
 
   claim if is_sound {
     every clash: Clash {
       if clash.character_id == character_id
           and clash.session_id == stop.session_id
-          and is_due(db, today, clash) {
+          and is_due(db, clock, clash) {
         has_misfit(result, clash)
       }
     }
@@ -162,7 +162,7 @@ fn misfits_at(
   var misfits = in_story + at_table
 
   // They can retire once an evening has passed, and the session may then be given a new one.
-  if character.is_retired and today <= stop.slot.evening {
+  if character.is_retired and clock.date <= stop.slot.evening {
     misfits.push(Misfit { clash: Clash { character_id, session_id, cause_id: none } })
   }
 

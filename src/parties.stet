@@ -1,5 +1,4 @@
 // Who is in a session's party, and whom the user could add to it or swap in.
-import time
 import zone { LocalTime }
 import extra/text_order
 import server/backend { User }
@@ -44,11 +43,11 @@ pub fn members(
 pub data Offer { key character_id: Text, name: Text, refusal: Text? }
 
 // In the order of their names.
-pub fn offers(db: State, user: User, session_id: Str, today: time.Date) -> List<Offer> {
+pub fn offers(db: State, user: User, session_id: Str, clock: LocalTime) -> List<Offer> {
   active = access.own_characters(db, user).filter(((_, character)) => not character.is_retired)
   found = active.map(((character_id, character)) => {
     name = character.profile.name
-    obstacle = sign_ups.obstacle(db, session_id, user.id, character_id, today)
+    obstacle = sign_ups.obstacle(db, session_id, user.id, character_id, clock)
     Offer {
       character_id,
       name,
@@ -66,7 +65,6 @@ pub fn swaps(
   user: User,
   session_id: Str,
   session: Session,
-  today: time.Date,
   clock: LocalTime,
 ) -> List<Offer> {
   seat = db.sign_ups.get((session_id, user.id)) else return []
@@ -74,6 +72,6 @@ pub fn swaps(
     return []
   }
 
-  offers(sign_ups.with_empty_seat(db, session_id, user.id), user, session_id, today)
+  offers(sign_ups.with_empty_seat(db, session_id, user.id), user, session_id, clock)
     .filter(offer => offer.character_id != seat.character_id)
 }

@@ -69,7 +69,7 @@ export query whole(user: User, db: State, now: Now) -> Plan? {
   claim succeeds
     and if result is some(found) {
       are_moves_of(db, user.id, due, found.moves)
-        and are_left(db, db.world.today(now), due, found.flags_left)
+        and are_left(db, db.world.clock(now), due, found.flags_left)
     }
 
   planned = moves(user, db, now)

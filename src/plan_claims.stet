@@ -90,17 +90,17 @@ pub fn plan_comes_true(
 fn outlook(user: User, db: State, now: Now) -> Plan {
   spec planned = find_delays(db, db.world.clock(now))
   claim succeeds and are_moves_of(db, user.id, planned, result.moves)
-  claim succeeds and are_left(db, db.world.today(now), planned, result.flags_left)
+  claim succeeds and are_left(db, db.world.clock(now), planned, result.flags_left)
 
   whole(user, db, now) else Plan { moves: [], flags_left: flags.all(user, db, now) }
 }
 
 // They're just the flags that would be due, were every session on its planned days.
-pub spec fn are_left(db: State, today: time.Date, planned: Delays, left: [Flag]) -> Bool {
+pub spec fn are_left(db: State, clock: LocalTime, planned: Delays, left: [Flag]) -> Bool {
   any mended: State {
     is_carried_out(db, planned, mended)
       and if db.is_valid() {
-        every clash: Clash { lists(left, clash) == is_due(mended, today, clash) }
+        every clash: Clash { lists(left, clash) == is_due(mended, clock, clash) }
       } else {
         true
       }

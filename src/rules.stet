@@ -12,7 +12,8 @@ pub State is saved_state.Stored {
     State { world, names, inviters, characters, sessions, sign_ups, notes } = after
     is_game_master = tx.role >= Role.game_master.rank()
     is_admin = tx.role >= Role.admin.rank()
-    today = world.today(tx.now)
+    clock = world.clock(tx.now)
+    today = clock.date
 
     // ## The world and its people
 
@@ -210,7 +211,7 @@ pub State is saved_state.Stored {
       sign_ups.all_changes(before.sign_ups, ((id, _), was, now) => {
         if was is none or was == now { return true }
         before.sessions.get(id) is some(session)
-          and (session.game_master_id == tx.user_id or not session.has_started(world.clock(tx.now)))
+          and (session.game_master_id == tx.user_id or not session.has_started(clock))
       }),
     )
     proved require kept_played

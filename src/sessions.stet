@@ -1,6 +1,7 @@
 // What a game master does with their sessions.
 import calls { Edit, Seen }
 import time
+import zone { LocalTime }
 import server/backend { Staff, Tx, User }
 import ../share/calendar { Calendar }
 import ../share/schedule { Dates, DayCount, Slot, max_days }
@@ -91,9 +92,9 @@ export mutation reschedule(edit db: State, edit tx: Tx, id: Text, change: Edit<D
         or (old db).world.calendar.day_of(typed.first_day) is none
         or (typed.evening != was.slot.evening
           and (not is_open(old db, old tx, typed.evening)
-            or (not was.recap.is_blank() and was.slot.evening <= (old db).world.today(tx.now))
+            or (not was.recap.is_blank() and was.slot.evening <= (old db).world.clock(tx.now).date)
             or (tx.role < Role.game_master.rank()
-              and was.slot.evening < (old db).world.today(tx.now))))
+              and was.slot.evening < (old db).world.clock(tx.now).date)))
     }
   }
 
@@ -103,9 +104,9 @@ export mutation reschedule(edit db: State, edit tx: Tx, id: Text, change: Edit<D
   dates = change.over(dates_of(saved, db.world.calendar))
   slot = checked_slot(dates, db.world.calendar)
   if slot.evening != saved.slot.evening {
-    today = db.world.today(tx.now)
-    access.check_may_move(tx, saved, today)
-    if is_history(saved, today) {
+    clock = db.world.clock(tx.now)
+    access.check_may_move(tx, saved, clock)
+    if is_history(saved, clock) {
       fail calls.invalid("This session has a recap. If it's still to be played, erase that first.")
     }
 
@@ -172,7 +173,7 @@ export mutation cancel(user: User, edit db: State, edit tx: Tx, seen: Seen<Booki
     fails
       == (not was.is_canceled
         and not was.recap.is_blank()
-        and was.slot.evening <= (old db).world.today(tx.now))
+        and was.slot.evening <= (old db).world.clock(tx.now).date)
   }
 
   claim if succeeds {
@@ -189,7 +190,7 @@ export mutation cancel(user: User, edit db: State, edit tx: Tx, seen: Seen<Booki
   }
 
   seen.check_unchanged(Booking { session_id: id, slot: saved.slot })
-  if is_history(saved, db.world.today(tx.now)) {
+  if is_history(saved, db.world.clock(tx.now)) {
     fail calls.invalid(
       "This session has a recap. To cancel it, its game master has to erase the recap first."
     )
@@ -200,8 +201,8 @@ export mutation cancel(user: User, edit db: State, edit tx: Tx, seen: Seen<Booki
 
 // Whether its recap holds it to its evening. An earlier release may have left a recap on a session
 // that's canceled or still to come, where nobody can erase it.
-fn is_history(session: Session, today: time.Date) -> Bool {
-  not session.recap.is_blank() and not session.is_canceled and session.slot.evening <= today
+fn is_history(session: Session, clock: LocalTime) -> Bool {
+  not session.recap.is_blank() and not session.is_canceled and session.slot.evening <= clock.date
 }
 
 pub fn dates_of(session: Session, calendar: Calendar) -> Dates {
@@ -220,7 +221,10 @@ fn checked_slot(dates: Dates, calendar: Calendar) -> Slot {
 
 // Fails unless the caller can run that session on that evening.
 fn check_evening(db: State, tx: Tx, session_id: Str, evening: time.Date) {
-  if evening < db.world.today(tx.now) { fail calls.invalid("That evening has already passed.") }
+  if evening < db.world.clock(tx.now).date {
+    fail calls.invalid("That evening has already passed.")
+  }
+
   if db.other_table(tx.user_id, evening, session_id) is some(other_id) {
     fail calls.invalid(reasons.evening_reason("You're", db.session(other_id)))
   }
@@ -243,7 +247,7 @@ spec fn has_dates(db: State, saved: Session, typed: Dates) -> Bool {
 
 // Whether the evening is still to come, and the caller is at no table on it.
 spec fn is_open(db: State, tx: Tx, evening: time.Date) -> Bool {
-  db.world.today(tx.now) <= evening and every id: Text {
+  db.world.clock(tx.now).date <= evening and every id: Text {
     db.sessions.row(id)?.slot.evening != evening or not db.is_at_table(tx.user_id, id)
   }
 }

@@ -1,6 +1,6 @@
 // Taking a seat in a session's party, bringing another character to it, and giving it up.
 import calls { Seen }
-import time
+import zone { LocalTime }
 import server/backend { Tx, User }
 import ../share/schedule { Slot }
 import ./access
@@ -21,13 +21,13 @@ pub fn obstacle(
   session_id: Str,
   player_id: Str,
   character_id: Str,
-  today: time.Date,
+  clock: LocalTime,
 ) -> Obstacle? {
   // The rules would all hold if every sign-up were refused, so this claims exactly when one isn't.
   claim db.sessions.row(session_id) is some(wanted)
     and (result is none)
       == (not wanted.is_canceled
-        and today <= wanted.slot.evening
+        and clock.date <= wanted.slot.evening
         and wanted.game_master_id != player_id
         and db.sign_ups.row((session_id, player_id)) is none
         and db.sign_ups.count_in(:under(session_id)) < wanted.posting.seats
@@ -36,7 +36,7 @@ pub fn obstacle(
 
   session = db.session(session_id)
   if session.is_canceled { return :canceled }
-  if session.slot.evening < today { return :played }
+  if session.has_passed(clock) { return :played }
   if session.game_master_id == player_id { return :own_session }
   if db.sign_ups.has((session_id, player_id)) { return :seated }
   if db.sign_ups.count_under(session_id) >= session.posting.seats { return :full }
@@ -79,7 +79,7 @@ export mutation join(
           seen.value.session_id,
           tx.user_id,
           character_id,
-          (old db).world.today(tx.now),
+          (old db).world.clock(tx.now),
         ) is none)
   }
 
@@ -98,7 +98,7 @@ fn check_sign_up(db: State, user: User, tx: Tx, seen: Seen<Booking>, character_i
   character = access.own_character(db, tx, character_id)
   if character.is_retired { fail calls.invalid("{character.profile.name} has retired.") }
   seen.check_unchanged(Booking { session_id, slot: access.session(db, user, session_id).slot })
-  if obstacle(db, session_id, tx.user_id, character_id, db.world.today(tx.now)) is some(found) {
+  if obstacle(db, session_id, tx.user_id, character_id, db.world.clock(tx.now)) is some(found) {
     fail calls.invalid(explain(db, found, session_id, character.profile.name))
   }
 }

@@ -37,18 +37,12 @@ pub data World {
 // Everyone may see all of it, and an admin may set all of it.
 pub World is Json
 
-// The real date where the group plays. A zone that's no longer known counts as UTC.
-pub fn World.today(self, now: Moment) -> time.Date {
-  tzdata.load(@time_zone)?.to_local(now).date else time.date(now)
-}
-
-// The latest time that the group's clocks have shown. It stands still while they repeat an hour, so
-// that a session which has started stays started.
+// The date and the time where the group plays. Every rule goes by this, and its date is today. It's
+// the latest time that their clocks have shown, so it stands still while they repeat an hour, and a
+// session which has started stays started. A zone that's no longer known counts as UTC.
 pub fn World.clock(self, now: Moment) -> LocalTime {
-  claim @today(now) <= result.date
-
   local = tzdata.load(@time_zone) else zone.Zone.new_utc()
-  shown = LocalTime { date: @today(now), time: local.to_local(now).time }
+  shown = local.to_local(now)
   change = local.previous_change(now + 1ms) else return shown
   reached = local.to_local(change - 1ms)
   if (shown.date, shown.time) < (reached.date, reached.time) { reached } else { shown }
@@ -92,6 +86,9 @@ pub data Session {
 pub fn Session.has_started(self, clock: LocalTime) -> Bool {
   (@slot.evening, @starts_at) <= (clock.date, clock.time)
 }
+
+// Whether its evening is over, which is at midnight.
+pub fn Session.has_passed(self, clock: LocalTime) -> Bool { @slot.evening < clock.date }
 
 pub data SessionIndexes { evening: store.Index<time.Date> }
 

@@ -317,6 +317,17 @@ test "a session starts when the clocks first reach its time, even on a night whe
   }
 }
 
+test "in every time zone, today is the local date even while the clocks repeat an hour" {
+  for time_zone in tzdata.names() {
+    local = tzdata.load(time_zone) else panic("it's listed")
+    var at = now
+    while local.next_change(at) is some(change) and time.date(change).year < 2040 {
+      expect World { time_zone }.clock(change).date == local.to_local(change).date
+      at = change
+    }
+  }
+}
+
 test "no party is larger than its session has seats" {
   var before = sample()
   before.characters.put("bram", played_by("bo"))

@@ -8,9 +8,9 @@ import ./state { State }
 // One character's sessions, in the order that they're played.
 export query of_character(user: User, db: State, now: Now, id: Text) -> List<Summary> {
   _ = access.character(db, user, id)
-  today = db.world.today(now)
+  clock = db.world.clock(now)
   itinerary(db, id)
-    .map(stop => summary(db, stop.session_id, db.session(stop.session_id), today))
+    .map(stop => summary(db, stop.session_id, db.session(stop.session_id), clock))
     .sorted_by(it => (it.slot.evening, it.slot.span.first))
 }
 
@@ -19,8 +19,8 @@ pub data Outing { session: Summary, party: List<Text> }
 
 // Every session that isn't canceled.
 export query of_world(user: User, db: State, now: Now) -> List<Outing> {
-  today = db.world.today(now)
+  clock = db.world.clock(now)
   access.sessions(db, user)
     .filter(((_, saved)) => not saved.is_canceled)
-    .map(((id, saved)) => Outing { session: summary(db, id, saved, today), party: db.party(id) })
+    .map(((id, saved)) => Outing { session: summary(db, id, saved, clock), party: db.party(id) })
 }

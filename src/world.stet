@@ -13,7 +13,8 @@ pub type World = state.World
 pub data Setting { world: World, today: time.Date, has_sessions: Bool }
 
 export query setting(_user: User, db: State, now: Now) -> Setting {
-  Setting { world: db.world, today: db.world.today(now), has_sessions: db.sessions.size() > 0 }
+  today = db.world.clock(now).date
+  Setting { world: db.world, today, has_sessions: db.sessions.size() > 0 }
 }
 
 // The world's screen awaits this, so only an admin gets to its form.
