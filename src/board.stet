@@ -6,11 +6,11 @@ import ../share/schedule { Dates, Slot }
 import ./access
 import ./account
 import ./chronicle { Prose }
-import ./flags
 import ./parties { Member, Offer }
 import ./sessions { Posting, dates_of }
 import ./sign_ups { Booking }
 import ./state { Session, State }
+import ./suggested_start { earliest_start, is_earliest_start }
 
 pub type Status = upcoming | played | canceled
 
@@ -103,7 +103,7 @@ pub data SessionDetails {
 
 export query session(user: User, db: State, now: Now, id: Text) -> SessionDetails {
   claim if succeeds {
-    db.sessions.row(id) is some(row) and flags.is_earliest_start(db, id, row, result.earliest_start)
+    db.sessions.row(id) is some(row) and is_earliest_start(db, id, row, result.earliest_start)
   }
 
   saved = access.session(db, user, id)
@@ -115,7 +115,7 @@ export query session(user: User, db: State, now: Now, id: Text) -> SessionDetail
     posting: saved.posting,
     dates: dates_of(saved, db.world.calendar),
     recap: saved.recap,
-    earliest_start: flags.earliest_start(db, id, saved),
+    earliest_start: earliest_start(db, id, saved),
     may_change: access.change_refusal(user.id, saved) is none,
     may_cancel: access.may_cancel(user.id, user.role, saved) and not saved.is_canceled,
   }

@@ -126,44 +126,6 @@ pub fn preview_comes_true(
   )
 }
 
-// ## The suggested start
-
-pub spec fn is_earliest_start(
-  db: State,
-  session_id: Str,
-  session: Session,
-  suggested: Int?,
-) -> Bool {
-  // Nobody is still away on that day, or on the session's own first day if none is suggested.
-  all_are_back = every key: (Text, Text) {
-    if last_day_away(db, session_id, session, key) is some(last) {
-      last < (suggested else session.slot.span.first)
-    }
-  }
-
-  // It's later than the session starts now, and no later than it has to be.
-  is_needed = if db.is_valid() and suggested is some(day) {
-    session.slot.span.first < day
-      and any key: (Text, Text) { last_day_away(db, session_id, session, key) == some(day - 1) }
-  } else {
-    true
-  }
-
-  all_are_back and is_needed
-}
-
-// If that sign-up has one of the party in a session that's played earlier, this is its last day.
-spec fn last_day_away(db: State, session_id: Str, session: Session, key: (Text, Text)) -> Int? {
-  sign_up = try db.sign_ups.row(key)
-  other = try db.sessions.row(key.0)
-  is_in_party = db.sign_ups.row((session_id, key.1))?.character_id == sign_up.character_id
-  if not is_in_party or other.is_canceled or session.slot.evening <= other.slot.evening {
-    return none
-  }
-
-  other.slot.span.first + other.slot.span.days - 1
-}
-
 // ## For the steps of the search
 
 spec fn has_misfit(misfits: [Misfit], clash: Clash) -> Bool {
