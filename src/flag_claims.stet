@@ -1,15 +1,22 @@
 // What the claims in flags.stet mean. Only proofs use this file.
 part of flags
 
+// Says which flag a claim is about, whether or not there is one. Its fields are as in a Flag.
+pub data FlagKey { character_id: Text, session_id: Text, cause_id: Text? }
+
+spec fn FlagKey.names(self, session_id: Str) -> Bool {
+  @session_id == session_id or @cause_id == session_id
+}
+
 // When a flag is due, as NOTES.md has it. This shares no code with the search.
-pub spec fn is_due(db: State, clock: LocalTime, clash: Clash) -> Bool {
-  (character_id, session_id) = (clash.character_id, clash.session_id)
+pub spec fn is_due(db: State, clock: LocalTime, which: FlagKey) -> Bool {
+  (character_id, session_id) = (which.character_id, which.session_id)
   character = db.characters.row(character_id) else return false
   session = db.sessions.row(session_id) else return false
   seat = db.sign_ups.row((session_id, character.player_id))
   if session.is_canceled or seat?.character_id != character_id { return false }
 
-  cause_id = clash.cause_id else return character.is_retired and clock.date <= session.slot.evening
+  cause_id = which.cause_id else return character.is_retired and clock.date <= session.slot.evening
   cause = db.sessions.row(cause_id) else return false
   if session_id == cause_id or cause.is_canceled { return false }
   other_seat = db.sign_ups.row((cause_id, character.player_id))
@@ -22,11 +29,11 @@ pub spec fn is_due(db: State, clock: LocalTime, clash: Clash) -> Bool {
   }
 }
 
-pub spec fn lists(flags: [Flag], clash: Clash) -> Bool {
+pub spec fn lists(flags: [Flag], which: FlagKey) -> Bool {
   any flag in flags {
-    flag.character_id == clash.character_id
-      and flag.session.session_id == clash.session_id
-      and flag.cause_id == clash.cause_id
+    flag.character_id == which.character_id
+      and flag.session.session_id == which.session_id
+      and flag.cause_id == which.cause_id
   }
 }
 
@@ -64,7 +71,7 @@ pub spec fn fits_or_is_flagged(
 
 proof fn unflagged_seat_fits(db: State, clock: LocalTime, key: (Text, Text), flags: [Flag]) {
   require db.is_valid()
-  require every clash: Clash { lists(flags, clash) == is_due(db, clock, clash) }
+  require every which: FlagKey { lists(flags, which) == is_due(db, clock, which) }
   claim fits_or_is_flagged(db, clock, key, flags)
 
   if db.sign_ups.row(key) is some(sign_up)
@@ -74,14 +81,14 @@ proof fn unflagged_seat_fits(db: State, clock: LocalTime, key: (Text, Text), fla
     // No flag is due on this session or because of it, and none for having retired.
     (character_id, session_id) = (sign_up.character_id, key.0)
     prove every id: Text {
-      not is_due(db, clock, Clash { character_id, session_id, cause_id: id })
+      not is_due(db, clock, FlagKey { character_id, session_id, cause_id: id })
     }
 
     prove every id: Text {
-      not is_due(db, clock, Clash { character_id, session_id: id, cause_id: session_id })
+      not is_due(db, clock, FlagKey { character_id, session_id: id, cause_id: session_id })
     }
 
-    prove not is_due(db, clock, Clash { character_id, session_id, cause_id: none })
+    prove not is_due(db, clock, FlagKey { character_id, session_id, cause_id: none })
   }
 }
 
@@ -116,11 +123,11 @@ pub fn preview_comes_true(
   foreseen = preview(user, earlier, now, id, db.session(id).slot)
   (before, after) = (all(user, earlier, now), all(user, db, now))
   proof_only(
-    every clash: Clash {
-      if clash.session_id == id or clash.cause_id == id {
-        lists(after, clash) == lists(foreseen, clash)
+    every which: FlagKey {
+      if which.session_id == id or which.cause_id == id {
+        lists(after, which) == lists(foreseen, which)
       } else {
-        lists(after, clash) == lists(before, clash) and not lists(foreseen, clash)
+        lists(after, which) == lists(before, which) and not lists(foreseen, which)
       }
     }
   )
@@ -128,22 +135,11 @@ pub fn preview_comes_true(
 
 // ## For the steps of the search
 
-spec fn has_misfit(misfits: [Misfit], clash: Clash) -> Bool {
-  any misfit in misfits { misfit.clash == clash }
+spec fn is_sought(db: State, clock: LocalTime, naming: Str?, which: FlagKey) -> Bool {
+  is_due(db, clock, which)
+    and if naming is some(session_id) { which.names(session_id) } else { true }
 }
 
-spec fn are_all_due(db: State, clock: LocalTime, misfits: [Misfit]) -> Bool {
-  if db.is_valid() {
-    every misfit in misfits { is_due(db, clock, misfit.clash) }
-  } else {
-    true
-  }
-}
-
-spec fn miss_none_of(db: State, clock: LocalTime, character_id: Str, misfits: [Misfit]) -> Bool {
-  every clash: Clash {
-    if db.is_valid() and clash.character_id == character_id and is_due(db, clock, clash) {
-      has_misfit(misfits, clash)
-    }
-  }
+spec fn has_cause(causes: [Cause], cause_id: Text?) -> Bool {
+  any cause in causes { cause.session_id() == cause_id }
 }

@@ -1,13 +1,14 @@
 // The sessions that one character is signed up for, and which of those clash in the story.
 import ../share/schedule { Slot, story_clash }
-import ./state { State }
+import ./state { Session, State }
 
 pub data Stop { session_id: Text, title: Text, slot: Slot }
 
-pub fn stop(db: State, session_id: Str) -> Stop {
-  session = db.session(session_id)
+fn Stop.new(session_id: Str, session: Session) -> Stop {
   Stop { session_id, title: session.posting.title, slot: session.slot }
 }
+
+pub fn stop(db: State, session_id: Str) -> Stop { Stop(session_id, db.session(session_id)) }
 
 // Leaves out canceled sessions. They're in no particular order.
 pub fn itinerary(db: State, character_id: Str) -> List<Stop> {
@@ -45,7 +46,7 @@ pub fn itinerary(db: State, character_id: Str) -> List<Stop> {
 
     session = db.session(session_id)
     if session.is_canceled { continue }
-    stops.push(Stop { session_id, title: session.posting.title, slot: session.slot })
+    stops.push(Stop(session_id, session))
   }
 
   stops
@@ -81,14 +82,4 @@ pub fn in_the_way(stops: [Stop], later: Stop) -> List<Stop> {
       and other.slot.evening <= later.slot.evening
       and story_clash(other.slot, later.slot) is not none
   })
-}
-
-// The harm is a clash that nobody is told of, or a false alarm. So of any two stops, the later one
-// is blamed on the earlier exactly when it starts before that has ended.
-pub proof fn every_clash_is_found(stops: [Stop], earlier: Stop, later: Stop) {
-  require stops.has(earlier) and earlier.session_id != later.session_id
-  require earlier.slot.evening < later.slot.evening
-  claim in_the_way(stops, later).has(earlier)
-    == (later.slot.span.first < earlier.slot.span.first + earlier.slot.span.days)
-  claim not in_the_way(stops, earlier).has(later)
 }

@@ -11,7 +11,7 @@ import ../share/schedule { Slot }
 import ./access
 import ./account
 import ./delays { Delays, as_planned, find_delays, starting_on }
-import ./flags { Clash, Flag, is_due, lists }
+import ./flags { Flag, FlagKey, is_due, lists }
 import ./state { Session, Sessions, State }
 
 // Where a session is now, and the first story day that's planned for it.

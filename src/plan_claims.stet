@@ -79,8 +79,8 @@ pub fn plan_comes_true(
     }
   }
 
-  spec leaves_same_flags = every clash: Clash {
-    lists(after.flags_left, clash) == lists(before.flags_left, clash)
+  spec leaves_same_flags = every which: FlagKey {
+    lists(after.flags_left, which) == lists(before.flags_left, which)
   }
 
   proof_only(keeps_other_moves and leaves_same_flags)
@@ -92,7 +92,9 @@ fn outlook(user: User, db: State, now: Now) -> Plan {
   claim succeeds and are_moves_of(db, user.id, planned, result.moves)
   claim succeeds and are_left(db, db.world.clock(now), planned, result.flags_left)
 
-  whole(user, db, now) else Plan { moves: [], flags_left: flags.all(user, db, now) }
+  if whole(user, db, now) is some(found) { return found }
+  prove is_carried_out(db, planned, db)
+  Plan { moves: [], flags_left: flags.all(user, db, now) }
 }
 
 // They're just the flags that would be due, were every session on its planned days.
@@ -100,7 +102,7 @@ pub spec fn are_left(db: State, clock: LocalTime, planned: Delays, left: [Flag])
   any mended: State {
     is_carried_out(db, planned, mended)
       and if db.is_valid() {
-        every clash: Clash { lists(left, clash) == is_due(mended, clock, clash) }
+        every which: FlagKey { lists(left, which) == is_due(mended, clock, which) }
       } else {
         true
       }
