@@ -23,7 +23,7 @@ pub data Summary {
   slot: Slot,
   starts_at: time.TimeOfDay,
   status: Status,
-  extra_days: Int,  // how far it has been extended past its first plan
+  extra_days: Int,  // how much longer it is than when it was posted
   is_fixed: Bool,
 }
 
@@ -36,7 +36,7 @@ pub fn summary(db: State, id: Str, saved: Session, clock: LocalTime) -> Summary 
     slot: saved.slot,
     starts_at: saved.starts_at,
     status: status(saved.is_canceled, has_passed: saved.has_passed(clock)),
-    extra_days: max(0, saved.slot.span.days - saved.planned_days),
+    extra_days: max(0, saved.slot.span.days - saved.posted_days),
     is_fixed: saved.is_fixed,
   }
 }

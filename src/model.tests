@@ -38,16 +38,16 @@ type Hour = Int where 18 <= it <= 20
 
 // `nights` is how far off the evening is.
 type Nights = Int where 0 <= it <= 3
-data Plan { nights: Nights, first: First, days: Small }
+data Timing { nights: Nights, first: First, days: Small }
 
 type Step =
-  | post(Host, Plan)
+  | post(Host, Timing)
   | join(Who, Which)
   | swap(replaced: Who, newcomer: Who, which: Which)
   | leave(Who, Which)
   | take_out(Who, Which)
   | extend(Which, Small)
-  | move(Which, Plan)
+  | move(Which, Timing)
   | move_evening(Which, Nights)
   | move_to_yesterday(Which)
   | start_as_suggested(Which)
@@ -267,9 +267,9 @@ fn Group.marks(self, sent: [Flag]) -> List<Mark> {
 
 fn Group.take_step(self, edit model: Model, step: Step) {
   match step {
-    :post(host, plan) => {
-      story_days = days_from(plan.first, plan.days)
-      game = Game { id: "", host, evening: model.today + plan.nights, story_days }
+    :post(host, timing) => {
+      story_days = days_from(timing.first, timing.days)
+      game = Game { id: "", host, evening: model.today + timing.nights, story_days }
       id = new_session(@people[host], "Game", game.dates()) catch _ { "" }
       expect (id != "") == (model.may_put(game) and not model.demoted.has(host))
       if id != "" { model.games.push(Game { ..game, id }) }
@@ -357,8 +357,8 @@ fn Group.change(self, model: Model, game: Game, step: Step) -> Game {
       longer = Game { ..game, story_days: days_from(first, days + extra) }
       @redate(model, game, longer, () => extend_by(host, game.id, extra))
     }
-    :move(_, plan) => {
-      @move(model, game, model.today + plan.nights, days_from(plan.first, plan.days))
+    :move(_, timing) => {
+      @move(model, game, model.today + timing.nights, days_from(timing.first, timing.days))
     }
     :move_evening(_, nights) => @move(model, game, model.today + nights, game.story_days)
     :move_to_yesterday(_) => @move(model, game, model.today - 1, game.story_days)
@@ -468,7 +468,7 @@ fn Group.compare(self, model: Model, viewer: Int) {
   }
 }
 
-fn play_campaign(openers: [Plan], steps: [Step]) {
+fn play_campaign(openers: [Timing], steps: [Step]) {
   play(() => {
     hosts = host_names.map(name => new_game_master(name))
     people = hosts + [joined("ann"), joined("bo")]
@@ -479,7 +479,7 @@ fn play_campaign(openers: [Plan], steps: [Step]) {
     // A day passes, so that yesterday is in March. Then everyone tries for every session, so that
     // the steps have parties to disturb.
     group.take_step(edit model, :next_day)
-    for i, plan in openers { group.take_step(edit model, :post(i % 4, plan)) }
+    for i, timing in openers { group.take_step(edit model, :post(i % 4, timing)) }
     for i in 0..model.games.size * 5 { group.take_step(edit model, :join(i % 5, i / 5)) }
     group.compare(model, 4)
 
@@ -490,7 +490,7 @@ fn play_campaign(openers: [Plan], steps: [Step]) {
   })
 }
 
-test "generated campaigns agree with a day-by-day model" (openers: [Plan; 6], steps: [Step; 24])
+test "generated campaigns agree with a day-by-day model" (openers: [Timing; 6], steps: [Step; 24])
     with scenarios {
   set_time_limit(5m)
   play_campaign(openers, steps)
@@ -500,7 +500,7 @@ test "generated campaigns agree with a day-by-day model" (openers: [Plan; 6], st
 // story that fits, and then the evenings are shuffled.
 test "so do crowded ones" (moves: [(Which, Nights); 6], steps: [Step; 8]) with scenarios {
   set_time_limit(5m)
-  openers = List.filled_by(6, i => Plan { nights: min(i, 3), first: 2 * i + 1, days: 2 })
+  openers = List.filled_by(6, i => Timing { nights: min(i, 3), first: 2 * i + 1, days: 2 })
   play_campaign(openers, moves.map(((which, nights)) => Step.move_evening(which, nights)) + steps)
 }
 
@@ -508,7 +508,7 @@ test "so do crowded ones" (moves: [(Which, Nights); 6], steps: [Step; 8]) with s
 test "so do ones whose sessions are put off" (moves: [(Which, Nights); 3], steps: [Step; 6])
     with scenarios {
   set_time_limit(5m)
-  openers = List.filled_by(3, i => Plan { nights: min(i, 1), first: 2 * i + 1, days: 2 })
+  openers = List.filled_by(3, i => Timing { nights: min(i, 1), first: 2 * i + 1, days: 2 })
   pause: List<Step> = [
     :next_day, :next_day, :retire_or_return(0), :retire_or_return(2), :retire_or_return(3),
   ]
@@ -522,7 +522,7 @@ test "so do ones whose sessions are put off" (moves: [(Which, Nights); 3], steps
 test "so do ones that are being played" (hours: [Hour; 2], leavers: [Who; 4], steps: [Step; 6])
     with scenarios {
   set_time_limit(5m)
-  openers = List.filled_by(3, i => Plan { nights: i / 2, first: 2 * i + 1, days: 2 })
+  openers = List.filled_by(3, i => Timing { nights: i / 2, first: 2 * i + 1, days: 2 })
   start: List<Step> = [:set_hour(0, hours[0]), :set_hour(1, hours[1]), :wait_for_seven]
   play_campaign(openers, start + leavers.map(who => Step.leave(who, 0)) + steps)
 }
@@ -532,7 +532,7 @@ test "so do ones that are being played" (hours: [Hour; 2], leavers: [Who; 4], st
 test "so do ones that have been played" (moves: [(Which, Nights); 4], lost: Which, steps: [Step; 6])
     with scenarios {
   set_time_limit(5m)
-  openers = List.filled_by(4, i => Plan { nights: i % 2, first: 2 * i + 1, days: 2 })
+  openers = List.filled_by(4, i => Timing { nights: i % 2, first: 2 * i + 1, days: 2 })
   told: List<Step> = [
     :next_day, :write_or_erase_recap(0), :write_or_erase_recap(1), :demote_or_promote(2),
     :demote_or_promote(3), :cancel(lost),
@@ -552,7 +552,7 @@ test "so do ones that are mended by the plan" (
   steps: [Step; 4],
 ) with scenarios {
   set_time_limit(5m)
-  openers = List.filled_by(6, i => Plan { nights: min(i, 3), first: 2 * i + 1, days: 2 })
+  openers = List.filled_by(6, i => Timing { nights: min(i, 3), first: 2 * i + 1, days: 2 })
   start: List<Step> = [:extend(0, overruns[0]), :fix_or_unfix(fixed), :extend(1, overruns[1])]
   finish: List<Step> = [:accept(3), :accept(1), :accept(0), :accept(2)]
   play_campaign(openers, start + takers.map(host => Step.accept(host)) + steps + finish)
@@ -565,7 +565,7 @@ test "so do ones in which characters are swapped" (
   turns: [(Which, Step, Which); 4],
 ) with scenarios {
   set_time_limit(5m)
-  openers = List.filled_by(4, i => Plan { nights: i, first: 2 * i + 1, days: 2 })
+  openers = List.filled_by(4, i => Timing { nights: i, first: 2 * i + 1, days: 2 })
   start: List<Step> = [:set_seats(1, 3), :extend(overrun.0, overrun.1)]
   swaps = turns.flat_map(((forth, step, back)) => {
     [Step.swap(0, 1, forth), step, Step.swap(1, 0, back)]

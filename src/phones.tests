@@ -221,24 +221,24 @@ test "on a phone the timeline opens on the next session, and goes back to the fi
 // The ranges are small, so that sessions often share an evening, or are a screen or two apart.
 type Few = Int where 1 <= it <= 4
 type DayOfMonth = Int where 1 <= it <= 30
-data Plan { evening: Few, hour: Few, month: Few, day: DayOfMonth, days: DayOfMonth }
+data Timing { evening: Few, hour: Few, month: Few, day: DayOfMonth, days: DayOfMonth }
 
 test "at any width it opens on the next session or else the last, and its arrows reach the rest" (
-  plans: [Plan; 3],
+  timings: [Timing; 3],
   days_later: Few,
 ) with scenarios, test_tabs {
   set_time_limit(5m)
   play(() => {
-    for i, plan in plans {
-      var when = dates(plan.evening, plan.day, plan.day + plan.days - 1)
-      when.first_day.month = plan.month
-      when.starts_at.hour = 17 + plan.hour
+    for i, timing in timings {
+      var when = dates(timing.evening, timing.day, timing.day + timing.days - 1)
+      when.first_day.month = timing.month
+      when.starts_at.hour = 17 + timing.hour
       _ = new_session(new_game_master("host{i}"), "Game {i}", when)
     }
 
     ann = joined("ann")
     wait(24h * days_later)
-    times = plans.map(plan => (plan.evening, plan.hour))
+    times = timings.map(timing => (timing.evening, timing.hour))
     focus = times.filter(((evening, _)) => evening > days_later).min() else times.max()
     for width in [360, 770] {
       tab = open_timeline(ann, width)

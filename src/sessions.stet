@@ -39,7 +39,7 @@ export mutation post(_staff: Staff, edit db: State, edit tx: Tx, new: NewSession
     posting,
     slot,
     starts_at: dates.starts_at,
-    planned_days: dates.days,
+    posted_days: dates.days,
     is_fixed,
   })
 

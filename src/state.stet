@@ -70,17 +70,19 @@ pub type Seats = Int where 1 <= it <= 30, "Choose from 1 to 30 seats."
 // What a game master tells the players about a session.
 pub data Posting { title: Name, destination: Name, pitch: Prose = "", seats: Seats = 5 }
 
-// `planned_days` is how long it was when it was posted. `is_fixed` keeps it out of the plan.
+// `posted_days` is how long it was when it was posted. `is_fixed` keeps it out of the plan.
 pub data Session {
   game_master_id: Text,
   posting: Posting,
   slot: Slot,
   starts_at: time.TimeOfDay,
-  planned_days: DayCount,
+  posted_days: DayCount,
   is_canceled: Bool = false,
   recap: Prose = "",
   is_fixed: Bool = false,
 }
+
+pub Session is store.Row { posted_days as "planned_days" }  // Saved campaigns have its old name.
 
 // `clock` is from `World.clock`.
 pub fn Session.has_started(self, clock: LocalTime) -> Bool {

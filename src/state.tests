@@ -22,7 +22,7 @@ fn run_by(game_master_id: Str, evening: Int, first: Int) -> Session {
       span: Span { first, days: 5 },
     },
     starts_at: time.TimeOfDay { hour: 19, minute: 0, second: 0, ms: 0 },
-    planned_days: 5,
+    posted_days: 5,
   }
 }
 

@@ -11,7 +11,7 @@ const weeks_shown = 5
 
 pub view MyEvenings(listings: List<Listing>, today: time.Date) {
   live days = weeks_from(today, locale.first_weekday())
-  live planned = listings.filter(listing => listing.summary.status is :upcoming)
+  live upcoming = listings.filter(listing => listing.summary.status is :upcoming)
 
   <div class="calendar-panel real">
     <h2><Icon name={icons.calendar_days}/>"Your evenings"</h2>
@@ -28,7 +28,7 @@ pub view MyEvenings(listings: List<Listing>, today: time.Date) {
         <Evening
           day={day}
           today={today}
-          listings={@planned.filter(it => it.summary.slot.evening == day)}
+          listings={@upcoming.filter(it => it.summary.slot.evening == day)}
         />
       }
     </div>
