@@ -51,7 +51,7 @@ test "the roster counts each character's sessions, and says when they're free"
   })
 }
 
-test "a player edits their character, and retires them once nothing is planned"
+test "a player edits their character, and retires them once no session is to come"
     with scenarios, test_tabs {
   play(() => {
     it = campaign()

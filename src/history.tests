@@ -37,7 +37,7 @@ test "a player can withdraw until the session starts" with scenarios {
   })
 }
 
-test "from its starting time, only its game master takes a character out"
+test "from a session's starting time, only its game master takes a character out"
     with scenarios, test_tabs {
   play(() => {
     it = new_york()
@@ -152,7 +152,7 @@ test "a session with a recap isn't canceled or given another evening" with scena
   })
 }
 
-test "all else about it can change, and it can be canceled once its recap is erased"
+test "a session with a recap can change in other ways, and be canceled once that's erased"
     with scenarios, test_tabs {
   play(() => {
     it = new_york()
@@ -243,7 +243,7 @@ test "a demoted game master keeps their session, but can't bring it back once it
   })
 }
 
-test "they can move it until midnight" with scenarios {
+test "a demoted game master can move their session until midnight on its evening" with scenarios {
   play(() => {
     it = new_york()
     make_hal(:player)

@@ -41,7 +41,8 @@ test "a disabled admin's unused invitations end, for good" with scenarios {
   })
 }
 
-test "a demotion ends those that they sent last, and a promotion ends none" with scenarios {
+test "a demotion ends the invitations that someone sent last, and a promotion ends none"
+    with scenarios {
   play(() => {
     (it, admin, (eve, eve_id)) = (troupe(), signed_in("admin"), invited("eve", :admin))
     eva = invite(eve, "eva", :admin)
@@ -74,7 +75,8 @@ test "an invitation that's sent as its sender is put out doesn't outlive them" w
   })
 }
 
-test "someone who accepts at that moment either has an account or is refused" with scenarios {
+test "someone who accepts as their inviter is disabled either has an account or is refused"
+    with scenarios {
   play(() => {
     (admin, (eve, eve_id)) = (signed_in("admin"), invited("eve", :admin))
     rivals = [

@@ -496,17 +496,20 @@ test "generated campaigns agree with a day-by-day model" (openers: [Timing; 6], 
   play_campaign(openers, steps)
 }
 
-// Few of those have big parties, or three tables on one evening. Here everyone starts out in a
-// story that fits, and then the evenings are shuffled.
-test "so do crowded ones" (moves: [(Which, Nights); 6], steps: [Step; 8]) with scenarios {
+// Few generated campaigns have big parties, or three tables on one evening. Here everyone starts
+// out in a story that fits, and then the evenings are shuffled.
+test "crowded campaigns agree with the model" (moves: [(Which, Nights); 6], steps: [Step; 8])
+    with scenarios {
   set_time_limit(5m)
   openers = List.filled_by(6, i => Timing { nights: min(i, 3), first: 2 * i + 1, days: 2 })
   play_campaign(openers, moves.map(((which, nights)) => Step.move_evening(which, nights)) + steps)
 }
 
-// Nor do many last long enough for anyone to retire. Here every evening passes, and three do.
-test "so do ones whose sessions are put off" (moves: [(Which, Nights); 3], steps: [Step; 6])
-    with scenarios {
+// Few last long enough for anyone to retire. Here every evening passes, and three do.
+test "campaigns whose past sessions are put off agree with the model" (
+  moves: [(Which, Nights); 3],
+  steps: [Step; 6],
+) with scenarios {
   set_time_limit(5m)
   openers = List.filled_by(3, i => Timing { nights: min(i, 1), first: 2 * i + 1, days: 2 })
   pause: List<Step> = [
@@ -518,19 +521,25 @@ test "so do ones whose sessions are put off" (moves: [(Which, Nights); 3], steps
   )
 }
 
-// And few reach a starting time. Here it's 19:00, and tonight's sessions start at about that.
-test "so do ones that are being played" (hours: [Hour; 2], leavers: [Who; 4], steps: [Step; 6])
-    with scenarios {
+// Few reach a starting time. Here it's 19:00, and tonight's sessions start at about that.
+test "campaigns whose sessions are starting agree with the model" (
+  hours: [Hour; 2],
+  leavers: [Who; 4],
+  steps: [Step; 6],
+) with scenarios {
   set_time_limit(5m)
   openers = List.filled_by(3, i => Timing { nights: i / 2, first: 2 * i + 1, days: 2 })
   start: List<Step> = [:set_hour(0, hours[0]), :set_hour(1, hours[1]), :wait_for_seven]
   play_campaign(openers, start + leavers.map(who => Step.leave(who, 0)) + steps)
 }
 
-// Or have a recap. Here the evenings of four have come. Two have recaps, and the other two are run
+// Few have a recap. Here the evenings of four have come. Two have recaps, and the other two are run
 // by people who are now players.
-test "so do ones that have been played" (moves: [(Which, Nights); 4], lost: Which, steps: [Step; 6])
-    with scenarios {
+test "campaigns with recaps and demoted game masters agree with the model" (
+  moves: [(Which, Nights); 4],
+  lost: Which,
+  steps: [Step; 6],
+) with scenarios {
   set_time_limit(5m)
   openers = List.filled_by(4, i => Timing { nights: i % 2, first: 2 * i + 1, days: 2 })
   told: List<Step> = [
@@ -543,9 +552,9 @@ test "so do ones that have been played" (moves: [(Which, Nights); 4], lost: Whic
   )
 }
 
-// Or a long chain. Here the sessions follow on with no day to spare, one is fixed and two run long.
-// Then three game masters accept, and after some other steps they all do.
-test "so do ones that are mended by the plan" (
+// Few have a long chain. Here the sessions follow on with no day to spare, one is fixed and two run
+// long. Then three game masters accept, and after some other steps they all do.
+test "campaigns that are mended by the plan agree with the model" (
   fixed: Which,
   overruns: [Small; 2],
   takers: [Host; 3],
@@ -558,9 +567,10 @@ test "so do ones that are mended by the plan" (
   play_campaign(openers, start + takers.map(host => Step.accept(host)) + steps + finish)
 }
 
-// Or a swap that goes through. Here Ann's first character starts out in every session, one of which
-// is full and one of which runs long. She tries to swap back and forth, with other steps between.
-test "so do ones in which characters are swapped" (
+// Few have a swap that goes through. Here Ann's first character starts out in every session, one of
+// which is full and one of which runs long. She tries to swap back and forth, with other steps
+// between.
+test "campaigns in which characters are swapped agree with the model" (
   overrun: (Which, Small),
   turns: [(Which, Step, Which); 4],
 ) with scenarios {

@@ -7,7 +7,8 @@ import ./helpers/actions { extend_by, new_character, new_session, sign_up }
 import ./helpers/campaigns { troupe }
 import ./helpers/times { dates, in_utc, wait_until }
 
-test "in the list for a swap, the timeline, a party and the chronicle" with scenarios, test_tabs {
+test "capitals and accents don't affect the order in a swap, a timeline, a party or the chronicle"
+    with scenarios, test_tabs {
   play(() => {
     it = troupe()
     for name in ["bryn", "Éowyn", "Zed"] { _ = new_character(it.ann, name) }
@@ -27,7 +28,8 @@ test "in the list for a swap, the timeline, a party and the chronicle" with scen
   })
 }
 
-test "in the flags and the plan, which go by the evening first" with scenarios, test_tabs {
+test "capitals and accents don't affect the order of one session's flags, or of a move's names"
+    with scenarios, test_tabs {
   play(() => {
     it = troupe()
     (mill, well) = (

@@ -148,7 +148,8 @@ test "each game master accepts their own moves, and flags come and go meanwhile"
   })
 }
 
-test "they can accept in the other order, by what they were shown at first" with scenarios {
+test "game masters can accept out of the plan's order, by what they were shown at first"
+    with scenarios {
   play(() => {
     it = overrun()
     hals = accepting(it.hal)
@@ -159,7 +160,8 @@ test "they can accept in the other order, by what they were shown at first" with
   })
 }
 
-test "nothing moves if one of their moves has changed, gone or been added" with scenarios {
+test "accepting moves nothing if one of the caller's moves has changed, gone or been added"
+    with scenarios {
   play(() => {
     it = overrun()
     shown = accepting(it.hal)
@@ -178,7 +180,7 @@ test "nothing moves if one of their moves has changed, gone or been added" with 
   })
 }
 
-test "a change to other people's moves doesn't matter" with scenarios {
+test "a change to other people's moves doesn't stop a game master from accepting" with scenarios {
   play(() => {
     it = overrun()
     shown = accepting(it.hal)

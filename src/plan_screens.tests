@@ -48,7 +48,8 @@ test "the Flags screen shows everyone the plan as it comes" with scenarios, test
   })
 }
 
-test "it lists the flags that would be left, including new ones" with scenarios, test_tabs {
+test "the Flags screen lists the flags that the plan would leave, including new ones"
+    with scenarios, test_tabs {
   play(() => {
     it = overrun()
     fix_days(it.hal, it.wedding)
@@ -98,7 +99,7 @@ test "a game master confirms their own moves, even if demoted, and whatever othe
   })
 }
 
-test "if their moves change while they're asked, they're refused and see the new plan"
+test "a game master whose moves change while they're asked is refused, and sees the new plan"
     with scenarios, test_tabs {
   play(() => {
     it = overrun()
@@ -225,7 +226,8 @@ test "a game master sees the whole chain before extending" with scenarios, test_
   })
 }
 
-test "and before changing dates, with the flags that it would leave" with scenarios, test_tabs {
+test "a game master sees the plan, and the flags that it would leave, before changing dates"
+    with scenarios, test_tabs {
   play(() => {
     it = overrun()
     tab = it.gia.open_tab("/sessions/{it.crypt}")

@@ -40,7 +40,7 @@ fn typing(tab: BrowserTab) -> List<Text> {
 
 fn covers(tab: BrowserTab, days: Str) -> Bool { tab.texts(css("output")) == ["Covers {days}"] }
 
-test "the form keeps the day that it offered, and the next one offers a new day"
+test "a half-filled form keeps the day that it offered, and the next one offers a new day"
     with scenarios, test_tabs {
   play(() => {
     it = troupe()
@@ -61,7 +61,8 @@ test "the form keeps the day that it offered, and the next one offers a new day"
   })
 }
 
-test "if only the month was picked, it keeps the day and the year too" with scenarios, test_tabs {
+test "a form in which only the month was picked keeps the offered day and year too"
+    with scenarios, test_tabs {
   play(() => {
     it = troupe()
     tab = it.filled_form()
@@ -192,12 +193,13 @@ test "a half-filled form has what its game master left in it" (
   play(() => check_form_is_kept([first] + others, meanwhile, way))
 }
 
-test "a change to any one field is enough" with scenarios, test_tabs {
+test "a change to any one field keeps the offered day" with scenarios, test_tabs {
   set_time_limit(5m)
   play(() => check_form_is_kept([each(Entry.all)], :posted, :reload))
 }
 
-test "so is ticking the box, or clearing the day" with scenarios, test_tabs {
+test "ticking the box or clearing the day also keeps the rest of the form"
+    with scenarios, test_tabs {
   play(() => {
     (it, is_cleared) = (troupe(), each(false, true))
     tab = it.blank_form()

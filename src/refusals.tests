@@ -163,7 +163,7 @@ fn Troupe.make(self, attempt: Attempt) -> BrowserTab {
   tab
 }
 
-test "so is anyone else who is refused" with scenarios, test_tabs {
+test "each kind of refusal is shown once" with scenarios, test_tabs {
   set_time_limit(3m)
   play(() => {
     attempt = each(Attempt.all)
@@ -171,7 +171,8 @@ test "so is anyone else who is refused" with scenarios, test_tabs {
   })
 }
 
-test "once a refusal is dismissed, the list says why again" with scenarios, test_tabs {
+test "once a refusal is dismissed, the list for signing up gives its reason again"
+    with scenarios, test_tabs {
   play(() => {
     attempt = each(Attempt.join_full_table, Attempt.join_with_clash)
     tab = troupe().make(attempt)

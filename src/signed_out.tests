@@ -51,7 +51,8 @@ test "notes whose save was refused are hidden, and only come back for their game
   })
 }
 
-test "so is a recap" with scenarios, test_tabs {
+test "a recap whose save was refused is hidden while its writer is signed out"
+    with scenarios, test_tabs {
   play(() => {
     it = troupe()
     tab = it.gia.open_tab("/sessions/{it.barrow}")
@@ -145,7 +146,7 @@ fn Troupe.tab_in(self, situation: Situation) -> BrowserTab {
   tab
 }
 
-test "whatever was open, the screen has the sign-in form and nothing else"
+test "whatever was open, a signed-out screen has the sign-in form and nothing else"
     with scenarios, test_tabs {
   set_time_limit(3m)
   play(() => {
@@ -166,7 +167,8 @@ test "whatever was open, the screen has the sign-in form and nothing else"
   })
 }
 
-test "and what was typed is still there when they sign in again" with scenarios, test_tabs {
+test "what was typed before a sign-out is still there when the same person signs in"
+    with scenarios, test_tabs {
   play(() => {
     (situation, field, text) = each(
       (Situation.typing_a_session, "Title", "The Bell"),

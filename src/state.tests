@@ -192,7 +192,7 @@ test "a recap waits for its session's evening" {
   expect not is_allowed("gia", :admin, db => db.sessions.put("new", foretold))
 }
 
-test "nor does a recap get ahead of its evening by a move" {
+test "a recap doesn't get ahead of its evening by a move" {
   var before = sample()
   before.sessions.put("tower", Session { ..run_by("gia", 5, 10), recap: "They won." })
   moved = Session { ..run_by("gia", 9, 10), recap: "They won." }
@@ -292,7 +292,7 @@ test "once a session has started, only its game master takes a character out" {
   expect allows_at(later, before, "gia", :player, take_out_wren)
 }
 
-test "nor does a player then give the seat to another of their characters" {
+test "once a session has started, a player can't give the seat to another of their characters" {
   var before = sample()
   before.characters.put("pell", played_by("ann"))
   (is_late, pell) = (each(false, true), SignUp { character_id: "pell" })

@@ -47,7 +47,7 @@ test "a player sees who could come and why not, and swaps one in" with scenarios
   })
 }
 
-test "it's offered beside their own character, flagged or not, if they have another"
+test "a swap is offered beside a player's own character, flagged or not, if they have another"
     with scenarios, test_tabs {
   play(() => {
     it = troupe()
@@ -68,7 +68,7 @@ test "it's offered beside their own character, flagged or not, if they have anot
   })
 }
 
-test "if the days move while the list is open, it's refused, and a fresh one goes through"
+test "a swap is refused if the days move while its list is open, and a fresh one goes through"
     with scenarios, test_tabs {
   play(() => {
     it = troupe()
@@ -98,7 +98,8 @@ test "a player whose character is taken out meanwhile is told so" with scenarios
   })
 }
 
-test "so is one whose newcomer has other plans by then" with scenarios, test_tabs {
+test "a player whose newcomer has joined a clashing session meanwhile is told so"
+    with scenarios, test_tabs {
   play(() => {
     it = troupe()
     tab = asked(it)
@@ -110,7 +111,7 @@ test "so is one whose newcomer has other plans by then" with scenarios, test_tab
   })
 }
 
-test "and one whose session starts" with scenarios, test_tabs {
+test "a player whose session starts while they choose a swap is told so" with scenarios, test_tabs {
   play(() => {
     it = troupe()
     wait_until(in_utc(12, 18h + 59m))

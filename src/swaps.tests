@@ -40,7 +40,8 @@ const chain: List<Text> = [
   "The Crypt to 24–28 Thaw 412, for Pell",
 ]
 
-test "one who can't come is listed with the reason, and is refused anyway" with scenarios {
+test "a character who can't be swapped in is listed with the reason, and is refused anyway"
+    with scenarios {
   play(() => {
     it = troupe()
     expect listed(it.ann, it.ferry) == ["Kit", "Tam: {tam_is_away}", "Yew: {yew_goes_back}"]
@@ -85,7 +86,7 @@ test "a swap for days that have since moved is refused, and one for the new days
   })
 }
 
-test "so is one for another evening or length, but a new starting time doesn't matter"
+test "a swap for another evening or length is refused, but a new starting time doesn't matter"
     with scenarios {
   play(() => {
     it = troupe()
