@@ -23,7 +23,7 @@ Parties:
 Dates:
 - No session is posted for, or moved to, an evening that has passed, or one on which its game master is already at a table.
 - A change of dates is never refused for the players' sake. Nobody is dropped from a party, and no other session moves by itself. Wherever it leaves a character or a player somewhere that they can't be, that's flagged until it's mended.
-- A recap can be written from its session's evening on. From then, a session that has one keeps its evening and isn't canceled, even by an admin, until its game master erases the recap. A blank one counts as none.
+- A recap can be written from its session's evening on. From then, a session that has one keeps its evening and isn't canceled, even by an admin, until its game master erases the recap, as the refusal says. A blank one counts as none.
 - A canceled session stays canceled, and holds no evening and no story day.
 - Once a session has been posted, the months keep their number and their lengths, so no story date shifts.
 - The story days on a half-filled form change only when its game master changes them.
